@@ -1,0 +1,52 @@
+# Notes
+
+## Open questions
+The brief is silent on these. Each says what the program does until the owner decides.
+
+- **Is a chain that doesn't join its two ends a fault?** By the brief's rule every party gets
+  through it, even one with no padlock. The app says so, and also lists the gate for a visit,
+  since it's standing open.
+- **How is a padlock recorded when it's hooked straight through another's shackle?** As though there
+  were a link between the two. That's exact for two padlocks. Where a third hangs from the same
+  shackle, the app still takes the other two to be joined once that shackle is opened.
+- **How often should a sound gate be looked at?** Once in 365 days.
+- **What does a new landowner see when a gate changes hands?** All of it, with its earlier records
+  and reports. The last landowner no longer sees any of it.
+
+## Rules that must always hold
+1. A party gets through exactly when taking off its own padlocks leaves the chain's two ends
+   unconnected.
+2. A landowner sees only their own gates. Anyone else's looks like a gate that doesn't exist.
+3. An agent's record of a chain is refused if someone has saved a newer one than they began from.
+4. A record is never changed or removed, and it names the person who saved it.
+5. Only land agents and supervisors register gates, change them and record chains.
+6. Only a supervisor keeps the list of companies, books visits and retires gates.
+7. A gate in use that locks a party out is always on the supervisor's list of visits.
+8. Only a gate's landowner or the staff can report trouble with it, and only in their own name.
+
+| | Landowner | Land agent | Supervisor |
+|-|-|-|-|
+| See a gate, its history and its reports | Their own | All | All |
+| Report trouble | Their own | All | All |
+| Register a gate, record a chain, answer a report | | Yes | Yes |
+| See the list of visits | | Those booked for them | All |
+| Book visits, retire gates, edit companies | | | Yes |
+| Invite and disable people | | Landowners | Anyone else |
+| Give roles | | | Yes |
+
+## Other rules
+- Nobody joins without an invitation.
+- A gate's parties are its landowner, the companies listed for it, and any other company that has a
+  padlock on its chain. Companies have no accounts.
+- A gate can be registered before its landowner has an account.
+- A chain has up to 20 padlocks. One may hang on a single link, where it joins nothing. One whose
+  owner isn't known is opened by no party.
+- A chain is saved as the agent found it, even if it locks someone out.
+- A gate needs a visit if a party is locked out, the chain doesn't hold it shut, a report is
+  unanswered, a padlock's owner isn't known, its chain has never been recorded, or its last record
+  is 365 days old. The list is in that order, and then by milepost.
+- A booked visit ends when its gate no longer needs one. It's also canceled if its agent is disabled
+  or made a landowner, and the gate then stays on the list.
+- A report stays open until one of the staff answers it. A gate has at most 10 open reports.
+- A retired gate keeps its history, needs no visits and takes no records or reports. Gates and
+  companies are never deleted.
