@@ -1,0 +1,14 @@
+// The rows that the server saves. A form shows the message that follows each `where`.
+
+pub type UserName = Text
+  where not it.is_blank() and it.char_count() <= 100, "Enter a name of up to 100 characters."
+
+pub type Name = Text
+  where not it.is_blank() and it.char_count() <= 60, "Enter a name of up to 60 characters."
+
+pub type Note = Text where it.char_count() <= 1_000, "Keep this to 1,000 characters."
+
+// How far along the pipeline a gate is.
+pub type Milepost = Decimal(2) where 0 <= it < 10_000, "Enter a milepost from 0 to 9999.99."
+
+pub data Gate { name: Name, milepost: Milepost, directions: Note }
