@@ -3,6 +3,7 @@
 /* Pasture green, with warm grays. The build works out the page's other colors from this. */
 @palette { color: #3f6b34; gray: warm }
 
+.grow { flex: 1; min-width: 0 }
 .account-link { display: flex; align-items: center; gap: 0.5rem; color: inherit; text-decoration: none }
 
 .sign-in { width: 100%; max-width: 24rem; margin-inline: auto }

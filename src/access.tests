@@ -47,8 +47,12 @@ fn set_up_users(name: Str) -> Customer {
   Customer {
     people: [user],
     staff: [copy admin, copy agent],  // They may see every user's data.
-    staff_only: ["/_calls/people/*"],
-    refused: [(signed_out, "/_calls/account/me"), (agent, only_for_supervisors)],
+    staff_only: ["/_calls/people/*", "/_calls/companies/*"],
+    refused: [
+      (signed_out, "/_calls/account/me"),
+      (copy agent, only_for_supervisors),
+      (agent, "/_calls/companies/* except /_calls/companies/list"),
+    ],
     leavers: [(leaver, admin.new_call(Server.people.set_disabled(leaver_id, true)))],
   }
 }

@@ -1,4 +1,5 @@
 // The rows that the server saves. A form shows the message that follows each `where`.
+import ../share/parties { Paint }
 
 pub type UserName = Text
   where not it.is_blank() and it.char_count() <= 100, "Enter a name of up to 100 characters."
@@ -10,5 +11,7 @@ pub type Note = Text where it.char_count() <= 1_000, "Keep this to 1,000 charact
 
 // How far along the pipeline a gate is.
 pub type Milepost = Decimal(2) where 0 <= it < 10_000, "Enter a milepost from 0 to 9999.99."
+
+pub data Company { name: Name, paint: Paint }
 
 pub data Gate { name: Name, milepost: Milepost, directions: Note }

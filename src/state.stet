@@ -6,11 +6,13 @@ import server/saved_state
 import server/store
 import ./roles
 import ./roles { Role }
-import ./rows { Gate, UserName }
+import ./rows { Company, Gate, UserName }
 
 pub type State {
   // By user id. Show these to others, and not email addresses.
   pub names: store.Table<Text, UserName> = store.Table(),
+
+  pub companies: store.Table<Text, Company> = store.Table(),  // by id
 
   // By id. Each row's owner is the gate's landowner, or "" if they have no account.
   pub gates: store.Table<Text, Private<Gate>> = store.Table(),
@@ -37,11 +39,21 @@ pub State is saved_state.Stored {
   // This runs after every change, and if a rule is broken, nothing is saved. Each `proved require`
   // also has the prover show that no mutation can break its rule.
   fn rules(before: State, after: State, edit tx: saved_state.Tx) {
-    State { names, gates } = after
-    is_staff = roles.is_staff(tx.role)
+    State { names, companies, gates } = after
+    (is_staff, is_supervisor) = (roles.is_staff(tx.role), roles.is_supervisor(tx.role))
 
     only_own_name = names.all_changes(before.names, (member_id, _, _) => member_id == tx.user_id)
     tx.guard_rule("only staff can set someone else's name", only_own_name or is_staff)
+
+    supervisors_keep_companies = companies.all_changes(
+      before.companies,
+      (_, _, company) => is_supervisor and company is not none,
+    )
+    kept_companies = tx.keeps_rule(
+      "only a supervisor changes a company, and nobody deletes one",
+      supervisors_keep_companies,
+    )
+    proved require kept_companies
 
     staff_keep_gates =
       gates.all_changes(before.gates, (_, _, gate) => is_staff and gate is not none)

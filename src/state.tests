@@ -8,6 +8,7 @@ fn gate_of(landowner_id: Str) -> Private<Gate> {
 // Ann has one gate.
 fn sample_state() -> State {
   var sample = State {}
+  sample.companies.insert("power", Company { name: "Power", paint: :blue })
   sample.gates.insert("creek", gate_of("ann"))
   sample
 }
@@ -24,6 +25,13 @@ test "only staff can set someone else's name" {
   expect is_allowed("ann", :landowner, db => db.names.put("ann", "Ann"))
   expect not is_allowed("bo", :landowner, db => db.names.put("ann", "Ann"))
   expect is_allowed("gus", :agent, db => db.names.put("ann", "Ann"))
+}
+
+test "only a supervisor changes a company, and nobody deletes one" {
+  (id, crew) = (each("power", "new"), Company { name: "Crew", paint: :teal })
+  expect is_allowed("sue", :supervisor, db => db.companies.put(id, crew))
+  expect not is_allowed("gus", each(Role.agent, Role.landowner), db => db.companies.put(id, crew))
+  expect not is_allowed("sue", :supervisor, db => db.companies.remove("power"))
 }
 
 test "only staff change a gate, and nobody deletes one" {

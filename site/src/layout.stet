@@ -29,6 +29,9 @@ pub view Shell(children: view()) in Layout {
       <nav>
         <a href="/" aria-current={current_in(["", "gates"])}><Icon name={icons.fence}/>"Gates"</a>
         if @me.is_staff {
+          <a href="/companies" aria-current={current_in(["companies"])}>
+            <Icon name={icons.building_2}/>"Companies"
+          </a>
           <a href="/people" aria-current={current_in(["people"])}>
             <Icon name={icons.users}/>"People"
           </a>
