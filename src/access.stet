@@ -27,10 +27,15 @@ pub fn find_gate(db: State, user: User, id: Str) -> VisibleGate? {
   VisibleGate { id, landowner_id: stored.owner, saved }
 }
 
+// Someone else's gate gets the same answer as one that doesn't exist.
+pub fn gate(db: State, user: User, id: Str) -> VisibleGate {
+  find_gate(db, user, id) else fail calls.not_found("There's no such gate.")
+}
+
 // Every gate that the caller may see, in order along the pipeline.
 pub fn gates(db: State, user: User) -> List<VisibleGate> {
   var visible = db.gates.all().keys().filter_map(id => find_gate(db, user, id))
-  visible.sort_by(gate => gate.saved.milepost)
+  visible.sort_by(it => it.saved.milepost)
   visible
 }
 

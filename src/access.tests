@@ -2,6 +2,8 @@ import server/access_test { Customer }
 import server/scenarios { anonymous }
 import server/two_worlds
 import ./account { joined, signed_in }
+import ./companies { add_company }
+import ./gates { add_gate }
 import ./main { play }
 import ./people { invited }
 
@@ -31,28 +33,26 @@ test "only staff can tell what a member's email address is" with scenarios {
   })
 }
 
-// List what a lower role may use after `except`, so that a route that's added later is refused too.
+// An agent's list says what they may use, so that a route that's added later is refused too.
 const only_for_supervisors = """
-  /_calls/people/* except /_calls/people/list /_calls/people/invite /_calls/people/withdraw
-  /_calls/people/set_disabled
+  /_calls/people/* /_calls/companies/* except /_calls/people/list /_calls/people/invite
+  /_calls/people/withdraw /_calls/people/set_disabled /_calls/companies/list
   """
 
-// This is called for each of two users, on one server. If the test can't make an export work, it
-// prints a line to add here, and a release waits for that.
+// This is called for each of two landowners, on one server.
 fn set_up_users(name: Str) -> Customer {
-  (user, signed_out, admin) = (joined(name), joined("old-{name}"), signed_in("admin"))
+  ((landowner, landowner_id), signed_out, office) =
+    (invited(name), joined("old-{name}"), signed_in("admin"))
   expect signed_out.post("/_calls/sign_out", "").status() == 204
   ((agent, _), (leaver, leaver_id)) =
     (invited("agent-{name}", :agent), invited("left-{name}", :agent))
+  company = add_company(office, "{name} power")
+  _ = add_gate(agent, "{name} gate", 1, landowner_id, [company])
   Customer {
-    people: [user],
-    staff: [copy admin, copy agent],  // They may see every user's data.
-    staff_only: ["/_calls/people/*", "/_calls/companies/*"],
-    refused: [
-      (signed_out, "/_calls/account/me"),
-      (copy agent, only_for_supervisors),
-      (agent, "/_calls/companies/* except /_calls/companies/list"),
-    ],
-    leavers: [(leaver, admin.new_call(Server.people.set_disabled(leaver_id, true)))],
+    people: [landowner],
+    staff: [copy office, copy agent],  // They may see every landowner's gates.
+    staff_only: ["/_calls/people/*", "/_calls/companies/*", "/_calls/gates/*"],
+    refused: [(signed_out, "/_calls/account/me"), (agent, only_for_supervisors)],
+    leavers: [(leaver, office.new_call(Server.people.set_disabled(leaver_id, true)))],
   }
 }

@@ -4,6 +4,8 @@ import server/http
 import ./account
 import ./account_mail
 import ./companies
+import ./gate_file
+import ./gates
 import ./people
 import ./register
 import ./reset
@@ -20,6 +22,8 @@ pub fn config() -> http.Config {
 pub fn add(edit router: backend.Router) {
   account.add_routes(edit router)
   companies.add_routes(edit router)
+  gate_file.add_routes(edit router)
+  gates.add_routes(edit router)
   people.add_routes(edit router)
   register.add_routes(edit router)
   reset.add_routes(edit router)

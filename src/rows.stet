@@ -14,4 +14,5 @@ pub type Milepost = Decimal(2) where 0 <= it < 10_000, "Enter a milepost from 0 
 
 pub data Company { name: Name, paint: Paint }
 
-pub data Gate { name: Name, milepost: Milepost, directions: Note }
+// `companies` has the ids of those that need to get through.
+pub data Gate { name: Name, milepost: Milepost, companies: List<Text>, directions: Note }

@@ -2,7 +2,7 @@
 // would notice if a rule were weakened or removed.
 
 fn gate_of(landowner_id: Str) -> Private<Gate> {
-  Private(landowner_id, Gate { name: "Creek", milepost: 1.5, directions: "" })
+  Private(landowner_id, Gate { name: "Creek", milepost: 1.5, companies: [], directions: "" })
 }
 
 // Ann has one gate.

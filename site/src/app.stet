@@ -5,6 +5,8 @@ import site
 import ./layout { Layout }
 import ./account_screen
 import ./companies_screen
+import ./gate_forms
+import ./gate_screen
 import ./people_screen
 import ./register_screen
 import ./reset_screens

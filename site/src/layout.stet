@@ -27,7 +27,9 @@ pub view Shell(children: view()) in Layout {
     <header>
       <a class="brand" href="/"><Icon name={icons.lock_keyhole}/>"Padlocks on the Gate"</a>
       <nav>
-        <a href="/" aria-current={current_in(["", "gates"])}><Icon name={icons.fence}/>"Gates"</a>
+        <a href="/" aria-current={current_in(["", "gates", "new-gate"])}>
+          <Icon name={icons.fence}/>"Gates"
+        </a>
         if @me.is_staff {
           <a href="/companies" aria-current={current_in(["companies"])}>
             <Icon name={icons.building_2}/>"Companies"

@@ -1,0 +1,53 @@
+// Registering a gate, and changing what's known about it.
+import calls
+import calls { Edit }
+import server/backend { Staff, Tx, User }
+import server/private_rows { Private }
+import ./access
+import ./access { VisibleGate }
+import ./rows { Gate, Milepost, Name, Note }
+import ./state { State }
+
+// `companies` has the ids of those that need to get through.
+pub data Details {
+  name: Name,
+  milepost: Milepost,
+  landowner_id: Text?,
+  companies: List<Text> = [],
+  directions: Note = "",
+}
+
+fn details_of(gate: VisibleGate) -> Details {
+  Gate { name, milepost, companies, directions, .. } = gate.saved
+  landowner_id = if gate.landowner_id.is_empty() { none } else { some(gate.landowner_id) }
+  Details { name, milepost, landowner_id, companies, directions }
+}
+
+export query details(staff: Staff, db: State, id: Text) -> Details {
+  details_of(access.gate(db, User.of_staff(staff), id))
+}
+
+export mutation add(_: Staff, edit db: State, edit tx: Tx, details: Details) -> Text {
+  id = tx.new_id()
+  save(edit db, id, details)
+  id
+}
+
+export mutation update(staff: Staff, edit db: State, id: Text, change: Edit<Details>) -> Details {
+  changed = change.over(details_of(access.gate(db, User.of_staff(staff), id)))
+  save(edit db, id, changed)
+  changed
+}
+
+fn save(edit db: State, id: Str, details: Details) {
+  Details { name, milepost, landowner_id, companies, directions } = details
+  if landowner_id is some(member_id) and not db.names.has(member_id) {
+    fail calls.invalid("That landowner no longer has an account.", field: "landowner_id")
+  }
+
+  if not companies.all(it => db.companies.has(it)) or Set.of(companies).size != companies.size {
+    fail calls.invalid("Choose companies from the list, each once.")
+  }
+
+  db.gates.put(id, Private(landowner_id else "", Gate { name, milepost, companies, directions }))
+}

@@ -1,0 +1,111 @@
+import test_tabs { css, role }
+import server/scenarios { TestClient }
+import ./account { signed_in }
+import ./companies { add_company }
+import ./main { play }
+import ./people { id_of, invited }
+import ./register
+import ./gate_file
+
+pub fn add_gate(
+  staff: TestClient,
+  name: Str,
+  milepost: Milepost,
+  landowner_id: Text?,
+  companies: List<Text> = [],
+) -> Text {
+  staff.send(Server.gates.add(Details { name, milepost, landowner_id, companies }))
+}
+
+pub fn edit_gate(staff: TestClient, id: Str, make_edit: fn(edit Details)) {
+  saved = staff.send(Server.gates.details(id))
+  var changed = copy saved
+  make_edit(edit changed)
+  _ = staff.send(Server.gates.update(id, Edit.of(saved, changed)))
+}
+
+test "an agent registers a gate, and is told of a mistake" with scenarios, test_tabs {
+  play(() => {
+    ((gus, _), (ann, ann_id)) = (invited("gus", :agent), invited("ann"))
+    power = add_company(signed_in("admin"), "Valley Power")
+    tab = gus.open_tab("/")
+    tab.click("Register a gate")
+    tab.type("Name", "Creek")
+    tab.type("Milepost", "-3")
+    tab.type("Landowner", "an")
+    tab.click(role(:option, "ann (ann@example.com)"))
+    tab.click("Valley Power")
+    tab.click("Register")
+    expect tab.is_visible("Enter a milepost from 0 to 9999.99.")
+
+    tab.type("Milepost", "12.4")
+    tab.click("Register")
+    expect tab.texts(css("hgroup p")) == ["Mile 12.40 · ann"]
+    id = ann.send(Server.register.list())[0].id
+    expect gus.send(Server.gates.details(id))
+      == Details { name: "Creek", milepost: 12.4, landowner_id: ann_id, companies: [power] }
+  })
+}
+
+test "a landowner sees only their own gates, and can't change them" with scenarios {
+  play(() => {
+    (office, (ann, ann_id), (_, bo_id)) = (signed_in("admin"), invited("ann"), invited("bo"))
+    (ridge, creek) = (add_gate(office, "Ridge", 10, ann_id), add_gate(office, "Creek", 9, ann_id))
+    others = [add_gate(office, "Orchard", 9.5, bo_id), add_gate(office, "Wash", 1, none), "made-up"]
+    expect ann.send(Server.register.list()).map(it => it.id) == [creek, ridge]
+    expect office.send(Server.register.list()).map(it => it.name)
+      == ["Wash", "Creek", "Orchard", "Ridge"]
+    for id in others {
+      expect ann.send(Server.gate_file.show(id)) fails e and e.message == "There's no such gate."
+    }
+
+    saved = office.send(Server.gates.details(ridge))
+    expect ann.send(Server.gates.add(saved)) fails e and e.kind is :forbidden
+    expect ann.send(Server.gates.update(ridge, Edit.of(saved, saved))) fails e
+      and e.kind is :forbidden
+  })
+}
+
+test "a gate that changes hands goes to its new landowner alone" with scenarios, test_tabs {
+  play(() => {
+    (office, (ann, ann_id), (bo, _)) = (signed_in("admin"), invited("ann"), invited("bo"))
+    id = add_gate(office, "Creek", 9, ann_id)
+    tab = office.open_tab("/gates/{id}")
+    tab.click("Edit details")
+    expect tab.value("Landowner") == "ann (ann@example.com)"
+    tab.type("Landowner", "bo")
+    tab.click(role(:option, "bo (bo@example.com)"))
+    tab.click("Save")
+    expect bo.send(Server.gate_file.show(id)).landowner == "bo"
+    expect ann.send(Server.gate_file.show(id)) fails e and e.kind is :not_found
+  })
+}
+
+test "an edit from a screen that's out of date is refused" with scenarios {
+  play(() => {
+    office = signed_in("admin")
+    id = add_gate(office, "Creek", 9, none)
+    stale = office.send(Server.gates.details(id))
+    edit_gate(office, id, gate => { gate.name = "Creek crossing" })
+    expect office.send(Server.gates.update(id, Edit.of(stale, Details {
+      ..stale,
+      milepost: 8,
+    }))) fails e and e.code == "changed_elsewhere"
+  })
+}
+
+test "a gate only names a landowner and companies that exist" with scenarios {
+  play(() => {
+    office = signed_in("admin")
+    power = add_company(office, "Valley Power")
+    expect add_gate(office, "Creek", 9, each("nobody", "")) fails e and e.kind is :invalid
+    expect add_gate(office, "Creek", 9, none, ["nobody"]) fails e and e.kind is :invalid
+    expect add_gate(office, "Creek", 9, none, [copy power, power]) fails e and e.kind is :invalid
+
+    office.send(Server.people.invite("ann", "ann@example.com", :landowner))
+    ann_id = id_of(office, "ann")
+    _ = add_gate(office, "Creek", 9, ann_id)
+    expect office.send(Server.people.withdraw(ann_id)) fails e
+      and e.message == "Give their gates to someone else first."
+  })
+}
