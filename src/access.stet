@@ -3,15 +3,18 @@
 import calls
 import server/backend { User }
 import server/private_rows
+import server/private_rows { Reader }
 import ./roles
-import ./rows { Gate }
+import ./rows { Gate, Record }
 import ./state { State }
 
-// A gate that the caller may see. Only `find_gate` makes one.
+// A gate that the caller may see, with the right to read the rows that belong to it. Only
+// `find_gate` makes one.
 pub check VisibleGate {
   pub readonly id: Text,
   pub readonly landowner_id: Text,
   pub readonly saved: Gate,
+  reader: Reader,
 }
 
 // This is the only way to look inside a saved gate (see main.stet).
@@ -19,12 +22,12 @@ pub fn find_gate(db: State, user: User, id: Str) -> VisibleGate? {
   // Staff see every gate, and a landowner sees their own and no others.
   claim (result is not none)
     == (db.gates.row(id) is some(row) and (user.role >= 1 or row.owner == user.id))
-  claim if result is some(found) { found.id == id }
+  claim if result is some(found) { found.id == id and found.reader.owner == id }
 
   stored = try db.gates.get(id)
   if not roles.is_staff(user.role) and stored.owner != user.id { return none }
   saved = try stored.read(private_rows.read_as(stored.owner))
-  VisibleGate { id, landowner_id: stored.owner, saved }
+  VisibleGate { id, landowner_id: stored.owner, saved, reader: private_rows.read_as(id) }
 }
 
 // Someone else's gate gets the same answer as one that doesn't exist.
@@ -38,6 +41,15 @@ pub fn gates(db: State, user: User) -> List<VisibleGate> {
   visible.sort_by(it => it.saved.milepost)
   visible
 }
+
+pub fn VisibleGate.record_count(self, db: State) -> Int { db.records.count_under(@id) }
+
+pub fn VisibleGate.record(self, db: State, number: Int) -> Record? {
+  stored = try db.records.get((@id, number))
+  stored.read(@reader)
+}
+
+pub fn VisibleGate.latest_record(self, db: State) -> Record? { @record(db, @record_count(db)) }
 
 pub fn require_supervisor(rank: Int) {
   if not roles.is_supervisor(rank) { fail calls.forbidden("Only a supervisor can do that.") }

@@ -1,11 +1,13 @@
 import server/access_test { Customer }
 import server/scenarios { anonymous }
 import server/two_worlds
+import ../share/passage { padlock }
 import ./account { joined, signed_in }
 import ./companies { add_company }
 import ./gates { add_gate }
 import ./main { play }
 import ./people { invited }
+import ./records { record_chain }
 
 // This fails if a user can see or change what's another's, or use what's only for staff. It finds
 // each export by itself, so it covers any that are added later.
@@ -47,11 +49,12 @@ fn set_up_users(name: Str) -> Customer {
   ((agent, _), (leaver, leaver_id)) =
     (invited("agent-{name}", :agent), invited("left-{name}", :agent))
   company = add_company(office, "{name} power")
-  _ = add_gate(agent, "{name} gate", 1, landowner_id, [company])
+  gate = add_gate(agent, "{name} gate", 1, landowner_id, [copy company])
+  record_chain(agent, gate, [padlock(:company(company), 0, 9)], "{name} note")
   Customer {
     people: [landowner],
     staff: [copy office, copy agent],  // They may see every landowner's gates.
-    staff_only: ["/_calls/people/*", "/_calls/companies/*", "/_calls/gates/*"],
+    staff_only: ["/_calls/people/*", "/_calls/companies/*", "/_calls/gates/*", "/_calls/records/*"],
     refused: [(signed_out, "/_calls/account/me"), (agent, only_for_supervisors)],
     leavers: [(leaver, office.new_call(Server.people.set_disabled(leaver_id, true)))],
   }

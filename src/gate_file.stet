@@ -1,17 +1,32 @@
 // All that's shown about one gate.
 import server/backend { User }
+import ../share/chain { Chain, Owner }
+import ../share/parties
+import ../share/parties { Party }
 import ./access
+import ./access { VisibleGate }
 import ./account
-import ./rows { Milepost }
+import ./rows { Milepost, Record }
 import ./state { State }
 
-// `landowner` is their name, or "" if they have no account.
+// A record of the chain, with the parties that it has to let through.
+pub data Arrangement {
+  key number: Int,
+  chain: Chain,
+  parties: List<Party>,
+  note: Text,
+  author: Text,
+  at: Moment,
+}
+
 pub data GateFile {
   key id: Text,
   name: Text,
   milepost: Milepost,
   directions: Text,
-  landowner: Text,
+  landowner: Text,  // This is "" if they have no account.
+  companies: List<Text>,
+  latest: Arrangement?,
 }
 
 export query show(user: User, db: State, id: Text) -> GateFile {
@@ -22,5 +37,31 @@ export query show(user: User, db: State, id: Text) -> GateFile {
     milepost: gate.saved.milepost,
     directions: gate.saved.directions,
     landowner: account.name_of(db, gate.landowner_id),
+    companies: gate.saved.companies,
+    latest: current_arrangement(db, gate),
   }
+}
+
+// The chain that hangs there now has to serve the companies that are listed now.
+pub fn current_arrangement(db: State, gate: VisibleGate) -> Arrangement? {
+  record = try gate.latest_record(db)
+  arrangement(db, gate, gate.record_count(db), Record { ..record, companies: gate.saved.companies })
+}
+
+fn arrangement(db: State, gate: VisibleGate, number: Int, record: Record) -> Arrangement {
+  Arrangement {
+    number,
+    chain: record.chain,
+    parties: parties.at_gate(record.companies, record.chain).map(it => party(db, gate, it)),
+    note: record.note,
+    author: account.name_of(db, record.author_id),
+    at: record.at,
+  }
+}
+
+pub fn party(db: State, gate: VisibleGate, owner: Owner) -> Party {
+  :company(id) = owner else return parties.landowner(account.name_of(db, gate.landowner_id))
+
+  company = db.companies.get(id) else panic("a company is never deleted")
+  Party { owner, name: company.name, paint: company.paint }
 }

@@ -17,8 +17,8 @@ import ./people
 import ./routes
 import ./state { database }
 
-// Only `access.find_gate` can look inside a private row.
-claim never uses private_rows.read_as except [access.find_gate]
+// Only `access.find_gate` and the rules can open a private row.
+claim never uses private_rows.read_as except [access.find_gate, state.State.rules]
 
 fn main() {
   system.private_file_modes()  // so that this machine's other users can't read what it saves

@@ -7,6 +7,7 @@ import ./companies
 import ./gate_file
 import ./gates
 import ./people
+import ./records
 import ./register
 import ./reset
 import ./state { database }
@@ -25,6 +26,7 @@ pub fn add(edit router: backend.Router) {
   gate_file.add_routes(edit router)
   gates.add_routes(edit router)
   people.add_routes(edit router)
+  records.add_routes(edit router)
   register.add_routes(edit router)
   reset.add_routes(edit router)
   backend.add_sign_out(edit router, database)

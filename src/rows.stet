@@ -1,4 +1,5 @@
 // The rows that the server saves. A form shows the message that follows each `where`.
+import ../share/chain { Chain }
 import ../share/parties { Paint }
 
 pub type UserName = Text
@@ -16,3 +17,7 @@ pub data Company { name: Name, paint: Paint }
 
 // `companies` has the ids of those that need to get through.
 pub data Gate { name: Name, milepost: Milepost, companies: List<Text>, directions: Note }
+
+// How a gate's chain hung when someone looked at it. `companies` is the gate's list at that time,
+// so that a later change to the list doesn't alter what the history says.
+pub data Record { chain: Chain, companies: List<Text>, note: Note, author_id: Text, at: Moment }

@@ -6,7 +6,7 @@ import server/saved_state
 import server/store
 import ./roles
 import ./roles { Role }
-import ./rows { Company, Gate, UserName }
+import ./rows { Company, Gate, Record, UserName }
 
 pub type State {
   // By user id. Show these to others, and not email addresses.
@@ -16,6 +16,10 @@ pub type State {
 
   // By id. Each row's owner is the gate's landowner, or "" if they have no account.
   pub gates: store.Table<Text, Private<Gate>> = store.Table(),
+
+  // By gate and number, counting from 1. Each row's owner is its gate, and not the landowner, so
+  // that the history needn't be rewritten when a gate changes hands.
+  pub records: store.Table<(Text, Int), Private<Record>> = store.Table(),
 }
 
 pub State is store.Tables
@@ -39,7 +43,7 @@ pub State is saved_state.Stored {
   // This runs after every change, and if a rule is broken, nothing is saved. Each `proved require`
   // also has the prover show that no mutation can break its rule.
   fn rules(before: State, after: State, edit tx: saved_state.Tx) {
-    State { names, companies, gates } = after
+    State { names, companies, gates, records } = after
     (is_staff, is_supervisor) = (roles.is_staff(tx.role), roles.is_supervisor(tx.role))
 
     only_own_name = names.all_changes(before.names, (member_id, _, _) => member_id == tx.user_id)
@@ -59,5 +63,26 @@ pub State is saved_state.Stored {
       gates.all_changes(before.gates, (_, _, gate) => is_staff and gate is not none)
     kept_gates = tx.keeps_rule("only staff change a gate, and nobody deletes one", staff_keep_gates)
     proved require kept_gates
+
+    history_is_fixed = records.all_old_rows(before.records, _ => false)
+    kept_history = tx.keeps_rule("a record is never changed or removed", history_is_fixed)
+    proved require kept_history
+
+    follows_latest = records.all_changes(before.records, (key, _, _) => {
+      before.gates.has(key.0) and key.1 == before.records.count_under(key.0) + 1
+    })
+
+    kept_order = tx.keeps_rule("a record comes straight after its gate's latest", follows_latest)
+    proved require kept_order
+
+    staff_add_records = records.all_changes(before.records, (_, _, _) => is_staff)
+    kept_recorders = tx.keeps_rule("only staff record a chain", staff_add_records)
+    proved require kept_recorders
+
+    is_signed = records.all_changes(before.records, (key, _, row) => {
+      row?.read(private_rows.read_as(key.0))?.author_id == tx.user_id
+    })
+
+    tx.guard_rule("a record names the person who saved it", is_signed)
   }
 }

@@ -5,11 +5,16 @@ fn gate_of(landowner_id: Str) -> Private<Gate> {
   Private(landowner_id, Gate { name: "Creek", milepost: 1.5, companies: [], directions: "" })
 }
 
-// Ann has one gate.
+fn record_by(author_id: Str, gate_id: Str = "creek") -> Private<Record> {
+  Private(gate_id, Record { chain: [], companies: [], note: "", author_id, at: Moment.epoch() })
+}
+
+// Ann has one gate, which Hal has recorded once.
 fn sample_state() -> State {
   var sample = State {}
   sample.companies.insert("power", Company { name: "Power", paint: :blue })
   sample.gates.insert("creek", gate_of("ann"))
+  sample.records.insert(("creek", 1), record_by("hal"))
   sample
 }
 
@@ -39,4 +44,24 @@ test "only staff change a gate, and nobody deletes one" {
   expect is_allowed("gus", :agent, db => db.gates.put(id, gate_of("bo")))
   expect not is_allowed(each("ann", "bo"), :landowner, db => db.gates.put(id, gate_of("bo")))
   expect not is_allowed("sue", :supervisor, db => db.gates.remove("creek"))
+}
+
+test "a record is never changed or removed" {
+  expect not is_allowed("sue", :supervisor, db => db.records.put(("creek", 1), record_by("sue")))
+  expect not is_allowed("sue", :supervisor, db => db.records.remove(("creek", 1)))
+}
+
+test "a record comes straight after its gate's latest" {
+  expect is_allowed("gus", :agent, db => db.records.put(("creek", 2), record_by("gus")))
+  expect not is_allowed(
+    "gus",
+    :agent,
+    db => db.records.put(("creek", each(0, 3)), record_by("gus")),
+  )
+  expect not is_allowed("gus", :agent, db => db.records.put(("new", 1), record_by("gus", "new")))
+}
+
+test "only staff record a chain, and only in their own name" {
+  expect not is_allowed("ann", :landowner, db => db.records.put(("creek", 2), record_by("ann")))
+  expect not is_allowed("gus", :agent, db => db.records.put(("creek", 2), record_by("hal")))
 }

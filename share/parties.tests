@@ -1,0 +1,18 @@
+import ./passage { padlock }
+
+test "a company is a party if it's listed or has a padlock, and an unknown owner never is" {
+  (power, crew, fiber) = (Owner.company("power"), Owner.company("crew"), Owner.company("fiber"))
+  padlocks = [
+    padlock(:landowner, 0, 1),
+    padlock(:unknown, 1, 2),
+    padlock(power, 2, 9),
+    padlock(fiber, 2, 3),
+    padlock(fiber, 3, 3),
+  ]
+
+  parties = at_gate(["power", "crew"], padlocks)
+  expect parties == [:landowner, power, crew, fiber]
+  expect parties.map(party => verdict(padlocks, party))
+    == [:gets_through, :gets_through, :no_padlock, :bypassed]
+  expect locked_out(["power", "crew"], padlocks) == [crew, fiber]
+}
