@@ -14,6 +14,11 @@ pub fn landowner(name: Str) -> Party {
   Party { owner: :landowner, name: if name.is_empty() { "Landowner" } else { name } }
 }
 
+pub fn named(known: [Party], owner: Owner) -> Party {
+  known.first_where(party => party.owner == owner)
+    else Party { owner: :unknown, name: "Unknown owner" }
+}
+
 // A gate's parties are its landowner, the companies listed for it, and any other company that has a
 // padlock there. Without those last, a mistake in the list could hide a bypassed padlock.
 pub fn at_gate(companies: [Text], padlocks: [Padlock]) -> List<Owner> {

@@ -3,6 +3,10 @@
 /* Pasture green, with warm grays. The build works out the page's other colors from this. */
 @palette { color: #3f6b34; gray: warm }
 
+/* The ground that a chain is drawn on. */
+:root { --yard: light-dark(#f4f1e4, #23261f) }
+
+.written { white-space: pre-line; overflow-wrap: anywhere }
 .grow { flex: 1; min-width: 0 }
 .account-link { display: flex; align-items: center; gap: 0.5rem; color: inherit; text-decoration: none }
 

@@ -1,7 +1,9 @@
-// One gate.
+// One gate, with its chain as it was last recorded.
 import icons { Icon }
+import locale
 import ../../src/account
 import ../../src/gate_file
+import ./chain_explorer { ChainExplorer }
 import ./layout { Shell }
 import ./wording
 
@@ -22,6 +24,23 @@ view GateScreen(id: Text) at "/gates/{id}" in Shell {
         </a>
       }
     </header>
-    <p>{@gate.directions}</p>
+    if @gate.latest is some(latest) {
+      <ChainExplorer padlocks={latest.chain} needed={latest.parties}/>
+    } else {
+      <p class="empty">"A land agent hasn't recorded this gate's chain yet."</p>
+    }
+    <div class="columns">
+      <section>
+        if @gate.latest is some(latest) {
+          <h2>"Last recorded"</h2>
+          <p>"{locale.moment_date(latest.at)}, by {latest.author}"</p>
+          if not latest.note.is_blank() { <blockquote class="written">{latest.note}</blockquote> }
+        }
+        if not @gate.directions.is_blank() {
+          <h2>"Directions"</h2>
+          <p class="written">{@gate.directions}</p>
+        }
+      </section>
+    </div>
   </main>
 }

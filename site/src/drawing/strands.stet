@@ -18,8 +18,8 @@ pub fn Strand.reversed(self) -> Strand {
   Strand { nodes: @nodes.reversed(), padlocks: @padlocks.reversed() }
 }
 
-// `main` runs from the post to the gate, and is in two pieces if they aren't connected. Only the ends
-// of a side strand can be part of an earlier one.
+// `main` runs from the post to the gate, and is in two pieces if they aren't connected. Only the
+// ends of a side strand can be part of an earlier one.
 pub data Strands { main: List<Strand>, side: List<Strand> }
 
 pub fn split(padlocks: [Padlock]) -> Strands {
@@ -58,7 +58,9 @@ fn Splitter.best_extension(self, strand: Strand) -> Strand {
     longer.nodes.push(next)
     longer.padlocks.push(position)
     candidate = @best_extension(longer)
-    if (@rejoins(candidate), candidate.nodes.size) > (@rejoins(best), best.nodes.size) { best = candidate }
+    if (@rejoins(candidate), candidate.nodes.size) > (@rejoins(best), best.nodes.size) {
+      best = candidate
+    }
   }
 
   best

@@ -1,0 +1,60 @@
+import test_tabs { BrowserTab, css }
+import server/scenarios
+import ./companies { add_company }
+import ./gates { edit_gate }
+import ./main { play }
+import ./valley { valley }
+
+// Each party's name, and how they fare.
+pub fn verdicts(tab: BrowserTab) -> List<Text> {
+  (names, labels) = (tab.texts(css(".key strong")), tab.texts(css(".key small")))
+  List.filled_by(names.size, i => "{names[i]}: {labels[i]}")
+}
+
+test "a gate's page shows who is bypassed, and the route that does it" with scenarios, test_tabs {
+  play(() => {
+    here = valley()
+    tab = here.ann.open_tab("/gates/{here.creek}")
+    expect verdicts(tab) == [
+      "Ann Keller: Gets through",
+      "Valley Power: Locked out: bypassed",
+      "Pipeline Crew: Gets through",
+    ]
+    expect tab.texts(css(".padlock.open .owner")) == ["Valley Power"]
+    expect tab.texts(css(".padlock.holding .owner")) == ["Ann Keller", "Pipeline Crew"]
+    expect tab.texts(css(".ring.holding text")) == ["1"]
+    expect tab.is_visible(
+      "When Valley Power takes off their padlock, the gate is still held by Ann Keller and Pipeline Crew, along the red chain."
+    )
+    expect tab.is_visible("Mar 1, 2027, by Gus Ortega") and not tab.is_visible("Edit details")
+
+    tab.click(css(".key", showing: "Ann Keller"))
+    expect tab.texts(css(".padlock.open .owner")) == ["Ann Keller"]
+    expect tab.count(css(".holding")) == 0
+    expect tab.has_text(css("figcaption"), "the chain parts and the gate opens")
+  })
+}
+
+test "a company that's added to a gate is locked out until it hangs a padlock"
+    with scenarios, test_tabs {
+  play(() => {
+    here = valley()
+    fiber = add_company(here.supervisor, "County Fiber")
+    edit_gate(here.gus, here.north, gate => gate.companies.push(fiber))
+    tab = here.gus.open_tab("/gates/{here.north}")
+    expect verdicts(tab).last() == "County Fiber: Locked out: no padlock"
+    tab.click(css(".key", showing: "County Fiber"))
+    expect tab.count(css(".padlock.holding")) == 3
+  })
+}
+
+test "someone else's gate is the same as none, and an unrecorded one has no verdicts"
+    with scenarios, test_tabs {
+  play(() => {
+    here = valley()
+    expect here.bo.open_tab("/gates/{here.creek}").is_visible("There's no such gate.")
+    tab = here.gus.open_tab("/gates/{here.ridge}")
+    expect tab.is_visible("A land agent hasn't recorded this gate's chain yet.")
+    expect verdicts(tab).is_empty()
+  })
+}
