@@ -83,7 +83,7 @@ spec fn leads_to(padlocks: [Padlock], opener: Owner?, way: [Point], end: Point) 
     and every i in 1..way.size { are_joined(padlocks, opener, way[i - 1], way[i]) }
 }
 
-spec fn are_joined(padlocks: [Padlock], opener: Owner?, a: Point, b: Point) -> Bool {
+pub spec fn are_joined(padlocks: [Padlock], opener: Owner?, a: Point, b: Point) -> Bool {
   any padlock in padlocks {
     opener != some(padlock.owner)
       and ((padlock.from == a and padlock.to == b) or (padlock.from == b and padlock.to == a))
