@@ -42,6 +42,8 @@ The brief is silent on these. Each says what the program does until the owner de
 - A chain has up to 20 padlocks. One may hang on a single link, where it joins nothing. One whose
   owner isn't known is opened by no party.
 - A chain is saved as the agent found it, even if it locks someone out.
+- An agent whose record is refused is shown the newer one. They can then start from it, or say that
+  theirs is how the chain hangs now and save that after it. The two are never merged.
 - A gate needs a visit if a party is locked out, the chain doesn't hold it shut, a report is
   unanswered, a padlock's owner isn't known, its chain has never been recorded, or its last record
   is 365 days old. The list is in that order, and then by milepost.

@@ -14,9 +14,10 @@ pub fn landowner(name: Str) -> Party {
   Party { owner: :landowner, name: if name.is_empty() { "Landowner" } else { name } }
 }
 
+pub fn unknown_owner() -> Party { Party { owner: :unknown, name: "Unknown owner" } }
+
 pub fn named(known: [Party], owner: Owner) -> Party {
-  known.first_where(party => party.owner == owner)
-    else Party { owner: :unknown, name: "Unknown owner" }
+  known.first_where(party => party.owner == owner) else unknown_owner()
 }
 
 // A gate's parties are its landowner, the companies listed for it, and any other company that has a

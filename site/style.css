@@ -5,7 +5,9 @@
 
 /* The ground that a chain is drawn on. */
 :root { --yard: light-dark(#f4f1e4, #23261f) }
+.yard { display: grid; align-items: center; overflow: hidden; border-radius: 0.5rem; background: var(--yard) }
 
+.summary { max-width: none; margin-bottom: 0 }
 .written { white-space: pre-line; overflow-wrap: anywhere }
 .grow { flex: 1; min-width: 0 }
 .account-link { display: flex; align-items: center; gap: 0.5rem; color: inherit; text-decoration: none }

@@ -8,6 +8,7 @@ import ./companies_screen
 import ./gate_forms
 import ./gate_screen
 import ./people_screen
+import ./record_screen
 import ./register_screen
 import ./reset_screens
 import ./sign_in { SignInForm }

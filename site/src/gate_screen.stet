@@ -5,6 +5,7 @@ import ../../src/account
 import ../../src/gate_file
 import ./chain_explorer { ChainExplorer }
 import ./layout { Shell }
+import ./summary { ChainAlert }
 import ./wording
 
 view GateScreen(id: Text) at "/gates/{id}" in Shell {
@@ -22,9 +23,13 @@ view GateScreen(id: Text) at "/gates/{id}" in Shell {
         <a class="button ghost" href="/gates/{id}/edit">
           <Icon name={icons.pencil}/>"Edit details"
         </a>
+        <a class="button primary" href="/gates/{id}/record">
+          <Icon name={icons.link}/>"Record the chain"
+        </a>
       }
     </header>
     if @gate.latest is some(latest) {
+      <ChainAlert padlocks={latest.chain} needed={latest.parties}/>
       <ChainExplorer padlocks={latest.chain} needed={latest.parties}/>
     } else {
       <p class="empty">"A land agent hasn't recorded this gate's chain yet."</p>

@@ -8,7 +8,7 @@ import ./plan
 import ./plan { PlacedPadlock, Plan, Spot }
 
 const column_width = 156
-const lane_height = 116
+const lane_height = 128
 
 // With an `opener`, their padlocks are drawn open, and any route that still holds is drawn in red.
 pub view ChainPicture(
@@ -36,7 +36,7 @@ pub view ChainPicture(
       is_open = opener == padlock.owner
       is_holding = not is_open and is_on_route(padlock, @bypass)
       <g class="padlock" class.open={is_open} class.holding={is_holding}>
-        for i, end in placed.leads key i { <Lead placed={placed} end={end}/> }
+        for i, end in placed.leads key i { <Lead path={lead_path(placed, end)}/> }
         <Lock
           placed={placed}
           padlock={padlock}
@@ -64,14 +64,19 @@ fn middle_x(placed: PlacedPadlock) -> Int {
   (placed.left.column + placed.right.column) * column_width / 2
 }
 
-// The length of chain from a link to one side of a padlock's shackle.
-view Lead(placed: PlacedPadlock, end: Spot) {
-  (from_x, from_y) = (end.column * column_width, end.lane * lane_height)
-  side = if end == placed.left { -1 } else { 1 }
-  (to_x, to_y) = (middle_x(placed) + 9 * side, placed.lane * lane_height)
-  bend_x = from_x - 64 * side
-  path = "M{to_x} {to_y} H{bend_x} Q{from_x - 6 * side} {to_y} {from_x} {from_y}"
+// The length of chain from one side of a padlock's shackle to a link.
+fn lead_path(placed: PlacedPadlock, end: Spot) -> Text {
+  (link_x, link_y, y) = (end.column * column_width, end.lane * lane_height, placed.lane * lane_height)
+  inward = if end == placed.left { 1 } else { -1 }
+  start = "M{middle_x(placed) - 9 * inward} {y} H{link_x + 62 * inward}"
+  if (placed.lane - end.lane).abs() <= 1 { return "{start} Q{link_x + 6 * inward} {y} {link_x} {link_y}" }
 
+  // One that crosses other lanes keeps clear of their links, or it would seem to be joined to them.
+  (clear_x, bend) = (link_x + 36 * inward, if y > link_y { 30 } else { -30 })
+  "{start} Q{clear_x} {y} {clear_x} {y - bend} V{link_y + 2 * bend} Q{clear_x} {link_y + bend} {link_x} {link_y}"
+}
+
+view Lead(path: Str) {
   // Three dashed strokes make the flat links, their holes, and the links that are seen edge on.
   <g class="lead">
     <path class="flat" d={path}/>

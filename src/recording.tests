@@ -1,0 +1,89 @@
+// Recording a chain through the page.
+import test_tabs { BrowserTab, css }
+import server/scenarios
+import server/scenarios { becomes_true, wait }
+import ../share/passage { padlock }
+import ./gate_file { verdicts }
+import ./main { play }
+import ./records { record_chain }
+import ./valley { valley }
+
+with scenarios
+
+fn summary(tab: BrowserTab) -> Text { tab.texts(css(".summary")).join("") }
+
+test "an agent records a bypass, sees it at once, and the landowner sees it too" with test_tabs {
+  play(() => {
+    here = valley()
+    (tab, farm) =
+      (here.gus.open_tab("/gates/{here.north}"), here.ann.open_tab("/gates/{here.north}"))
+    expect not farm.is_visible("Record the chain")
+    tab.click("Record the chain")
+    expect summary(tab) == "Every party can get through."
+    tab.type("Padlock 3 joins", "Post end")
+    expect summary(tab) == "Ann Keller and Valley Power are locked out."
+    tab.type("Marking on padlock 3", "PC 9")
+    tab.type("Note", "Found like this.")
+    tab.click("Save record")
+
+    expect tab.address() == "/gates/{here.north}"
+    expect becomes_true(15s, () => summary(farm) == "Ann Keller and Valley Power are locked out.")
+    expect farm.is_visible("Found like this.") and farm.is_visible("PC 9")
+  })
+}
+
+test "an agent mends a chain, changes its padlocks, and undoes that" with test_tabs {
+  play(() => {
+    here = valley()
+    tab = here.gus.open_tab("/gates/{here.creek}/record")
+    expect summary(tab) == "Valley Power is locked out."
+    tab.click("Hang in a row")
+    expect summary(tab) == "Every party can get through."
+    tab.click("Remove padlock 2")
+    expect summary(tab) == "The chain doesn't hold the gate shut, so anyone can get through."
+    tab.click("Hang in a row")
+    expect verdicts(tab)[1] == "Valley Power: Locked out: no padlock"
+    tab.click("Add a padlock")
+    expect tab.texts(css(".padlock .owner")) == ["Ann Keller", "Pipeline Crew", "Valley Power"]
+    tab.type("Owner of padlock 1", "Unknown owner")
+    expect summary(tab) == "Ann Keller is locked out."
+    tab.click("Undo")
+    expect summary(tab) == "Every party can get through."
+    tab.type("Padlock 3 is joined to", "A new link")
+    expect tab.value("Padlock 3 is joined to") == "Link 3"
+  })
+}
+
+test "a first record is saved once, whatever the network does" with test_tabs {
+  play(() => {
+    here = valley()
+    tab = here.gus.open_tab("/gates/{here.ridge}/record")
+    tab.set_network(each(:ok, :lost_request(1), :lost_reply(1), :repeat(5s)))
+    tab.click("Save record")
+    wait(45s)
+    expect tab.address() == "/gates/{here.ridge}"
+    expect tab.texts(css(".padlock .owner")) == ["Landowner", "Valley Power", "Pipeline Crew"]
+    expect here.gus.send(Server.gate_file.show(here.ridge)).latest?.number == 1
+  })
+}
+
+test "an agent whose screen is behind is refused until they've chosen what to keep" with test_tabs {
+  play(() => {
+    here = valley()
+    tab = here.gus.open_tab("/gates/{here.creek}/record")
+    tab.click("Hang in a row")
+    record_chain(here.supervisor, here.creek, [padlock(:landowner, 0, 9)], "Two were cut off.")
+    expect becomes_true(15s, () => tab.is_visible("Supervisor has saved a newer arrangement"))
+    expect tab.texts(css(".newer .owner")) == ["Ann Keller"]
+
+    tab.click("Save record")
+    expect tab.is_visible("Supervisor has saved a newer arrangement, so yours wasn't saved.")
+    expect here.ann.send(Server.gate_file.show(here.creek)).latest?.chain.size == 1
+
+    (choice, count) = each(("Start from theirs", 1), ("Mine is how it hangs now", 3))
+    tab.click(choice)
+    tab.click("Save record")
+    saved = here.ann.send(Server.gate_file.show(here.creek)).latest else never
+    expect (saved.number, saved.author, saved.chain.size) == (4, "Gus Ortega", count)
+  })
+}
