@@ -52,6 +52,10 @@ pub fn verdict(padlocks: [Padlock], party: Owner) -> Verdict {
   if padlocks.any(padlock => padlock.owner == party) { :bypassed } else { :no_padlock }
 }
 
+pub fn first_bypassed(padlocks: [Padlock], needed: [Party]) -> Party? {
+  needed.first_where(party => verdict(padlocks, party.owner) is :bypassed)
+}
+
 pub fn locked_out(companies: [Text], padlocks: [Padlock]) -> List<Owner> {
   claim every party: Owner {
     result.has(party)

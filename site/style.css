@@ -5,7 +5,6 @@
 
 /* The ground that a chain is drawn on. */
 :root { --yard: light-dark(#f4f1e4, #23261f) }
-.yard { display: grid; align-items: center; overflow: hidden; border-radius: 0.5rem; background: var(--yard) }
 
 .summary { max-width: none; margin-bottom: 0 }
 .written { white-space: pre-line; overflow-wrap: anywhere }

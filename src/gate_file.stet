@@ -48,7 +48,7 @@ pub fn current_arrangement(db: State, gate: VisibleGate) -> Arrangement? {
   arrangement(db, gate, gate.record_count(db), Record { ..record, companies: gate.saved.companies })
 }
 
-fn arrangement(db: State, gate: VisibleGate, number: Int, record: Record) -> Arrangement {
+pub fn arrangement(db: State, gate: VisibleGate, number: Int, record: Record) -> Arrangement {
   Arrangement {
     number,
     chain: record.chain,

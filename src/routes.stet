@@ -6,6 +6,7 @@ import ./account_mail
 import ./companies
 import ./gate_file
 import ./gates
+import ./history
 import ./people
 import ./records
 import ./register
@@ -25,6 +26,7 @@ pub fn add(edit router: backend.Router) {
   companies.add_routes(edit router)
   gate_file.add_routes(edit router)
   gates.add_routes(edit router)
+  history.add_routes(edit router)
   people.add_routes(edit router)
   records.add_routes(edit router)
   register.add_routes(edit router)

@@ -7,6 +7,7 @@ import ./account_screen
 import ./companies_screen
 import ./gate_forms
 import ./gate_screen
+import ./history_screen
 import ./people_screen
 import ./record_screen
 import ./register_screen

@@ -15,7 +15,7 @@ type Choice = first_bypassed | nobody | party(Owner)
 pub view ChainExplorer(padlocks: [Padlock], needed: [Party], is_numbered: Bool = false) {
   var choice = Choice.first_bypassed
   live tried: Party? = match @choice {
-    :first_bypassed => needed.first_where(it => parties.verdict(padlocks, it.owner) is :bypassed)
+    :first_bypassed => parties.first_bypassed(padlocks, needed)
     :nobody => none
     :party(owner) => needed.first_where(it => it.owner == owner)
   }

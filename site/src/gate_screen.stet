@@ -40,6 +40,9 @@ view GateScreen(id: Text) at "/gates/{id}" in Shell {
           <h2>"Last recorded"</h2>
           <p>"{locale.moment_date(latest.at)}, by {latest.author}"</p>
           if not latest.note.is_blank() { <blockquote class="written">{latest.note}</blockquote> }
+          if latest.number > 1 {
+            <p><a href="/gates/{id}/history">"See all {latest.number} records"</a></p>
+          }
         }
         if not @gate.directions.is_blank() {
           <h2>"Directions"</h2>

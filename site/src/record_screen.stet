@@ -11,7 +11,7 @@ import ../../src/companies
 import ../../src/gate_file { Arrangement, GateFile }
 import ../../src/records
 import ./chain_explorer { ChainExplorer }
-import ./drawing/picture { ChainPicture }
+import ./drawing/picture { Thumbnail }
 import ./layout { Shell }
 import ./padlock_fields { PadlockFields }
 import ./summary { ChainAlert }
@@ -158,7 +158,7 @@ view PadlockList(padlocks: Chain, owners: [Party], on.change: Chain) {
 view NewerArrangement(latest: Arrangement, on.use_theirs, on.keep_mine) {
   <div class="newer card stack" role="alert">
     <strong>"{latest.author} has saved a newer arrangement"</strong>
-    <div class="yard"><ChainPicture padlocks={latest.chain} known={latest.parties}/></div>
+    <Thumbnail padlocks={latest.chain} needed={latest.parties}/>
     if not latest.note.is_blank() { <blockquote class="written">{latest.note}</blockquote> }
     <p>"Compare it with yours before you save. Theirs stays in the history either way."</p>
     <div class="row tools">

@@ -52,6 +52,17 @@ pub view ChainPicture(
   </svg>
 }
 
+// A picture for a list, which shows the first bypass if there is one.
+pub view Thumbnail(padlocks: [Padlock], needed: [Party]) {
+  <div class="yard">
+    <ChainPicture
+      padlocks={padlocks}
+      known={needed}
+      opener={parties.first_bypassed(padlocks, needed)?.owner}
+    />
+  </div>
+}
+
 pub fn is_on_route(padlock: Padlock, route: [Point]) -> Bool {
   for i in 1..route.size {
     if padlock.joins(route[i - 1], route[i]) { return true }
@@ -66,10 +77,13 @@ fn middle_x(placed: PlacedPadlock) -> Int {
 
 // The length of chain from one side of a padlock's shackle to a link.
 fn lead_path(placed: PlacedPadlock, end: Spot) -> Text {
-  (link_x, link_y, y) = (end.column * column_width, end.lane * lane_height, placed.lane * lane_height)
+  (link_x, link_y, y) =
+    (end.column * column_width, end.lane * lane_height, placed.lane * lane_height)
   inward = if end == placed.left { 1 } else { -1 }
   start = "M{middle_x(placed) - 9 * inward} {y} H{link_x + 62 * inward}"
-  if (placed.lane - end.lane).abs() <= 1 { return "{start} Q{link_x + 6 * inward} {y} {link_x} {link_y}" }
+  if (placed.lane - end.lane).abs() <= 1 {
+    return "{start} Q{link_x + 6 * inward} {y} {link_x} {link_y}"
+  }
 
   // One that crosses other lanes keeps clear of their links, or it would seem to be joined to them.
   (clear_x, bend) = (link_x + 36 * inward, if y > link_y { 30 } else { -30 })

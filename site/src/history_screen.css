@@ -1,0 +1,8 @@
+.history { display: grid; gap: 0.75rem; padding: 0; list-style: none }
+.history > li { display: grid; gap: 1rem }
+.stack { --gap: 0.5rem; align-content: start }
+.row:empty { display: none }
+
+@media (min-width: 50rem) {
+  .history > li { grid-template-columns: minmax(0, 1fr) minmax(0, 1.2fr) }
+}

@@ -1,0 +1,56 @@
+import test_tabs { css }
+import server/scenarios
+import ../share/passage { padlock }
+import ./gates { edit_gate }
+import ./main { play }
+import ./records { record_chain }
+import ./valley { valley }
+
+with scenarios
+
+test "the history says which record locked someone out, and which let them back in" with test_tabs {
+  play(() => {
+    here = valley()
+    office = here.supervisor.open_tab("/gates/{here.creek}/record")
+    office.click("Save record")
+    office.click("Record the chain")
+    office.click("Hang in a row")
+    office.click("Save record")
+
+    tab = here.ann.open_tab("/gates/{here.creek}")
+    tab.click("See all 4 records")
+    expect tab.texts(css(".history h2"))
+      == ["4. Chain changed", "3. Checked, with no change", "2. Chain changed", "1. First recorded"]
+    expect tab.texts(css("li:nth-child(1) .badge")) == ["Let Valley Power back in"]
+    expect tab.texts(css("li:nth-child(3) .badge")) == ["Locked out Valley Power"]
+    expect tab.count(css(".badge")) == 2
+    (sound, bypassed) = ("Every party can get through.", "Valley Power is locked out.")
+    expect tab.texts(css(".outcome")) == [sound, bypassed, bypassed, sound]
+    expect here.bo.send(Server.history.page(here.creek, none)) fails e and e.kind is :not_found
+  })
+}
+
+test "a company that leaves a gate stays in its history, and isn't said to be let in" {
+  play(() => {
+    here = valley()
+    record_chain(here.gus, here.ridge, [padlock(:landowner, 0, 9)])
+    edit_gate(here.gus, here.ridge, gate => gate.companies.clear())
+    record_chain(here.gus, here.ridge, [padlock(:landowner, 0, 9)])
+    entries = here.gus.send(Server.history.page(here.ridge, none)).entries
+    expect entries[1].locked_out == ["Valley Power", "Pipeline Crew"]
+    expect entries[0].locked_out.is_empty() and entries[0].let_back_in.is_empty()
+  })
+}
+
+test "the second page starts where the first one ends" {
+  play(() => {
+    here = valley()
+    for _ in 0..11 { record_chain(here.gus, here.north, []) }
+    first =
+      here.ann.send(Server.history.page(here.north, each(none, some(12), some(Int.max_value()))))
+    expect first.entries.map(it => it.arrangement.number) == [12, 11, 10, 9, 8, 7, 6, 5, 4, 3]
+    second = here.ann.send(Server.history.page(here.north, first.older))
+    expect second.entries.map(it => it.arrangement.number) == [2, 1] and second.older is none
+    expect here.ann.send(Server.history.page(here.north, Int.min_value())).entries.is_empty()
+  })
+}
