@@ -5,7 +5,7 @@ import server/backend { User }
 import server/private_rows
 import server/private_rows { Reader }
 import ./roles
-import ./rows { Gate, Record }
+import ./rows { Gate, Record, Report }
 import ./state { State }
 
 // A gate that the caller may see, with the right to read the rows that belong to it. Only
@@ -50,6 +50,20 @@ pub fn VisibleGate.record(self, db: State, number: Int) -> Record? {
 }
 
 pub fn VisibleGate.latest_record(self, db: State) -> Record? { @record(db, @record_count(db)) }
+
+// By number.
+pub fn VisibleGate.reports(self, db: State) -> Map<Int, Report> {
+  var reports = Map<Int, Report>()
+  for row in db.reports.all().under(@id) {
+    if row.value().read(@reader) is some(report) { reports[row.key().1] = report }
+  }
+
+  reports
+}
+
+pub fn VisibleGate.open_reports(self, db: State) -> List<Report> {
+  @reports(db).values().filter(report => report.answer is none)
+}
 
 pub fn require_supervisor(rank: Int) {
   if not roles.is_supervisor(rank) { fail calls.forbidden("Only a supervisor can do that.") }

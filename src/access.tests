@@ -8,6 +8,7 @@ import ./gates { add_gate }
 import ./main { play }
 import ./people { invited }
 import ./records { record_chain }
+import ./reports
 
 // This fails if a user can see or change what's another's, or use what's only for staff. It finds
 // each export by itself, so it covers any that are added later.
@@ -51,10 +52,14 @@ fn set_up_users(name: Str) -> Customer {
   company = add_company(office, "{name} power")
   gate = add_gate(agent, "{name} gate", 1, landowner_id, [copy company])
   record_chain(agent, gate, [padlock(:company(company), 0, 9)], "{name} note")
+  landowner.send(Server.reports.add(gate, "{name} trouble"))
   Customer {
     people: [landowner],
     staff: [copy office, copy agent],  // They may see every landowner's gates.
-    staff_only: ["/_calls/people/*", "/_calls/companies/*", "/_calls/gates/*", "/_calls/records/*"],
+    staff_only: [
+      "/_calls/people/*", "/_calls/companies/*", "/_calls/gates/*", "/_calls/records/*",
+      "/_calls/reports/answer",
+    ],
     refused: [(signed_out, "/_calls/account/me"), (agent, only_for_supervisors)],
     leavers: [(leaver, office.new_call(Server.people.set_disabled(leaver_id, true)))],
   }

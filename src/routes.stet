@@ -10,6 +10,7 @@ import ./history
 import ./people
 import ./records
 import ./register
+import ./reports
 import ./reset
 import ./state { database }
 
@@ -30,6 +31,7 @@ pub fn add(edit router: backend.Router) {
   people.add_routes(edit router)
   records.add_routes(edit router)
   register.add_routes(edit router)
+  reports.add_routes(edit router)
   reset.add_routes(edit router)
   backend.add_sign_out(edit router, database)
   router.background(() => account_mail.send_codes(database))

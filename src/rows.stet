@@ -10,6 +10,10 @@ pub type Name = Text
 
 pub type Note = Text where it.char_count() <= 1_000, "Keep this to 1,000 characters."
 
+pub type Message = Text
+  where not it.is_blank() and it.char_count() <= 1_000,
+    "Write something, in up to 1,000 characters."
+
 // How far along the pipeline a gate is.
 pub type Milepost = Decimal(2) where 0 <= it < 10_000, "Enter a milepost from 0 to 9999.99."
 
@@ -21,3 +25,8 @@ pub data Gate { name: Name, milepost: Milepost, companies: List<Text>, direction
 // How a gate's chain hung when someone looked at it. `companies` is the gate's list at that time,
 // so that a later change to the list doesn't alter what the history says.
 pub data Record { chain: Chain, companies: List<Text>, note: Note, author_id: Text, at: Moment }
+
+pub data Signed { text: Message, author_id: Text, at: Moment }
+
+// A report of trouble is open until it has an answer.
+pub data Report { message: Signed, answer: Signed? = none }

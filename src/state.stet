@@ -6,7 +6,7 @@ import server/saved_state
 import server/store
 import ./roles
 import ./roles { Role }
-import ./rows { Company, Gate, Record, UserName }
+import ./rows { Company, Gate, Record, Report, UserName }
 
 pub type State {
   // By user id. Show these to others, and not email addresses.
@@ -20,6 +20,7 @@ pub type State {
   // By gate and number, counting from 1. Each row's owner is its gate, and not the landowner, so
   // that the history needn't be rewritten when a gate changes hands.
   pub records: store.Table<(Text, Int), Private<Record>> = store.Table(),
+  pub reports: store.Table<(Text, Int), Private<Report>> = store.Table(),
 }
 
 pub State is store.Tables
@@ -43,7 +44,7 @@ pub State is saved_state.Stored {
   // This runs after every change, and if a rule is broken, nothing is saved. Each `proved require`
   // also has the prover show that no mutation can break its rule.
   fn rules(before: State, after: State, edit tx: saved_state.Tx) {
-    State { names, companies, gates, records } = after
+    State { names, companies, gates, records, reports } = after
     (is_staff, is_supervisor) = (roles.is_staff(tx.role), roles.is_supervisor(tx.role))
 
     only_own_name = names.all_changes(before.names, (member_id, _, _) => member_id == tx.user_id)
@@ -84,5 +85,35 @@ pub State is saved_state.Stored {
     })
 
     tx.guard_rule("a record names the person who saved it", is_signed)
+
+    reports_are_genuine = reports.all_changes(before.reports, (key, old_row, new_row) => {
+      reader = private_rows.read_as(key.0)
+      (some(gate), some(report)) = (gates.get(key.0), new_row?.read(reader)) else return false
+      is_allowed_report(old_row?.read(reader), report, gate.owner, tx)
+    })
+
+    tx.guard_rule(
+      "reports and answers come from those they name, and stay as written",
+      reports_are_genuine,
+    )
   }
+}
+
+// The landowner or the staff may add a report, and all that can then happen is that the staff
+// answer it.
+fn is_allowed_report(
+  earlier: Report?,
+  report: Report,
+  landowner_id: Str,
+  tx: saved_state.Tx,
+) -> Bool {
+  is_staff = roles.is_staff(tx.role)
+  if earlier is some(open) {
+    return is_staff
+      and open == Report { message: report.message }
+      and report.answer?.author_id == tx.user_id
+  }
+
+  is_landowner = not landowner_id.is_empty() and landowner_id == tx.user_id
+  (is_staff or is_landowner) and report.message.author_id == tx.user_id and report.answer is none
 }

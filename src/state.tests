@@ -1,5 +1,6 @@
 // These tests break each rule in `State.rules` on purpose. The mutations never do, so nothing else
 // would notice if a rule were weakened or removed.
+import ./rows { Signed }
 
 fn gate_of(landowner_id: Str) -> Private<Gate> {
   Private(landowner_id, Gate { name: "Creek", milepost: 1.5, companies: [], directions: "" })
@@ -9,12 +10,24 @@ fn record_by(author_id: Str, gate_id: Str = "creek") -> Private<Record> {
   Private(gate_id, Record { chain: [], companies: [], note: "", author_id, at: Moment.epoch() })
 }
 
-// Ann has one gate, which Hal has recorded once.
+fn signed_by(author_id: Str) -> Signed { Signed { text: "Hello", author_id, at: Moment.epoch() } }
+
+fn report_by(author_id: Str, answered_by: Str? = none) -> Private<Report> {
+  Private("creek", Report {
+    message: signed_by(author_id),
+    answer: answered_by.map(it => signed_by(it)),
+  })
+}
+
+// Ann has one gate, which Hal has recorded once. Her first report is answered, and her second
+// isn't.
 fn sample_state() -> State {
   var sample = State {}
   sample.companies.insert("power", Company { name: "Power", paint: :blue })
   sample.gates.insert("creek", gate_of("ann"))
   sample.records.insert(("creek", 1), record_by("hal"))
+  sample.reports.insert(("creek", 1), report_by("ann", answered_by: "hal"))
+  sample.reports.insert(("creek", 2), report_by("ann"))
   sample
 }
 
@@ -64,4 +77,29 @@ test "a record comes straight after its gate's latest" {
 test "only staff record a chain, and only in their own name" {
   expect not is_allowed("ann", :landowner, db => db.records.put(("creek", 2), record_by("ann")))
   expect not is_allowed("gus", :agent, db => db.records.put(("creek", 2), record_by("hal")))
+}
+
+test "only a gate's landowner or the staff report trouble, and only in their own name" {
+  expect is_allowed("ann", :landowner, db => db.reports.put(("creek", 3), report_by("ann")))
+  expect is_allowed("gus", :agent, db => db.reports.put(("creek", 3), report_by("gus")))
+  expect not is_allowed("bo", :landowner, db => db.reports.put(("creek", 3), report_by("bo")))
+  expect not is_allowed("gus", :agent, db => db.reports.put(("creek", 3), report_by("ann")))
+  expect not is_allowed(
+    "ann",
+    :landowner,
+    db => db.reports.put(("creek", 3), report_by("ann", "gus")),
+  )
+}
+
+test "only the staff answer a report, and nothing else about it changes" {
+  expect is_allowed("gus", :agent, db => db.reports.put(("creek", 2), report_by("ann", "gus")))
+  expect not is_allowed(
+    "ann",
+    :landowner,
+    db => db.reports.put(("creek", 2), report_by("ann", "ann")),
+  )
+  expect not is_allowed("gus", :agent, db => db.reports.put(("creek", 2), report_by("ann", "hal")))
+  expect not is_allowed("gus", :agent, db => db.reports.put(("creek", 2), report_by("gus", "gus")))
+  expect not is_allowed("gus", :agent, db => db.reports.put(("creek", 1), report_by("ann", "gus")))
+  expect not is_allowed("sue", :supervisor, db => db.reports.remove(("creek", 2)))
 }

@@ -3,13 +3,16 @@ import icons { Icon }
 import locale
 import ../../src/account
 import ../../src/gate_file
+import ../../src/reports
 import ./chain_explorer { ChainExplorer }
+import ./gate_reports { GateReports }
 import ./layout { Shell }
 import ./summary { ChainAlert }
 import ./wording
 
 view GateScreen(id: Text) at "/gates/{id}" in Shell {
   live gate = await Server.gate_file.show(id)
+  live listed = await Server.reports.list(id)
   live me = await Server.account.me()
 
   <title>{@gate.name}</title>
@@ -49,6 +52,7 @@ view GateScreen(id: Text) at "/gates/{id}" in Shell {
           <p class="written">{@gate.directions}</p>
         }
       </section>
+      <section><GateReports id={id} listed={@listed} may_answer={@me.is_staff}/></section>
     </div>
   </main>
 }

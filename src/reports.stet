@@ -1,0 +1,57 @@
+// Reports of trouble at a gate. The register only knows what was last recorded, and it's usually
+// the landowner who first finds that the chain has been rehung since.
+import calls
+import server/backend { Staff, Tx, User }
+import server/private_rows { Private }
+import ./access
+import ./account
+import ./rows { Message, Report, Signed }
+import ./state { State }
+
+const max_open_reports = 10
+
+pub data ShownMessage { text: Text, author: Text, at: Moment }
+pub data ShownReport { key number: Int, message: ShownMessage, answer: ShownMessage? }
+
+// Those that are still open come first, and then the newest.
+export query list(user: User, db: State, id: Text) -> List<ShownReport> {
+  var listed = List<ShownReport>()
+  for number, report in access.gate(db, user, id).reports(db) {
+    answer = report.answer.map(it => shown(db, it))
+    listed.push(ShownReport { number, message: shown(db, report.message), answer })
+  }
+
+  listed.sorted_by(report => (report.answer is not none, -report.number))
+}
+
+fn shown(db: State, signed: Signed) -> ShownMessage {
+  ShownMessage { text: signed.text, author: account.name_of(db, signed.author_id), at: signed.at }
+}
+
+export mutation add(user: User, edit db: State, edit tx: Tx, id: Text, text: Message) {
+  gate = access.gate(db, user, id)
+  if gate.open_reports(db).size >= max_open_reports {
+    fail calls.invalid("This gate already has {max_open_reports} reports waiting for an answer.")
+  }
+
+  report = Report { message: Signed { text, author_id: tx.user_id, at: tx.now } }
+  db.reports.insert((id, db.reports.count_under(id) + 1), Private(id, report))
+}
+
+export mutation answer(
+  staff: Staff,
+  edit db: State,
+  edit tx: Tx,
+  id: Text,
+  number: Int,
+  text: Message,
+) {
+  reports = access.gate(db, User.of_staff(staff), id).reports(db)
+  report = reports.get(number) else fail calls.not_found("There's no such report.")
+  if report.answer is some(earlier) {
+    fail calls.invalid("{account.name_of(db, earlier.author_id)} has already answered this report.")
+  }
+
+  answer = Signed { text, author_id: tx.user_id, at: tx.now }
+  db.reports.put((id, number), Private(id, Report { ..report, answer }))
+}
