@@ -6,7 +6,8 @@
 /* The ground that a chain is drawn on. */
 :root { --yard: light-dark(#f4f1e4, #23261f) }
 
-.summary { max-width: none; margin-bottom: 0 }
+.summary { max-width: none }
+blockquote { padding-inline-start: 0.75rem; border-inline-start: 3px solid var(--border) }
 .written { white-space: pre-line; overflow-wrap: anywhere }
 .grow { flex: 1; min-width: 0 }
 .account-link { display: flex; align-items: center; gap: 0.5rem; color: inherit; text-decoration: none }

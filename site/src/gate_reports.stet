@@ -4,22 +4,6 @@ import ../../src/reports { ShownMessage, ShownReport }
 
 pub view GateReports(id: Text, listed: [ShownReport], may_answer: Bool) {
   <h2>"Reports"</h2>
-  <form
-    on.submit={
-      await Server.reports.add(id, form)
-      form.reset()
-    }
-  >
-    <label>
-      "Is something wrong at this gate?"
-      <textarea
-        name="text"
-        required
-        placeholder="Such as a key that no longer opens it, or a cut chain"
-      ></textarea>
-    </label>
-    <footer><button>"Report trouble"</button></footer>
-  </form>
   for report in listed {
     <article class="report card">
       <MessageText message={report.message}/>
@@ -42,6 +26,22 @@ pub view GateReports(id: Text, listed: [ShownReport], may_answer: Bool) {
       }
     </article>
   }
+  <form
+    on.submit={
+      await Server.reports.add(id, form)
+      form.reset()
+    }
+  >
+    <label>
+      "Is something wrong at this gate?"
+      <textarea
+        name="text"
+        required
+        placeholder="Such as a key that no longer opens it, or a cut chain"
+      ></textarea>
+    </label>
+    <div class="row"><button>"Report trouble"</button></div>
+  </form>
 }
 
 view MessageText(message: ShownMessage) {

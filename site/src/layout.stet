@@ -3,6 +3,7 @@ import avatar { Avatar }
 import icons { Icon }
 import router
 import widgets/toasts
+import widgets/tooltips
 import ../../src/account
 import ./sign_in { SignInAgain }
 
@@ -48,7 +49,7 @@ pub view Shell(children: view()) in Layout {
         <button
           class="ghost icon"
           aria-label="Sign out"
-          title="Sign out"
+          data-tip="Sign out"
           on.click={Server.sign_out("/")}
         >
           <Icon name={icons.log_out}/>
@@ -57,6 +58,7 @@ pub view Shell(children: view()) in Layout {
     </header>
     children()
     <toasts.ToastList/>
+    <tooltips.Tooltips/>
   </div>
 }
 

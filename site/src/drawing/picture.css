@@ -1,5 +1,5 @@
 .chain-picture { display: block; width: 100%; margin-inline: auto; overflow: visible; print-color-adjust: exact }
-.yard { display: grid; align-items: end; overflow: hidden; border-radius: 0.5rem; background: var(--yard) }
+.yard { display: grid; align-items: start; overflow: hidden; border-radius: 0.5rem; background: var(--yard) }
 
 path { fill: none; stroke-linecap: round }
 text { fill: var(--foreground); font-size: 14px; text-anchor: middle }

@@ -134,7 +134,7 @@ view Ring(point: Point, spot: Spot, is_holding: Bool) {
 // The wooden post on the left, and the near end of the steel gate on the right. They run on
 // past the picture's edges, to fill whatever frame it's in.
 view Fence(top: Int, bottom: Int, gate_x: Int) {
-  ground = bottom + 120
+  ground = bottom + 4 * lane_height
 
   <g class="fence">
     for y in top + 56..ground by 40 key y {

@@ -1,0 +1,51 @@
+// Why a gate needs a visit.
+import ./chain { Padlock }
+import ./parties
+import ./passage
+
+// The most urgent comes first.
+pub table Reason  | label: Str {
+  locked_out      | "Locks someone out"
+  standing_open   | "Not held shut"
+  reported        | "Trouble reported"
+  unknown_padlock | "Unknown padlock"
+  never_recorded  | "Never recorded"
+  overdue         | "Not seen for a year"
+}
+
+const time_between_checks = 24h * 365
+
+// A chain as it was last recorded, and how long ago that was.
+pub data Sighting { padlocks: List<Padlock>, age: Duration }
+
+pub data Facts { companies: List<Text>, latest: Sighting?, has_open_report: Bool }
+
+pub fn to_visit(facts: Facts) -> List<Reason> {
+  // A gate is said to lock someone out exactly when it does.
+  claim result.has(:locked_out)
+    == (facts.latest is some(seen)
+      and any party in parties.at_gate(facts.companies, seen.padlocks) {
+        passage.is_connected(seen.padlocks, some(party))
+      })
+
+  // No gate is left off the list while it's unrecorded, stands open or has a report waiting.
+  claim if result.is_empty() {
+    facts.latest is some(seen)
+      and passage.is_connected(seen.padlocks, none)
+      and not facts.has_open_report
+  }
+
+  Reason.all.filter(reason => applies(reason, facts))
+}
+
+fn applies(reason: Reason, facts: Facts) -> Bool {
+  if reason is :reported { return facts.has_open_report }
+  seen = facts.latest else return reason is :never_recorded
+  match reason {
+    :locked_out => not parties.locked_out(facts.companies, seen.padlocks).is_empty()
+    :standing_open => not passage.holds_shut(seen.padlocks)
+    :unknown_padlock => seen.padlocks.any(padlock => padlock.owner is :unknown)
+    :overdue => seen.age >= time_between_checks
+    :reported | :never_recorded => false
+  }
+}

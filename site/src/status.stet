@@ -1,0 +1,28 @@
+// How a gate's condition is shown in a list.
+import locale
+import ../../share/reasons { Reason }
+import ../../src/register { ListedGate }
+
+pub table tone(reason: Reason?) -> Literal {
+  some(:locked_out) or some(:standing_open) => "danger"
+  some(_)                                   => "warning"
+  none                                      => "success"
+}
+
+// The gate's most urgent reason for a visit, if it has one.
+pub fn headline(gate: ListedGate) -> Text { gate.reasons.first()?.label else "In order" }
+
+pub view StatusBadges(gate: ListedGate) {
+  <span class="badges">
+    for reason in gate.reasons {
+      <span class="badge {tone(reason)}">
+        if reason is :locked_out {
+          "Locks out {locale.list(gate.locked_out)}"
+        } else {
+          {reason.label}
+        }
+      </span>
+    }
+    if gate.reasons.is_empty() { <span class="badge success">{headline(gate)}</span> }
+  </span>
+}
