@@ -6,7 +6,7 @@
 /* The ground that a chain is drawn on. */
 :root { --yard: light-dark(#f4f1e4, #23261f) }
 
-.summary { max-width: none }
+.summary, .notice { max-width: none }
 blockquote { padding-inline-start: 0.75rem; border-inline-start: 3px solid var(--border) }
 .written { white-space: pre-line; overflow-wrap: anywhere }
 .grow { flex: 1; min-width: 0 }

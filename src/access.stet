@@ -65,6 +65,11 @@ pub fn VisibleGate.open_reports(self, db: State) -> List<Report> {
   @reports(db).values().filter(report => report.answer is none)
 }
 
+// A supervisor's list of visits covers every gate, and an agent's those that are booked for them.
+pub fn is_on_their_round(db: State, user: User, gate_id: Str) -> Bool {
+  roles.is_supervisor(user.role) or db.visits.get(gate_id)?.agent_id == user.id
+}
+
 pub fn require_supervisor(rank: Int) {
   if not roles.is_supervisor(rank) { fail calls.forbidden("Only a supervisor can do that.") }
 }

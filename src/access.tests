@@ -9,6 +9,7 @@ import ./main { play }
 import ./people { invited }
 import ./records { record_chain }
 import ./reports
+import ./visits { book_visit }
 
 // This fails if a user can see or change what's another's, or use what's only for staff. It finds
 // each export by itself, so it covers any that are added later.
@@ -38,8 +39,9 @@ test "only staff can tell what a member's email address is" with scenarios {
 
 // An agent's list says what they may use, so that a route that's added later is refused too.
 const only_for_supervisors = """
-  /_calls/people/* /_calls/companies/* except /_calls/people/list /_calls/people/invite
-  /_calls/people/withdraw /_calls/people/set_disabled /_calls/companies/list
+  /_calls/people/* /_calls/companies/* /_calls/visits/* except /_calls/people/list
+  /_calls/people/invite /_calls/people/withdraw /_calls/people/set_disabled /_calls/companies/list
+  /_calls/visits/list
   """
 
 // This is called for each of two landowners, on one server.
@@ -47,18 +49,19 @@ fn set_up_users(name: Str) -> Customer {
   ((landowner, landowner_id), signed_out, office) =
     (invited(name), joined("old-{name}"), signed_in("admin"))
   expect signed_out.post("/_calls/sign_out", "").status() == 204
-  ((agent, _), (leaver, leaver_id)) =
+  ((agent, agent_id), (leaver, leaver_id)) =
     (invited("agent-{name}", :agent), invited("left-{name}", :agent))
   company = add_company(office, "{name} power")
   gate = add_gate(agent, "{name} gate", 1, landowner_id, [copy company])
   record_chain(agent, gate, [padlock(:company(company), 0, 9)], "{name} note")
   landowner.send(Server.reports.add(gate, "{name} trouble"))
+  book_visit(office, gate, agent_id)
   Customer {
     people: [landowner],
     staff: [copy office, copy agent],  // They may see every landowner's gates.
     staff_only: [
       "/_calls/people/*", "/_calls/companies/*", "/_calls/gates/*", "/_calls/records/*",
-      "/_calls/reports/answer",
+      "/_calls/reports/answer", "/_calls/visits/*",
     ],
     refused: [(signed_out, "/_calls/account/me"), (agent, only_for_supervisors)],
     leavers: [(leaver, office.new_call(Server.people.set_disabled(leaver_id, true)))],

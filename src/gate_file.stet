@@ -8,6 +8,7 @@ import ./access { VisibleGate }
 import ./account
 import ./rows { Milepost, Record }
 import ./state { State }
+import ./visits { Booking, booking_at }
 
 // A record of the chain, with the parties that it has to let through.
 pub data Arrangement {
@@ -27,6 +28,7 @@ pub data GateFile {
   landowner: Text,  // This is "" if they have no account.
   companies: List<Text>,
   latest: Arrangement?,
+  booking: Booking?,
 }
 
 export query show(user: User, db: State, id: Text) -> GateFile {
@@ -39,6 +41,7 @@ export query show(user: User, db: State, id: Text) -> GateFile {
     landowner: account.name_of(db, gate.landowner_id),
     companies: gate.saved.companies,
     latest: current_arrangement(db, gate),
+    booking: booking_at(db, id),
   }
 }
 

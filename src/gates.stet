@@ -1,12 +1,13 @@
 // Registering a gate, and changing what's known about it.
 import calls
 import calls { Edit }
-import server/backend { Staff, Tx, User }
+import server/backend { Now, Staff, Tx, User }
 import server/private_rows { Private }
 import ./access
 import ./access { VisibleGate }
 import ./rows { Gate, Milepost, Name, Note }
 import ./state { State }
+import ./visits
 
 // `companies` has the ids of those that need to get through.
 pub data Details {
@@ -33,9 +34,16 @@ export mutation add(_: Staff, edit db: State, edit tx: Tx, details: Details) -> 
   id
 }
 
-export mutation update(staff: Staff, edit db: State, id: Text, change: Edit<Details>) -> Details {
+export mutation update(
+  staff: Staff,
+  edit db: State,
+  now: Now,
+  id: Text,
+  change: Edit<Details>,
+) -> Details {
   changed = change.over(details_of(access.gate(db, User.of_staff(staff), id)))
   save(edit db, id, changed)
+  visits.end_if_done(edit db, staff, id, now)
   changed
 }
 

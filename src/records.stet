@@ -7,6 +7,7 @@ import ./access
 import ./account
 import ./rows { Note, Record }
 import ./state { State }
+import ./visits
 
 // `follows` is the number of the record that the agent began from, or 0 if there was none.
 export mutation save(
@@ -42,6 +43,8 @@ export mutation save(
       "{author else "Someone"} has saved a newer arrangement, so yours wasn't saved."
     ).with_code("newer_arrangement")
   }
+
+  visits.end_if_done(edit db, staff, id, tx.now)
 }
 
 // Adds a record after the one numbered `follows`, unless that's no longer the gate's latest.

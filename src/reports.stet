@@ -7,6 +7,7 @@ import ./access
 import ./account
 import ./rows { Message, Report, Signed }
 import ./state { State }
+import ./visits
 
 const max_open_reports = 10
 
@@ -54,4 +55,5 @@ export mutation answer(
 
   answer = Signed { text, author_id: tx.user_id, at: tx.now }
   db.reports.put((id, number), Private(id, Report { ..report, answer }))
+  visits.end_if_done(edit db, staff, id, tx.now)
 }

@@ -1,4 +1,5 @@
 // The rows that the server saves. A form shows the message that follows each `where`.
+import time
 import ../share/chain { Chain }
 import ../share/parties { Paint }
 
@@ -30,3 +31,5 @@ pub data Signed { text: Message, author_id: Text, at: Moment }
 
 // A report of trouble is open until it has an answer.
 pub data Report { message: Signed, answer: Signed? = none }
+
+pub data Visit { agent_id: Text, due: time.Date }

@@ -6,7 +6,7 @@ import server/saved_state
 import server/store
 import ./roles
 import ./roles { Role }
-import ./rows { Company, Gate, Record, Report, UserName }
+import ./rows { Company, Gate, Record, Report, UserName, Visit }
 
 pub type State {
   // By user id. Show these to others, and not email addresses.
@@ -21,6 +21,8 @@ pub type State {
   // that the history needn't be rewritten when a gate changes hands.
   pub records: store.Table<(Text, Int), Private<Record>> = store.Table(),
   pub reports: store.Table<(Text, Int), Private<Report>> = store.Table(),
+
+  pub visits: store.Table<Text, Visit> = store.Table(),  // by gate
 }
 
 pub State is store.Tables
@@ -44,7 +46,7 @@ pub State is saved_state.Stored {
   // This runs after every change, and if a rule is broken, nothing is saved. Each `proved require`
   // also has the prover show that no mutation can break its rule.
   fn rules(before: State, after: State, edit tx: saved_state.Tx) {
-    State { names, companies, gates, records, reports } = after
+    State { names, companies, gates, records, reports, visits } = after
     (is_staff, is_supervisor) = (roles.is_staff(tx.role), roles.is_supervisor(tx.role))
 
     only_own_name = names.all_changes(before.names, (member_id, _, _) => member_id == tx.user_id)
@@ -85,6 +87,14 @@ pub State is saved_state.Stored {
     })
 
     tx.guard_rule("a record names the person who saved it", is_signed)
+
+    // An agent ends a visit by putting its gate right.
+    supervisors_book = visits.all_changes(
+      before.visits,
+      (_, _, visit) => is_supervisor or (is_staff and visit is none),
+    )
+    kept_bookings = tx.keeps_rule("only a supervisor books a visit", supervisors_book)
+    proved require kept_bookings
 
     reports_are_genuine = reports.all_changes(before.reports, (key, old_row, new_row) => {
       reader = private_rows.read_as(key.0)

@@ -1,5 +1,6 @@
 // These tests break each rule in `State.rules` on purpose. The mutations never do, so nothing else
 // would notice if a rule were weakened or removed.
+import time
 import ./rows { Signed }
 
 fn gate_of(landowner_id: Str) -> Private<Gate> {
@@ -9,6 +10,8 @@ fn gate_of(landowner_id: Str) -> Private<Gate> {
 fn record_by(author_id: Str, gate_id: Str = "creek") -> Private<Record> {
   Private(gate_id, Record { chain: [], companies: [], note: "", author_id, at: Moment.epoch() })
 }
+
+fn visit_by(agent_id: Str) -> Visit { Visit { agent_id, due: time.date(Moment.epoch()) } }
 
 fn signed_by(author_id: Str) -> Signed { Signed { text: "Hello", author_id, at: Moment.epoch() } }
 
@@ -28,6 +31,7 @@ fn sample_state() -> State {
   sample.records.insert(("creek", 1), record_by("hal"))
   sample.reports.insert(("creek", 1), report_by("ann", answered_by: "hal"))
   sample.reports.insert(("creek", 2), report_by("ann"))
+  sample.visits.insert("creek", visit_by("hal"))
   sample
 }
 
@@ -102,4 +106,11 @@ test "only the staff answer a report, and nothing else about it changes" {
   expect not is_allowed("gus", :agent, db => db.reports.put(("creek", 2), report_by("gus", "gus")))
   expect not is_allowed("gus", :agent, db => db.reports.put(("creek", 1), report_by("ann", "gus")))
   expect not is_allowed("sue", :supervisor, db => db.reports.remove(("creek", 2)))
+}
+
+test "only a supervisor books a visit" {
+  expect is_allowed("sue", :supervisor, db => db.visits.put("creek", visit_by("gus")))
+  expect not is_allowed("gus", :agent, db => db.visits.put(each("creek", "new"), visit_by("gus")))
+  expect is_allowed("gus", :agent, db => db.visits.remove("creek"))
+  expect not is_allowed("ann", :landowner, db => db.visits.remove("creek"))
 }

@@ -31,6 +31,12 @@ view GateScreen(id: Text) at "/gates/{id}" in Shell {
         </a>
       }
     </header>
+    if @gate.booking is some(booking) {
+      <p class="alert notice">
+        <Icon name={icons.calendar_check}/>
+        <span>"{booking.agent} is due to visit by {locale.date(booking.due)}."</span>
+      </p>
+    }
     if @gate.latest is some(latest) {
       <ChainAlert padlocks={latest.chain} needed={latest.parties}/>
       <ChainExplorer padlocks={latest.chain} needed={latest.parties}/>

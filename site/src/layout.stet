@@ -33,6 +33,9 @@ pub view Shell(children: view()) in Layout {
           <Icon name={icons.fence}/>"Gates"
         </a>
         if @me.is_staff {
+          <a href="/visits" aria-current={current_in(["visits"])}>
+            <Icon name={icons.clipboard_list}/>"Visits"
+          </a>
           <a href="/companies" aria-current={current_in(["companies"])}>
             <Icon name={icons.building_2}/>"Companies"
           </a>
