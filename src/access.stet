@@ -35,6 +35,12 @@ pub fn gate(db: State, user: User, id: Str) -> VisibleGate {
   find_gate(db, user, id) else fail calls.not_found("There's no such gate.")
 }
 
+pub fn gate_in_use(db: State, user: User, id: Str) -> VisibleGate {
+  found = gate(db, user, id)
+  if found.saved.is_retired { fail calls.invalid("This gate has been retired.") }
+  found
+}
+
 // Every gate that the caller may see, in order along the pipeline.
 pub fn gates(db: State, user: User) -> List<VisibleGate> {
   var visible = db.gates.all().keys().filter_map(id => find_gate(db, user, id))

@@ -39,7 +39,8 @@ test "only staff can tell what a member's email address is" with scenarios {
 
 // An agent's list says what they may use, so that a route that's added later is refused too.
 const only_for_supervisors = """
-  /_calls/people/* /_calls/companies/* /_calls/visits/* except /_calls/people/list
+  /_calls/people/* /_calls/companies/* /_calls/visits/* /_calls/gates/set_retired
+  except /_calls/people/list
   /_calls/people/invite /_calls/people/withdraw /_calls/people/set_disabled /_calls/companies/list
   /_calls/visits/list
   """

@@ -29,6 +29,7 @@ pub data GateFile {
   companies: List<Text>,
   latest: Arrangement?,
   booking: Booking?,
+  is_retired: Bool,
 }
 
 export query show(user: User, db: State, id: Text) -> GateFile {
@@ -42,6 +43,7 @@ export query show(user: User, db: State, id: Text) -> GateFile {
     companies: gate.saved.companies,
     latest: current_arrangement(db, gate),
     booking: booking_at(db, id),
+    is_retired: gate.saved.is_retired,
   }
 }
 

@@ -30,7 +30,7 @@ export query details(staff: Staff, db: State, id: Text) -> Details {
 
 export mutation add(_: Staff, edit db: State, edit tx: Tx, details: Details) -> Text {
   id = tx.new_id()
-  save(edit db, id, details)
+  save(edit db, id, details, false)
   id
 }
 
@@ -41,13 +41,22 @@ export mutation update(
   id: Text,
   change: Edit<Details>,
 ) -> Details {
-  changed = change.over(details_of(access.gate(db, User.of_staff(staff), id)))
-  save(edit db, id, changed)
+  gate = access.gate(db, User.of_staff(staff), id)
+  changed = change.over(details_of(gate))
+  save(edit db, id, changed, gate.saved.is_retired)
   visits.end_if_done(edit db, staff, id, now)
   changed
 }
 
-fn save(edit db: State, id: Str, details: Details) {
+// For a gate that has been taken out, or was registered by mistake.
+export mutation set_retired(staff: Staff, edit db: State, now: Now, id: Text, is_retired: Bool) {
+  access.require_supervisor(staff.role)
+  gate = access.gate(db, User.of_staff(staff), id)
+  db.gates.put(id, Private(gate.landowner_id, Gate { ..gate.saved, is_retired }))
+  visits.end_if_done(edit db, staff, id, now)
+}
+
+fn save(edit db: State, id: Str, details: Details, is_retired: Bool) {
   Details { name, milepost, landowner_id, companies, directions } = details
   if landowner_id is some(member_id) and not db.names.has(member_id) {
     fail calls.invalid("That landowner no longer has an account.", field: "landowner_id")
@@ -57,5 +66,6 @@ fn save(edit db: State, id: Str, details: Details) {
     fail calls.invalid("Choose companies from the list, each once.")
   }
 
-  db.gates.put(id, Private(landowner_id else "", Gate { name, milepost, companies, directions }))
+  gate = Gate { name, milepost, companies, directions, is_retired }
+  db.gates.put(id, Private(landowner_id else "", gate))
 }

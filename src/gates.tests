@@ -4,6 +4,10 @@ import ./account { signed_in }
 import ./companies { add_company }
 import ./main { play }
 import ./people { id_of, invited }
+import ./records { record_chain }
+import ./reports
+import ./valley { valley }
+import ./visits { book_visit, names_on_list }
 import ./register
 import ./gate_file
 
@@ -107,5 +111,33 @@ test "a gate only names a landowner and companies that exist" with scenarios {
     _ = add_gate(office, "Creek", 9, ann_id)
     expect office.send(Server.people.withdraw(ann_id)) fails e
       and e.message == "Give their gates to someone else first."
+  })
+}
+
+test "a retired gate needs no visit and takes no records, until it's back in use"
+    with scenarios, test_tabs {
+  play(() => {
+    here = valley()
+    book_visit(here.supervisor, here.creek, here.gus_id)
+    expect not here.gus.open_tab("/gates/{here.creek}").is_visible("Retire")
+    expect here.gus.send(Server.gates.set_retired(here.creek, true)) fails e
+      and e.kind is :forbidden
+    tab = here.supervisor.open_tab("/gates/{here.creek}")
+    tab.click("Retire")
+    tab.click("Retire gate")
+    edit_gate(here.gus, here.creek, gate => { gate.name = "Old crossing" })
+
+    expect not tab.is_visible("Record the chain") and not tab.is_visible("Report trouble")
+    expect record_chain(here.gus, here.creek, []) fails e
+      and e.message == "This gate has been retired."
+    expect here.ann.send(Server.reports.add(here.creek, "Hello")) fails e and e.kind is :invalid
+    expect names_on_list(here.supervisor) == ["Orchard lane", "Dry wash", "Ridge road"]
+    register_tab = here.gus.open_tab("/")
+    expect register_tab.texts(css(".stats dd")) == ["4", "1", "3", "1"]
+    expect register_tab.texts(css("tbody .badge"))[1] == "Retired"
+
+    tab.click("Put back in use")
+    expect names_on_list(here.supervisor)[0] == "Old crossing"
+      and names_on_list(here.gus).is_empty()
   })
 }

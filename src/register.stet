@@ -18,6 +18,7 @@ pub data ListedGate {
   reasons: List<Reason>,
   locked_out: List<Text>,  // their names
   recorded_at: Moment?,
+  is_retired: Bool,
 }
 
 export query list(user: User, db: State, now: Now) -> List<ListedGate> {
@@ -35,10 +36,12 @@ pub fn listed(db: State, gate: VisibleGate, now: Moment) -> ListedGate {
     reasons: reasons_to_visit(db, gate, now),
     locked_out: locked_out.map(owner => party(db, gate, owner).name),
     recorded_at: latest?.at,
+    is_retired: gate.saved.is_retired,
   }
 }
 
 pub fn reasons_to_visit(db: State, gate: VisibleGate, now: Moment) -> List<Reason> {
+  if gate.saved.is_retired { return [] }
   reasons.to_visit(Facts {
     companies: gate.saved.companies,
     latest: gate.latest_record(db)

@@ -30,7 +30,7 @@ fn shown(db: State, signed: Signed) -> ShownMessage {
 }
 
 export mutation add(user: User, edit db: State, edit tx: Tx, id: Text, text: Message) {
-  gate = access.gate(db, user, id)
+  gate = access.gate_in_use(db, user, id)
   if gate.open_reports(db).size >= max_open_reports {
     fail calls.invalid("This gate already has {max_open_reports} reports waiting for an answer.")
   }

@@ -21,7 +21,13 @@ pub type Milepost = Decimal(2) where 0 <= it < 10_000, "Enter a milepost from 0 
 pub data Company { name: Name, paint: Paint }
 
 // `companies` has the ids of those that need to get through.
-pub data Gate { name: Name, milepost: Milepost, companies: List<Text>, directions: Note }
+pub data Gate {
+  name: Name,
+  milepost: Milepost,
+  companies: List<Text>,
+  directions: Note,
+  is_retired: Bool = false,
+}
 
 // How a gate's chain hung when someone looked at it. `companies` is the gate's list at that time,
 // so that a later change to the list doesn't alter what the history says.

@@ -67,6 +67,16 @@ pub State is saved_state.Stored {
     kept_gates = tx.keeps_rule("only staff change a gate, and nobody deletes one", staff_keep_gates)
     proved require kept_gates
 
+    keeps_retirement = gates.all_changes(before.gates, (_, old_row, new_row) => {
+      retired = [old_row, new_row].map(row => {
+        row is some(stored) and stored.read(private_rows.read_as(stored.owner))?.is_retired == true
+      })
+
+      retired[0] == retired[1]
+    })
+
+    tx.guard_rule("only a supervisor retires a gate", keeps_retirement or is_supervisor)
+
     history_is_fixed = records.all_old_rows(before.records, _ => false)
     kept_history = tx.keeps_rule("a record is never changed or removed", history_is_fixed)
     proved require kept_history

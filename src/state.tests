@@ -3,8 +3,14 @@
 import time
 import ./rows { Signed }
 
-fn gate_of(landowner_id: Str) -> Private<Gate> {
-  Private(landowner_id, Gate { name: "Creek", milepost: 1.5, companies: [], directions: "" })
+fn gate_of(landowner_id: Str, is_retired: Bool = false) -> Private<Gate> {
+  Private(landowner_id, Gate {
+    name: "Creek",
+    milepost: 1.5,
+    companies: [],
+    directions: "",
+    is_retired,
+  })
 }
 
 fn record_by(author_id: Str, gate_id: Str = "creek") -> Private<Record> {
@@ -61,6 +67,12 @@ test "only staff change a gate, and nobody deletes one" {
   expect is_allowed("gus", :agent, db => db.gates.put(id, gate_of("bo")))
   expect not is_allowed(each("ann", "bo"), :landowner, db => db.gates.put(id, gate_of("bo")))
   expect not is_allowed("sue", :supervisor, db => db.gates.remove("creek"))
+}
+
+test "only a supervisor retires a gate" {
+  retired = gate_of("ann", is_retired: true)
+  expect is_allowed("sue", :supervisor, db => db.gates.put("creek", retired))
+  expect not is_allowed("gus", :agent, db => db.gates.put(each("creek", "new"), retired))
 }
 
 test "a record is never changed or removed" {

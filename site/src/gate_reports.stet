@@ -2,7 +2,7 @@
 import locale
 import ../../src/reports { ShownMessage, ShownReport }
 
-pub view GateReports(id: Text, listed: [ShownReport], may_answer: Bool) {
+pub view GateReports(id: Text, listed: [ShownReport], may_report: Bool, may_answer: Bool) {
   <h2>"Reports"</h2>
   for report in listed {
     <article class="report card">
@@ -26,6 +26,10 @@ pub view GateReports(id: Text, listed: [ShownReport], may_answer: Bool) {
       }
     </article>
   }
+  if may_report { <ReportForm id={id}/> }
+}
+
+view ReportForm(id: Text) {
   <form
     on.submit={
       await Server.reports.add(id, form)

@@ -1,8 +1,11 @@
 // One gate, with its chain as it was last recorded.
 import icons { Icon }
 import locale
+import widgets/dialog
 import ../../src/account
-import ../../src/gate_file
+import ../../src/account { Me }
+import ../../src/gate_file { Arrangement, GateFile }
+import ../../src/gates
 import ../../src/reports
 import ./chain_explorer { ChainExplorer }
 import ./gate_reports { GateReports }
@@ -22,43 +25,80 @@ view GateScreen(id: Text) at "/gates/{id}" in Shell {
         <h1>{@gate.name}</h1>
         <p>{wording.place(@gate.milepost, @gate.landowner)}</p>
       </hgroup>
-      if @me.is_staff {
-        <a class="button ghost" href="/gates/{id}/edit">
-          <Icon name={icons.pencil}/>"Edit details"
-        </a>
-        <a class="button primary" href="/gates/{id}/record">
-          <Icon name={icons.link}/>"Record the chain"
-        </a>
-      }
+      if @me.is_staff { <GateButtons gate={@gate} me={@me}/> }
     </header>
-    if @gate.booking is some(booking) {
-      <p class="alert notice">
-        <Icon name={icons.calendar_check}/>
-        <span>"{booking.agent} is due to visit by {locale.date(booking.due)}."</span>
-      </p>
-    }
+    <Notices gate={@gate}/>
     if @gate.latest is some(latest) {
-      <ChainAlert padlocks={latest.chain} needed={latest.parties}/>
       <ChainExplorer padlocks={latest.chain} needed={latest.parties}/>
     } else {
       <p class="empty">"A land agent hasn't recorded this gate's chain yet."</p>
     }
     <div class="columns">
       <section>
-        if @gate.latest is some(latest) {
-          <h2>"Last recorded"</h2>
-          <p>"{locale.moment_date(latest.at)}, by {latest.author}"</p>
-          if not latest.note.is_blank() { <blockquote class="written">{latest.note}</blockquote> }
-          if latest.number > 1 {
-            <p><a href="/gates/{id}/history">"See all {latest.number} records"</a></p>
-          }
-        }
-        if not @gate.directions.is_blank() {
-          <h2>"Directions"</h2>
+        if @gate.latest is some(latest) { <LastRecord id={id} latest={latest}/> }
+        <h2>"Directions"</h2>
+        if @gate.directions.is_blank() {
+          <p class="muted">"None have been written."</p>
+        } else {
           <p class="written">{@gate.directions}</p>
         }
       </section>
-      <section><GateReports id={id} listed={@listed} may_answer={@me.is_staff}/></section>
+      <section>
+        <GateReports
+          id={id}
+          listed={@listed}
+          may_report={not @gate.is_retired}
+          may_answer={@me.is_staff}
+        />
+      </section>
     </div>
   </main>
+}
+
+view GateButtons(gate: GateFile, me: Me) {
+  action retire() {
+    skip if running
+
+    detail = "It keeps its history, but will no longer be listed for visits. You can put it back in use later."
+    if await dialog.confirm("Retire {gate.name}?", detail: detail, accept: "Retire gate") {
+      await Server.gates.set_retired(gate.id, true)
+    }
+  }
+
+  if me.is_supervisor and gate.is_retired {
+    <button on.click={await Server.gates.set_retired(gate.id, false)}>"Put back in use"</button>
+  } else if me.is_supervisor {
+    <button class="ghost" on.click={retire()}><Icon name={icons.archive}/>"Retire"</button>
+  }
+  <a class="button ghost" href="/gates/{gate.id}/edit"><Icon name={icons.pencil}/>"Edit details"</a>
+  if not gate.is_retired {
+    <a class="button primary" href="/gates/{gate.id}/record">
+      <Icon name={icons.link}/>"Record the chain"
+    </a>
+  }
+}
+
+view Notices(gate: GateFile) {
+  if gate.is_retired {
+    <p class="alert notice">
+      <Icon name={icons.archive}/><span>"This gate has been retired."</span>
+    </p>
+  } else if gate.latest is some(latest) {
+    <ChainAlert padlocks={latest.chain} needed={latest.parties}/>
+  }
+  if gate.booking is some(booking) {
+    <p class="alert notice">
+      <Icon name={icons.calendar_check}/>
+      <span>"{booking.agent} is due to visit by {locale.date(booking.due)}."</span>
+    </p>
+  }
+}
+
+view LastRecord(id: Str, latest: Arrangement) {
+  <h2>"Last recorded"</h2>
+  <p>"{locale.moment_date(latest.at)}, by {latest.author}"</p>
+  if not latest.note.is_blank() { <blockquote class="written">{latest.note}</blockquote> }
+  if latest.number > 1 {
+    <p><a href="/gates/{id}/history">"See all {latest.number} records"</a></p>
+  }
 }

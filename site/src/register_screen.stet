@@ -20,6 +20,7 @@ view RegisterScreen(
   edit page_size: Int = 25,
 ) at "/" in Shell {
   live gates = await Server.register.list()
+  live in_use = @gates.filter(gate => not gate.is_retired)
   live me = await Server.account.me()
 
   <title>"Gates"</title>
@@ -32,8 +33,8 @@ view RegisterScreen(
       if @gates.is_empty() {
         <GettingStarted/>
       } else {
-        <Totals gates={@gates}/>
-        <PipelineStrip gates={@gates}/>
+        <Totals gates={@in_use}/>
+        <PipelineStrip gates={@in_use}/>
         <GateTable
           gates={@gates}
           query={Query {

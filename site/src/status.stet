@@ -10,7 +10,9 @@ pub table tone(reason: Reason?) -> Literal {
 }
 
 // The gate's most urgent reason for a visit, if it has one.
-pub fn headline(gate: ListedGate) -> Text { gate.reasons.first()?.label else "In order" }
+pub fn headline(gate: ListedGate) -> Text {
+  if gate.is_retired { "Retired" } else { gate.reasons.first()?.label else "In order" }
+}
 
 pub view StatusBadges(gate: ListedGate) {
   <span class="badges">
@@ -23,6 +25,8 @@ pub view StatusBadges(gate: ListedGate) {
         }
       </span>
     }
-    if gate.reasons.is_empty() { <span class="badge success">{headline(gate)}</span> }
+    if gate.reasons.is_empty() {
+      <span class="badge" class.success={not gate.is_retired}>{headline(gate)}</span>
+    }
   </span>
 }
