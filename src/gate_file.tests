@@ -58,3 +58,19 @@ test "someone else's gate is the same as none, and an unrecorded one has no verd
     expect verdicts(tab).is_empty()
   })
 }
+
+test "a faulty gate shows how it should hang, with any padlock that it lacks"
+    with scenarios, test_tabs {
+  play(() => {
+    here = valley()
+    expect not here.ann.open_tab("/gates/{here.north}").is_visible("How it should hang")
+    fiber = add_company(here.supervisor, "County Fiber")
+    edit_gate(here.gus, here.creek, gate => gate.companies.push(fiber))
+    tab = here.ann.open_tab("/gates/{here.creek}")
+    expect tab.has_text(css(".remedy"), "It also needs one from County Fiber.")
+    expect tab.texts(css(".yard .owner"))
+      == ["Ann Keller", "Valley Power", "Pipeline Crew", "County Fiber"]
+    expect tab.texts(css(".yard .ring text")) == ["1", "2", "3"]
+      and tab.count(css(".yard .holding")) == 0
+  })
+}

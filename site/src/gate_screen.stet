@@ -10,6 +10,7 @@ import ../../src/reports
 import ./chain_explorer { ChainExplorer }
 import ./gate_reports { GateReports }
 import ./layout { Shell }
+import ./remedy { Remedy }
 import ./summary { ChainAlert }
 import ./wording
 
@@ -35,7 +36,10 @@ view GateScreen(id: Text) at "/gates/{id}" in Shell {
     }
     <div class="columns">
       <section>
-        if @gate.latest is some(latest) { <LastRecord id={id} latest={latest}/> }
+        if @gate.latest is some(latest) {
+          if not @gate.is_retired { <Remedy padlocks={latest.chain} needed={latest.parties}/> }
+          <LastRecord id={id} latest={latest}/>
+        }
         <h2>"Directions"</h2>
         if @gate.directions.is_blank() {
           <p class="muted">"None have been written."</p>
