@@ -32,10 +32,10 @@ The brief is silent on these. Each says what the program does until the owner de
 | See the list of visits | | Those booked for them | All |
 | Book visits, retire gates, edit companies | | | Yes |
 | Invite and disable people | | Landowners | Anyone else |
-| Give roles | | | Yes |
+| Give roles, rename people | | | Yes |
 
 ## Other rules
-- Nobody joins without an invitation.
+- Nobody joins without an invitation. An invitation can't be withdrawn while its person has gates.
 - A gate's parties are its landowner, the companies listed for it, and any other company that has a
   padlock on its chain. Companies have no accounts.
 - A gate can be registered before its landowner has an account.

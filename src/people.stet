@@ -5,11 +5,11 @@
 // Nothing here sets a password or an address, since whoever can do that can sign in as anyone, and
 // read what's private to them. People choose their own passwords, by a link that's mailed to them.
 import calls
+import calls { Edit }
 import server/backend { After, Staff, Tx }
 import server/members
 import server/password_reset
 import ./access
-import ./account
 import ./account { UserName }
 import ./account_mail
 import ./roles
@@ -31,7 +31,7 @@ pub fn add_first_admin() {
 
 pub data Person {
   key id: Text,
-  name: Text,
+  name: UserName,
   email: Text,
   role: Role,
   is_invited: Bool,
@@ -42,7 +42,7 @@ pub data Person {
 export query list(staff: Staff) -> List<Person> {
   database.members().list().items.map(member => Person {
     id: member.id,
-    name: account.name_of(database.state(), member.id),
+    name: database.state().names.get(member.id) else "Unnamed",
     email: member.name,
     role: roles.with_rank(member.role),
     is_invited: member.invited,
@@ -81,6 +81,14 @@ export mutation withdraw(staff: Staff, edit db: State, edit tx: Tx, id: Text) {
 
   db.names.remove(id)
   visits.cancel_all_for(edit db, id)
+}
+
+// People don't rename themselves, since their name is what signs their records and reports.
+export mutation rename(staff: Staff, edit db: State, id: Text, name: Edit<UserName>) -> UserName {
+  access.require_supervisor(staff.role)
+  changed = name.over(db.names.get(id) else fail calls.not_found("They no longer have an account."))
+  db.names.put(id, changed)
+  changed
 }
 
 export mutation set_role(staff: Staff, edit db: State, edit tx: Tx, id: Text, role: Role) {

@@ -1,4 +1,4 @@
-import test_tabs { open_tab }
+import test_tabs { css }
 import server/scenarios { TestClient, anonymous, checkpoint }
 import ./account { mailed_code, signed_in }
 import ./main { play }
@@ -21,19 +21,22 @@ pub fn id_of(staff: TestClient, name: Str) -> Text {
 
 test "a supervisor invites an agent, demotes them, and disables them" with scenarios, test_tabs {
   play(() => {
-    (office, since) = (signed_in("admin").open_tab("/account"), checkpoint())
+    (office, since) = (signed_in("admin").open_tab("/"), checkpoint())
     office.click("People")
+    office.click("Invite someone")
     office.type("Their name", "ann")
     office.type("Their email", "ann@example.com")
-    office.type("Their role", "agent")
+    office.type("Their role", "Land agent")
     office.click("Invite")
     anonymous().send(Server.reset.set_password(mailed_code("ann", since), "a-password"))
 
     ann = signed_in("ann")
     expect ann.send(Server.people.list()).size == 2
-    office.click("Make ann@example.com landowner")
+    office.click("Change ann@example.com")
+    office.click("Make landowner")
     expect ann.send(Server.people.list()) fails e and e.kind is :forbidden
-    office.click("Disable ann@example.com")
+    office.click("Change ann@example.com")
+    office.click("Disable")
     expect ann.send(Server.people.list()) fails e and e.kind is :signed_out
   })
 }
@@ -55,5 +58,19 @@ test "a supervisor can disable another, even the first, but not themselves" with
     ann.send(Server.people.set_disabled(id_of(ann, "admin"), true))
     expect first.send(Server.people.list()) fails e and e.kind is :signed_out
     expect ann.send(Server.people.set_disabled(ann_id, true)) fails e and e.kind is :forbidden
+  })
+}
+
+test "a supervisor renames someone, and an agent can't" with scenarios, test_tabs {
+  play(() => {
+    (gus, gus_id) = invited("gus", :agent)
+    office = signed_in("admin").open_tab("/people")
+    office.click("Change admin@example.com")
+    office.click("Rename")
+    office.type("Their name", "Sue Adeyemi")
+    office.click("Save")
+    expect office.texts(css("tbody tr > :first-child")) == ["gus", "Sue Adeyemi"]
+    expect gus.send(Server.people.rename(gus_id, Edit.of("gus", "hal"))) fails e
+      and e.kind is :forbidden
   })
 }

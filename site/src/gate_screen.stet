@@ -37,7 +37,9 @@ view GateScreen(id: Text) at "/gates/{id}" in Shell {
     <div class="columns">
       <section>
         if @gate.latest is some(latest) {
-          if not @gate.is_retired { <Remedy padlocks={latest.chain} needed={latest.parties}/> }
+          if not @gate.is_retired {
+            <Remedy padlocks={latest.chain} needed={latest.parties}/>
+          }
           <LastRecord id={id} latest={latest}/>
         }
         <h2>"Directions"</h2>

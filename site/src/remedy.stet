@@ -8,13 +8,16 @@ import ./summary { summarize }
 
 pub view Remedy(padlocks: Chain, needed: [Party]) {
   if summarize(padlocks, needed).is_sound { return }
+
   missing = needed.filter(party => not padlocks.any(padlock => padlock.owner == party.owner))
   mended = row_with(padlocks, missing.map(party => party.owner)) else return
 
   <h2>"How it should hang"</h2>
   <p class="remedy">
     "Hang the padlocks one after another, so that opening any of them parts the chain."
-    if not missing.is_empty() { " It also needs one from {locale.list(missing.map(it => it.name))}." }
+    if not missing.is_empty() {
+      " It also needs one from {locale.list(missing.map(it => it.name))}."
+    }
   </p>
   <Thumbnail padlocks={mended} needed={needed}/>
 }
