@@ -12,8 +12,8 @@ import ./people_screen
 import ./record_screen
 import ./register_screen
 import ./reset_screens
-import ./sign_in { SignInForm }
 import ./visits_screen
+import ./welcome { Welcome }
 
 // The page's settings, which an ordinary app leaves as they are.
 const config = site.Config {}
@@ -22,12 +22,12 @@ const config = site.Config {}
 // refused.
 view ErrorPage(error: CallError) at else in Layout {
   // If a session has just ended, the layout is already offering a sign-in.
-  <main class="flow narrow">
-    if error.kind is :signed_out and not Server.session_ended {
-      <SignInForm/>
-    } else {
+  if error.kind is :signed_out and not Server.session_ended {
+    <Welcome/>
+  } else {
+    <main class="flow narrow">
       <h1>{error.message}</h1>
       <a href="/">"Go to the gates"</a>
-    }
-  </main>
+    </main>
+  }
 }
