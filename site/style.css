@@ -9,6 +9,7 @@
 .summary, .notice { max-width: none }
 blockquote { padding-inline-start: 0.75rem; border-inline-start: 3px solid var(--border) }
 .written { white-space: pre-line; overflow-wrap: anywhere }
+.narrow > form.card { max-width: none }
 .grow { flex: 1; min-width: 0 }
 .account-link { display: flex; align-items: center; gap: 0.5rem; color: inherit; text-decoration: none }
 

@@ -23,6 +23,7 @@ test "an agent records a bypass, sees it at once, and the landowner sees it too"
     tab.type("Padlock 3 joins", "Post end")
     expect summary(tab) == "Ann Keller and Valley Power are locked out."
     tab.type("Marking on padlock 3", "PC 9")
+    tab.press_in("Marking on padlock 3", "enter")
     tab.type("Note", "Found like this.")
     tab.click("Save record")
 

@@ -74,7 +74,7 @@ view GateFields(
 ) {
   var search = ""
   live matches = everyone
-    .filter(person => not person.is_disabled)
+    .filter(person => person.role is :landowner and not person.is_disabled)
     .map(option_for)
     .filter(option => text_search.contains(option.label, @search))
 
@@ -88,7 +88,7 @@ view GateFields(
       placeholder="12.40"
     />
   </div>
-  <div>
+  <div class="landowner">
     <label for="landowner">"Landowner"</label>
     <combobox.SelectField
       id="landowner"

@@ -53,6 +53,8 @@ pub view PadlockFields(
         maxlength="20"
         value={Text(padlock.marking)}
         on.change={set_marking(value)}
+        // Enter would save the record, which can't be taken back.
+        on.keydown.enter={event.prevent_default()}
       />
     </div>
     <div class="pair">

@@ -38,3 +38,9 @@ text { fill: var(--foreground); font-size: 14px; text-anchor: middle }
 @media (prefers-reduced-motion: reduce) {
   .lead, .lock, .shackle { transition: none }
 }
+
+/* The picture shrinks to fit a phone, so its smallest words are drawn larger there. */
+@media (max-width: 40rem) {
+  .owner, .ring text, .initials { font-size: 18px }
+  .marking, .fence text { font-size: 16px }
+}

@@ -108,7 +108,7 @@ view Lock(placed: PlacedPadlock, padlock: Padlock, party: Party, is_numbered: Bo
       <text class="initials" y="37">{initials_of(party)}</text>
     </g>
     <text class="owner" y="72">{shortened(party.name)}</text>
-    <text class="marking" y="88">{padlock.marking}</text>
+    <text class="marking" y="90">{padlock.marking}</text>
     if is_numbered {
       <text class="marking" y="-20">"Padlock {placed.position + 1}"</text>
     }
