@@ -1,11 +1,13 @@
 // All that's shown about one gate.
-import server/backend { User }
+import server/backend { Now, User }
 import ../share/chain { Chain, Owner }
 import ../share/parties
 import ../share/parties { Party }
+import ../share/reasons { Reason }
 import ./access
 import ./access { VisibleGate }
 import ./account
+import ./register { reasons_to_visit }
 import ./rows { Milepost, Record }
 import ./state { State }
 import ./visits { Booking, booking_at }
@@ -28,11 +30,12 @@ pub data GateFile {
   landowner: Text,  // This is "" if they have no account.
   companies: List<Text>,
   latest: Arrangement?,
+  reasons: List<Reason>,
   booking: Booking?,
   is_retired: Bool,
 }
 
-export query show(user: User, db: State, id: Text) -> GateFile {
+export query show(user: User, db: State, now: Now, id: Text) -> GateFile {
   gate = access.gate(db, user, id)
   GateFile {
     id,
@@ -42,6 +45,7 @@ export query show(user: User, db: State, id: Text) -> GateFile {
     landowner: account.name_of(db, gate.landowner_id),
     companies: gate.saved.companies,
     latest: current_arrangement(db, gate),
+    reasons: reasons_to_visit(db, gate, now),
     booking: booking_at(db, id),
     is_retired: gate.saved.is_retired,
   }

@@ -1,8 +1,11 @@
 import test_tabs { BrowserTab, css }
 import server/scenarios
+import ../share/passage { padlock }
 import ./companies { add_company }
 import ./gates { edit_gate }
 import ./main { play }
+import ./records { record_chain }
+import ./reports
 import ./valley { valley }
 
 // Each party's name, and how they fare.
@@ -72,5 +75,21 @@ test "a faulty gate shows how it should hang, with any padlock that it lacks"
       == ["Ann Keller", "Valley Power", "Pipeline Crew", "County Fiber"]
     expect tab.texts(css(".yard .ring text")) == ["1", "2", "3"]
       and tab.count(css(".yard .holding")) == 0
+  })
+}
+
+test "a gate warns of a report and an unknown padlock, which its remedy leaves out"
+    with scenarios, test_tabs {
+  play(() => {
+    here = valley()
+    record_chain(here.gus, here.wash, [padlock(:landowner, 0, 9), padlock(:unknown, 0, 9)])
+    here.bo.send(Server.reports.add(here.wash, "Whose lock is that?"))
+    tab = here.bo.open_tab("/gates/{here.wash}")
+    expect tab.texts(css(".alert")) == [
+      "Bo Lindqvist and Pipeline Crew are locked out.",
+      "Trouble has been reported, so the chain may not hang as it's drawn here.",
+      "Nobody knows who owns one of these padlocks.",
+    ]
+    expect tab.texts(css(".yard .owner")) == ["Bo Lindqvist", "Pipeline Crew"]
   })
 }

@@ -2,6 +2,7 @@
 import icons { Icon }
 import locale
 import widgets/dialog
+import ../../share/reasons { Reason }
 import ../../src/account
 import ../../src/account { Me }
 import ../../src/gate_file { Arrangement, GateFile }
@@ -92,12 +93,24 @@ view Notices(gate: GateFile) {
   } else if gate.latest is some(latest) {
     <ChainAlert padlocks={latest.chain} needed={latest.parties}/>
   }
+  for reason in gate.reasons {
+    text = caution(reason) else continue
+    <p class="alert notice warning"><Icon name={icons.circle_alert}/><span>{text}</span></p>
+  }
   if gate.booking is some(booking) {
     <p class="alert notice">
       <Icon name={icons.calendar_check}/>
       <span>"{booking.agent} is due to visit by {locale.date(booking.due)}."</span>
     </p>
   }
+}
+
+// The rest of the screen already makes the other reasons plain.
+table caution(reason: Reason) -> Str? {
+  :reported => "Trouble has been reported, so the chain may not hang as it's drawn here."
+  :unknown_padlock => "Nobody knows who owns one of these padlocks."
+  :overdue => "This chain hasn't been looked at for a year, so it may have changed."
+  :locked_out or :standing_open or :never_recorded => none
 }
 
 view LastRecord(id: Str, latest: Arrangement) {

@@ -10,7 +10,10 @@ pub view Remedy(padlocks: Chain, needed: [Party]) {
   if summarize(padlocks, needed).is_sound { return }
 
   missing = needed.filter(party => not padlocks.any(padlock => padlock.owner == party.owner))
-  mended = row_with(padlocks, missing.map(party => party.owner)) else return
+
+  // In the row, an unknown padlock would let a stranger through.
+  known = padlocks.filter(padlock => padlock.owner is not :unknown)
+  mended = row_with(known, missing.map(party => party.owner)) else return
 
   <h2>"How it should hang"</h2>
   <p class="remedy">
@@ -18,12 +21,13 @@ pub view Remedy(padlocks: Chain, needed: [Party]) {
     if not missing.is_empty() {
       " It also needs one from {locale.list(missing.map(it => it.name))}."
     }
+    if known.size < padlocks.size { " Leave out any whose owner isn't known." }
   </p>
   <Thumbnail padlocks={mended} needed={needed}/>
 }
 
 // Returns none if the chain has no room for the new owners' padlocks.
-fn row_with(padlocks: Chain, owners: [Owner]) -> Chain? {
+fn row_with(padlocks: [Padlock], owners: [Owner]) -> Chain? {
   added = owners.map(owner => Padlock { owner, from: :gate_end, to: :gate_end })
   rehang.in_a_row(try Chain.of(padlocks + added))
 }
