@@ -1,4 +1,6 @@
+import calls { Seen }
 import server/access_test { Customer }
+import server/request_search
 import server/scenarios { anonymous }
 import server/two_worlds
 import ../share/passage { padlock }
@@ -6,7 +8,7 @@ import ./account { joined, signed_in }
 import ./companies { add_company }
 import ./gates { add_gate }
 import ./main { play }
-import ./people { invited }
+import ./people { id_of, invited }
 import ./records { record_chain }
 import ./reports
 import ./visits { book_visit }
@@ -22,19 +24,46 @@ test "each route keeps users apart" with scenarios {
 }
 
 // The test above lets a `:shared` route send anything. This one plays a scene twice, changing only
-// a secret, and fails if any route then sends an outsider something different. Copy it for each
-// thing that your app hides, such as a private title or a bid.
+// a secret, and fails if any route then sends an outsider something different.
 test "only staff can tell what a member's email address is" with scenarios {
   set_time_limit(5m)
   two_worlds.run(play, worlds => {
     (admin, (bo, _)) = (signed_in("admin"), invited("bo"))
     _ = worlds.secretly_either(
       owner: admin,
-      outsiders: [bo, anonymous()],
+      outsiders: [copy bo, anonymous()],
       () => admin.post_call(Server.people.invite("Ann", "ann@example.com", :landowner)),
       () => admin.post_call(Server.people.invite("Ann", "amy@example.com", :landowner)),
     )
+
+    for outsider in [bo, anonymous()] {
+      _ = outsider.post_call(Server.visits.cancel("", Seen.of(none)))
+    }
   })
+}
+
+test "a landowner can't tell that a neighbor has a gate, or what happens there" with scenarios {
+  set_time_limit(5m)
+  two_worlds.run(play, worlds => {
+    (office, (ann, ann_id), (bo, bo_id)) = (signed_in("admin"), invited("ann"), invited("bo"))
+    record_chain(office, add_gate(office, "Orchard", 2, bo_id), [padlock(:landowner, 0, 9)])
+    creek = add_gate(office, "Creek", 1, ann_id)
+    _ = worlds.secretly(owner: office, outsiders: [copy bo, anonymous()], () => {
+      _ = add_gate(office, "Ridge", 3, ann_id)
+      record_chain(office, creek, [padlock(:unknown, 0, 9)], "Secret")
+      book_visit(office, creek, id_of(office, "admin"))
+      ann.post_call(Server.reports.add(creek, "Stuck"))
+    })
+
+    for outsider in [bo, anonymous()] {
+      _ = outsider.post_call(Server.visits.cancel(creek, Seen.of(none)))
+    }
+  })
+}
+
+test "no request breaks a rule or panics" (seed: request_search.Seed) with scenarios {
+  set_time_limit(10m)
+  request_search.run(play, seed, set_up_users)
 }
 
 // An agent's list says what they may use, so that a route that's added later is refused too.
