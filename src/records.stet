@@ -24,6 +24,8 @@ export mutation save(
     gate_id == id and number == follows and record.chain == chain
   }
 
+  claim if succeeds { append returned true }
+
   gate = access.gate_in_use(db, User.of_staff(staff), id)
   if not chain.all(padlock => padlock.owner is not :company(company) or db.companies.has(company)) {
     fail calls.invalid("Choose each padlock's owner from the list.")

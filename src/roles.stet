@@ -16,3 +16,9 @@ pub fn with_rank(rank: Int) -> Role {
 
 pub fn is_staff(rank: Int) -> Bool { rank >= Role.agent.rank() }
 pub fn is_supervisor(rank: Int) -> Bool { rank >= Role.supervisor.rank() }
+
+// The rules and the exports both call those two, so only this would notice a mistake in them.
+claim every role: Role {
+  is_staff(role.rank()) == (role is not :landowner)
+    and is_supervisor(role.rank()) == (role is :supervisor)
+}
