@@ -11,7 +11,13 @@ blockquote { padding-inline-start: 0.75rem; border-inline-start: 3px solid var(-
 .written { white-space: pre-line; overflow-wrap: anywhere }
 .narrow > form.card { max-width: none }
 .grow { flex: 1; min-width: 0 }
-.account-link { display: flex; align-items: center; gap: 0.5rem; color: inherit; text-decoration: none }
+.account-link {
+  display: flex;
+  align-items: center;
+  gap: 0.5rem;
+  color: inherit;
+  text-decoration: none;
+}
 
 .sign-in { width: 100%; max-width: 24rem; margin-inline: auto }
 .signed-out { visibility: hidden }

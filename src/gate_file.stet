@@ -52,7 +52,7 @@ export query show(user: User, db: State, now: Now, id: Text) -> GateFile {
 }
 
 // The chain that hangs there now has to serve the companies that are listed now.
-pub fn current_arrangement(db: State, gate: VisibleGate) -> Arrangement? {
+fn current_arrangement(db: State, gate: VisibleGate) -> Arrangement? {
   record = try gate.latest_record(db)
   arrangement(db, gate, gate.record_count(db), Record { ..record, companies: gate.saved.companies })
 }

@@ -1,10 +1,33 @@
 .explorer { display: grid; grid-template-columns: minmax(0, 1fr); gap: 0.75rem }
 
-figure { margin: 0; overflow: hidden; border: 1px solid var(--border); border-radius: 0.75rem; background: var(--yard) }
-figcaption { margin: 0; padding: 0.7rem 1rem; border-top: 1px solid var(--border); background: var(--card); color: var(--foreground); font-size: 1em }
+figure {
+  margin: 0;
+  overflow: hidden;
+  border: 1px solid var(--border);
+  border-radius: 0.75rem;
+  background: var(--yard);
+}
+figcaption {
+  margin: 0;
+  padding: 0.7rem 1rem;
+  border-top: 1px solid var(--border);
+  background: var(--card);
+  color: var(--foreground);
+  font-size: 1em;
+}
 
 .keys { display: grid; grid-template-columns: repeat(auto-fit, minmax(12.5rem, 1fr)); gap: 0.5rem }
-.key { display: flex; justify-content: start; align-items: center; gap: 0.65rem; padding: 0.6rem 0.75rem; border: 1px solid var(--border); border-radius: 0.6rem; background: var(--card); text-align: start }
+.key {
+  display: flex;
+  justify-content: start;
+  align-items: center;
+  gap: 0.65rem;
+  padding: 0.6rem 0.75rem;
+  border: 1px solid var(--border);
+  border-radius: 0.6rem;
+  background: var(--card);
+  text-align: start;
+}
 .key:hover { border-color: var(--primary) }
 .key[aria-pressed=true] { border-color: var(--primary); box-shadow: 0 0 0 1px var(--primary) }
 .key strong { display: block; font-weight: 600; overflow-wrap: anywhere }

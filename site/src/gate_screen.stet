@@ -107,9 +107,9 @@ view Notices(gate: GateFile) {
 
 // The rest of the screen already makes the other reasons plain.
 table caution(reason: Reason) -> Str? {
-  :reported => "Trouble has been reported, so the chain may not hang as it's drawn here."
-  :unknown_padlock => "Nobody knows who owns one of these padlocks."
-  :overdue => "This chain hasn't been looked at for a year, so it may have changed."
+  :reported                                        => "Trouble has been reported, so the chain may not hang as it's drawn here."
+  :unknown_padlock                                 => "Nobody knows who owns one of these padlocks."
+  :overdue                                         => "This chain hasn't been looked at for a year, so it may have changed."
   :locked_out or :standing_open or :never_recorded => none
 }
 

@@ -1,4 +1,10 @@
-.own-gates { display: grid; grid-template-columns: repeat(auto-fill, minmax(min(26rem, 100%), 1fr)); gap: 1rem; padding: 0; list-style: none }
+.own-gates {
+  display: grid;
+  grid-template-columns: repeat(auto-fill, minmax(min(26rem, 100%), 1fr));
+  gap: 1rem;
+  padding: 0;
+  list-style: none;
+}
 li { position: relative; display: grid; grid-template-rows: auto auto 1fr; gap: 0.6rem; margin: 0 }
 li:hover { border-color: var(--primary) }
 

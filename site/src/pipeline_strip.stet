@@ -4,7 +4,8 @@ import ./status { headline, tone }
 
 // `gates` are in order of their mileposts.
 pub view PipelineStrip(gates: [ListedGate]) {
-  (some(first), some(last)) = (gates.first(), gates.last()) else return
+  first = gates.first() else return
+  last = gates.last() else return
   length = F64(max(1, last.milepost.units - first.milepost.units))
 
   <div class="strip" role="group" aria-label="The pipeline">

@@ -1,4 +1,10 @@
-.editor { display: grid; grid-template-columns: minmax(0, 1fr); align-items: start; gap: 1.25rem; max-width: none }
+.editor {
+  display: grid;
+  grid-template-columns: minmax(0, 1fr);
+  align-items: start;
+  gap: 1.25rem;
+  max-width: none;
+}
 .preview { display: grid; grid-template-columns: minmax(0, 1fr); gap: 0.75rem }
 .preview > :global(.summary) { margin: 0 }
 .tools { --gap: 0.4rem }

@@ -71,6 +71,7 @@ view ChainEditor(gate: GateFile, owners: [Party]) {
     class="editor"
     data-never-store=""
     on.submit={
+      // allow(unchecked-edit): the note starts blank, and `follows` refuses a stale chain.
       await Server.records.save(gate.id, @follows, @padlocks, form)
       toasts.show("The chain has been recorded.", kind: :success)
       router.push("/gates/{gate.id}")

@@ -1,5 +1,12 @@
 .stops { display: grid; gap: 0.6rem; padding: 0; list-style: none }
-.stops > li { display: flex; flex-wrap: wrap; gap: 0.75rem 2rem; margin: 0; padding: 1rem 1.25rem; break-inside: avoid }
+.stops > li {
+  display: flex;
+  flex-wrap: wrap;
+  gap: 0.75rem 2rem;
+  margin: 0;
+  padding: 1rem 1.25rem;
+  break-inside: avoid;
+}
 .stack { --gap: 0.45rem; flex-basis: 20rem }
 h2 a { color: inherit; text-decoration: none }
 h2 a:hover { text-decoration: underline }

@@ -13,7 +13,8 @@ const example_parties: List<Party> = [
 ]
 
 pub view Welcome() {
-  loose = example_parties.map(party => Padlock { owner: party.owner, from: :gate_end, to: :gate_end })
+  loose =
+    example_parties.map(party => Padlock { owner: party.owner, from: :gate_end, to: :gate_end })
 
   <main class="welcome">
     <div class="stack">

@@ -1,5 +1,17 @@
-.chain-picture { display: block; width: 100%; margin-inline: auto; overflow: visible; print-color-adjust: exact }
-.yard { display: grid; align-items: start; overflow: hidden; border-radius: 0.5rem; background: var(--yard) }
+.chain-picture {
+  display: block;
+  width: 100%;
+  margin-inline: auto;
+  overflow: visible;
+  print-color-adjust: exact;
+}
+.yard {
+  display: grid;
+  align-items: start;
+  overflow: hidden;
+  border-radius: 0.5rem;
+  background: var(--yard);
+}
 
 path { fill: none; stroke-linecap: round }
 text { fill: var(--foreground); font-size: 14px; text-anchor: middle }
@@ -10,7 +22,12 @@ text { fill: var(--foreground); font-size: 14px; text-anchor: middle }
 .lead { transition: opacity 0.25s }
 .lead .flat { stroke: var(--metal); stroke-width: 11; stroke-dasharray: 6 16 }
 .lead .hole { stroke: var(--yard); stroke-width: 5; stroke-dasharray: 6 16 }
-.lead .edge { stroke: var(--metal); stroke-width: 3.5; stroke-dasharray: 12 10; stroke-dashoffset: 14 }
+.lead .edge {
+  stroke: var(--metal);
+  stroke-width: 3.5;
+  stroke-dasharray: 12 10;
+  stroke-dashoffset: 14;
+}
 
 .ring rect { fill: var(--yard); stroke: var(--metal); stroke-width: 5 }
 .ring text { font-weight: 700 }
@@ -20,7 +37,12 @@ text { fill: var(--foreground); font-size: 14px; text-anchor: middle }
 .holding .shackle { stroke: var(--metal) }
 .body { stroke: #0005; stroke-width: 1.5 }
 .initials { fill: #1f1d1a; font-size: 16px; font-weight: 700; text-transform: uppercase }
-.owner, .marking { paint-order: stroke; stroke: var(--yard); stroke-width: 5; stroke-linejoin: round }
+.owner, .marking {
+  paint-order: stroke;
+  stroke: var(--yard);
+  stroke-width: 5;
+  stroke-linejoin: round;
+}
 .owner { font-weight: 600 }
 .marking, .fence text { fill: var(--muted-foreground); font-size: 13px }
 
