@@ -16,7 +16,7 @@
 path { fill: none; stroke-linecap: round }
 text { fill: var(--foreground); font-size: 14px; text-anchor: middle }
 
-.padlock, .ring { --metal: light-dark(#7d838a, #9aa1a9) }
+.leads, .ring { --metal: light-dark(#7d838a, #9aa1a9) }
 .holding { --metal: light-dark(#c62f26, #ff7a6e) }
 
 .lead { transition: opacity 0.25s }

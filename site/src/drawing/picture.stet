@@ -31,18 +31,19 @@ pub view ChainPicture(
     aria-label="The chain, with {padlocks.size.with_noun("padlock", "padlocks")}"
   >
     <Fence top={@top} bottom={@bottom} gate_x={@width}/>
+
+    // The chain is drawn first, so that it never covers a padlock's name.
     for placed in @layout.padlocks {
       padlock = padlocks.get(placed.position) else continue
-      is_open = opener == padlock.owner
-      is_holding = not is_open and is_on_route(padlock, @bypass)
-      <g class="padlock" class.open={is_open} class.holding={is_holding}>
+      <g class="leads {look_of(padlock, opener, @bypass)}">
         for i, end in placed.leads key i { <Lead path={lead_path(placed, end)}/> }
-        <Lock
-          placed={placed}
-          padlock={padlock}
-          party={parties.named(known, padlock.owner)}
-          is_numbered={is_numbered}
-        />
+      </g>
+    }
+    for placed in @layout.padlocks {
+      padlock = padlocks.get(placed.position) else continue
+      party = parties.named(known, padlock.owner)
+      <g class="padlock {look_of(padlock, opener, @bypass)}">
+        <Lock placed={placed} padlock={padlock} party={party} is_numbered={is_numbered}/>
       </g>
     }
     for point in @layout.points.keys() key point.label() {
@@ -61,6 +62,11 @@ pub view Thumbnail(padlocks: [Padlock], needed: [Party]) {
       opener={parties.first_bypassed(padlocks, needed)?.owner}
     />
   </div>
+}
+
+fn look_of(padlock: Padlock, opener: Owner?, bypass: [Point]) -> Literal {
+  if opener == padlock.owner { return "open" }
+  if is_on_route(padlock, bypass) { "holding" } else { "shut" }
 }
 
 pub fn is_on_route(padlock: Padlock, route: [Point]) -> Bool {

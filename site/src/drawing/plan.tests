@@ -45,3 +45,12 @@ test "every padlock is drawn to its own links, and nothing is drawn on top of an
     expect not spans(plan)[..i].any(other => other.0 == lane and other.1 < right and left < other.2)
   }
 }
+
+// Ten links in a ring, each joined to the next two, make thousands of ways for the layout to try.
+test "a dense tangle of twenty padlocks is laid out" {
+  padlocks = List.filled_by(20, i => {
+    Padlock { owner: :unknown, from: :link(i / 2 + 1), to: :link((i / 2 + 1 + i % 2) % 10 + 1) }
+  })
+
+  expect lay_out(padlocks).padlocks.size == 20 and lay_out(padlocks).points.size == 12
+}
