@@ -26,6 +26,10 @@ test "a gate's page shows who is bypassed, and the route that does it" with scen
     expect tab.texts(css(".padlock.open .owner")) == ["Valley Power"]
     expect tab.texts(css(".padlock.holding .owner")) == ["Ann Keller", "Pipeline Crew"]
     expect tab.texts(css(".ring.holding text")) == ["1"]
+    expect tab.count(css(".leads.open .lead")) == 2 and tab.count(css(".leads.holding .lead")) == 4
+
+    // The open padlock is one lane down, halfway between the first and second columns.
+    expect tab.attribute(css(".padlock.open > g"), "transform") == "translate(234 128)"
     expect tab.is_visible(
       "When Valley Power takes off their padlock, the gate is still held by Ann Keller and Pipeline Crew, along the red chain."
     )
@@ -48,6 +52,8 @@ test "a company that's added to a gate is locked out until it hangs a padlock"
     expect verdicts(tab).last() == "County Fiber: Locked out: no padlock"
     tab.click(css(".key", showing: "County Fiber"))
     expect tab.count(css(".padlock.holding")) == 3
+    tab.visit("/")
+    expect tab.texts(css("tbody .badge"))[0] == "Locks out County Fiber"
   })
 }
 

@@ -100,6 +100,20 @@ test "a visit is late once its day has passed, and can be canceled" with test_ta
   })
 }
 
+test "a visit can be booked for a day until that has ended in every time zone" {
+  play(() => {
+    here = valley()
+    for_first = [here.creek[..], here.wash[..]].map(
+      id => Server.visits.book(id, Seen.of(none), here.gus_id, march(1))
+    )
+    wait(26h)
+    here.supervisor.send(for_first[0])
+    wait(2h)
+    expect here.supervisor.send(for_first[1]) fails e
+      and e.message == "That day has already passed."
+  })
+}
+
 test "a sound gate joins the list after a year, until it's recorded again" {
   play(() => {
     here = valley()
