@@ -42,13 +42,17 @@ The brief is silent on these. Each says what the program does until the owner de
 - A chain has up to 20 padlocks. One may hang on a single link, where it joins nothing. One whose
   owner isn't known is opened by no party.
 - A chain is saved as the agent found it, even if it locks someone out.
+- "How it should hang" leaves out a padlock whose owner isn't known, which would let a stranger in.
 - An agent whose record is refused is shown the newer one. They can then start from it, or say that
   theirs is how the chain hangs now and save that after it. The two are never merged.
 - A gate needs a visit if a party is locked out, the chain doesn't hold it shut, a report is
   unanswered, a padlock's owner isn't known, its chain has never been recorded, or its last record
   is 365 days old. The list is in that order, and then by milepost.
+- A visit is booked only to a gate that needs one, and not for a day that has ended in every time
+  zone. The gate's landowner sees who is coming, and by when.
 - A booked visit ends when its gate no longer needs one. It's also canceled if its agent is disabled
   or made a landowner, and the gate then stays on the list.
 - A report stays open until one of the staff answers it. A gate has at most 10 open reports.
+- No two companies have the same name.
 - A retired gate keeps its history, needs no visits and takes no records or reports. Gates and
   companies are never deleted.
