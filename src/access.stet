@@ -4,6 +4,7 @@ import calls
 import server/backend { User }
 import server/private_rows
 import server/private_rows { Reader }
+import ./on_file
 import ./roles
 import ./rows { Gate, Record, Report }
 import ./state { State }
@@ -15,6 +16,10 @@ pub check VisibleGate {
   pub readonly landowner_id: Text,
   pub readonly saved: Gate,
   reader: Reader,
+} where reader.owner == id
+
+pub spec fn VisibleGate.is_as_saved(self, db: State) -> Bool {
+  on_file.gate(db, @id) == @saved and db.gates.row(@id)?.owner == @landowner_id
 }
 
 // This is the only way to look inside a saved gate (see main.stet).
@@ -22,7 +27,9 @@ pub fn find_gate(db: State, user: User, id: Str) -> VisibleGate? {
   // Staff see every gate, and a landowner sees their own and no others.
   claim (result is not none)
     == (db.gates.row(id) is some(row) and (user.role >= 1 or row.owner == user.id))
-  claim if result is some(found) { found.id == id and found.reader.owner == id }
+
+  // What they get is that gate's saved row and its landowner.
+  claim if result is some(found) { found.id == id and found.is_as_saved(db) }
 
   stored = try db.gates.get(id)
   if not roles.is_staff(user.role) and stored.owner != user.id { return none }
@@ -55,7 +62,11 @@ pub fn VisibleGate.record(self, db: State, number: Int) -> Record? {
   stored.read(@reader)
 }
 
-pub fn VisibleGate.latest_record(self, db: State) -> Record? { @record(db, @record_count(db)) }
+pub fn VisibleGate.latest_record(self, db: State) -> Record? {
+  claim result == on_file.latest_record(db, @id)
+
+  @record(db, @record_count(db))
+}
 
 // By number.
 pub fn VisibleGate.reports(self, db: State) -> Map<Int, Report> {

@@ -5,7 +5,9 @@ import server/private_rows { Private }
 import ../share/chain { Chain }
 import ./access
 import ./account
-import ./rows { Note, Record }
+import ./on_file
+import ./roles
+import ./rows { Gate, Note, Record }
 import ./state { State }
 import ./visits
 
@@ -25,6 +27,24 @@ export mutation save(
   }
 
   claim if succeeds { append returned true }
+
+  // It's refused if there's a newer record, the gate isn't in use or a company is made up, and for
+  // no other reason.
+  claim if roles.is_staff(staff.role) {
+    succeeds
+      == (follows == on_file.record_count(old db, id)
+        and on_file.is_in_use(old db, id)
+        and every padlock in chain {
+          if padlock.owner is :company(company) { old db.companies.row(company) is not none }
+        })
+  }
+
+  // What the agent sent is then read back as the gate's latest record, in their name.
+  claim if succeeds {
+    on_file.gate(db, id) is some(Gate { companies, .. })
+      and on_file.latest_record(db, id)
+        == Record { chain, note, companies, author_id: tx.user_id, at: tx.now }
+  }
 
   gate = access.gate_in_use(db, User.of_staff(staff), id)
   if not chain.all(padlock => padlock.owner is not :company(company) or db.companies.has(company)) {
@@ -53,7 +73,9 @@ export mutation save(
 fn append(edit db: State, gate_id: Str, follows: Int, record: Record) -> Bool {
   claim result == (follows == old db.records.count_in(:under(gate_id)))
   claim if result {
-    db.records.row((gate_id, follows + 1)) is not none
+    on_file.latest_record(db, gate_id) == record
+      and on_file.record_count(db, gate_id) == follows + 1
+      and db.records.differs_only_at(old db.records, (gate_id, follows + 1))
   } else {
     identical(db, old db)
   }

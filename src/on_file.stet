@@ -1,0 +1,23 @@
+// What the saved rows say, put plainly for the claims in other files. None of this is ever built or
+// run, and it shares no code with the queries that it's compared with.
+import server/private_rows
+import ./rows { Gate, Record }
+import ./state { State }
+
+pub spec fn gate(db: State, id: Str) -> Gate? {
+  row = try db.gates.row(id)
+  row.read(private_rows.read_as(row.owner))
+}
+
+pub spec fn is_in_use(db: State, id: Str) -> Bool { gate(db, id)?.is_retired == false }
+
+pub spec fn record(db: State, gate_id: Str, number: Int) -> Record? {
+  row = try db.records.row((gate_id, number))
+  row.read(private_rows.read_as(gate_id))
+}
+
+pub spec fn record_count(db: State, gate_id: Str) -> Int { db.records.count_in(:under(gate_id)) }
+
+pub spec fn latest_record(db: State, gate_id: Str) -> Record? {
+  record(db, gate_id, record_count(db, gate_id))
+}
