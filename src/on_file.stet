@@ -19,5 +19,13 @@ pub spec fn record(db: State, gate_id: Str, number: Int) -> Record? {
 pub spec fn record_count(db: State, gate_id: Str) -> Int { db.records.count_in(:under(gate_id)) }
 
 pub spec fn latest_record(db: State, gate_id: Str) -> Record? {
-  record(db, gate_id, record_count(db, gate_id))
+  count = record_count(db, gate_id)
+  if count <= Int.max_value() { record(db, gate_id, count) } else { none }
+}
+
+// A gate that has ever been recorded isn't shown as "Never recorded", and no record is newer than
+// the one that's called its latest.
+pub proof fn the_latest_record_is_the_last(db: State, gate_id: Text, number: Int) {
+  require db.is_valid() and db.records.row((gate_id, number)) is not none
+  claim latest_record(db, gate_id) is not none and number <= record_count(db, gate_id)
 }

@@ -117,7 +117,70 @@ pub State is saved_state.Stored {
       reports_are_genuine,
     )
   }
+
+  // These run after every change too, and on all the rows when a new release first starts. A row
+  // that broke one would be passed over in silence, as if it had never been saved.
+  fn invariants(before: State, after: State, edit checks: saved_state.Checks) {
+    State { records, reports, .. } = after
+
+    records_can_be_found = records.all_changes(before.records, (key, _, row) => {
+      row?.owner == key.0 and after.is_numbered_in_turn(key)
+    })
+
+    kept_records = checks.keeps_rule(
+      "a gate's records are its own, and are numbered from 1 without gaps",
+      records_can_be_found,
+    )
+    proved require kept_records
+
+    reports_can_be_read = reports.all_changes(before.reports, (key, _, row) => row?.owner == key.0)
+    kept_reports = checks.keeps_rule("a gate's reports are its own", reports_can_be_read)
+    proved require kept_reports
+
+    // The first rule covers this too, but the prover can't follow that through a start.
+    has_sound_start = before.records.size() > 0 or after.can_find_all_records()
+    checks.guard_rule("the records that a server starts with can all be found", has_sound_start)
+    proved require if before.is_valid() and checks.have_passed() { after.is_valid() }
+  }
 }
+
+// If each of a gate's records has a number from 1 to their count, then there's no gap.
+fn State.is_numbered_in_turn(self, key: (Text, Int)) -> Bool {
+  count = @records.count_under(key.0)
+  1 <= key.1 <= count and @records.has((key.0, count))
+}
+
+fn State.can_find_all_records(self) -> Bool {
+  claim if result { @has_sound_records() }
+
+  for key in @records.all().keys() {
+    if @records.get(key)?.owner != key.0 or not @is_numbered_in_turn(key) { return false }
+  }
+
+  true
+}
+
+// This is proved of the rows that a server starts with, and of what every change leaves.
+pub spec fn State.is_valid(self) -> Bool { @has_sound_records() and @has_sound_reports() }
+
+spec fn State.has_sound_records(self) -> Bool {
+  every key: (Text, Int) {
+    if @records.row(key) is some(row) {
+      count = @records.count_in(:under(key.0))
+      row.owner == key.0
+        and 1 <= key.1 <= count <= Int.max_value()
+        and @records.row((key.0, count)) is not none
+    }
+  }
+}
+
+spec fn State.has_sound_reports(self) -> Bool {
+  every key: (Text, Int) {
+    if @reports.row(key) is some(row) { row.owner == key.0 }
+  }
+}
+
+pub proof fn new_state_is_valid() { claim State {}.is_valid() }
 
 // The landowner or the staff may add a report, and all that can then happen is that the staff
 // answer it.

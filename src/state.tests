@@ -126,3 +126,23 @@ test "only a supervisor books a visit" {
   expect is_allowed("gus", :agent, db => db.visits.remove("creek"))
   expect not is_allowed("ann", :landowner, db => db.visits.remove("creek"))
 }
+
+test "a record or a report can't be filed under another gate" {
+  stray = Private("ridge", Report { message: signed_by("gus") })
+  expect not is_allowed("gus", :agent, db => db.reports.put(("creek", 3), stray))
+  expect not is_allowed(
+    "gus",
+    :agent,
+    db => db.records.put(("creek", 2), record_by("gus", "ridge")),
+  )
+}
+
+test "a server doesn't start on records that it would pass over" {
+  var db = sample_state()
+  db.records.insert(("creek", 2), record_by("gus"))
+  expect db.can_find_all_records()
+
+  (number, gate_id) = each((0, "creek"), (4, "creek"), (3, "ridge"))
+  db.records.insert(("creek", number), record_by("gus", gate_id))
+  expect not db.can_find_all_records()
+}
