@@ -24,9 +24,7 @@ pub spec fn VisibleGate.is_as_saved(self, db: State) -> Bool {
 
 // This is the only way to look inside a saved gate (see main.stet).
 pub fn find_gate(db: State, user: User, id: Str) -> VisibleGate? {
-  // Staff see every gate, and a landowner sees their own and no others.
-  claim (result is not none)
-    == (db.gates.row(id) is some(row) and (user.role >= 1 or row.owner == user.id))
+  claim (result is not none) == on_file.may_see(db, user, id)
 
   // What they get is that gate's saved row and its landowner.
   claim if result is some(found) { found.id == id and found.is_as_saved(db) }
@@ -70,8 +68,15 @@ pub fn VisibleGate.latest_record(self, db: State) -> Record? {
 
 // By number.
 pub fn VisibleGate.reports(self, db: State) -> Map<Int, Report> {
+  claim every number: Int { result.get(number) == on_file.report(db, @id, number) }
+
   var reports = Map<Int, Report>()
   for row in db.reports.all().under(@id) {
+    invariant every number: Int {
+      is_to_come = _rest.rows_left().get((@id, number)) is not none
+      reports.get(number) == if is_to_come { none } else { on_file.report(db, @id, number) }
+    }
+
     if row.value().read(@reader) is some(report) { reports[row.key().1] = report }
   }
 

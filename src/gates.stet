@@ -30,6 +30,7 @@ export query details(staff: Staff, db: State, id: Text) -> Details {
 
 export mutation add(_: Staff, edit db: State, edit tx: Tx, details: Details) -> Text {
   id = tx.new_id()
+  if db.gates.has(id) { panic("a new id isn't in use") }
   save(edit db, id, details, false)
   id
 }

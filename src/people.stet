@@ -64,6 +64,8 @@ data Invitation { name: UserName, email: Text, role: Role }
 
 Invitation is backend.Change {
   fn save(self, staff: Staff, edit db: State, edit tx: Tx) {
+    claim if succeeds { @role is :landowner or roles.is_supervisor(staff.role) }
+
     if @role is not :landowner { access.require_supervisor(staff.role) }
     member = password_reset.invite(edit tx, @email, members.as_staff(staff), database)
     members.set_role(edit tx, member.id, @role.rank(), members.as_staff(staff), database)
@@ -85,6 +87,8 @@ export mutation withdraw(staff: Staff, edit db: State, edit tx: Tx, id: Text) {
 
 // People don't rename themselves, since their name is what signs their records and reports.
 export mutation rename(staff: Staff, edit db: State, id: Text, name: Edit<UserName>) -> UserName {
+  claim if succeeds { roles.is_supervisor(staff.role) }
+
   access.require_supervisor(staff.role)
   changed = name.over(db.names.get(id) else fail calls.not_found("They no longer have an account."))
   db.names.put(id, changed)
@@ -92,6 +96,8 @@ export mutation rename(staff: Staff, edit db: State, id: Text, name: Edit<UserNa
 }
 
 export mutation set_role(staff: Staff, edit db: State, edit tx: Tx, id: Text, role: Role) {
+  claim if succeeds { roles.is_supervisor(staff.role) }
+
   access.require_supervisor(staff.role)
   members.set_role(edit tx, id, role.rank(), members.as_staff(staff), database)
   if role is :landowner { visits.cancel_all_for(edit db, id) }

@@ -5,6 +5,7 @@ import server/backend { Staff, Tx, User }
 import server/private_rows { Private }
 import ./access
 import ./account
+import ./on_file
 import ./rows { Message, Report, Signed }
 import ./state { State }
 import ./visits
@@ -30,6 +31,10 @@ fn shown(db: State, signed: Signed) -> ShownMessage {
 }
 
 export mutation add(user: User, edit db: State, edit tx: Tx, id: Text, text: Message) {
+  claim if succeeds {
+    on_file.may_see(old db, user, id) and on_file.is_in_use(old db, id)
+  }
+
   gate = access.gate_in_use(db, user, id)
   if gate.open_reports(db).size >= max_open_reports {
     fail calls.invalid("This gate already has {max_open_reports} reports waiting for an answer.")

@@ -50,7 +50,8 @@ pub State is saved_state.Stored {
     (is_staff, is_supervisor) = (roles.is_staff(tx.role), roles.is_supervisor(tx.role))
 
     only_own_name = names.all_changes(before.names, (member_id, _, _) => member_id == tx.user_id)
-    tx.guard_rule("only staff can set someone else's name", only_own_name or is_staff)
+    kept_names = tx.keeps_rule("only staff can set someone else's name", only_own_name or is_staff)
+    proved require kept_names
 
     supervisors_keep_companies = companies.all_changes(
       before.companies,
@@ -75,7 +76,9 @@ pub State is saved_state.Stored {
       retired[0] == retired[1]
     })
 
-    tx.guard_rule("only a supervisor retires a gate", keeps_retirement or is_supervisor)
+    kept_retirement =
+      tx.keeps_rule("only a supervisor retires a gate", keeps_retirement or is_supervisor)
+    proved require kept_retirement
 
     history_is_fixed = records.all_old_rows(before.records, _ => false)
     kept_history = tx.keeps_rule("a record is never changed or removed", history_is_fixed)
@@ -96,7 +99,8 @@ pub State is saved_state.Stored {
       row?.read(private_rows.read_as(key.0))?.author_id == tx.user_id
     })
 
-    tx.guard_rule("a record names the person who saved it", is_signed)
+    kept_signature = tx.keeps_rule("a record names the person who saved it", is_signed)
+    proved require kept_signature
 
     // An agent ends a visit by putting its gate right.
     supervisors_book = visits.all_changes(
@@ -108,14 +112,24 @@ pub State is saved_state.Stored {
 
     reports_are_genuine = reports.all_changes(before.reports, (key, old_row, new_row) => {
       reader = private_rows.read_as(key.0)
-      (some(gate), some(report)) = (gates.get(key.0), new_row?.read(reader)) else return false
-      is_allowed_report(old_row?.read(reader), report, gate.owner, tx)
+      report = new_row?.read(reader) else return false
+      is_genuine(old_row?.read(reader), report, tx)
     })
 
-    tx.guard_rule(
+    kept_wording = tx.keeps_rule(
       "reports and answers come from those they name, and stay as written",
       reports_are_genuine,
     )
+    proved require kept_wording
+
+    // This is only guarded, since a proof doesn't know that an export's `user` is `tx.user_id`.
+    // `reports.add` has a claim that says the same of its `user`.
+    may_report = reports.all_changes(before.reports, (key, _, _) => {
+      gate = gates.get(key.0) else return false
+      is_staff or (not gate.owner.is_empty() and gate.owner == tx.user_id)
+    })
+
+    tx.guard_rule("only a gate's landowner or the staff report trouble with it", may_report)
   }
 
   // These run after every change too, and on all the rows when a new release first starts. A row
@@ -182,21 +196,13 @@ spec fn State.has_sound_reports(self) -> Bool {
 
 pub proof fn new_state_is_valid() { claim State {}.is_valid() }
 
-// The landowner or the staff may add a report, and all that can then happen is that the staff
-// answer it.
-fn is_allowed_report(
-  earlier: Report?,
-  report: Report,
-  landowner_id: Str,
-  tx: saved_state.Tx,
-) -> Bool {
-  is_staff = roles.is_staff(tx.role)
+// A report is added in its writer's name, and all that can then happen is that the staff answer it.
+fn is_genuine(earlier: Report?, report: Report, tx: saved_state.Tx) -> Bool {
   if earlier is some(open) {
-    return is_staff
+    return roles.is_staff(tx.role)
       and open == Report { message: report.message }
       and report.answer?.author_id == tx.user_id
   }
 
-  is_landowner = not landowner_id.is_empty() and landowner_id == tx.user_id
-  (is_staff or is_landowner) and report.message.author_id == tx.user_id and report.answer is none
+  report.message.author_id == tx.user_id and report.answer is none
 }

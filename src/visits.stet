@@ -69,6 +69,8 @@ export mutation book(
 }
 
 export mutation cancel(staff: Staff, edit db: State, id: Text, seen: Seen<Booking?>) {
+  claim if succeeds { roles.is_supervisor(staff.role) }
+
   access.require_supervisor(staff.role)
   seen.check_unchanged(booking_at(db, id))
   db.visits.remove(id)
