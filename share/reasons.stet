@@ -28,6 +28,16 @@ pub fn to_visit(facts: Facts) -> List<Reason> {
         passage.is_connected(seen.padlocks, some(party))
       })
 
+  // So it is with each other reason, and the most urgent comes first.
+  claim result.has(:standing_open)
+    == (facts.latest is some(seen) and not passage.is_connected(seen.padlocks, none))
+  claim result.has(:reported) == facts.has_open_report
+  claim result.has(:unknown_padlock)
+    == (facts.latest is some(seen) and any padlock in seen.padlocks { padlock.owner is :unknown })
+  claim result.has(:never_recorded) == (facts.latest is none)
+  claim result.has(:overdue) == (facts.latest is some(seen) and seen.age >= 8760h)
+  claim every i in 1..result.size { Int(result[i - 1]) < Int(result[i]) }
+
   // No gate is left off the list while it's unrecorded, stands open or has a report waiting.
   claim if result.is_empty() {
     facts.latest is some(seen)

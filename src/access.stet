@@ -48,6 +48,13 @@ pub fn gate_in_use(db: State, user: User, id: Str) -> VisibleGate {
 
 // Every gate that the caller may see, in order along the pipeline.
 pub fn gates(db: State, user: User) -> List<VisibleGate> {
+  claim every id: Text {
+    on_file.may_see(db, user, id) == any found in result { found.id == id }
+  }
+
+  claim every found in result { found.is_as_saved(db) }
+  claim every i in 1..result.size { result[i - 1].saved.milepost <= result[i].saved.milepost }
+
   var visible = db.gates.all().keys().filter_map(id => find_gate(db, user, id))
   visible.sort_by(it => it.saved.milepost)
   visible
@@ -84,12 +91,21 @@ pub fn VisibleGate.reports(self, db: State) -> Map<Int, Report> {
 }
 
 pub fn VisibleGate.open_reports(self, db: State) -> List<Report> {
+  claim result.is_empty() == not on_file.has_open_report(db, @id)
+
   @reports(db).values().filter(report => report.answer is none)
 }
 
 // A supervisor's list of visits covers every gate, and an agent's those that are booked for them.
-pub fn is_on_their_round(db: State, user: User, gate_id: Str) -> Bool {
-  roles.is_supervisor(user.role) or db.visits.get(gate_id)?.agent_id == user.id
+pub fn their_round(db: State, user: User) -> List<VisibleGate> {
+  claim every id: Text {
+    on_file.is_on_round(db, user, id) == any found in result { found.id == id }
+  }
+
+  claim every found in result { found.is_as_saved(db) }
+
+  gates(db, user)
+    .filter(it => roles.is_supervisor(user.role) or db.visits.get(it.id)?.agent_id == user.id)
 }
 
 pub fn require_supervisor(rank: Int) {

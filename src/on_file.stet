@@ -2,6 +2,9 @@
 // run, and it shares no code with the queries that it's compared with.
 import server/backend { User }
 import server/private_rows
+import ../share/chain { Owner }
+import ../share/passage
+import ../share/reasons { Reason }
 import ./rows { Gate, Record, Report }
 import ./state { State }
 
@@ -13,6 +16,11 @@ pub spec fn gate(db: State, id: Str) -> Gate? {
 // Staff may see every gate, and a landowner their own and no others.
 pub spec fn may_see(db: State, user: User, gate_id: Str) -> Bool {
   db.gates.row(gate_id) is some(row) and (user.role >= 1 or row.owner == user.id)
+}
+
+// A supervisor answers for every gate, and an agent for those that are booked for them.
+pub spec fn is_on_round(db: State, user: User, gate_id: Str) -> Bool {
+  may_see(db, user, gate_id) and (user.role >= 5 or db.visits.row(gate_id)?.agent_id == user.id)
 }
 
 pub spec fn is_in_use(db: State, id: Str) -> Bool { gate(db, id)?.is_retired == false }
@@ -39,4 +47,40 @@ pub spec fn report(db: State, gate_id: Str, number: Int) -> Report? {
 pub proof fn the_latest_record_is_the_last(db: State, gate_id: Text, number: Int) {
   require db.is_valid() and db.records.row((gate_id, number)) is not none
   claim latest_record(db, gate_id) is not none and number <= record_count(db, gate_id)
+}
+
+// ## What's wrong at a gate
+
+// This goes by the gate's latest chain and the companies that are listed for it now, and not by
+// those that were listed when the chain was recorded.
+pub spec fn is_party(db: State, gate_id: Str, owner: Owner) -> Bool {
+  :company(company) = owner else return owner is :landowner
+  (gate(db, gate_id) is some(saved) and saved.companies.has(company))
+    or (latest_record(db, gate_id) is some(latest)
+      and any padlock in latest.chain { padlock.owner == owner })
+}
+
+pub spec fn is_locked_out(db: State, gate_id: Str, owner: Owner) -> Bool {
+  is_party(db, gate_id, owner)
+    and latest_record(db, gate_id) is some(latest)
+    and passage.is_connected(latest.chain, some(owner))
+}
+
+pub spec fn needs_visit_for(db: State, gate_id: Str, now: Moment, reason: Reason) -> Bool {
+  latest = latest_record(db, gate_id)
+  is_in_use(db, gate_id) and match reason {
+    :locked_out => any owner: Owner { is_locked_out(db, gate_id, owner) }
+    :standing_open => latest is some(seen) and not passage.is_connected(seen.chain, none)
+    :reported => has_open_report(db, gate_id)
+    :unknown_padlock => latest is some(seen)
+      and any padlock in seen.chain { padlock.owner is :unknown }
+    :never_recorded => latest is none
+    :overdue => latest is some(seen) and now - seen.at >= 8760h
+  }
+}
+
+pub spec fn has_open_report(db: State, gate_id: Str) -> Bool {
+  any number: Int {
+    report(db, gate_id, number) is some(found) and found.answer is none
+  }
 }

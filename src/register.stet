@@ -1,5 +1,6 @@
 // The list of gates, with what's wrong at each.
 import server/backend { Now, User }
+import ../share/chain { Owner }
 import ../share/parties
 import ../share/reasons
 import ../share/reasons { Facts, Reason, Sighting }
@@ -7,6 +8,7 @@ import ./access
 import ./access { VisibleGate }
 import ./account
 import ./gate_file { party }
+import ./on_file
 import ./rows { Milepost }
 import ./state { State }
 
@@ -21,11 +23,21 @@ pub data ListedGate {
   is_retired: Bool,
 }
 
+// Its reasons are just those that apply, with the most urgent first.
+pub spec fn ListedGate.has_true_reasons(self, db: State, now: Moment) -> Bool {
+  (every reason: Reason {
+    @reasons.has(reason) == on_file.needs_visit_for(db, @id, now, reason)
+  }) and every i in 1..@reasons.size { Int(@reasons[i - 1]) < Int(@reasons[i]) }
+}
+
 export query list(user: User, db: State, now: Now) -> List<ListedGate> {
   access.gates(db, user).map(gate => listed(db, gate, now))
 }
 
 pub fn listed(db: State, gate: VisibleGate, now: Moment) -> ListedGate {
+  claim result.id == gate.id and result.milepost == gate.saved.milepost
+  claim if gate.is_as_saved(db) { result.has_true_reasons(db, now) }
+
   latest = gate.latest_record(db)
   locked_out = latest.map(record => parties.locked_out(gate.saved.companies, record.chain)) else []
   ListedGate {
@@ -41,11 +53,32 @@ pub fn listed(db: State, gate: VisibleGate, now: Moment) -> ListedGate {
 }
 
 pub fn reasons_to_visit(db: State, gate: VisibleGate, now: Moment) -> List<Reason> {
+  claim if gate.is_as_saved(db) {
+    every reason: Reason {
+      result.has(reason) == on_file.needs_visit_for(db, gate.id, now, reason)
+    }
+  }
+
+  claim every i in 1..result.size { Int(result[i - 1]) < Int(result[i]) }
+
   if gate.saved.is_retired { return [] }
-  reasons.to_visit(Facts {
+  found = reasons.to_visit(Facts {
     companies: gate.saved.companies,
     latest: gate.latest_record(db)
       .map(record => Sighting { padlocks: record.chain, age: now - record.at }),
     has_open_report: not gate.open_reports(db).is_empty(),
   })
+
+  prove if gate.is_as_saved(db) and gate.latest_record(db) is some(latest) {
+    every owner: Owner {
+      parties.at_gate(gate.saved.companies, latest.chain).has(owner)
+        == on_file.is_party(db, gate.id, owner)
+    }
+  }
+
+  prove if gate.is_as_saved(db) {
+    found.has(:locked_out) == any owner: Owner { on_file.is_locked_out(db, gate.id, owner) }
+  }
+
+  found
 }

@@ -3,8 +3,12 @@ import calls
 import calls { Seen }
 import time
 import server/backend { Now, Staff, Tx, User }
+import ../share/chain { Owner }
+import ../share/reasons { Reason }
 import ./access
+import ./access { VisibleGate }
 import ./account
+import ./on_file
 import ./register { ListedGate, listed, reasons_to_visit }
 import ./roles
 import ./rows { Visit }
@@ -21,20 +25,69 @@ pub fn booking_at(db: State, gate_id: Str) -> Booking? {
 
 // The most urgent come first, and those that are as urgent are in order along the line.
 export query list(staff: Staff, db: State, now: Now) -> List<Stop> {
-  user = User.of_staff(staff)
-  var stops = List<Stop>()
-  for gate in access.gates(db, user) {
-    if not access.is_on_their_round(db, user, gate.id) { continue }
-    stops.push(Stop {
-      gate: listed(db, gate, now),
-      directions: gate.saved.directions,
-      reports: gate.open_reports(db).map(report => report.message.text),
-      booking: booking_at(db, gate.id),
-    })
+  // A gate in use that locks a party out is always on a supervisor's list, marked as such.
+  claim every id: Text {
+    every owner: Owner {
+      if roles.is_supervisor(staff.role)
+          and on_file.is_in_use(db, id)
+          and on_file.is_locked_out(db, id, owner) {
+        succeeds
+          and any stop in result { stop.gate.id == id and stop.gate.reasons.has(:locked_out) }
+      }
+    }
   }
 
-  stops.retain(stop => not stop.gate.reasons.is_empty())
-  stops.sorted_by(stop => Int(stop.gate.reasons[0]))
+  // It has every gate of their round that needs a visit, with just the reasons that apply.
+  claim succeeds and every id: Text {
+    (any stop in result { stop.gate.id == id })
+      == (on_file.is_on_round(db, User.of_staff(staff), id)
+        and any reason: Reason { on_file.needs_visit_for(db, id, now, reason) })
+  }
+
+  claim succeeds and every stop in result { stop.gate.has_true_reasons(db, now) }
+  claim succeeds and every i in 1..result.size { is_in_order(result[i - 1].gate, result[i].gate) }
+
+  round = access.their_round(db, User.of_staff(staff))
+  stops = round.map(gate => stop_at(db, gate, now)).filter(stop => not stop.gate.reasons.is_empty())
+  prove every gate in round {
+    every reason: Reason {
+      if on_file.needs_visit_for(db, gate.id, now, reason) {
+        any stop in stops { stop.gate.id == gate.id and stop.gate.reasons.has(reason) }
+      }
+    }
+  }
+
+  prove every stop in stops {
+    (any gate in round { gate.id == stop.gate.id })
+      and on_file.needs_visit_for(db, stop.gate.id, now, stop.gate.reasons[0])
+  }
+
+  prove every id: Text {
+    every owner: Owner {
+      if on_file.is_in_use(db, id) and on_file.is_locked_out(db, id, owner) {
+        on_file.needs_visit_for(db, id, now, :locked_out)
+      }
+    }
+  }
+
+  stops.sorted_by(stop => (Int(stop.gate.reasons[0]), stop.gate.milepost))
+}
+
+spec fn is_in_order(earlier: ListedGate, later: ListedGate) -> Bool {
+  (some(first), some(second)) = (earlier.reasons.first(), later.reasons.first()) else return false
+  Int(first) < Int(second) or (first == second and earlier.milepost <= later.milepost)
+}
+
+fn stop_at(db: State, gate: VisibleGate, now: Moment) -> Stop {
+  claim result.gate.id == gate.id
+  claim if gate.is_as_saved(db) { result.gate.has_true_reasons(db, now) }
+
+  Stop {
+    gate: listed(db, gate, now),
+    directions: gate.saved.directions,
+    reports: gate.open_reports(db).map(report => report.message.text),
+    booking: booking_at(db, gate.id),
+  }
 }
 
 // `seen` is the booking that this replaces, so that one supervisor doesn't undo another's unawares.
