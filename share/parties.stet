@@ -23,11 +23,7 @@ pub fn named(known: [Party], owner: Owner) -> Party {
 // A gate's parties are its landowner, the companies listed for it, and any other company that has a
 // padlock there. Without those last, a mistake in the list could hide a bypassed padlock.
 pub fn at_gate(companies: [Text], padlocks: [Padlock]) -> List<Owner> {
-  claim result.has(:landowner) and not result.has(:unknown)
-  claim every id: Text {
-    result.has(:company(id))
-      == (companies.has(id) or any padlock in padlocks { padlock.owner == :company(id) })
-  }
+  claim every owner: Owner { result.has(owner) == is_party(companies, padlocks, owner) }
 
   var parties: List<Owner> = [:landowner]
   parties.append(companies.map(id => Owner.company(id)))
@@ -38,6 +34,11 @@ pub fn at_gate(companies: [Text], padlocks: [Padlock]) -> List<Owner> {
   }
 
   parties
+}
+
+pub spec fn is_party(companies: [Text], padlocks: [Padlock], owner: Owner) -> Bool {
+  :company(id) = owner else return owner is :landowner
+  companies.has(id) or any padlock in padlocks { padlock.owner == owner }
 }
 
 pub type Verdict = gets_through | bypassed | no_padlock

@@ -7,10 +7,11 @@ import ../share/reasons { Reason }
 import ./access
 import ./access { VisibleGate }
 import ./account
+import ./on_file
 import ./register { reasons_to_visit }
 import ./rows { Milepost, Record }
 import ./state { State }
-import ./visits { Booking, booking_at }
+import ./visits { Booking, booking_at, is_booking_at }
 
 // A record of the chain, with the parties that it has to let through.
 pub data Arrangement {
@@ -36,6 +37,20 @@ pub data GateFile {
 }
 
 export query show(user: User, db: State, now: Now, id: Text) -> GateFile {
+  claim succeeds == on_file.may_see(db, user, id)
+  claim if succeeds {
+    on_file.gate(db, id) is some(saved)
+      and (result.id, result.name, result.milepost) == (id, saved.name, saved.milepost)
+      and (result.directions, result.companies, result.is_retired)
+        == (saved.directions, saved.companies, saved.is_retired)
+      and on_file.landowner_name(db, id) == result.landowner
+      and is_booking_at(db, id, result.booking)
+      and is_latest_at(db, id, result.latest)
+      and every reason: Reason {
+        result.reasons.has(reason) == on_file.needs_visit_for(db, id, now, reason)
+      }
+  }
+
   gate = access.gate(db, user, id)
   GateFile {
     id,
@@ -51,13 +66,37 @@ export query show(user: User, db: State, now: Now, id: Text) -> GateFile {
   }
 }
 
+// Whether this is the gate's latest record, with the parties that the gate has now.
+spec fn is_latest_at(db: State, id: Str, shown: Arrangement?) -> Bool {
+  record = on_file.latest_record(db, id) else return shown is none
+  (some(latest), some(saved)) = (shown, on_file.gate(db, id)) else return false
+  latest.number == on_file.record_count(db, id)
+    and latest.shows(db, id, Record { ..record, companies: saved.companies })
+}
+
+// Whether this has what the record says, and each of its parties under their own name.
+pub spec fn Arrangement.shows(self, db: State, gate_id: Str, record: Record) -> Bool {
+  (@chain, @note, @at) == (record.chain, record.note, record.at)
+    and @author == on_file.person_name(db, record.author_id)
+    and (every it in @parties { on_file.party_name(db, gate_id, it.owner) == it.name })
+    and every owner: Owner {
+      parties.is_party(record.companies, record.chain, owner)
+        == any it in @parties { it.owner == owner }
+    }
+}
+
 // The chain that hangs there now has to serve the companies that are listed now.
 fn current_arrangement(db: State, gate: VisibleGate) -> Arrangement? {
+  claim if gate.is_as_saved(db) { is_latest_at(db, gate.id, result) }
+
   record = try gate.latest_record(db)
   arrangement(db, gate, gate.record_count(db), Record { ..record, companies: gate.saved.companies })
 }
 
 pub fn arrangement(db: State, gate: VisibleGate, number: Int, record: Record) -> Arrangement {
+  claim result.number == number
+  claim if gate.is_as_saved(db) { result.shows(db, gate.id, record) }
+
   Arrangement {
     number,
     chain: record.chain,
@@ -69,6 +108,10 @@ pub fn arrangement(db: State, gate: VisibleGate, number: Int, record: Record) ->
 }
 
 pub fn party(db: State, gate: VisibleGate, owner: Owner) -> Party {
+  claim if owner is not :unknown and gate.is_as_saved(db) {
+    result.owner == owner and on_file.party_name(db, gate.id, owner) == result.name
+  }
+
   :company(id) = owner else return parties.landowner(account.name_of(db, gate.landowner_id))
 
   company = db.companies.get(id) else panic("a company is never deleted")

@@ -4,6 +4,7 @@ import ../share/parties
 import ./access
 import ./access { VisibleGate }
 import ./gate_file { Arrangement, arrangement, party }
+import ./on_file
 import ./state { State }
 
 pub type Change = first_record | same_chain | rehung
@@ -22,6 +23,11 @@ pub data History { gate_name: Text, entries: List<Entry> = [], older: Int? }
 const page_size = 10
 
 export query page(user: User, db: State, id: Text, newest: Int?) -> History {
+  claim succeeds == on_file.may_see(db, user, id)
+  claim if succeeds {
+    every it in result.entries { it.is_from(db, id) }
+  }
+
   gate = access.gate(db, user, id)
   count = gate.record_count(db)
   last = (newest else count).clamp(0, count)
@@ -35,7 +41,15 @@ export query page(user: User, db: State, id: Text, newest: Int?) -> History {
   history
 }
 
+// Whether this shows the gate's record of that number, with the parties that it had then.
+spec fn Entry.is_from(self, db: State, gate_id: Str) -> Bool {
+  on_file.record(db, gate_id, @arrangement.number) is some(record)
+    and @arrangement.shows(db, gate_id, record)
+}
+
 fn entry(db: State, gate: VisibleGate, number: Int) -> Entry {
+  claim if gate.is_as_saved(db) { result.is_from(db, gate.id) }
+
   record = gate.record(db, number) else panic("records are numbered without gaps")
   previous = gate.record(db, number - 1)
   is_out = parties.locked_out(record.companies, record.chain)

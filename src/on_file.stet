@@ -3,6 +3,7 @@
 import server/backend { User }
 import server/private_rows
 import ../share/chain { Owner }
+import ../share/parties
 import ../share/passage
 import ../share/reasons { Reason }
 import ./rows { Gate, Record, Report }
@@ -53,16 +54,9 @@ pub proof fn the_latest_record_is_the_last(db: State, gate_id: Text, number: Int
 
 // This goes by the gate's latest chain and the companies that are listed for it now, and not by
 // those that were listed when the chain was recorded.
-pub spec fn is_party(db: State, gate_id: Str, owner: Owner) -> Bool {
-  :company(company) = owner else return owner is :landowner
-  (gate(db, gate_id) is some(saved) and saved.companies.has(company))
-    or (latest_record(db, gate_id) is some(latest)
-      and any padlock in latest.chain { padlock.owner == owner })
-}
-
 pub spec fn is_locked_out(db: State, gate_id: Str, owner: Owner) -> Bool {
-  is_party(db, gate_id, owner)
-    and latest_record(db, gate_id) is some(latest)
+  (some(saved), some(latest)) = (gate(db, gate_id), latest_record(db, gate_id)) else return false
+  parties.is_party(saved.companies, latest.chain, owner)
     and passage.is_connected(latest.chain, some(owner))
 }
 
@@ -82,5 +76,22 @@ pub spec fn needs_visit_for(db: State, gate_id: Str, now: Moment, reason: Reason
 pub spec fn has_open_report(db: State, gate_id: Str) -> Bool {
   any number: Int {
     report(db, gate_id, number) is some(found) and found.answer is none
+  }
+}
+
+// ## What people are called
+
+pub spec fn person_name(db: State, person_id: Str) -> Text { db.names.row(person_id) else "" }
+
+pub spec fn landowner_name(db: State, gate_id: Str) -> Text? {
+  person_name(db, (try db.gates.row(gate_id)).owner)
+}
+
+pub spec fn party_name(db: State, gate_id: Str, owner: Owner) -> Text? {
+  match owner {
+    :company(company) => db.companies.row(company)?.name
+    :landowner =>
+      landowner_name(db, gate_id).map(name => if name == "" { "Landowner" } else { name })
+    :unknown => none
   }
 }

@@ -30,13 +30,37 @@ pub spec fn ListedGate.has_true_reasons(self, db: State, now: Moment) -> Bool {
   }) and every i in 1..@reasons.size { Int(@reasons[i - 1]) < Int(@reasons[i]) }
 }
 
+// It names everyone who is locked out, and nobody else.
+pub spec fn ListedGate.has_true_names(self, db: State) -> Bool {
+  @landowner == on_file.landowner_name(db, @id) and every name: Text {
+    @locked_out.has(name) == any owner: Owner {
+      on_file.is_locked_out(db, @id, owner) and on_file.party_name(db, @id, owner) == name
+    }
+  }
+}
+
+pub spec fn ListedGate.is_true(self, db: State, now: Moment) -> Bool {
+  on_file.gate(db, @id) is some(saved)
+    and (@name, @milepost, @is_retired) == (saved.name, saved.milepost, saved.is_retired)
+    and @recorded_at == on_file.latest_record(db, @id)?.at
+    and @has_true_reasons(db, now)
+    and @has_true_names(db)
+}
+
 export query list(user: User, db: State, now: Now) -> List<ListedGate> {
+  // It has all the gates that the caller may see, and no others.
+  claim succeeds and every id: Text {
+    on_file.may_see(db, user, id) == any gate in result { gate.id == id }
+  }
+
+  claim succeeds and every gate in result { gate.is_true(db, now) }
+
   access.gates(db, user).map(gate => listed(db, gate, now))
 }
 
 pub fn listed(db: State, gate: VisibleGate, now: Moment) -> ListedGate {
-  claim result.id == gate.id and result.milepost == gate.saved.milepost
-  claim if gate.is_as_saved(db) { result.has_true_reasons(db, now) }
+  claim result.id == gate.id
+  claim if gate.is_as_saved(db) { result.is_true(db, now) }
 
   latest = gate.latest_record(db)
   locked_out = latest.map(record => parties.locked_out(gate.saved.companies, record.chain)) else []
@@ -68,13 +92,6 @@ pub fn reasons_to_visit(db: State, gate: VisibleGate, now: Moment) -> List<Reaso
       .map(record => Sighting { padlocks: record.chain, age: now - record.at }),
     has_open_report: not gate.open_reports(db).is_empty(),
   })
-
-  prove if gate.is_as_saved(db) and gate.latest_record(db) is some(latest) {
-    every owner: Owner {
-      parties.at_gate(gate.saved.companies, latest.chain).has(owner)
-        == on_file.is_party(db, gate.id, owner)
-    }
-  }
 
   prove if gate.is_as_saved(db) {
     found.has(:locked_out) == any owner: Owner { on_file.is_locked_out(db, gate.id, owner) }

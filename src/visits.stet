@@ -18,7 +18,14 @@ pub data Booking { agent_id: Text, agent: Text, due: time.Date }
 
 pub data Stop { gate: ListedGate, directions: Text, reports: List<Text>, booking: Booking? }
 
+pub spec fn is_booking_at(db: State, gate_id: Str, shown: Booking?) -> Bool {
+  Visit { agent_id, due } = db.visits.row(gate_id) else return shown is none
+  shown == Booking { agent_id, agent: on_file.person_name(db, agent_id), due }
+}
+
 pub fn booking_at(db: State, gate_id: Str) -> Booking? {
+  claim is_booking_at(db, gate_id, result)
+
   Visit { agent_id, due } = try db.visits.get(gate_id)
   Booking { agent_id, agent: account.name_of(db, agent_id), due }
 }
@@ -44,7 +51,7 @@ export query list(staff: Staff, db: State, now: Now) -> List<Stop> {
         and any reason: Reason { on_file.needs_visit_for(db, id, now, reason) })
   }
 
-  claim succeeds and every stop in result { stop.gate.has_true_reasons(db, now) }
+  claim succeeds and every stop in result { stop.gate.is_true(db, now) }
   claim succeeds and every i in 1..result.size { is_in_order(result[i - 1].gate, result[i].gate) }
 
   round = access.their_round(db, User.of_staff(staff))
@@ -80,7 +87,7 @@ spec fn is_in_order(earlier: ListedGate, later: ListedGate) -> Bool {
 
 fn stop_at(db: State, gate: VisibleGate, now: Moment) -> Stop {
   claim result.gate.id == gate.id
-  claim if gate.is_as_saved(db) { result.gate.has_true_reasons(db, now) }
+  claim if gate.is_as_saved(db) { result.gate.is_true(db, now) }
 
   Stop {
     gate: listed(db, gate, now),
