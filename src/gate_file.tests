@@ -99,3 +99,38 @@ test "a gate warns of a report and an unknown padlock, which its remedy leaves o
     expect tab.texts(css(".yard .owner")) == ["Bo Lindqvist", "Pipeline Crew"]
   })
 }
+
+test "a gate's page, its history and both lists name the same parties as locked out"
+    with scenarios, test_tabs {
+  play(() => {
+    here = valley()
+    record_chain(here.gus, here.north, [padlock(:unknown, 0, 9), padlock(:landowner, 0, 9)])
+    everyone = "Ann Keller, Valley Power, and Pipeline Crew"
+    tab = here.supervisor.open_tab("/gates/{here.north}")
+    expect tab.texts(css(".summary.danger")) == ["{everyone} are locked out."]
+    expect tab.texts(css(".remedy")) == [
+      "Hang the padlocks one after another, so that opening any of them parts the chain. It also needs one from Valley Power and Pipeline Crew. Leave out any whose owner isn't known.",
+    ]
+
+    tab.visit("/gates/{here.north}/history")
+    expect tab.texts(css(".outcome"))
+      == ["{everyone} are locked out.", "Every party can get through."]
+    for list in ["/", "/visits"] {
+      tab.visit(list)
+      expect tab.texts(css(".badge.danger"))[0] == "Locks out {everyone}"
+    }
+  })
+}
+
+test "a gate that stands open isn't shown as sound, and is shown how it should hang"
+    with scenarios, test_tabs {
+  play(() => {
+    here = valley()
+    tab = here.bo.open_tab("/gates/{here.wash}")
+    expect tab.texts(css(".summary.danger"))
+      == ["The chain doesn't hold the gate shut, so anyone can get through."]
+    expect tab.texts(css(".remedy"))
+      == ["Hang the padlocks one after another, so that opening any of them parts the chain."]
+    expect tab.texts(css(".yard .ring text")) == ["1"]
+  })
+}

@@ -8,6 +8,27 @@ import ../../share/passage
 pub data Summary { text: Text, is_sound: Bool = false }
 
 pub fn summarize(padlocks: [Padlock], needed: [Party]) -> Summary {
+  spec is_shut = passage.is_connected(padlocks, none)
+  spec shut_out =
+    needed.filter(it => passage.is_connected(padlocks, some(it.owner))).map(it => it.name)
+
+  // Nobody is told that all is well while the gate stands open or someone is locked out.
+  claim result.is_sound
+    == (is_shut and every party in needed { not passage.is_connected(padlocks, some(party.owner)) })
+  claim (result.text == "Every party can get through.") == result.is_sound
+
+  // Otherwise it names everyone who is locked out, and nobody else.
+  claim if not is_shut {
+    result.text.starts_with("The chain doesn't hold the gate shut")
+  }
+
+  claim if is_shut and shut_out.size == 1 { result.text == "{shut_out[0]} is locked out." }
+  claim if is_shut and shut_out.size > 1 {
+    any locale.list(items, _) returned joined {
+      items == shut_out and result.text == "{joined} are locked out."
+    }
+  }
+
   if not passage.holds_shut(padlocks) {
     return Summary { text: "The chain doesn't hold the gate shut, so anyone can get through." }
   }
