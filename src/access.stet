@@ -63,6 +63,8 @@ pub fn gates(db: State, user: User) -> List<VisibleGate> {
 pub fn VisibleGate.record_count(self, db: State) -> Int { db.records.count_under(@id) }
 
 pub fn VisibleGate.record(self, db: State, number: Int) -> Record? {
+  claim result == on_file.record(db, @id, number)
+
   stored = try db.records.get((@id, number))
   stored.read(@reader)
 }

@@ -1,4 +1,4 @@
-import calls { Seen }
+import calls { Edit, Seen }
 import server/access_test { Customer }
 import server/request_search
 import server/scenarios { anonymous }
@@ -52,6 +52,7 @@ test "a landowner can't tell that a neighbor has a gate, or what happens there" 
       _ = add_gate(office, "Ridge", 3, ann_id)
       record_chain(office, creek, [padlock(:unknown, 0, 9)], "Secret")
       book_visit(office, creek, id_of(office, "admin"))
+      _ = office.send(Server.people.rename(ann_id, Edit.of("ann", "Ann Keller")))
       ann.post_call(Server.reports.add(creek, "Stuck"))
     })
 

@@ -32,13 +32,11 @@ export query page(user: User, db: State, id: Text, newest: Int?) -> History {
   count = gate.record_count(db)
   last = (newest else count).clamp(0, count)
   skipped = max(0, last - page_size)
-  var history = History {
+  History {
     gate_name: gate.saved.name,
+    entries: List.filled_by(last - skipped, i => last - i).map(number => entry(db, gate, number)),
     older: if skipped > 0 { skipped } else { none },
   }
-
-  for number in reverse skipped + 1..=last { history.entries.push(entry(db, gate, number)) }
-  history
 }
 
 // Whether this shows the gate's record of that number, with the parties that it had then.

@@ -17,13 +17,48 @@ pub data ShownReport { key number: Int, message: ShownMessage, answer: ShownMess
 
 // Those that are still open come first, and then the newest.
 export query list(user: User, db: State, id: Text) -> List<ShownReport> {
-  var listed = List<ShownReport>()
-  for number, report in access.gate(db, user, id).reports(db) {
-    answer = report.answer.map(it => shown(db, it))
-    listed.push(ShownReport { number, message: shown(db, report.message), answer })
+  claim succeeds == on_file.may_see(db, user, id)
+
+  // It has all of that gate's reports, and no others.
+  claim if succeeds {
+    every number: Int {
+      (on_file.report(db, id, number) is not none) == any it in result { it.number == number }
+    }
   }
 
-  listed.sorted_by(report => (report.answer is not none, -report.number))
+  claim if succeeds {
+    every it in result { it.is_from(db, id) }
+  }
+
+  reports = access.gate(db, user, id).reports(db).map((number, report) => (number, report))
+  reports
+    .sorted_by(((number, report)) => (report.answer is not none, -number))
+    .map(((number, report)) => shown_report(db, number, report))
+}
+
+spec fn ShownReport.is_from(self, db: State, gate_id: Str) -> Bool {
+  Report { message, answer } = on_file.report(db, gate_id, @number) else return false
+  self == ShownReport {
+    number: @number,
+    message: as_shown(db, message),
+    answer: answer.map(it => as_shown(db, it)),
+  }
+}
+
+spec fn as_shown(db: State, signed: Signed) -> ShownMessage {
+  ShownMessage {
+    text: signed.text,
+    author: on_file.person_name(db, signed.author_id),
+    at: signed.at,
+  }
+}
+
+fn shown_report(db: State, number: Int, report: Report) -> ShownReport {
+  ShownReport {
+    number,
+    message: shown(db, report.message),
+    answer: report.answer.map(it => shown(db, it)),
+  }
 }
 
 fn shown(db: State, signed: Signed) -> ShownMessage {
