@@ -8,7 +8,7 @@ import ./account { joined, signed_in }
 import ./companies { add_company }
 import ./gates { add_gate }
 import ./main { play }
-import ./people { id_of, invited }
+import ./people { id_of, invitation, invited }
 import ./records { record_chain }
 import ./reports
 import ./visits { book_visit }
@@ -82,6 +82,8 @@ fn set_up_users(name: Str) -> Customer {
   expect signed_out.post("/_calls/sign_out", "").status() == 204
   ((agent, agent_id), (leaver, leaver_id)) =
     (invited("agent-{name}", :agent), invited("left-{name}", :agent))
+  office.send(Server.people.withdraw(invitation(office, "withdrawn-{name}").0))
+  _ = invitation(office, "waiting-{name}")
   company = add_company(office, "{name} power")
   gate = add_gate(agent, "{name} gate", 1, landowner_id, [copy company])
   record_chain(agent, gate, [padlock(:company(company), 0, 9)], "{name} note")

@@ -1,10 +1,13 @@
+import tasks
 import test_tabs { css }
 import server/scenarios { TestClient, anonymous, checkpoint }
 import ./account { mailed_code, signed_in }
+import ./gates { add_gate, edit_gate }
 import ./main { play }
 import ./people
 import ./reset
 import ./roles { Role }
+import ./visits { book_visit }
 
 // Returns someone whom the admin has invited, and their account's id.
 pub fn invited(name: Str, role: Role = :landowner) -> (TestClient, Text) {
@@ -72,5 +75,100 @@ test "a supervisor renames someone, and an agent can't" with scenarios, test_tab
     expect office.texts(css("tbody tr > :first-child")) == ["gus", "Sue Adeyemi"]
     expect gus.send(Server.people.rename(gus_id, Edit.of("gus", "hal"))) fails e
       and e.kind is :forbidden
+  })
+}
+
+// Invites someone who doesn't accept. Returns their account's id, and the code in their link.
+pub fn invitation(staff: TestClient, name: Str, role: Role = :landowner) -> (Text, Text) {
+  since = checkpoint()
+  staff.send(Server.people.invite(name, "{name}@example.com", role))
+  (id_of(staff, name), mailed_code(name, since))
+}
+
+fn names_of_people(staff: TestClient) -> List<Text> {
+  staff.send(Server.people.list()).map(person => person.name).sorted()
+}
+
+test "withdrawing an invitation ends its link, and frees its address" with scenarios, test_tabs {
+  play(() => {
+    (gus, _) = invited("gus", :agent)
+    ((ann_id, ann_code), (_, bo_code)) = (invitation(gus, "ann"), invitation(gus, "bo"))
+    tab = gus.open_tab("/people")
+    tab.click("Change ann@example.com")
+    tab.click("Withdraw invitation")
+    expect tab.texts(css("tbody tr > :first-child")) == ["bo", "gus", "Supervisor"]
+    expect anonymous().send(Server.reset.set_password(ann_code, "a-password")) fails e
+      and e.code == "bad-link"
+    expect add_gate(gus, "Creek", 9, ann_id) fails e
+      and e.message == "That landowner no longer has an account."
+
+    anonymous().send(Server.reset.set_password(bo_code, "a-password"))
+    expect invited("ann").1 != ann_id
+  })
+}
+
+test "an invitation can be withdrawn once its person's gates have gone to others" with scenarios {
+  play(() => {
+    (office, (_, bo_id)) = (signed_in("admin"), invited("bo"))
+    (ann_id, _) = invitation(office, "ann")
+    (creek, ridge) = (add_gate(office, "Creek", 9, ann_id), add_gate(office, "Ridge", 10, ann_id))
+    office.send(Server.gates.set_retired(ridge, true))
+    for id in [creek, ridge] {
+      expect office.send(Server.people.withdraw(ann_id)) fails e
+        and e.message == "Give their gates to someone else first."
+      expect names_of_people(office) == ["Supervisor", "ann", "bo"]
+      edit_gate(office, id, gate => { gate.landowner_id = copy bo_id })
+    }
+
+    office.send(Server.people.withdraw(ann_id))
+    expect names_of_people(office) == ["Supervisor", "bo"]
+  })
+}
+
+test "withdrawing an agent's invitation takes a supervisor, and hands back just their visits"
+    with scenarios {
+  play(() => {
+    (office, (gus, gus_id)) = (signed_in("admin"), invited("gus", :agent))
+    (hal_id, _) = invitation(office, "hal", :agent)
+    book_visit(office, add_gate(office, "Creek", 9, none), hal_id)
+    book_visit(office, add_gate(office, "Ridge", 10, none), gus_id)
+    expect gus.send(Server.people.withdraw(hal_id)) fails e and e.kind is :forbidden
+    office.send(Server.people.withdraw(hal_id))
+    expect office.send(Server.visits.list()).map(stop => stop.booking?.agent_id)
+      == [none, some(gus_id)]
+  })
+}
+
+test "someone who has accepted can't be withdrawn" with scenarios {
+  play(() => {
+    (ann, ann_id) = invited("ann")
+    expect signed_in("admin").send(Server.people.withdraw(ann_id)) fails e and e.code == "in_use"
+    expect ann.send(Server.account.me()).name == "ann"
+  })
+}
+
+test "a withdrawal races with an acceptance or a new gate, and exactly one succeeds"
+    with scenarios {
+  play(() => {
+    office = signed_in("admin")
+    (ann_id, code) = invitation(office, "ann")
+    is_accepting = each(true, false)
+    details = gates.Details { name: "Creek", milepost: 9, landowner_id: copy ann_id }
+    simulate(only: [], () => {
+      succeeded = tasks.map_index(2, i => {
+        reply = if i == 0 {
+          office.post_call(Server.people.withdraw(ann_id))
+        } else if is_accepting {
+          anonymous().post_call(Server.reset.set_password(code, "a-password"))
+        } else {
+          office.post_call(Server.gates.add(details))
+        }
+
+        reply.status() == 200
+      })
+
+      expect succeeded[0] != succeeded[1]
+      expect names_of_people(office).has("ann") == succeeded[1]
+    })
   })
 }
