@@ -102,6 +102,25 @@ pub State is saved_state.Stored {
     kept_signature = tx.keeps_rule("a record names the person who saved it", is_signed)
     proved require kept_signature
 
+    // A list of gates would panic on a company that it couldn't name, and so hide all the others.
+    gates_name_companies = gates.all_changes(before.gates, (_, old_row, new_row) => {
+      stored = new_row else return true
+      gate = stored.read(private_rows.read_as(stored.owner)) else return false
+      earlier = old_row?.read(private_rows.read_as(old_row?.owner else ""))
+      gate.companies == earlier?.companies or gate.companies.all(id => companies.has(id))
+    })
+
+    records_name_companies = records.all_changes(before.records, (key, _, row) => {
+      record = row?.read(private_rows.read_as(key.0)) else return false
+      record.chain.all(padlock => padlock.owner is not :company(id) or companies.has(id))
+    })
+
+    kept_parties = tx.keeps_rule(
+      "a gate and a chain only name companies that exist",
+      gates_name_companies and records_name_companies,
+    )
+    proved require kept_parties
+
     // An agent ends a visit by putting its gate right.
     supervisors_book = visits.all_changes(
       before.visits,

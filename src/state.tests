@@ -1,6 +1,7 @@
 // These tests break each rule in `State.rules` on purpose. The mutations never do, so nothing else
 // would notice if a rule were weakened or removed.
 import time
+import ../share/passage { padlock }
 import ./rows { Signed }
 
 fn gate_of(landowner_id: Str, is_retired: Bool = false) -> Private<Gate> {
@@ -145,4 +146,21 @@ test "a server doesn't start on records that it would pass over" {
   (number, gate_id) = each((0, "creek"), (4, "creek"), (3, "ridge"))
   db.records.insert(("creek", number), record_by("gus", gate_id))
   expect not db.can_find_all_records()
+}
+
+test "a gate and a chain only name companies that exist" {
+  (id, exists) = each(("power", true), ("made-up", false))
+  gate = Gate { name: "Creek", milepost: 1.5, companies: [id], directions: "" }
+  expect is_allowed("gus", :agent, db => db.gates.put("creek", Private("ann", gate))) == exists
+
+  record = Record {
+    chain: [padlock(:company(id), 0, 9)],
+    companies: [],
+    note: "",
+    author_id: "gus",
+    at: Moment.epoch(),
+  }
+
+  expect is_allowed("gus", :agent, db => db.records.put(("creek", 2), Private("creek", record)))
+    == exists
 }
