@@ -6,7 +6,7 @@ import server/two_worlds
 import ../share/passage { padlock }
 import ./account { joined, signed_in }
 import ./companies { add_company }
-import ./gates { add_gate }
+import ./gates { add_gate, edit_gate }
 import ./main { play }
 import ./people { id_of, invitation, invited }
 import ./records { record_chain }
@@ -82,13 +82,18 @@ fn set_up_users(name: Str) -> Customer {
   expect signed_out.post("/_calls/sign_out", "").status() == 204
   ((agent, agent_id), (leaver, leaver_id)) =
     (invited("agent-{name}", :agent), invited("left-{name}", :agent))
-  office.send(Server.people.withdraw(invitation(office, "withdrawn-{name}").0))
-  _ = invitation(office, "waiting-{name}")
   company = add_company(office, "{name} power")
   gate = add_gate(agent, "{name} gate", 1, landowner_id, [copy company])
   record_chain(agent, gate, [padlock(:company(company), 0, 9)], "{name} note")
   landowner.send(Server.reports.add(gate, "{name} trouble"))
   book_visit(office, gate, agent_id)
+
+  // The search seldom gets these to succeed by itself.
+  edit_gate(agent, gate, details => { details.directions = "{name} track" })
+  _ = invitation(office, "waiting-{name}")
+  (spare_id, _) = invitation(office, "spare-{name}")
+  office.send(Server.people.set_role(spare_id, :agent))
+  office.send(Server.people.withdraw(spare_id))
   Customer {
     people: [landowner],
     staff: [copy office, copy agent],  // They may see every landowner's gates.
