@@ -1,0 +1,235 @@
+// Plays generated steps on the real server and on a plain model of NOTES.md, and compares what each
+// person is shown after every one. The proofs are about one call, and this is about their
+// sequences.
+import calls { Seen }
+import time
+import server/scenarios { TestClient, kill, start, wait }
+import ../share/chain { Owner, Padlock, Point }
+import ../share/passage { padlock }
+import ../share/reasons { Reason }
+import ./account { signed_in }
+import ./companies { add_company }
+import ./gate_file
+import ./gates { add_gate, edit_gate }
+import ./main { play }
+import ./people { invited }
+import ./records
+import ./register
+import ./reports
+import ./visits
+
+type Place = creek | ridge
+type Farmer = ann | bo
+type Hanging = in_a_row | farmer_alone | power_bypassed | side_by_side | in_pieces | with_stranger
+
+type Action =
+  | record(Hanging)
+  | record_late(Hanging)
+  | list_power(Bool)
+  | hand_to(Farmer?)
+  | retire(Bool)
+  | report(Farmer)
+  | answer
+  | book
+  | restart
+  | let_days_pass
+
+data Step { place: Place, action: Action }
+type Steps = List<Step> where it.size <= 24
+
+data ModelGate {
+  farmer: Farmer?,
+  is_power_listed: Bool = true,
+  is_retired: Bool = false,
+  records: List<Hanging> = [],
+  days_unseen: Int = 0,
+  reports: Int = 0,
+  answers: Int = 0,
+  is_booked: Bool = false,
+}
+
+fn chain_of(hanging: Hanging, power: Owner) -> List<Padlock> {
+  match hanging {
+    :in_a_row => [padlock(:landowner, 0, 1), padlock(power, 1, 9)]
+    :farmer_alone => [padlock(:landowner, 0, 9)]
+    :power_bypassed => [padlock(:landowner, 0, 9), padlock(power, 0, 1)]
+    :side_by_side => [padlock(:landowner, 0, 9), padlock(power, 0, 9)]
+    :in_pieces => [padlock(:landowner, 0, 1), padlock(power, 2, 9)]
+    :with_stranger => [padlock(:landowner, 0, 1), padlock(power, 1, 2), padlock(:unknown, 2, 9)]
+  }
+}
+
+// These are worked out by hand, so that the model shares no search with the server.
+fn ModelGate.locked_out(self) -> List<Text> {
+  farmer: Text = @farmer?.name else "Landowner"
+  match @records.last() {
+    some(:farmer_alone) if @is_power_listed => ["Power"]
+    some(:power_bypassed) => ["Power"]
+    some(:side_by_side) => [farmer, "Power"]
+    else => []
+  }
+}
+
+fn ModelGate.reasons(self) -> List<Reason> {
+  var found = List<Reason>()
+  if @is_retired { return found }
+  if not @locked_out().is_empty() { found.push(:locked_out) }
+  if @records.last() is some(:in_pieces) { found.push(:standing_open) }
+  if @reports > @answers { found.push(:reported) }
+  if @records.last() is some(:with_stranger) { found.push(:unknown_padlock) }
+  if @records.is_empty() {
+    found.push(:never_recorded)
+  } else if @days_unseen >= 365 {
+    found.push(:overdue)
+  }
+
+  found
+}
+
+data World { gate_ids: List<Text>, farmer_ids: List<Text>, agent_id: Text, power_id: Text }
+
+// Sessions end while the days pass, so these are made afresh then.
+data Clients { office: TestClient, agent: TestClient, farmers: List<TestClient> }
+
+fn sign_in_all() -> Clients {
+  Clients {
+    office: signed_in("admin"),
+    agent: signed_in("gus"),
+    farmers: Farmer.all.map(it => signed_in(it.name)),
+  }
+}
+
+fn take_step(world: World, edit clients: Clients, edit model: List<ModelGate>, step: Step) {
+  id = world.gate_ids[Int(step.place)]
+  edit gate = model[Int(step.place)]
+  power = Owner.company(world.power_id)
+  match step.action {
+    :record(hanging) => {
+      saving = Server.records.save(id, gate.records.size, chain_of(hanging, power), "")
+      expect clients.agent.post_call(saving).status() == if gate.is_retired { 400 } else { 200 }
+      if not gate.is_retired {
+        gate.records.push(hanging)
+        gate.days_unseen = 0
+      }
+    }
+    :record_late(hanging) => {
+      saving = Server.records.save(id, gate.records.size - 1, chain_of(hanging, power), "")
+      expect clients.agent.post_call(saving).status() == 400
+    }
+    :list_power(is_listed) => {
+      edit_gate(clients.agent, id, it => {
+        it.companies = if is_listed { [copy world.power_id] } else { [] }
+      })
+
+      gate.is_power_listed = is_listed
+    }
+    :hand_to(farmer) => {
+      edit_gate(clients.agent, id, it => {
+        it.landowner_id = farmer.map(to => copy world.farmer_ids[Int(to)])
+      })
+
+      gate.farmer = farmer
+    }
+    :retire(is_retired) => {
+      clients.office.send(Server.gates.set_retired(id, is_retired))
+      gate.is_retired = is_retired
+    }
+    :report(farmer) => {
+      status = clients.farmers[Int(farmer)].post_call(Server.reports.add(id, "Stuck")).status()
+      is_full = gate.reports - gate.answers == 10
+      expect status
+        == if gate.farmer != farmer { 404 } else if gate.is_retired or is_full { 400 } else { 200 }
+      if status == 200 { gate.reports += 1 }
+    }
+    :answer => {
+      status =
+        clients.agent.post_call(Server.reports.answer(id, gate.answers + 1, "Oiled")).status()
+      expect status == if gate.answers < gate.reports { 200 } else { 404 }
+      if status == 200 { gate.answers += 1 }
+    }
+    :book => {
+      seen = Seen.of(clients.office.send(Server.gate_file.show(id)).booking)
+      due = time.Date.parse("2099-01-01") else never
+      status = clients.office.post_call(Server.visits.book(id, seen, world.agent_id, due)).status()
+      expect status == if gate.reasons().is_empty() { 400 } else { 200 }
+      gate.is_booked = true
+    }
+    :restart => {
+      kill()
+      start([])
+    }
+    :let_days_pass => {
+      wait(24h * 200)
+      clients = sign_in_all()
+      for edit it in model { it.days_unseen += 200 }
+    }
+  }
+
+  for edit it in model {
+    if it.reasons().is_empty() { it.is_booked = false }
+  }
+}
+
+fn expect_agreement(world: World, clients: Clients, model: [ModelGate]) {
+  // Creek comes first along the line.
+  needing =
+    [0, 1].filter(i => not model[i].reasons().is_empty()).sorted_by(i => Int(model[i].reasons()[0]))
+  expect clients.office.send(Server.visits.list())
+      .map(stop => (copy stop.gate.id, copy stop.gate.reasons, copy stop.gate.locked_out))
+    == needing.map(i => (copy world.gate_ids[i], model[i].reasons(), model[i].locked_out()))
+  expect clients.agent.send(Server.visits.list()).map(stop => stop.gate.id)
+    == needing.filter(i => model[i].is_booked).map(i => world.gate_ids[i])
+
+  for farmer in Farmer.all {
+    expect clients.farmers[Int(farmer)].send(Server.register.list()).map(it => it.id)
+      == [0, 1].filter(i => model[i].farmer == farmer).map(i => world.gate_ids[i])
+  }
+
+  for i, gate in model {
+    file = clients.office.send(Server.gate_file.show(world.gate_ids[i]))
+    expect file.latest?.chain
+      == gate.records.last().map(it => chain_of(it, :company(world.power_id)))
+    expect (file.latest?.number else 0) == gate.records.size
+    expect (file.booking is not none) == gate.is_booked
+  }
+}
+
+fn play_steps(steps: [Step]) {
+  play(() => {
+    (farmer_ids, agent_id) = (Farmer.all.map(it => invited(it.name).1), invited("gus", :agent).1)
+    var clients = sign_in_all()
+    var model: List<ModelGate> = [ModelGate { farmer: :ann }, ModelGate { farmer: :bo }]
+    power_id = add_company(clients.office, "Power")
+    gate_ids: List<Text> = [
+      add_gate(clients.agent, "Creek", 1, farmer_ids[0], [copy power_id]),
+      add_gate(clients.agent, "Ridge", 2, farmer_ids[1], [copy power_id]),
+    ]
+
+    world = World { gate_ids, farmer_ids, agent_id, power_id }
+    for step in steps {
+      take_step(world, edit clients, edit model, step)
+      expect_agreement(world, clients, model)
+    }
+  })
+}
+
+test "the server agrees with a plain model" (steps: Steps) with scenarios {
+  set_time_limit(2m)
+  play_steps(steps)
+}
+
+// Generated steps seldom go this deep at one gate.
+test "it agrees while each kind of fault is booked for and put right" with scenarios {
+  set_time_limit(2m)
+  actions: List<Action> = [
+    :book, :record(:farmer_alone), :list_power(false),
+    :list_power(true), :book, :retire(true), :retire(false),
+    :book, :record_late(:in_a_row), :record(:side_by_side), :hand_to(none), :restart,
+    :record(:in_a_row),
+    :hand_to(some(:bo)), :report(:ann), :report(:bo), :book, :answer,
+    :let_days_pass, :book, :let_days_pass, :book, :record(:with_stranger), :record(:in_pieces),
+    :record(:in_a_row),
+  ]
+
+  play_steps(actions.map(action => Step { place: :creek, action }))
+}
