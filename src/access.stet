@@ -18,6 +18,7 @@ pub check VisibleGate {
   reader: Reader,
 } where reader.owner == id
 
+// Whether this is what `db` has for the gate, as it is until that row is next changed.
 pub spec fn VisibleGate.is_as_saved(self, db: State) -> Bool {
   on_file.gate(db, @id) == @saved and db.gates.row(@id)?.owner == @landowner_id
 }

@@ -5,6 +5,7 @@ import server/backend { Now, Staff, Tx, User }
 import server/private_rows { Private }
 import ./access
 import ./access { VisibleGate }
+import ./on_file
 import ./rows { Gate, Milepost, Name, Note }
 import ./state { State }
 import ./visits
@@ -58,6 +59,13 @@ export mutation set_retired(staff: Staff, edit db: State, now: Now, id: Text, is
 }
 
 fn save(edit db: State, id: Str, details: Details, is_retired: Bool) {
+  // The gate goes to the landowner who was chosen, with the companies that were listed.
+  claim if succeeds {
+    db.gates.row(id)?.owner == (details.landowner_id else "")
+      and on_file.gate(db, id)?.companies == details.companies
+      and db.gates.differs_only_at(old db.gates, id)
+  }
+
   Details { name, milepost, landowner_id, companies, directions } = details
   if landowner_id is some(member_id) and not db.names.has(member_id) {
     fail calls.invalid("That landowner no longer has an account.", field: "landowner_id")

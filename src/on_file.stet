@@ -34,7 +34,7 @@ pub spec fn record(db: State, gate_id: Str, number: Int) -> Record? {
 pub spec fn record_count(db: State, gate_id: Str) -> Int { db.records.count_in(:under(gate_id)) }
 
 pub spec fn latest_record(db: State, gate_id: Str) -> Record? {
-  count = record_count(db, gate_id)
+  count = record_count(db, gate_id)  // A proof's numbers have no limit, and a key's do.
   if count <= Int.max_value() { record(db, gate_id, count) } else { none }
 }
 

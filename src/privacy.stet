@@ -1,5 +1,5 @@
-// Proves that nothing a landowner is sent depends on what's private to others. Each function here
-// asks a query, changes a secret and asks again. Nothing calls them.
+// Proofs that a landowner's queries don't give away other people's affairs. Each function here asks
+// a query, changes a secret and asks again. Nothing calls them.
 import calls { CallError }
 import error
 import server/backend { Now, User }

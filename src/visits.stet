@@ -52,10 +52,13 @@ export query list(staff: Staff, db: State, now: Now) -> List<Stop> {
   }
 
   claim succeeds and every stop in result { stop.gate.is_true(db, now) }
+  claim succeeds and every stop in result { is_booking_at(db, stop.gate.id, stop.booking) }
   claim succeeds and every i in 1..result.size { is_in_order(result[i - 1].gate, result[i].gate) }
 
   round = access.their_round(db, User.of_staff(staff))
   stops = round.map(gate => stop_at(db, gate, now)).filter(stop => not stop.gate.reasons.is_empty())
+
+  // The filter drops no gate that needs a visit, and keeps no other.
   prove every gate in round {
     every reason: Reason {
       if on_file.needs_visit_for(db, gate.id, now, reason) {
@@ -69,6 +72,7 @@ export query list(staff: Staff, db: State, now: Now) -> List<Stop> {
       and on_file.needs_visit_for(db, stop.gate.id, now, stop.gate.reasons[0])
   }
 
+  // Locking a party out is one of the reasons.
   prove every id: Text {
     every owner: Owner {
       if on_file.is_in_use(db, id) and on_file.is_locked_out(db, id, owner) {
@@ -88,6 +92,7 @@ spec fn is_in_order(earlier: ListedGate, later: ListedGate) -> Bool {
 fn stop_at(db: State, gate: VisibleGate, now: Moment) -> Stop {
   claim result.gate.id == gate.id
   claim if gate.is_as_saved(db) { result.gate.is_true(db, now) }
+  claim is_booking_at(db, gate.id, result.booking)
 
   Stop {
     gate: listed(db, gate, now),
