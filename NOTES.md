@@ -36,6 +36,7 @@ The brief is silent on these. Each says what the program does until the owner de
 
 ## Other rules
 - Nobody joins without an invitation. An invitation can't be withdrawn while its person has gates.
+- Inviting someone again before they've accepted replaces their link, their name and their role.
 - A gate's parties are its landowner, the companies listed for it, and any other company that has a
   padlock on its chain. Companies have no accounts.
 - A gate can be registered before its landowner has an account.
@@ -43,6 +44,7 @@ The brief is silent on these. Each says what the program does until the owner de
   owner isn't known is opened by no party.
 - A chain is saved as the agent found it, even if it locks someone out.
 - "How it should hang" leaves out a padlock whose owner isn't known, which would let a stranger in.
+  It isn't shown if the row would need more than 20 padlocks.
 - An agent whose record is refused is shown the newer one. They can then start from it, or say that
   theirs is how the chain hangs now and save that after it. The two are never merged.
 - A gate needs a visit if a party is locked out, the chain doesn't hold it shut, a report is
