@@ -24,6 +24,7 @@ const page_size = 10
 
 export query page(user: User, db: State, id: Text, newest: Int?) -> History {
   claim succeeds == on_file.may_see(db, user, id)
+  claim if succeeds { on_file.gate(db, id)?.name == result.gate_name }
   claim if succeeds {
     every it in result.entries { it.is_from(db, id) }
   }

@@ -68,8 +68,11 @@ export query list(staff: Staff, db: State, now: Now) -> List<Stop> {
   }
 
   prove every stop in stops {
-    (any gate in round { gate.id == stop.gate.id })
-      and on_file.needs_visit_for(db, stop.gate.id, now, stop.gate.reasons[0])
+    any gate in round { gate.id == stop.gate.id }
+  }
+
+  prove every stop in stops {
+    on_file.needs_visit_for(db, stop.gate.id, now, stop.gate.reasons[0])
   }
 
   // Locking a party out is one of the reasons.
@@ -93,6 +96,9 @@ fn stop_at(db: State, gate: VisibleGate, now: Moment) -> Stop {
   claim result.gate.id == gate.id
   claim if gate.is_as_saved(db) { result.gate.is_true(db, now) }
   claim is_booking_at(db, gate.id, result.booking)
+  claim if gate.is_as_saved(db) and not result.gate.reasons.is_empty() {
+    on_file.needs_visit_for(db, gate.id, now, result.gate.reasons[0])
+  }
 
   Stop {
     gate: listed(db, gate, now),
