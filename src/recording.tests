@@ -88,3 +88,17 @@ test "an agent whose screen is behind is refused until they've chosen what to ke
     expect (saved.number, saved.author, saved.chain.size) == (4, "Gus Ortega", count)
   })
 }
+
+test "an agent who undoes \"Start from theirs\" is refused again" with test_tabs {
+  play(() => {
+    here = valley()
+    tab = here.gus.open_tab("/gates/{here.north}/record")
+    record_chain(here.supervisor, here.north, [padlock(:landowner, 0, 9)], "Two were cut off.")
+    expect becomes_true(15s, () => tab.is_visible("Start from theirs"))
+    tab.click("Start from theirs")
+    tab.click("Undo")
+    tab.click("Save record")
+    expect here.ann.send(Server.gate_file.show(here.north)).reasons == [:locked_out]
+    expect tab.is_visible("Supervisor has saved a newer arrangement, so yours wasn't saved.")
+  })
+}
