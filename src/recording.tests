@@ -3,9 +3,12 @@ import test_tabs { BrowserTab, css }
 import server/scenarios
 import server/scenarios { becomes_true, wait }
 import ../share/passage { padlock }
+import ./account { signed_in }
 import ./gate_file { verdicts }
+import ./gates { add_gate }
 import ./main { play }
-import ./records { record_chain }
+import ./people { invited }
+import ./records { one_padlock, record_chain }
 import ./valley { valley }
 
 with scenarios
@@ -100,5 +103,65 @@ test "an agent who undoes \"Start from theirs\" is refused again" with test_tabs
     tab.click("Save record")
     expect here.ann.send(Server.gate_file.show(here.north)).reasons == [:locked_out]
     expect tab.is_visible("Supervisor has saved a newer arrangement, so yours wasn't saved.")
+  })
+}
+
+type EditorStep = change_chain | another_saves | start_from_theirs | keep_mine | undo
+type EditorSteps = List<EditorStep> where it.size <= 10
+
+// What's in the editor: a chain, known by its first marking, and the newest record that the agent
+// has taken into account in it.
+data Attempt { marking: Text, knows_of: Int }
+
+test "whatever an agent does in the editor, they only save over a record that they've allowed for" (
+  steps: EditorSteps,
+) with test_tabs {
+  set_time_limit(2m)
+  play(() => {
+    (office, (gus, _)) = (signed_in("admin"), invited("gus", :agent))
+    id = add_gate(office, "Creek", 9, none)
+    var latest = Attempt { marking: "First", knows_of: 1 }
+    record_chain(office, id, one_padlock(latest.marking))
+    tab = gus.open_tab("/gates/{id}/record")
+
+    var shown = copy latest, earlier = List<Attempt>()
+    for i, step in steps {
+      match step {
+        :change_chain => {
+          tab.type("Marking on padlock 1", "Mine {i}")
+          tab.focus("Note")
+          earlier.push(copy shown)
+          shown.marking = "Mine {i}"
+        }
+        :another_saves => {
+          latest = Attempt { marking: "Theirs {i}", knows_of: latest.knows_of + 1 }
+          record_chain(office, id, one_padlock(latest.marking))
+          wait(5s)
+        }
+        :start_from_theirs | :keep_mine => if shown.knows_of < latest.knows_of {
+          tab.click(
+            if step is :keep_mine { "Mine is how it hangs now" } else { "Start from theirs" }
+          )
+          earlier.push(copy shown)
+          shown.knows_of = latest.knows_of
+          if step is :start_from_theirs { shown.marking = latest.marking }
+        }
+        :undo => if earlier.pop() is some(attempt) {
+          tab.click("Undo")
+          shown = attempt
+        }
+      }
+
+      expect tab.value("Marking on padlock 1") == shown.marking
+      expect tab.is_visible("Start from theirs") == (shown.knows_of < latest.knows_of)
+    }
+
+    tab.click("Save record")
+    expect office.send(Server.gate_file.show(id)).latest.map(it => (it.number, it.chain))
+      == if shown.knows_of == latest.knows_of {
+        (latest.knows_of + 1, one_padlock(shown.marking))
+      } else {
+        (latest.knows_of, one_padlock(latest.marking))
+      }
   })
 }

@@ -14,7 +14,7 @@ pub fn record_chain(staff: TestClient, id: Str, chain: Chain, note: Str = "") {
   staff.send(Server.records.save(id, follows, chain, note))
 }
 
-fn one_padlock(marking: Str) -> Chain { [Padlock { ..padlock(:landowner, 0, 9), marking }] }
+pub fn one_padlock(marking: Str) -> Chain { [Padlock { ..padlock(:landowner, 0, 9), marking }] }
 
 fn latest(viewer: TestClient, id: Str) -> gate_file.Arrangement {
   viewer.send(Server.gate_file.show(id)).latest else panic("it hasn't been recorded")
