@@ -46,7 +46,8 @@ The brief is silent on these. Each says what the program does until the owner de
 - "How it should hang" leaves out a padlock whose owner isn't known, which would let a stranger in.
   It isn't shown if the row would need more than 20 padlocks.
 - An agent whose record is refused is shown the newer one. They can then start from it, or say that
-  theirs is how the chain hangs now and save that after it. The two are never merged.
+  theirs is how the chain hangs now and save that after it. The two are never merged, and Undo takes
+  either choice back.
 - A gate needs a visit if a party is locked out, the chain doesn't hold it shut, a report is
   unanswered, a padlock's owner isn't known, its chain has never been recorded, or its last record
   is 365 days old. The list is in that order, and then by milepost.

@@ -50,12 +50,16 @@ fn starting_chain(gate: GateFile) -> Chain {
   padlocks
 }
 
+// `follows` is the number of the record that the chain is meant to come after. Undo takes the two
+// back together, so an old chain can't be left with a newer record's number.
+data Proposal { padlocks: Chain, follows: Int }
+
 // This doesn't edit a Draft, which would merge two agents' changes into a chain that neither saw.
 // Nor is its typing stored, since a reload would put that back on top of a newer record.
 view ChainEditor(gate: GateFile, owners: [Party]) {
-  var padlocks = starting_chain(gate)
-  var follows = gate.latest?.number else 0
-  var history = undo.History<Chain>.new()
+  var proposal = Proposal { padlocks: starting_chain(gate), follows: gate.latest?.number else 0 }
+  var history = undo.History<Proposal>.new()
+  live padlocks = @proposal.padlocks
   live needed = parties.at_gate(gate.companies, @padlocks).map(it => parties.named(owners, it))
 
   task guard_unsaved_work {
@@ -63,16 +67,18 @@ view ChainEditor(gate: GateFile, owners: [Party]) {
     await router.ask_before_leaving("Leave without saving this chain?")
   }
 
-  fn change_to(changed: Chain) {
-    @history.change(edit @padlocks, it => { it = changed })
+  fn propose(changed: Proposal) {
+    @history.change(edit @proposal, it => { it = changed })
   }
+
+  fn change_to(chain: Chain) { propose(Proposal { ..@proposal, padlocks: chain }) }
 
   <form
     class="editor"
     data-never-store=""
     on.submit={
       // allow(unchecked-edit): the note starts blank, and `follows` refuses a stale chain.
-      await Server.records.save(gate.id, @follows, @padlocks, form)
+      await Server.records.save(gate.id, @proposal.follows, @padlocks, form)
       toasts.show("The chain has been recorded.", kind: :success)
       router.push("/gates/{gate.id}")
     }
@@ -97,7 +103,7 @@ view ChainEditor(gate: GateFile, owners: [Party]) {
           type="button"
           class="ghost end"
           disabled={not @history.can_undo()}
-          on.click={@history.undo(edit @padlocks)}
+          on.click={@history.undo(edit @proposal)}
         >
           <Icon name={icons.undo_2}/>"Undo"
         </button>
@@ -106,14 +112,11 @@ view ChainEditor(gate: GateFile, owners: [Party]) {
       <label>
         "Note" <textarea name="note" placeholder="What you found, and what you did"></textarea>
       </label>
-      if gate.latest is some(latest) and latest.number != @follows {
+      if gate.latest is some(latest) and latest.number != @proposal.follows {
         <NewerArrangement
           latest={latest}
-          on.use_theirs={
-            change_to(latest.chain)
-            @follows = latest.number
-          }
-          on.keep_mine={@follows = latest.number}
+          on.use_theirs={propose(Proposal { padlocks: latest.chain, follows: latest.number })}
+          on.keep_mine={propose(Proposal { ..@proposal, follows: latest.number })}
         />
       }
       <div class="row">
