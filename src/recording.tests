@@ -165,3 +165,18 @@ test "whatever an agent does in the editor, they only save over a record that th
       }
   })
 }
+
+test "an agent who has only written a note is asked before leaving it" with test_tabs {
+  play(() => {
+    here = valley()
+    tab = here.gus.open_tab("/gates/{here.north}/record")
+    tab.type("Note", "The post is rotten.")
+    tab.click("Visits")
+    expect tab.browser_messages().size == 1
+    expect tab.value("Note") == "The post is rotten."
+
+    tab.click("Save record")
+    tab.click("Visits")
+    expect tab.address() == "/visits" and tab.browser_messages().size == 1
+  })
+}
