@@ -48,6 +48,8 @@ pub view PadlockFields(
       </select>
       <span class="muted">"marked"</span>
       <input
+        // A form only counts its named fields as unsaved work.
+        name="marking-{number}"
         aria-label="Marking on padlock {number}"
         placeholder="Optional"
         maxlength="20"

@@ -1,4 +1,5 @@
 // Where an agent records how a chain hangs, and sees as they go who it lets through.
+import form_state
 import icons { Icon }
 import router
 import extra/undo
@@ -62,9 +63,10 @@ view ChainEditor(gate: GateFile, owners: [Party]) {
   live padlocks = @proposal.padlocks
   live needed = parties.at_gate(gate.companies, @padlocks).map(it => parties.named(owners, it))
 
+  // The history has neither the note, nor a marking that's still being typed.
   task guard_unsaved_work {
-    run while @history.can_undo()
-    await router.ask_before_leaving("Leave without saving this chain?")
+    run while @history.can_undo() or form_state.is_dirty("chain-editor")
+    await router.ask_before_leaving("Leave without saving this record?")
   }
 
   fn propose(changed: Proposal) {
@@ -74,6 +76,7 @@ view ChainEditor(gate: GateFile, owners: [Party]) {
   fn change_to(chain: Chain) { propose(Proposal { ..@proposal, padlocks: chain }) }
 
   <form
+    id="chain-editor"
     class="editor"
     data-never-store=""
     on.submit={
