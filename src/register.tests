@@ -53,3 +53,15 @@ test "a landowner's first screen has their own gates alone" with scenarios, test
       .has_text(css("main"), "No gates are registered in your name")
   })
 }
+
+test "a gate with two faults is found by the less urgent one too" with scenarios, test_tabs {
+  play(() => {
+    here = valley()
+    here.ann.send(Server.reports.add(here.north, "My key is stiff."))
+    here.bo.send(Server.reports.add(here.wash, "The chain is cut."))
+    tab = here.gus.open_tab("/")
+    tab.click("Filter by Condition")
+    tab.click(css("label", showing: "Trouble reported"))
+    expect tab.texts(css("tbody .row-link")) == ["North pasture", "Dry wash"]
+  })
+}
