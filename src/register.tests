@@ -1,8 +1,12 @@
 import test_tabs { css, open_tab }
-import server/scenarios { anonymous }
-import ./account { sign_in_by_form }
+import server/scenarios { TestClient, anonymous }
+import ../share/chain { Padlock }
+import ../share/passage { Drawn, tangle }
+import ./account { sign_in_by_form, signed_in }
+import ./gates { add_gate }
 import ./main { play }
 import ./people { invited }
+import ./records { record_chain }
 import ./reports
 import ./valley { valley }
 
@@ -63,5 +67,48 @@ test "a gate with two faults is found by the less urgent one too" with scenarios
     tab.click("Filter by Condition")
     tab.click(css("label", showing: "Trouble reported"))
     expect tab.texts(css("tbody .row-link")) == ["North pasture", "Dry wash"]
+  })
+}
+
+data DrawnGate { chain: List<Drawn>?, has_stranger: Bool, is_reported: Bool, is_retired: Bool }
+type DrawnGates = List<DrawnGate> where it.size <= 5
+
+fn add_drawn_gate(office: TestClient, name: Str, drawn: DrawnGate) {
+  id = add_gate(office, name, 1, none)
+  if drawn.chain is some(padlocks) {
+    owner = if drawn.has_stranger { Owner.unknown } else { Owner.landowner }
+    record_chain(office, id, tangle(padlocks).map(it => Padlock { ..it, owner }))
+  }
+
+  if drawn.is_reported { office.send(Server.reports.add(id, "Stuck")) }
+  if drawn.is_retired { office.send(Server.gates.set_retired(id, true)) }
+}
+
+fn has_condition(gate: ListedGate, condition: Str) -> Bool {
+  match condition {
+    "Retired" => gate.is_retired
+    "In order" => not gate.is_retired and gate.reasons.is_empty()
+    else => gate.reasons.any(reason => reason.label == condition)
+  }
+}
+
+test "a filter or a search for a condition finds just the gates that have it" (drawn: DrawnGates)
+    with scenarios, test_tabs {
+  set_time_limit(2m)
+  play(() => {
+    office = signed_in("admin")
+    for i, gate in drawn { add_drawn_gate(office, "Gate {i}", gate) }
+    (listed, tab) = (office.send(Server.register.list()), office.open_tab("/"))
+    for condition in Reason.all.map(it => it.label) + ["In order", "Retired"] {
+      names = listed.filter(gate => has_condition(gate, condition)).map(gate => gate.name)
+      if names.is_empty() { continue }
+      tab.visit("/")
+      tab.click("Filter by Condition")
+      tab.click(css("label", showing: condition))
+      expect tab.texts(css("tbody .row-link")) == names
+      tab.visit("/")
+      tab.type("Search", condition)
+      expect tab.texts(css("tbody .row-link")) == names
+    }
   })
 }
