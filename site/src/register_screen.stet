@@ -10,7 +10,7 @@ import ../../src/rows { Milepost }
 import ./layout { Shell }
 import ./own_gates { OwnGates }
 import ./pipeline_strip { PipelineStrip }
-import ./status { StatusBadges, headline }
+import ./status { StatusBadges, conditions }
 
 view RegisterScreen(
   edit search: Text = "",
@@ -82,7 +82,7 @@ data Row {
   name: Text,
   milepost: Milepost,
   landowner: Text,
-  status: Text,
+  status: List<Text>,
   locked_out: Text,
   recorded_at: Moment?,
 }
@@ -96,7 +96,7 @@ fn row_for(gate: ListedGate) -> Row {
     name,
     milepost,
     landowner,
-    status: headline(gate),
+    status: conditions(gate),
     locked_out: gate.locked_out.join(" "),
     recorded_at,
   }

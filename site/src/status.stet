@@ -14,6 +14,11 @@ pub fn headline(gate: ListedGate) -> Text {
   if gate.is_retired { "Retired" } else { gate.reasons.first()?.label else "In order" }
 }
 
+// One for each of the gate's badges.
+pub fn conditions(gate: ListedGate) -> List<Text> {
+  if gate.reasons.is_empty() { [headline(gate)] } else { gate.reasons.map(it => Text(it.label)) }
+}
+
 pub view StatusBadges(gate: ListedGate) {
   <span class="badges">
     for reason in gate.reasons {
