@@ -45,3 +45,22 @@ test "an agent can read the companies but not change them" with scenarios, test_
       and e.message == "Only a supervisor can do that."
   })
 }
+
+test "a name that only differs by its kind of space, or by something invisible, is taken"
+    with scenarios {
+  play(() => {
+    office = signed_in("admin")
+    _ = add_company(office, "Valley Power")
+    pasted = each(
+      "Valley\u{a0}Power",
+      "Valley\tPower",
+      "Valley Power\u{200b}",
+      "Valley \u{200b} Power",
+      "Val\u{ad}ley Power",
+    )
+
+    expect add_company(office, pasted) fails e
+      and e.message == "There's already a company with that name."
+    _ = add_company(office, "ValleyPower")
+  })
+}
