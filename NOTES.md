@@ -56,6 +56,6 @@ The brief is silent on these. Each says what the program does until the owner de
 - A booked visit ends when its gate no longer needs one. It's also canceled if its agent is disabled
   or made a landowner, and the gate then stays on the list.
 - A report stays open until one of the staff answers it. A gate has at most 10 open reports.
-- No two companies have the same name.
+- No two companies have the same name, whatever its case, spacing or invisible characters.
 - A retired gate keeps its history, needs no visits and takes no records or reports. Gates and
   companies are never deleted.

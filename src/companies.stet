@@ -47,7 +47,12 @@ fn save(edit db: State, id: Str, company: Company) {
   db.companies.put(id, rows.Company { name: company.name, paint: company.paint })
 }
 
-// A browser shows a run of spaces as one, so they count as one here.
+// A pasted name may have other kinds of space, runs of them, or characters that don't show.
 fn name_key(name: Str) -> Text {
-  unicode.name_key(name.split(' ').list().filter(word => not word.is_empty()).join(" "))
+  var visible = ""
+  for letter in name.chars {
+    if not unicode.is_default_ignorable(letter) { visible.push_char(letter) }
+  }
+
+  unicode.name_key(unicode.words(visible).join(" "))
 }
