@@ -8,6 +8,7 @@ import ./people
 import ./reset
 import ./roles { Role }
 import ./visits { book_visit }
+import ./gate_file
 
 // Returns someone whom the admin has invited, and their account's id.
 pub fn invited(name: Str, role: Role = :landowner) -> (TestClient, Text) {
@@ -186,5 +187,17 @@ test "inviting someone again replaces their link and their name, until they've a
       and e.code == "taken"
     expect id_of(gus, "ann") == ann_id
       and names_of_people(gus) == ["Ann Keller", "Supervisor", "gus"]
+  })
+}
+
+test "an agent can't rename a landowner by inviting them again" with scenarios {
+  play(() => {
+    (gus, _) = invited("gus", :agent)
+    (ann_id, code) = invitation(gus, "ann")
+    creek = add_gate(gus, "Creek", 9, ann_id)
+    expect gus.send(Server.people.invite("Bo", "ann@example.com", :landowner)) fails e
+      and e.message == "They've been invited as ann. Only a supervisor can change that name."
+    expect gus.send(Server.gate_file.show(creek)).landowner == "ann"
+    anonymous().send(Server.reset.set_password(code, "a-password"))
   })
 }
