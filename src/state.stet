@@ -53,6 +53,14 @@ pub State is saved_state.Stored {
     kept_names = tx.keeps_rule("only staff can set someone else's name", only_own_name or is_staff)
     proved require kept_names
 
+    nobody_is_renamed = names.all_changes(before.names, (_, old_name, new_name) => {
+      old_name is none or new_name is none or old_name == new_name
+    })
+
+    kept_renaming =
+      tx.keeps_rule("only a supervisor renames someone", nobody_is_renamed or is_supervisor)
+    proved require kept_renaming
+
     supervisors_keep_companies = companies.all_changes(
       before.companies,
       (_, _, company) => is_supervisor and company is not none,

@@ -33,6 +33,7 @@ fn report_by(author_id: Str, answered_by: Str? = none) -> Private<Report> {
 // isn't.
 fn sample_state() -> State {
   var sample = State {}
+  sample.names.insert("hal", "Hal")
   sample.companies.insert("power", Company { name: "Power", paint: :blue })
   sample.gates.insert("creek", gate_of("ann"))
   sample.records.insert(("creek", 1), record_by("hal"))
@@ -54,6 +55,13 @@ test "only staff can set someone else's name" {
   expect is_allowed("ann", :landowner, db => db.names.put("ann", "Ann"))
   expect not is_allowed("bo", :landowner, db => db.names.put("ann", "Ann"))
   expect is_allowed("gus", :agent, db => db.names.put("ann", "Ann"))
+}
+
+test "only a supervisor renames someone" {
+  expect is_allowed("sue", :supervisor, db => db.names.put("hal", "Harold"))
+  expect is_allowed("gus", :agent, db => db.names.put("hal", "Hal"))
+  expect not is_allowed(each("gus", "hal"), :agent, db => db.names.put("hal", "Harold"))
+  expect not is_allowed("hal", :landowner, db => db.names.put("hal", "Harold"))
 }
 
 test "only a supervisor changes a company, and nobody deletes one" {
