@@ -36,7 +36,8 @@ The brief is silent on these. Each says what the program does until the owner de
 
 ## Other rules
 - Nobody joins without an invitation. An invitation can't be withdrawn while its person has gates.
-- Inviting someone again before they've accepted replaces their link, their name and their role.
+- Inviting someone again before they've accepted replaces their link, their name and their role. An
+  agent who gives a different name is refused, since that would rename them.
 - A gate's parties are its landowner, the companies listed for it, and any other company that has a
   padlock on its chain. Companies have no accounts.
 - A gate can be registered before its landowner has an account.

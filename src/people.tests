@@ -174,19 +174,20 @@ test "a withdrawal races with an acceptance or a new gate, and exactly one succe
   })
 }
 
-test "inviting someone again replaces their link and their name, until they've accepted"
+test "inviting someone again replaces their link, and a supervisor's their name, until they accept"
     with scenarios {
   play(() => {
     (gus, _) = invited("gus", :agent)
     ((ann_id, first_code), since) = (invitation(gus, "ann"), checkpoint())
-    gus.send(Server.people.invite("Ann Keller", "ann@example.com", :landowner))
+    (inviter, name) = each((copy gus, "ann"), (signed_in("admin"), "Ann Keller"))
+    inviter.send(Server.people.invite(name, "ann@example.com", :landowner))
     expect anonymous().send(Server.reset.set_password(first_code, "a-password")) fails e
       and e.code == "bad-link"
     anonymous().send(Server.reset.set_password(mailed_code("ann", since), "a-password"))
     expect gus.send(Server.people.invite("Amy", "ann@example.com", :landowner)) fails e
       and e.code == "taken"
     expect id_of(gus, "ann") == ann_id
-      and names_of_people(gus) == ["Ann Keller", "Supervisor", "gus"]
+      and names_of_people(gus) == [Text(name), "Supervisor", "gus"].sorted()
   })
 }
 
