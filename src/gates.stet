@@ -19,6 +19,12 @@ pub data Details {
   directions: Note = "",
 }
 
+// The gate goes to the landowner who was chosen, with the companies that were listed.
+spec fn Details.are_saved_at(self, db: State, id: Str) -> Bool {
+  db.gates.row(id)?.owner == (@landowner_id else "")
+    and on_file.gate(db, id)?.companies == @companies
+}
+
 fn details_of(gate: VisibleGate) -> Details {
   Gate { name, milepost, companies, directions, .. } = gate.saved
   landowner_id = if gate.landowner_id.is_empty() { none } else { some(gate.landowner_id) }
@@ -30,6 +36,8 @@ export query details(staff: Staff, db: State, id: Text) -> Details {
 }
 
 export mutation add(_: Staff, edit db: State, edit tx: Tx, details: Details) -> Text {
+  claim if succeeds { details.are_saved_at(db, result) }
+
   id = tx.new_id()
   if db.gates.has(id) { panic("a new id isn't in use") }
   save(edit db, id, details, false)
@@ -43,6 +51,12 @@ export mutation update(
   id: Text,
   change: Edit<Details>,
 ) -> Details {
+  claim if succeeds {
+    result.are_saved_at(db, id)
+      and on_file.gate(db, id)?.is_retired == on_file.gate(old db, id)?.is_retired
+      and db.gates.differs_only_at(old db.gates, id)
+  }
+
   gate = access.gate(db, User.of_staff(staff), id)
   changed = change.over(details_of(gate))
   save(edit db, id, changed, gate.saved.is_retired)
@@ -52,6 +66,12 @@ export mutation update(
 
 // For a gate that has been taken out, or was registered by mistake.
 export mutation set_retired(staff: Staff, edit db: State, now: Now, id: Text, is_retired: Bool) {
+  // The gate doesn't change hands, and nothing else about it changes either.
+  claim if succeeds {
+    db.gates.row(id)?.owner == old db.gates.row(id)?.owner
+      and on_file.gate(db, id) == on_file.gate(old db, id).map(it => Gate { ..it, is_retired })
+  }
+
   access.require_supervisor(staff.role)
   gate = access.gate(db, User.of_staff(staff), id)
   db.gates.put(id, Private(gate.landowner_id, Gate { ..gate.saved, is_retired }))
@@ -59,10 +79,9 @@ export mutation set_retired(staff: Staff, edit db: State, now: Now, id: Text, is
 }
 
 fn save(edit db: State, id: Str, details: Details, is_retired: Bool) {
-  // The gate goes to the landowner who was chosen, with the companies that were listed.
   claim if succeeds {
-    db.gates.row(id)?.owner == (details.landowner_id else "")
-      and on_file.gate(db, id)?.companies == details.companies
+    details.are_saved_at(db, id)
+      and on_file.gate(db, id)?.is_retired == is_retired
       and db.gates.differs_only_at(old db.gates, id)
   }
 
