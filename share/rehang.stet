@@ -31,10 +31,9 @@ pub fn in_a_row(padlocks: Chain) -> Chain {
 // How a chain should hang so that all of `needed` get through. Returns none if that would take more
 // padlocks than a chain may have.
 pub fn mended(padlocks: Chain, needed: [Owner]) -> Chain? {
-  claim (result is none)
-    == (padlocks.count(it => it.owner is not :unknown)
-        + needed.count(owner => not padlocks.any(it => it.owner == owner))
-      > max_padlocks)
+  spec count = padlocks.count(it => it.owner is not :unknown)
+    + needed.count(owner => not padlocks.any(it => it.owner == owner))
+  claim if result is some(row) { row.size == count } else { count > max_padlocks }
 
   claim if result is some(row) and not needed.has(:unknown) {
     (needed.is_empty() or is_connected(row, none))
