@@ -12,6 +12,22 @@ The brief is silent on these. Each says what the program does until the owner de
 - **How often should a sound gate be looked at?** Once in 365 days.
 - **What does a new landowner see when a gate changes hands?** All of it, with its earlier records
   and reports. The last landowner no longer sees any of it.
+- **Whose is the landowner's padlock once a gate has changed hands?** The new landowner's, even in
+  earlier records. So they're said to get through whether or not they have its key, and the history
+  can say that they were locked out before the gate was theirs. The alternative is to save the
+  landowner with each record, and to list the gate for a visit.
+- **Is a company that isn't listed for a gate locked out when its padlock is cut off?** No. It stops
+  being a party, so the gate can be "In order" and off the list of visits. The alternative is to
+  list a company as soon as its padlock is recorded, until someone takes it off.
+- **Should an agent be able to take a locked-out company off a gate's list?** They can. If it has no
+  padlock there, the gate leaves the list of visits and its booking ends, with no record of who did
+  that. The alternative is to leave this to a supervisor.
+- **Are 20 padlocks enough?** A longer chain can't be recorded. So a gate with 20 that still locks a
+  party out can't be put right by adding one, and isn't shown "How it should hang".
+- **Should a second invitation change someone's role?** It does, and the form starts at "Landowner".
+  So a supervisor who sends an agent a new link, and overlooks that, demotes them and cancels their
+  visits. The alternative is to keep the role, or to add a "Send a new link" button.
+- **May an agent enable a landowner whom a supervisor has disabled?** Yes.
 
 ## Rules that must always hold
 1. A party gets through exactly when taking off its own padlocks leaves the chain's two ends
@@ -49,6 +65,8 @@ The brief is silent on these. Each says what the program does until the owner de
 - An agent whose record is refused is shown the newer one. They can then start from it, or say that
   theirs is how the chain hangs now and save that after it. The two are never merged, and Undo takes
   either choice back.
+- An agent is asked before they leave a record unsaved, unless they press Cancel.
+- The register's filter and search find a gate by any of its conditions.
 - A gate needs a visit if a party is locked out, the chain doesn't hold it shut, a report is
   unanswered, a padlock's owner isn't known, its chain has never been recorded, or its last record
   is 365 days old. The list is in that order, and then by milepost.

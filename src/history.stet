@@ -40,7 +40,7 @@ export query page(user: User, db: State, id: Text, newest: Int?) -> History {
   }
 }
 
-// Whether this shows the gate's record of that number, with the parties that it had then.
+// Whether this shows the gate's record of that number, with the companies that it had then.
 spec fn Entry.is_from(self, db: State, gate_id: Str) -> Bool {
   on_file.record(db, gate_id, @arrangement.number) is some(record)
     and @arrangement.shows(db, gate_id, record)
