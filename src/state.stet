@@ -4,6 +4,7 @@ import server/members
 import server/private_rows { Private }
 import server/saved_state
 import server/store
+import ../share/chain { Chain, Padlock }
 import ./roles
 import ./roles { Role }
 import ./rows { Company, Gate, Record, Report, UserName, Visit }
@@ -129,6 +130,12 @@ pub State is saved_state.Stored {
     )
     proved require kept_parties
 
+    // A company that dropped out of a gate's parties would be locked out with nobody the wiser.
+    records_keep_parties =
+      records.all_changes(before.records, (key, _, _) => keeps_companies(before, after, key.0))
+    kept_listing = tx.keeps_rule("a record takes no company off its gate", records_keep_parties)
+    proved require kept_listing
+
     // An agent ends a visit by putting its gate right.
     supervisors_book = visits.all_changes(
       before.visits,
@@ -222,6 +229,28 @@ spec fn State.has_sound_reports(self) -> Bool {
 }
 
 pub proof fn new_state_is_valid() { claim State {}.is_valid() }
+
+// Whether each company that was a party to this gate still is, if the gate had a record.
+fn keeps_companies(before: State, after: State, gate_id: Str) -> Bool {
+  earlier = before.latest_chain(gate_id) else return true
+  (listed, chain) = (after.ticked_companies(gate_id), after.latest_chain(gate_id) else [])
+  before.ticked_companies(gate_id).all(id => is_party(listed, chain, id))
+    and earlier.all(padlock => padlock.owner is not :company(id) or is_party(listed, chain, id))
+}
+
+fn is_party(listed: [Text], chain: [Padlock], company_id: Text) -> Bool {
+  listed.has(company_id) or chain.any(padlock => padlock.owner == :company(company_id))
+}
+
+fn State.ticked_companies(self, gate_id: Str) -> List<Text> {
+  row = @gates.get(gate_id) else return []
+  row.read(private_rows.read_as(row.owner))?.companies else []
+}
+
+fn State.latest_chain(self, gate_id: Str) -> Chain? {
+  row = try @records.get((gate_id, @records.count_under(gate_id)))
+  row.read(private_rows.read_as(gate_id))?.chain
+}
 
 // A report is added in its writer's name, and all that can then happen is that the staff answer it.
 fn is_genuine(earlier: Report?, report: Report, tx: saved_state.Tx) -> Bool {

@@ -44,7 +44,10 @@ fn sample_state() -> State {
 }
 
 fn is_allowed(user_id: Str, role: Role, make_edit: fn(edit State)) -> Bool {
-  before = sample_state()
+  is_allowed_after(sample_state(), user_id, role, make_edit)
+}
+
+fn is_allowed_after(before: State, user_id: Str, role: Role, make_edit: fn(edit State)) -> Bool {
   var after = copy before, tx = saved_state.fake_tx(user_id, Moment.epoch(), role.rank())
   make_edit(edit after)
   saved_state.run_rules(before, after, edit tx)
@@ -171,4 +174,27 @@ test "a gate and a chain only name companies that exist" {
 
   expect is_allowed("gus", :agent, db => db.records.put(("creek", 2), Private("creek", record)))
     == exists
+}
+
+fn gate_listing(companies: List<Text>) -> Private<Gate> {
+  Private("ann", Gate { name: "Creek", milepost: 1.5, companies, directions: "" })
+}
+
+fn record_of_power(author_id: Str) -> Private<Record> {
+  chain: Chain = [padlock(:company("power"), 0, 9)]
+  Private("creek", Record { chain, companies: [], note: "", author_id, at: Moment.epoch() })
+}
+
+test "a record takes no company off its gate, whoever saves it" {
+  var before = sample_state()
+  before.records.insert(("creek", 2), record_of_power("hal"))
+  role = each(Role.agent, Role.supervisor)
+  (keeps_padlock, is_listed) = (each(true, false), each(true, false))
+  expect is_allowed_after(before, "gus", role, db => {
+    db.records.put(
+      ("creek", 3),
+      if keeps_padlock { record_of_power("gus") } else { record_by("gus") },
+    )
+    if is_listed { db.gates.put("creek", gate_listing(["power"])) }
+  }) == (keeps_padlock or is_listed)
 }
