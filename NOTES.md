@@ -16,9 +16,6 @@ The brief is silent on these. Each says what the program does until the owner de
   earlier records. So they're said to get through whether or not they have its key, and the history
   can say that they were locked out before the gate was theirs. The alternative is to save the
   landowner with each record, and to list the gate for a visit.
-- **Is a company that isn't listed for a gate locked out when its padlock is cut off?** No. It stops
-  being a party, so the gate can be "In order" and off the list of visits. The alternative is to
-  list a company as soon as its padlock is recorded, until someone takes it off.
 - **Should an agent be able to take a locked-out company off a gate's list?** They can. If it has no
   padlock there, the gate leaves the list of visits and its booking ends, with no record of who did
   that. The alternative is to leave this to a supervisor.
@@ -54,8 +51,10 @@ The brief is silent on these. Each says what the program does until the owner de
 - Nobody joins without an invitation. An invitation can't be withdrawn while its person has gates.
 - Inviting someone again before they've accepted replaces their link, their name and their role. An
   agent who gives a different name is refused, since that would rename them.
-- A gate's parties are its landowner, the companies listed for it, and any other company that has a
-  padlock on its chain. Companies have no accounts.
+- A gate's parties are its landowner and the companies listed for it. Companies have no accounts.
+- A company with a padlock in a gate's latest record counts as listed, and stays listed when a later
+  record has none. A padlock in an older record, or one that's only tried in the editor, lists
+  nobody.
 - A gate can be registered before its landowner has an account.
 - A chain has up to 20 padlocks. One may hang on a single link, where it joins nothing. One whose
   owner isn't known is opened by no party.

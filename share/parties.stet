@@ -36,6 +36,15 @@ pub fn at_gate(companies: [Text], padlocks: [Padlock]) -> List<Owner> {
   parties
 }
 
+// The ids of those parties that are companies.
+pub fn companies_at_gate(companies: [Text], padlocks: [Padlock]) -> List<Text> {
+  claim every id: Text {
+    result.has(id) == is_party(companies, padlocks, :company(id))
+  }
+
+  at_gate(companies, padlocks).filter_map(it => if it is :company(id) { some(id) } else { none })
+}
+
 pub spec fn is_party(companies: [Text], padlocks: [Padlock], owner: Owner) -> Bool {
   :company(id) = owner else return owner is :landowner
   companies.has(id) or any padlock in padlocks { padlock.owner == owner }

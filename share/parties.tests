@@ -12,6 +12,7 @@ test "a company is a party if it's listed or has a padlock, and an unknown owner
 
   parties = at_gate(["power", "crew"], padlocks)
   expect parties == [:landowner, power, crew, fiber]
+  expect companies_at_gate(["power", "crew"], padlocks) == ["power", "crew", "fiber"]
   expect parties.map(party => verdict(padlocks, party))
     == [:gets_through, :gets_through, :no_padlock, :bypassed]
   expect locked_out(["power", "crew"], padlocks) == [crew, fiber]

@@ -4,6 +4,7 @@ import calls
 import server/backend { User }
 import server/private_rows
 import server/private_rows { Reader }
+import ../share/parties
 import ./on_file
 import ./roles
 import ./rows { Gate, Record, Report }
@@ -74,6 +75,15 @@ pub fn VisibleGate.latest_record(self, db: State) -> Record? {
   claim result == on_file.latest_record(db, @id)
 
   @record(db, @record_count(db))
+}
+
+// The companies that are listed for it, which include any with a padlock in its latest record.
+pub fn VisibleGate.companies(self, db: State) -> List<Text> {
+  claim if @is_as_saved(db) {
+    every company: Text { result.has(company) == on_file.is_listed(db, @id, company) }
+  }
+
+  parties.companies_at_gate(@saved.companies, @latest_record(db)?.chain else [])
 }
 
 // By number.

@@ -41,8 +41,8 @@ export query show(user: User, db: State, now: Now, id: Text) -> GateFile {
   claim if succeeds {
     on_file.gate(db, id) is some(saved)
       and (result.id, result.name, result.milepost) == (id, saved.name, saved.milepost)
-      and (result.directions, result.companies, result.is_retired)
-        == (saved.directions, saved.companies, saved.is_retired)
+      and (result.directions, result.is_retired) == (saved.directions, saved.is_retired)
+      and (every it: Text { result.companies.has(it) == on_file.is_listed(db, id, it) })
       and on_file.landowner_name(db, id) == result.landowner
       and is_booking_at(db, id, result.booking)
       and is_latest_at(db, id, result.latest)
@@ -58,7 +58,7 @@ export query show(user: User, db: State, now: Now, id: Text) -> GateFile {
     milepost: gate.saved.milepost,
     directions: gate.saved.directions,
     landowner: account.name_of(db, gate.landowner_id),
-    companies: gate.saved.companies,
+    companies: gate.companies(db),
     latest: current_arrangement(db, gate),
     reasons: reasons_to_visit(db, gate, now),
     booking: booking_at(db, id),

@@ -25,14 +25,14 @@ spec fn Details.are_saved_at(self, db: State, id: Str) -> Bool {
     and on_file.gate(db, id)?.companies == @companies
 }
 
-fn details_of(gate: VisibleGate) -> Details {
-  Gate { name, milepost, companies, directions, .. } = gate.saved
+fn details_of(db: State, gate: VisibleGate) -> Details {
+  Gate { name, milepost, directions, .. } = gate.saved
   landowner_id = if gate.landowner_id.is_empty() { none } else { some(gate.landowner_id) }
-  Details { name, milepost, landowner_id, companies, directions }
+  Details { name, milepost, landowner_id, companies: gate.companies(db), directions }
 }
 
 export query details(staff: Staff, db: State, id: Text) -> Details {
-  details_of(access.gate(db, User.of_staff(staff), id))
+  details_of(db, access.gate(db, User.of_staff(staff), id))
 }
 
 export mutation add(_: Staff, edit db: State, edit tx: Tx, details: Details) -> Text {
@@ -58,7 +58,7 @@ export mutation update(
   }
 
   gate = access.gate(db, User.of_staff(staff), id)
-  changed = change.over(details_of(gate))
+  changed = change.over(details_of(db, gate))
   save(edit db, id, changed, gate.saved.is_retired)
   visits.end_if_done(edit db, staff, id, now)
   changed

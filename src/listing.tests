@@ -34,6 +34,7 @@ test "a company that wasn't ticked is locked out when its padlock is cut off" wi
   play(() => {
     creek = unlisted_creek()
     record_chain(creek.gus, creek.id, creek.row_of_both())
+    expect creek.listed() == [copy creek.power]
     tab = creek.gus.open_tab("/gates/{creek.id}/record")
     tab.click("Remove padlock 2")
     tab.click("Hang in a row")

@@ -59,6 +59,10 @@ fn chain_of(hanging: Hanging, power: Owner) -> List<Padlock> {
   }
 }
 
+fn ModelGate.has_power_padlock(self) -> Bool {
+  @records.last() is some(hanging) and hanging is not :farmer_alone
+}
+
 // These are worked out by hand, so that the model shares no search with the server.
 fn ModelGate.locked_out(self) -> List<Text> {
   farmer: Text = @farmer?.name else "Landowner"
@@ -110,6 +114,7 @@ fn take_step(world: World, edit clients: Clients, edit model: List<ModelGate>, s
       if not gate.is_retired {
         gate.records.push(hanging)
         gate.days_unseen = 0
+        if gate.has_power_padlock() { gate.is_power_listed = true }
       }
     }
     :record_late(hanging) => {
@@ -121,7 +126,7 @@ fn take_step(world: World, edit clients: Clients, edit model: List<ModelGate>, s
         it.companies = if is_listed { [copy world.power_id] } else { [] }
       })
 
-      gate.is_power_listed = is_listed
+      gate.is_power_listed = is_listed or gate.has_power_padlock()
     }
     :hand_to(farmer) => {
       edit_gate(clients.agent, id, it => {
@@ -191,6 +196,7 @@ fn expect_agreement(world: World, clients: Clients, model: [ModelGate]) {
       == gate.records.last().map(it => chain_of(it, :company(world.power_id)))
     expect (file.latest?.number else 0) == gate.records.size
     expect (file.booking is not none) == gate.is_booked
+    expect file.companies == if gate.is_power_listed { [copy world.power_id] } else { [] }
   }
 }
 
@@ -223,6 +229,7 @@ test "it agrees while each kind of fault is booked for and put right" with scena
   set_time_limit(2m)
   actions: List<Action> = [
     :book, :record(:farmer_alone), :list_power(false),
+    :record(:in_a_row), :record(:farmer_alone), :book, :list_power(false),
     :list_power(true), :book, :retire(true), :retire(false),
     :book, :record_late(:in_a_row), :record(:side_by_side), :hand_to(none), :restart,
     :record(:in_a_row),

@@ -50,6 +50,17 @@ pub proof fn the_latest_record_is_the_last(db: State, gate_id: Text, number: Int
   claim latest_record(db, gate_id) is not none and number <= record_count(db, gate_id)
 }
 
+// ## Which companies a gate has
+
+pub spec fn has_padlock(db: State, gate_id: Str, company: Text) -> Bool {
+  latest_record(db, gate_id) is some(latest)
+    and any padlock in latest.chain { padlock.owner == :company(company) }
+}
+
+pub spec fn is_listed(db: State, gate_id: Str, company: Text) -> Bool {
+  gate(db, gate_id)?.companies.has(company) == true or has_padlock(db, gate_id, company)
+}
+
 // ## What's wrong at a gate
 
 // This goes by the gate's latest chain and the companies that are listed for it now, and not by

@@ -46,19 +46,32 @@ export mutation save(
         == Record { chain, note, companies, author_id: tx.user_id, at: tx.now }
   }
 
+  // The gate's list gains the companies that have a padlock in this chain, and loses none. Nothing
+  // else about the gate changes, and it doesn't change hands.
+  claim if succeeds {
+    every it: Text {
+      on_file.is_listed(db, id, it)
+        == (on_file.is_listed(old db, id, it) or any hung in chain { hung.owner == :company(it) })
+    }
+  }
+
+  claim if succeeds {
+    db.gates.row(id)?.owner == old db.gates.row(id)?.owner
+      and on_file.gate(db, id) is some(saved)
+      and on_file.gate(old db, id).map(it => Gate { ..it, companies: saved.companies }) == saved
+  }
+
   gate = access.gate_in_use(db, User.of_staff(staff), id)
   if not chain.all(padlock => padlock.owner is not :company(company) or db.companies.has(company)) {
     fail calls.invalid("Choose each padlock's owner from the list.")
   }
 
-  record = Record {
-    chain,
-    note,
-    companies: gate.saved.companies,
-    author_id: tx.user_id,
-    at: tx.now,
-  }
+  // A company may be listed only by its padlock in the record that this one follows.
+  companies = gate.companies(db)
+  if not companies.all(it => db.companies.has(it)) { panic("a company is never deleted") }
+  db.gates.put(id, Private(gate.landowner_id, Gate { ..gate.saved, companies }))
 
+  record = Record { chain, note, companies, author_id: tx.user_id, at: tx.now }
   if not append(edit db, id, follows, record) {
     author = gate.latest_record(db).map(latest => account.name_of(db, latest.author_id))
     fail calls.invalid(

@@ -20,7 +20,8 @@ pub type Milepost = Decimal(2) where 0 <= it < 10_000, "Enter a milepost from 0 
 
 pub data Company { name: Name, paint: Paint }
 
-// `companies` has the ids of those that need to get through.
+// `companies` has the ids of those that need to get through. Any other with a padlock in the latest
+// record counts as listed too, so ask `VisibleGate.companies` for them all.
 pub data Gate {
   name: Name,
   milepost: Milepost,
