@@ -7,11 +7,12 @@ import ../share/passage { padlock }
 import ./account { signed_in }
 import ./companies { add_company }
 import ./gate_file { verdicts }
-import ./gates { add_gate }
+import ./gates { add_gate, edit_gate }
 import ./main { play }
 import ./people { invited }
 import ./records { record_chain }
-import ./visits
+import ./history
+import ./visits { book_visit, names_on_list }
 
 with scenarios
 
@@ -66,5 +67,49 @@ test "a padlock that's tried in the editor and never saved lists nobody" with te
     tab.click("Save record")
     expect tab.address() == "/gates/{creek.id}" and verdicts(tab) == ["ann: Gets through"]
     expect creek.listed().is_empty()
+  })
+}
+
+fn Creek.cut_off_power(self) {
+  record_chain(@gus, @id, @row_of_both())
+  record_chain(@gus, @id, [padlock(:landowner, 0, 9)])
+}
+
+test "only a supervisor takes a locked-out company off, and a refused edit changes nothing" {
+  play(() => {
+    creek = unlisted_creek()
+    creek.cut_off_power()
+    book_visit(creek.office, creek.id, creek.gus_id)
+    expect edit_gate(creek.gus, creek.id, gate => {
+      gate.companies.clear()
+      gate.name = "Ford"
+    }) fails e
+      and e.message
+        == "Valley Power has to stay listed. Only a supervisor can take a company off a recorded gate."
+    expect creek.listed() == [copy creek.power] and names_on_list(creek.gus) == ["Creek"]
+
+    edit_gate(creek.gus, creek.id, gate => { gate.name = "Ford" })
+    expect creek.listed() == [copy creek.power] and names_on_list(creek.gus) == ["Ford"]
+
+    edit_gate(creek.office, creek.id, gate => gate.companies.clear())
+    file = creek.gus.send(Server.gate_file.show(creek.id))
+    expect file.reasons.is_empty() and file.booking is none
+    expect creek.gus.send(Server.history.page(creek.id, none)).entries[0].locked_out
+      == ["Valley Power"]
+  })
+}
+
+test "nobody takes off a company that has a padlock, and an agent may before the first record" {
+  play(() => {
+    creek = unlisted_creek()
+    edit_gate(creek.gus, creek.id, gate => gate.companies.push(copy creek.power))
+    edit_gate(creek.gus, creek.id, gate => gate.companies.clear())
+    expect creek.listed().is_empty()
+
+    record_chain(creek.gus, creek.id, creek.row_of_both())
+    for editor in [copy creek.gus, copy creek.office] {
+      expect edit_gate(editor, creek.id, gate => gate.companies.clear()) fails e
+        and e.message == "Valley Power has to stay listed. It has a padlock in the latest record."
+    }
   })
 }
