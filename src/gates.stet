@@ -57,6 +57,11 @@ export mutation update(
       and db.gates.differs_only_at(old db.gates, id)
   }
 
+  // The gate's list is then just what was sent, so it's refused if it lacks a company with a padlock.
+  claim if succeeds {
+    every it: Text { on_file.is_listed(db, id, it) == result.companies.has(it) }
+  }
+
   gate = access.gate(db, User.of_staff(staff), id)
   changed = change.over(details_of(db, gate))
   save(edit db, id, changed, gate.saved.is_retired)

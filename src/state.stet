@@ -136,6 +136,14 @@ pub State is saved_state.Stored {
     kept_listing = tx.keeps_rule("a record takes no company off its gate", records_keep_parties)
     proved require kept_listing
 
+    edits_keep_parties = gates.all_changes(before.gates, (id, _, _) => {
+      is_supervisor or keeps_companies(before, after, id)
+    })
+
+    kept_unlisting =
+      tx.keeps_rule("only a supervisor takes a company off a recorded gate", edits_keep_parties)
+    proved require kept_unlisting
+
     // An agent ends a visit by putting its gate right.
     supervisors_book = visits.all_changes(
       before.visits,

@@ -198,3 +198,16 @@ test "a record takes no company off its gate, whoever saves it" {
     if is_listed { db.gates.put("creek", gate_listing(["power"])) }
   }) == (keeps_padlock or is_listed)
 }
+
+test "only a supervisor takes a company off a recorded gate" {
+  var before = sample_state()
+  for id in ["creek", "never recorded"] { before.gates.put(id, gate_listing(["power"])) }
+  expect is_allowed_after(before, "sue", :supervisor, db => db.gates.put("creek", gate_of("ann")))
+  expect not is_allowed_after(before, "gus", :agent, db => db.gates.put("creek", gate_of("ann")))
+  expect is_allowed_after(
+    before,
+    "gus",
+    :agent,
+    db => db.gates.put("never recorded", gate_of("ann")),
+  )
+}
