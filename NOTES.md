@@ -16,9 +16,6 @@ The brief is silent on these. Each says what the program does until the owner de
   earlier records. So they're said to get through whether or not they have its key, and the history
   can say that they were locked out before the gate was theirs. The alternative is to save the
   landowner with each record, and to list the gate for a visit.
-- **Should an agent be able to take a locked-out company off a gate's list?** They can. If it has no
-  padlock there, the gate leaves the list of visits and its booking ends, with no record of who did
-  that. The alternative is to leave this to a supervisor.
 - **Are 20 padlocks enough?** A longer chain can't be recorded. So a gate with 20 that still locks a
   party out can't be put right by adding one, and isn't shown "How it should hang".
 - **Should a second invitation change someone's role?** It does, and the form starts at "Landowner".
@@ -36,6 +33,7 @@ The brief is silent on these. Each says what the program does until the owner de
 6. Only a supervisor keeps the list of companies, books visits and retires gates.
 7. A gate in use that locks a party out is always on the supervisor's list of visits.
 8. Only a gate's landowner or the staff can report trouble with it, and only in their own name.
+9. A company that's a party to a recorded gate stays one until a supervisor takes it off.
 
 | | Landowner | Land agent | Supervisor |
 |-|-|-|-|
@@ -43,6 +41,7 @@ The brief is silent on these. Each says what the program does until the owner de
 | Report trouble | Their own | All | All |
 | Register a gate, record a chain, answer a report | | Yes | Yes |
 | See the list of visits | | Those booked for them | All |
+| Take a company off a gate | | Before its first record | Yes |
 | Book visits, retire gates, edit companies | | | Yes |
 | Invite and disable people | | Landowners | Anyone else |
 | Give roles, rename people | | | Yes |
@@ -55,6 +54,8 @@ The brief is silent on these. Each says what the program does until the owner de
 - A company with a padlock in a gate's latest record counts as listed, and stays listed when a later
   record has none. A padlock in an older record, or one that's only tried in the editor, lists
   nobody.
+- Nobody takes a company off a gate while it has a padlock in the latest record. An edit that's
+  refused changes nothing.
 - A gate can be registered before its landowner has an account.
 - A chain has up to 20 padlocks. One may hang on a single link, where it joins nothing. One whose
   owner isn't known is opened by no party.

@@ -121,6 +121,22 @@ pub fn their_round(db: State, user: User) -> List<VisibleGate> {
     .filter(it => roles.is_supervisor(user.role) or db.visits.get(it.id)?.agent_id == user.id)
 }
 
+// Why a company has to stay on a gate's list.
+pub table Hold | reason: Str {
+  has_padlock | "It has a padlock in the latest record."
+  needs_supervisor | "Only a supervisor can take a company off a recorded gate."
+}
+
+// What stops the caller from taking a listed company off this gate, if anything does.
+pub fn hold_on(db: State, user: User, gate: VisibleGate, company: Text) -> Hold? {
+  claim (result is some(:has_padlock)) == on_file.has_padlock(db, gate.id, company)
+  claim (result is none) == on_file.may_take_off(db, user, gate.id, company)
+
+  latest = try gate.latest_record(db)
+  if latest.chain.any(padlock => padlock.owner == :company(company)) { return :has_padlock }
+  if roles.is_supervisor(user.role) { none } else { :needs_supervisor }
+}
+
 pub fn require_supervisor(rank: Int) {
   if not roles.is_supervisor(rank) { fail calls.forbidden("Only a supervisor can do that.") }
 }

@@ -5,6 +5,7 @@ import server/backend { Now, Staff, Tx, User }
 import server/private_rows { Private }
 import ./access
 import ./access { VisibleGate }
+import ./gate_file { party }
 import ./on_file
 import ./rows { Gate, Milepost, Name, Note }
 import ./state { State }
@@ -57,13 +58,22 @@ export mutation update(
       and db.gates.differs_only_at(old db.gates, id)
   }
 
-  // The gate's list is then just what was sent, so it's refused if it lacks a company with a padlock.
+  // The gate's list is then just what was sent, so it's refused if it lacks a company with a
+  // padlock.
   claim if succeeds {
     every it: Text { on_file.is_listed(db, id, it) == result.companies.has(it) }
   }
 
   gate = access.gate(db, User.of_staff(staff), id)
-  changed = change.over(details_of(db, gate))
+  saved = details_of(db, gate)
+  changed = change.over(saved)
+  for company in saved.companies {
+    if changed.companies.has(company) { continue }
+    hold = access.hold_on(db, User.of_staff(staff), gate, company) else continue
+    name = party(db, gate, :company(company)).name
+    fail calls.invalid("{name} has to stay listed. {hold.reason}")
+  }
+
   save(edit db, id, changed, gate.saved.is_retired)
   visits.end_if_done(edit db, staff, id, now)
   changed

@@ -34,7 +34,7 @@ test "a company that leaves a gate stays in its history, and isn't said to be le
   play(() => {
     here = valley()
     record_chain(here.gus, here.ridge, [padlock(:landowner, 0, 9)])
-    edit_gate(here.gus, here.ridge, gate => gate.companies.clear())
+    edit_gate(here.supervisor, here.ridge, gate => gate.companies.clear())
     record_chain(here.gus, here.ridge, [padlock(:landowner, 0, 9)])
     entries = here.gus.send(Server.history.page(here.ridge, none)).entries
     expect entries[1].locked_out == ["Valley Power", "Pipeline Crew"]

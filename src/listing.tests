@@ -1,4 +1,6 @@
 // How a company comes to be listed for a gate, and how it's taken off.
+import calls { Edit }
+import tasks
 import test_tabs { css }
 import server/scenarios
 import server/scenarios { TestClient }
@@ -7,7 +9,7 @@ import ../share/passage { padlock }
 import ./account { signed_in }
 import ./companies { add_company }
 import ./gate_file { verdicts }
-import ./gates { add_gate, edit_gate }
+import ./gates { Details, add_gate, edit_gate }
 import ./main { play }
 import ./people { invited }
 import ./records { record_chain }
@@ -111,5 +113,24 @@ test "nobody takes off a company that has a padlock, and an agent may before the
       expect edit_gate(editor, creek.id, gate => gate.companies.clear()) fails e
         and e.message == "Valley Power has to stay listed. It has a padlock in the latest record."
     }
+  })
+}
+
+test "a company stays listed if its padlock is recorded while someone takes it off" {
+  play(() => {
+    creek = unlisted_creek()
+    creek.cut_off_power()
+    saved = creek.office.send(Server.gates.details(creek.id))
+    taking_off = Server.gates.update(creek.id, Edit.of(saved, Details { ..saved, companies: [] }))
+    simulate(only: [], () => {
+      statuses = tasks.map_index(2, i => {
+        if i == 0 { return creek.office.post_call(taking_off).status() }
+        creek.gus.post_call(Server.records.save(creek.id, 2, creek.row_of_both(), "")).status()
+      })
+
+      expect statuses[1] == 200
+      record_chain(creek.gus, creek.id, [padlock(:landowner, 0, 9)])
+      expect creek.office.send(Server.visits.list())[0].gate.locked_out == ["Valley Power"]
+    })
   })
 }

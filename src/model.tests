@@ -1,7 +1,7 @@
 // Plays generated steps on the real server and on a plain model of NOTES.md, and compares what each
 // person is shown after every one. The proofs are about one call, and this is about their
 // sequences.
-import calls { Seen }
+import calls { Edit, Seen }
 import time
 import server/scenarios { TestClient, kill, start, wait }
 import ../share/chain { Owner, Padlock, Point }
@@ -10,7 +10,7 @@ import ../share/reasons { Reason }
 import ./account { signed_in }
 import ./companies { add_company }
 import ./gate_file
-import ./gates { add_gate, edit_gate }
+import ./gates { Details, add_gate, edit_gate }
 import ./main { play }
 import ./people { invited }
 import ./records
@@ -20,12 +20,13 @@ import ./visits
 
 type Place = creek | ridge
 type Farmer = ann | bo
+type Editor = agent | supervisor
 type Hanging = in_a_row | farmer_alone | power_bypassed | side_by_side | in_pieces | with_stranger
 
 type Action =
   | record(Hanging)
   | record_late(Hanging)
-  | list_power(Bool)
+  | list_power(Bool, Editor)
   | hand_to(Farmer?)
   | retire(Bool)
   | report(Farmer)
@@ -121,12 +122,15 @@ fn take_step(world: World, edit clients: Clients, edit model: List<ModelGate>, s
       saving = Server.records.save(id, gate.records.size - 1, chain_of(hanging, power), "")
       expect clients.agent.post_call(saving).status() == 400
     }
-    :list_power(is_listed) => {
-      edit_gate(clients.agent, id, it => {
-        it.companies = if is_listed { [copy world.power_id] } else { [] }
-      })
-
-      gate.is_power_listed = is_listed or gate.has_power_padlock()
+    :list_power(is_listed, by) => {
+      editor = if by is :supervisor { clients.office } else { clients.agent }
+      saved = editor.send(Server.gates.details(id))
+      changed = Details { ..saved, companies: if is_listed { [copy world.power_id] } else { [] } }
+      status = editor.post_call(Server.gates.update(id, Edit.of(saved, changed))).status()
+      must_stay = gate.has_power_padlock()
+        or (gate.is_power_listed and not gate.records.is_empty() and by is :agent)
+      expect status == if must_stay and not is_listed { 400 } else { 200 }
+      if status == 200 { gate.is_power_listed = is_listed }
     }
     :hand_to(farmer) => {
       edit_gate(clients.agent, id, it => {
@@ -228,9 +232,11 @@ test "the server agrees with a plain model" (steps: Steps) with scenarios {
 test "it agrees while each kind of fault is booked for and put right" with scenarios {
   set_time_limit(2m)
   actions: List<Action> = [
-    :book, :record(:farmer_alone), :list_power(false),
-    :record(:in_a_row), :record(:farmer_alone), :book, :list_power(false),
-    :list_power(true), :book, :retire(true), :retire(false),
+    :list_power(false, :agent), :list_power(true, :agent),
+    :book, :record(:farmer_alone), :list_power(false, :agent), :list_power(false, :supervisor),
+    :record(:in_a_row), :list_power(false, :supervisor),
+    :record(:farmer_alone), :book, :list_power(false, :supervisor),
+    :list_power(true, :agent), :book, :retire(true), :retire(false),
     :book, :record_late(:in_a_row), :record(:side_by_side), :hand_to(none), :restart,
     :record(:in_a_row),
     :hand_to(some(:bo)), :report(:ann), :report(:bo), :book, :answer,

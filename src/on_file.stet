@@ -61,6 +61,10 @@ pub spec fn is_listed(db: State, gate_id: Str, company: Text) -> Bool {
   gate(db, gate_id)?.companies.has(company) == true or has_padlock(db, gate_id, company)
 }
 
+pub spec fn may_take_off(db: State, user: User, gate_id: Str, company: Text) -> Bool {
+  latest_record(db, gate_id) is none or (user.role >= 5 and not has_padlock(db, gate_id, company))
+}
+
 // ## What's wrong at a gate
 
 // This goes by the gate's latest chain and the companies that are listed for it now, and not by

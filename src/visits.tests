@@ -79,7 +79,7 @@ test "a visit also ends when an answer or an edit leaves nothing wrong" {
     record_chain(here.gus, here.ridge, [padlock(:landowner, 0, 9)])
     for id in [here.north[..], here.ridge[..]] { book_visit(here.supervisor, id, here.gus_id) }
     here.gus.send(Server.reports.answer(here.north, 1, "Oiled."))
-    edit_gate(here.gus, here.ridge, gate => gate.companies.clear())
+    edit_gate(here.supervisor, here.ridge, gate => gate.companies.clear())
     for id in [here.north[..], here.ridge[..]] {
       expect here.gus.send(Server.gate_file.show(id)).booking is none
     }
