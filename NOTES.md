@@ -55,7 +55,7 @@ The brief is silent on these. Each says what the program does until the owner de
   record has none. A padlock in an older record, or one that's only tried in the editor, lists
   nobody.
 - Nobody takes a company off a gate while it has a padlock in the latest record. An edit that's
-  refused changes nothing.
+  refused changes nothing. A box that its editor can't untick is ticked and fixed, with the reason.
 - A gate can be registered before its landowner has an account.
 - A chain has up to 20 padlocks. One may hang on a single link, where it joins nothing. One whose
   owner isn't known is opened by no party.

@@ -36,6 +36,17 @@ export query details(staff: Staff, db: State, id: Text) -> Details {
   details_of(db, access.gate(db, User.of_staff(staff), id))
 }
 
+// A listed company that the caller can't take off.
+pub data FixedCompany { id: Text, reason: Text }
+
+export query fixed_companies(staff: Staff, db: State, id: Text) -> List<FixedCompany> {
+  user = User.of_staff(staff)
+  gate = access.gate(db, user, id)
+  gate.companies(db).filter_map(company => {
+    FixedCompany { id: company, reason: (try access.hold_on(db, user, gate, company)).reason }
+  })
+}
+
 export mutation add(_: Staff, edit db: State, edit tx: Tx, details: Details) -> Text {
   claim if succeeds { details.are_saved_at(db, result) }
 

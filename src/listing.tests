@@ -1,9 +1,9 @@
 // How a company comes to be listed for a gate, and how it's taken off.
 import calls { Edit }
 import tasks
-import test_tabs { css }
+import test_tabs { BrowserTab, css }
 import server/scenarios
-import server/scenarios { TestClient }
+import server/scenarios { TestClient, becomes_true }
 import ../share/chain { Padlock }
 import ../share/passage { padlock }
 import ./account { signed_in }
@@ -132,5 +132,74 @@ test "a company stays listed if its padlock is recorded while someone takes it o
       record_chain(creek.gus, creek.id, [padlock(:landowner, 0, 9)])
       expect creek.office.send(Server.visits.list())[0].gate.locked_out == ["Valley Power"]
     })
+  })
+}
+
+fn is_fixed(tab: BrowserTab, company: Str) -> Bool {
+  tab.is_checked(company) and tab.is_disabled(company)
+}
+
+test "a box that can't be unticked is fixed, with the reason, and the rest can be edited"
+    with test_tabs {
+  play(() => {
+    creek = unlisted_creek()
+    crew = add_company(creek.office, "Pipeline Crew")
+    record_chain(creek.gus, creek.id, creek.row_of_both())
+    address: Text = "/gates/{creek.id}/edit"
+    (office, field) = (creek.office.open_tab(address), creek.gus.open_tab(address))
+    for tab in [office, field] {
+      expect is_fixed(tab, "Valley Power") and tab.is_enabled("Pipeline Crew")
+      expect tab.texts(css(".company small")) == ["It has a padlock in the latest record."]
+    }
+
+    record_chain(creek.gus, creek.id, [padlock(:landowner, 0, 9)])
+    expect becomes_true(15s, () => office.is_enabled("Valley Power"))
+    expect becomes_true(
+      15s,
+      () => field.texts(css(".company small"))
+        == ["Only a supervisor can take a company off a recorded gate."],
+    )
+    expect is_fixed(field, "Valley Power")
+    field.click("Pipeline Crew")
+    expect field.is_enabled("Pipeline Crew")
+    field.click("Save")
+    expect creek.listed().sorted() == [copy creek.power, copy crew].sorted()
+
+    office.reload()
+    office.click("Valley Power")
+    office.click("Save")
+    expect creek.listed() == [crew]
+  })
+}
+
+test "a box that was unticked is ticked again when someone records that company's padlock"
+    with test_tabs {
+  play(() => {
+    creek = unlisted_creek()
+    edit_gate(creek.gus, creek.id, gate => gate.companies.push(copy creek.power))
+    tab = creek.gus.open_tab("/gates/{creek.id}/edit")
+    tab.click("Valley Power")
+    tab.type("Name", "Ford")
+    expect not tab.is_checked("Valley Power")
+    record_chain(creek.office, creek.id, creek.row_of_both())
+    expect becomes_true(15s, () => is_fixed(tab, "Valley Power"))
+    tab.click("Save")
+    expect tab.texts(css("h1")) == ["Ford"] and creek.listed() == [copy creek.power]
+  })
+}
+
+test "an open form follows other people's changes to the list, and doesn't undo them"
+    with test_tabs {
+  play(() => {
+    creek = unlisted_creek()
+    tab = creek.gus.open_tab("/gates/{creek.id}/edit")
+    creek.cut_off_power()
+    expect becomes_true(15s, () => is_fixed(tab, "Valley Power"))
+    edit_gate(creek.office, creek.id, gate => gate.companies.clear())
+    expect becomes_true(15s, () => tab.is_enabled("Valley Power"))
+    expect not tab.is_checked("Valley Power")
+    tab.type("Name", "Ford")
+    tab.click("Save")
+    expect tab.texts(css("h1")) == ["Ford"] and creek.listed().is_empty()
   })
 }

@@ -4,7 +4,7 @@ import router
 import text_search
 import widgets/combobox
 import ../../src/companies
-import ../../src/gates { Details }
+import ../../src/gates { Details, FixedCompany }
 import ../../src/people { Person }
 import ./layout { Field, Shell }
 
@@ -25,7 +25,7 @@ view NewGate() at "/new-gate" in Shell {
         router.push("/gates/{id}")
       }
     >
-      <GateFields gate={edit @draft} everyone={@everyone} listed={@listed} saved_landowner={none}/>
+      <GateFields gate={edit @draft} everyone={@everyone} listed={@listed} fixed={[]} saved_landowner={none}/>
       <footer>
         <button class="primary">"Register"</button>
         <button type="button" on.click={router.push("/")}>"Cancel"</button>
@@ -36,6 +36,7 @@ view NewGate() at "/new-gate" in Shell {
 
 view EditGate(id: Text) at "/gates/{id}/edit" in Shell {
   live saved = await Server.gates.details(id)
+  live fixed = await Server.gates.fixed_companies(id)
   live everyone = await Server.people.list()
   live listed = await Server.companies.list()
   var draft = Draft.of(@saved)
@@ -56,6 +57,8 @@ view EditGate(id: Text) at "/gates/{id}/edit" in Shell {
         gate={edit @draft}
         everyone={@everyone}
         listed={@listed}
+        // The two queries can arrive apart, and a company that has been taken off mustn't come back.
+        fixed={@fixed.filter(it => @saved.companies.has(it.id))}
         saved_landowner={@saved.landowner_id}
       />
       <footer>
@@ -70,6 +73,7 @@ view GateFields(
   edit gate: Draft<Details>,
   everyone: [Person],
   listed: [companies.ListedCompany],
+  fixed: [FixedCompany],
   saved_landowner: Text?,
 ) {
   var search = ""
@@ -77,6 +81,14 @@ view GateFields(
     .filter(person => person.role is :landowner and not person.is_disabled)
     .map(option_for)
     .filter(option => text_search.contains(option.label, @search))
+  live ticked = @gate.companies.value() else []
+  live lacking = fixed.map(it => it.id).filter(id => not @ticked.has(id))
+
+  // Someone else's record can fix a box that has already been unticked here.
+  task tick_fixed_boxes {
+    run while not @lacking.is_empty()
+    @gate.companies.set(@ticked + @lacking)
+  }
 
   <div class="name-and-milepost">
     <Field label="Name" value={edit @gate.name} required placeholder="North pasture"/>
@@ -104,10 +116,20 @@ view GateFields(
   <fieldset>
     <legend>"Companies that need to get through"</legend>
     for row in listed {
-      <label>
-        <input type="checkbox" value={row.id} checked={edit @gate.companies}/>
-        {row.company.name}
-      </label>
+      reason = fixed.first_where(it => it.id == row.id)?.reason
+      <div class="company">
+        <label>
+          <input
+            type="checkbox"
+            value={row.id}
+            checked={edit @gate.companies}
+            disabled={reason is not none}
+            aria-describedby={if reason is not none { "fixed-{row.id}" }}
+          />
+          {row.company.name}
+        </label>
+        if reason is some(text) { <small id="fixed-{row.id}" class="muted">{text}</small> }
+      </div>
     }
     if listed.is_empty() {
       <p class="muted">"A supervisor hasn't added any companies yet."</p>
