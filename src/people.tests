@@ -7,7 +7,7 @@ import ./main { play }
 import ./people
 import ./reset
 import ./roles { Role }
-import ./visits { book_visit }
+import ./visits { book_visit, names_on_list }
 import ./gate_file
 
 // Returns someone whom the admin has invited, and their account's id.
@@ -200,5 +200,38 @@ test "an agent can't rename a landowner by inviting them again" with scenarios {
       and e.message == "They've been invited as ann. Only a supervisor can change that name."
     expect gus.send(Server.gate_file.show(creek)).landowner == "ann"
     anonymous().send(Server.reset.set_password(code, "a-password"))
+  })
+}
+
+test "a second invitation is refused if its role differs, and changes nothing"
+    with scenarios, test_tabs {
+  play(() => {
+    office = signed_in("admin")
+    (hal_id, code) = invitation(office, "hal", :agent)
+    book_visit(office, add_gate(office, "Creek", 9, none), hal_id)
+    tab = office.open_tab("/people")
+    tab.click("Invite someone")
+    tab.type("Their name", "Hal Berg")
+    tab.type("Their email", "hal@example.com")
+    tab.click("Invite")
+    expect tab.is_visible("They're already a land agent, and an invitation can't change that.")
+
+    anonymous().send(Server.reset.set_password(code, "a-password"))
+    expect names_on_list(signed_in("hal")) == ["Creek"]
+    expect names_of_people(office) == ["Supervisor", "hal"]
+  })
+}
+
+test "inviting an agent again as an agent replaces their link, and keeps their visits"
+    with scenarios {
+  play(() => {
+    office = signed_in("admin")
+    (hal_id, first_code) = invitation(office, "hal", :agent)
+    book_visit(office, add_gate(office, "Creek", 9, none), hal_id)
+    (_, code) = invitation(office, "hal", :agent)
+    expect anonymous().send(Server.reset.set_password(first_code, "a-password")) fails e
+      and e.code == "bad-link"
+    anonymous().send(Server.reset.set_password(code, "a-password"))
+    expect names_on_list(signed_in("hal")) == ["Creek"]
   })
 }
