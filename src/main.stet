@@ -10,6 +10,7 @@ import server/compression
 import server/config
 import server/earlier_pages
 import server/http
+import server/members
 import server/private_rows
 import server/saved_state
 import ./access
@@ -20,6 +21,9 @@ import ./state { database }
 
 // Only `access.find_gate` and the rules can open a private row.
 claim never uses private_rows.read_as except [access.find_gate, state.State.rules]
+
+// A role is only given by a supervisor's choice, or to someone who is new.
+claim never uses members.set_role except [people.set_role, people.Invitation.save, people.add_first_admin]
 
 fn main() {
   system.private_file_modes()  // so that this machine's other users can't read what it saves

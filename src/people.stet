@@ -66,6 +66,10 @@ Invitation is backend.Change {
   fn save(self, staff: Staff, edit db: State, edit tx: Tx) {
     claim if succeeds { @role is :landowner or roles.is_supervisor(staff.role) }
 
+    // It only gives a role to someone who is new, and it cancels nobody's visits.
+    claim before members.set_role(_, id, _, _, _) { (old db.names).row(id) is none }
+    claim identical(db.visits, old db.visits)
+
     if @role is not :landowner { access.require_supervisor(staff.role) }
     member = password_reset.invite(edit tx, @email, members.as_staff(staff), database)
     members.set_role(edit tx, member.id, @role.rank(), members.as_staff(staff), database)

@@ -235,3 +235,33 @@ test "inviting an agent again as an agent replaces their link, and keeps their v
     expect names_on_list(signed_in("hal")) == ["Creek"]
   })
 }
+
+test "no invitation changes anyone's role, and one that would is told which they have"
+    with scenarios {
+  set_time_limit(2m)
+  play(() => {
+    office = signed_in("admin")
+    inviters = [copy office, invited("gus", :agent).0]
+    (role, title) = each(
+      (Role.landowner, "landowner"),
+      (Role.agent, "land agent"),
+      (Role.supervisor, "supervisor"),
+    )
+    hal_id = if each(true, false) {
+      invited("hal", role).1
+    } else {
+      invitation(office, "hal", role).0
+    }
+
+    if each(true, false) { office.send(Server.people.set_disabled(hal_id, true)) }
+    before = office.send(Server.people.list())
+    for i, inviter in inviters {
+      for offered in Role.all {
+        reply = inviter.post_call(Server.people.invite("hal", "Hal@example.com", offered))
+        expect office.send(Server.people.list()) == before
+        may_offer = i == 0 or offered is :landowner
+        expect reply.contains("already a {title},") == (may_offer and offered != role)
+      }
+    }
+  })
+}
