@@ -18,9 +18,6 @@ The brief is silent on these. Each says what the program does until the owner de
   landowner with each record, and to list the gate for a visit.
 - **Are 20 padlocks enough?** A longer chain can't be recorded. So a gate with 20 that still locks a
   party out can't be put right by adding one, and isn't shown "How it should hang".
-- **Should a second invitation change someone's role?** It does, and the form starts at "Landowner".
-  So a supervisor who sends an agent a new link, and overlooks that, demotes them and cancels their
-  visits. The alternative is to keep the role, or to add a "Send a new link" button.
 - **May an agent enable a landowner whom a supervisor has disabled?** Yes.
 
 ## Rules that must always hold
@@ -34,6 +31,7 @@ The brief is silent on these. Each says what the program does until the owner de
 7. A gate in use that locks a party out is always on the supervisor's list of visits.
 8. Only a gate's landowner or the staff can report trouble with it, and only in their own name.
 9. A company that's a party to a recorded gate stays one until a supervisor takes it off.
+10. No invitation changes anyone's role.
 
 | | Landowner | Land agent | Supervisor |
 |-|-|-|-|
@@ -48,8 +46,10 @@ The brief is silent on these. Each says what the program does until the owner de
 
 ## Other rules
 - Nobody joins without an invitation. An invitation can't be withdrawn while its person has gates.
-- Inviting someone again before they've accepted replaces their link, their name and their role. An
-  agent who gives a different name is refused, since that would rename them.
+- Inviting someone again before they've accepted replaces their link and their name. An agent who
+  gives a different name is refused, since that would rename them.
+- An invitation whose role differs from the person's is refused, and says which role they have. A
+  link that they've already been sent still works.
 - A gate's parties are its landowner and the companies listed for it. Companies have no accounts.
 - A company with a padlock in a gate's latest record counts as listed, and stays listed when a later
   record has none. A padlock in an older record, or one that's only tried in the editor, lists

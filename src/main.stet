@@ -23,7 +23,7 @@ import ./state { database }
 claim never uses private_rows.read_as except [access.find_gate, state.State.rules]
 
 // A role is only given by a supervisor's choice, or to someone who is new.
-claim never uses members.set_role except [people.set_role, people.Invitation.save, people.add_first_admin]
+claim never uses members.set_role except [people.set_role, people.Invitation.save]
 
 fn main() {
   system.private_file_modes()  // so that this machine's other users can't read what it saves

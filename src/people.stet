@@ -71,19 +71,25 @@ Invitation is backend.Change {
     claim identical(db.visits, old db.visits)
 
     if @role is not :landowner { access.require_supervisor(staff.role) }
-    member = password_reset.invite(edit tx, @email, members.as_staff(staff), database)
-    members.set_role(edit tx, member.id, @role.rank(), members.as_staff(staff), database)
-    if db.names.get(member.id) is some(saved)
-        and saved != @name
-        and not roles.is_supervisor(staff.role) {
+    if tx.members.by_name(@email) is some(known) and known.role != @role.rank() {
       fail calls.invalid(
-        "They've been invited as {saved}. Only a supervisor can change that name.",
-        field: "name",
+        "They're already a {roles.with_rank(known.role).title()}, and an invitation can't change that.",
+        field: "role",
       )
     }
 
+    member = password_reset.invite(edit tx, @email, members.as_staff(staff), database)
+    match db.names.get(member.id) {
+      none => members.set_role(edit tx, member.id, @role.rank(), members.as_staff(staff), database)
+      some(saved) => if saved != @name and not roles.is_supervisor(staff.role) {
+        fail calls.invalid(
+          "They've been invited as {saved}. Only a supervisor can change that name.",
+          field: "name",
+        )
+      }
+    }
+
     db.names.put(member.id, @name)
-    if @role is :landowner { visits.cancel_all_for(edit db, member.id) }
   }
 }
 

@@ -10,6 +10,12 @@ pub table Role.rank(self) -> Int {
   :supervisor => 5
 }
 
+pub table Role.title(self) -> Str {
+  :landowner  => "landowner"
+  :agent      => "land agent"
+  :supervisor => "supervisor"
+}
+
 pub fn with_rank(rank: Int) -> Role {
   Role.all.filter(role => role.rank() <= rank).max_by(role => role.rank()) else :landowner
 }
