@@ -265,3 +265,46 @@ test "no invitation changes anyone's role, and one that would is told which they
     }
   })
 }
+
+fn can_sign_in(name: Str) -> Bool {
+  anonymous().post_call(Server.account.sign_in("{name}@example.com", "a-password")).status() < 300
+}
+
+test "only a supervisor enables someone, whoever disabled them" with scenarios {
+  play(() => {
+    (office, (gus, _), (_, ann_id)) = (signed_in("admin"), invited("gus", :agent), invited("ann"))
+    each(copy office, copy gus).send(Server.people.set_disabled(ann_id, true))
+    expect gus.send(Server.people.set_disabled(ann_id, false)) fails e and e.kind is :forbidden
+    expect not can_sign_in("ann")
+    office.send(Server.people.set_disabled(ann_id, false))
+    expect can_sign_in("ann")
+  })
+}
+
+test "an agent can't let a disabled invitee in by starting their invitation afresh" with scenarios {
+  play(() => {
+    (office, (gus, _)) = (signed_in("admin"), invited("gus", :agent))
+    (ann_id, _) = invitation(gus, "ann")
+    office.send(Server.people.set_disabled(ann_id, true))
+    expect gus.send(Server.people.withdraw(ann_id)) fails e and e.kind is :forbidden
+    expect invitation(gus, "ann") fails e and e.code == "taken"
+    office.send(Server.people.withdraw(ann_id))
+    expect names_of_people(office) == ["Supervisor", "gus"]
+  })
+}
+
+test "an agent is offered \"Disable\", and only a supervisor \"Enable\"" with scenarios, test_tabs {
+  play(() => {
+    (gus, _) = invited("gus", :agent)
+    _ = invitation(gus, "ann")
+    field = gus.open_tab("/people")
+    field.click("Change ann@example.com")
+    field.click("Disable")
+    expect field.is_visible("Disabled") and not field.is_visible("Change ann@example.com")
+
+    office = signed_in("admin").open_tab("/people")
+    office.click("Change ann@example.com")
+    office.click("Enable")
+    expect office.is_visible("Invited")
+  })
+}
