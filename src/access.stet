@@ -122,8 +122,8 @@ pub fn their_round(db: State, user: User) -> List<VisibleGate> {
 }
 
 // Why a company has to stay on a gate's list.
-pub table Hold | reason: Str {
-  has_padlock | "It has a padlock in the latest record."
+pub table Hold     | reason: Str {
+  has_padlock      | "It has a padlock in the latest record."
   needs_supervisor | "Only a supervisor can take a company off a recorded gate."
 }
 

@@ -25,7 +25,13 @@ view NewGate() at "/new-gate" in Shell {
         router.push("/gates/{id}")
       }
     >
-      <GateFields gate={edit @draft} everyone={@everyone} listed={@listed} fixed={[]} saved_landowner={none}/>
+      <GateFields
+        gate={edit @draft}
+        everyone={@everyone}
+        listed={@listed}
+        fixed={[]}
+        saved_landowner={none}
+      />
       <footer>
         <button class="primary">"Register"</button>
         <button type="button" on.click={router.push("/")}>"Cancel"</button>
@@ -57,7 +63,8 @@ view EditGate(id: Text) at "/gates/{id}/edit" in Shell {
         gate={edit @draft}
         everyone={@everyone}
         listed={@listed}
-        // The two queries can arrive apart, and a company that has been taken off mustn't come back.
+        // The two queries can arrive apart, and a company that has been taken off mustn't come
+        // back.
         fixed={@fixed.filter(it => @saved.companies.has(it.id))}
         saved_landowner={@saved.landowner_id}
       />
