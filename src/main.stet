@@ -25,6 +25,10 @@ claim never uses private_rows.read_as except [access.find_gate, state.State.rule
 // A role is only given by a supervisor's choice, or to someone who is new.
 claim never uses members.set_role except [people.set_role, people.Invitation.save]
 
+// Only these can undo a disabling, and each claims that it then takes a supervisor.
+claim never uses members.enable except [people.set_disabled]
+claim never uses members.withdraw_invitation except [people.withdraw]
+
 fn main() {
   system.private_file_modes()  // so that this machine's other users can't read what it saves
   host = settings.host("HOST") else "127.0.0.1"

@@ -95,6 +95,10 @@ Invitation is backend.Change {
 
 // Removes someone who hasn't accepted, which ends their link and frees their address.
 export mutation withdraw(staff: Staff, edit db: State, edit tx: Tx, id: Text) {
+  claim if succeeds {
+    roles.is_supervisor(staff.role) or (old tx.members).get(id)?.disabled != true
+  }
+
   members.withdraw_invitation(edit tx, id, members.as_staff(staff), database)
   if db.gates.all().values().any(gate => gate.owner == id) {
     fail calls.invalid("Give their gates to someone else first.")
@@ -130,6 +134,8 @@ export mutation set_disabled(
   id: Text,
   is_disabled: Bool,
 ) {
+  claim before members.enable(_, _, _, _) { roles.is_supervisor(staff.role) }
+
   if is_disabled {
     members.disable(edit tx, id, members.as_staff(staff), database)
     visits.cancel_all_for(edit db, id)
