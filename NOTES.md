@@ -18,7 +18,6 @@ The brief is silent on these. Each says what the program does until the owner de
   landowner with each record, and to list the gate for a visit.
 - **Are 20 padlocks enough?** A longer chain can't be recorded. So a gate with 20 that still locks a
   party out can't be put right by adding one, and isn't shown "How it should hang".
-- **May an agent enable a landowner whom a supervisor has disabled?** Yes.
 
 ## Rules that must always hold
 1. A party gets through exactly when taking off its own padlocks leaves the chain's two ends
@@ -31,7 +30,7 @@ The brief is silent on these. Each says what the program does until the owner de
 7. A gate in use that locks a party out is always on the supervisor's list of visits.
 8. Only a gate's landowner or the staff can report trouble with it, and only in their own name.
 9. A company that's a party to a recorded gate stays one until a supervisor takes it off.
-10. No invitation changes anyone's role.
+10. No invitation changes anyone's role, and only a supervisor enables anyone.
 
 | | Landowner | Land agent | Supervisor |
 |-|-|-|-|
@@ -42,10 +41,11 @@ The brief is silent on these. Each says what the program does until the owner de
 | Take a company off a gate | | Before its first record | Yes |
 | Book visits, retire gates, edit companies | | | Yes |
 | Invite and disable people | | Landowners | Anyone else |
-| Give roles, rename people | | | Yes |
+| Give roles, rename people, enable people | | | Yes |
 
 ## Other rules
 - Nobody joins without an invitation. An invitation can't be withdrawn while its person has gates.
+  If they've been disabled, only a supervisor withdraws it, since they could then be invited again.
 - Inviting someone again before they've accepted replaces their link and their name. An agent who
   gives a different name is refused, since that would rename them.
 - An invitation whose role differs from the person's is refused, and says which role they have. A

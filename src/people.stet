@@ -1,6 +1,6 @@
 // What the staff do to other people's accounts. Each can change those of a lower rank, and
 // supervisors can also demote or disable each other. Nobody can change their own, so a supervisor
-// is always left.
+// is always left. Once someone is disabled, only a supervisor can undo that.
 //
 // Nothing here sets a password or an address, since whoever can do that can sign in as anyone, and
 // read what's private to them. People choose their own passwords, by a link that's mailed to them.
@@ -47,8 +47,11 @@ export query list(staff: Staff) -> List<Person> {
     role: roles.with_rank(member.role),
     is_invited: member.invited,
     is_disabled: member.disabled,
-    may_change: member.role < staff.role
-      or (member.role == staff.role and roles.is_supervisor(staff.role) and member.id != staff.id),
+    may_change: if roles.is_supervisor(staff.role) {
+      member.id != staff.id
+    } else {
+      member.role < staff.role and not member.disabled
+    },
   })
 }
 
@@ -99,6 +102,8 @@ export mutation withdraw(staff: Staff, edit db: State, edit tx: Tx, id: Text) {
     roles.is_supervisor(staff.role) or (old tx.members).get(id)?.disabled != true
   }
 
+  // With their address free, a disabled person could be invited back in.
+  if tx.members.get(id)?.disabled == true { access.require_supervisor(staff.role) }
   members.withdraw_invitation(edit tx, id, members.as_staff(staff), database)
   if db.gates.all().values().any(gate => gate.owner == id) {
     fail calls.invalid("Give their gates to someone else first.")
@@ -140,6 +145,7 @@ export mutation set_disabled(
     members.disable(edit tx, id, members.as_staff(staff), database)
     visits.cancel_all_for(edit db, id)
   } else {
+    access.require_supervisor(staff.role)
     members.enable(edit tx, id, members.as_staff(staff), database)
   }
 }
