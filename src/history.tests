@@ -1,8 +1,14 @@
 import test_tabs { css }
 import server/scenarios
+import server/scenarios { TestClient }
+import ../share/chain { Chain }
 import ../share/passage { padlock }
-import ./gates { edit_gate }
+import ./account { signed_in }
+import ./companies { add_company }
+import ./gate_file { verdicts }
+import ./gates { add_gate, edit_gate }
 import ./main { play }
+import ./people { id_of, invited }
 import ./records { record_chain }
 import ./valley { valley }
 
@@ -53,4 +59,55 @@ test "the second page starts where the first one ends" {
     expect second.entries.map(it => it.arrangement.number) == [2, 1] and second.older is none
     expect here.ann.send(Server.history.page(here.north, Int.min_value())).entries.is_empty()
   })
+}
+
+test "a record that was saved under another landowner doesn't name anyone as that party"
+    with test_tabs {
+  play(() => {
+    ((gus, _), (_, ann_id), (bo, bo_id)) = (invited("gus", :agent), invited("ann"), invited("bo"))
+    power = add_company(signed_in("admin"), "Valley Power")
+    id = add_gate(gus, "Creek", 9, ann_id, [copy power])
+    row: Chain = [padlock(:landowner, 0, 1), padlock(:company(power), 1, 9)]
+    record_chain(gus, id, [padlock(:company(power), 0, 9)])
+    record_chain(gus, id, row)
+    edit_gate(gus, id, gate => { gate.landowner_id = copy bo_id })
+    expect verdicts(bo.open_tab("/gates/{id}"))[0] == "bo: Gets through"
+    record_chain(gus, id, row)
+    expect verdicts(bo.open_tab("/gates/{id}"))[0] == "bo: Gets through"
+
+    sound = "Every party can get through."
+    for viewer in [copy bo, copy gus] {
+      tab = viewer.open_tab("/gates/{id}/history")
+      expect tab.texts(css(".outcome")) == [sound, sound, "Earlier landowner is locked out."]
+      expect tab.texts(css(".badge"))
+        == ["Let Earlier landowner back in", "Locked out Earlier landowner"]
+      expect tab.count(css("li:nth-child(1) .badge")) == 0
+      expect tab.texts(css(".owner"))
+        == ["bo", "Valley Power", "Earlier landowner", "Valley Power", "Valley Power"]
+    }
+
+    edit_gate(gus, id, gate => { gate.landowner_id = copy ann_id })
+    tab = gus.open_tab("/gates/{id}/history")
+    expect tab.texts(css(".outcome")) == [sound, sound, "ann is locked out."]
+    expect tab.texts(css(".badge")) == ["Let ann back in", "Locked out ann"]
+    expect tab.texts(css(".owner"))
+      == ["Earlier landowner", "Valley Power", "ann", "Valley Power", "Valley Power"]
+  })
+}
+
+test "a record saved with no landowner's account names the present one" {
+  play(() => {
+    here = valley()
+    record_chain(here.gus, here.ridge, [padlock(:unknown, 0, 9)])
+    edit_gate(here.gus, here.ridge, gate => { gate.landowner_id = id_of(here.gus, "bo") })
+    record_chain(here.gus, here.ridge, [padlock(:unknown, 0, 9)])
+    expect landowners_named(here.gus, here.ridge) == ["Bo Lindqvist", "Bo Lindqvist"]
+    edit_gate(here.gus, here.ridge, gate => { gate.landowner_id = none })
+    expect landowners_named(here.gus, here.ridge) == ["Earlier landowner", "Landowner"]
+  })
+}
+
+fn landowners_named(viewer: TestClient, id: Str) -> List<Text> {
+  entries = viewer.send(Server.history.page(id, none)).entries
+  entries.map(it => parties.named(it.arrangement.parties, :landowner).name)
 }

@@ -23,6 +23,11 @@ fn creek_with(chains: [Chain]) -> State {
   db
 }
 
+test "a record that doesn't say whose gate it was names the present landowner" {
+  db = creek_with([[padlock(:company("power"), 0, 9)]])
+  expect history.page(fake_user("ann"), db, "creek", none).entries[0].locked_out == ["Ann"]
+}
+
 test "a padlock lists its company only if it's in the latest record" {
   both: Chain = [padlock(:landowner, 0, 1), padlock(:company("power"), 1, 9)]
   alone: Chain = [padlock(:landowner, 0, 9)]
