@@ -71,14 +71,17 @@ spec fn is_latest_at(db: State, id: Str, shown: Arrangement?) -> Bool {
   record = on_file.latest_record(db, id) else return shown is none
   (some(latest), some(saved)) = (shown, on_file.gate(db, id)) else return false
   latest.number == on_file.record_count(db, id)
-    and latest.shows(db, id, Record { ..record, companies: saved.companies })
+    and db.gates.row(id)?.owner is some(landowner_id)
+    and latest.shows(db, id, Record { ..record, companies: saved.companies, landowner_id })
 }
 
 // Whether this has what the record says, and each of its parties under their own name.
 pub spec fn Arrangement.shows(self, db: State, gate_id: Str, record: Record) -> Bool {
   (@chain, @note, @at) == (record.chain, record.note, record.at)
     and @author == on_file.person_name(db, record.author_id)
-    and (every it in @parties { on_file.party_name(db, gate_id, it.owner) == it.name })
+    and (every it in @parties {
+      on_file.party_name_in(db, gate_id, record, it.owner) == it.name
+    })
     and every owner: Owner {
       parties.is_party(record.companies, record.chain, owner)
         == any it in @parties { it.owner == owner }

@@ -40,10 +40,17 @@ export query page(user: User, db: State, id: Text, newest: Int?) -> History {
   }
 }
 
-// Whether this shows the gate's record of that number, with the companies that it had then.
+// Whether this shows the gate's record of that number, with the parties that it had then, and its
+// badges name none but those.
 spec fn Entry.is_from(self, db: State, gate_id: Str) -> Bool {
   on_file.record(db, gate_id, @arrangement.number) is some(record)
     and @arrangement.shows(db, gate_id, record)
+    and (every name in @locked_out {
+      any it in @arrangement.parties { it.name == name }
+    })
+    and every name in @let_back_in {
+      any it in @arrangement.parties { it.name == name }
+    }
 }
 
 fn entry(db: State, gate: VisibleGate, number: Int) -> Entry {

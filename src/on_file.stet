@@ -110,3 +110,13 @@ pub spec fn party_name(db: State, gate_id: Str, owner: Owner) -> Text? {
     :unknown => none
   }
 }
+
+// What a record's party is called. A landowner isn't named in one that was saved under another.
+pub spec fn party_name_in(db: State, gate_id: Str, record: Record, owner: Owner) -> Text? {
+  was_anothers = record.landowner_id != "" and db.gates.row(gate_id)?.owner != record.landowner_id
+  if owner is :landowner and was_anothers {
+    "Earlier landowner"
+  } else {
+    party_name(db, gate_id, owner)
+  }
+}

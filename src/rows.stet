@@ -31,8 +31,16 @@ pub data Gate {
 }
 
 // How a gate's chain hung when someone looked at it. `companies` is the gate's list at that time,
-// so that a later change to the list doesn't alter what the history says.
-pub data Record { chain: Chain, companies: List<Text>, note: Note, author_id: Text, at: Moment }
+// so that a later change to the list doesn't alter what the history says. `landowner_id` is whose
+// gate it was. That's "" if they had no account, and in records from before it was saved.
+pub data Record {
+  chain: Chain,
+  companies: List<Text>,
+  note: Note,
+  author_id: Text,
+  at: Moment,
+  landowner_id: Text = "",
+}
 
 pub data Signed { text: Message, author_id: Text, at: Moment }
 

@@ -111,6 +111,13 @@ pub State is saved_state.Stored {
     kept_signature = tx.keeps_rule("a record names the person who saved it", is_signed)
     proved require kept_signature
 
+    names_landowner = records.all_changes(before.records, (key, _, row) => {
+      row?.read(private_rows.read_as(key.0))?.landowner_id == gates.get(key.0)?.owner
+    })
+
+    kept_landowner = tx.keeps_rule("a record says whose gate it was", names_landowner)
+    proved require kept_landowner
+
     // A list of gates would panic on a company that it couldn't name, and so hide all the others.
     gates_name_companies = gates.all_changes(before.gates, (_, old_row, new_row) => {
       stored = new_row else return true

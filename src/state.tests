@@ -15,7 +15,11 @@ fn gate_of(landowner_id: Str, is_retired: Bool = false) -> Private<Gate> {
 }
 
 fn record_by(author_id: Str, gate_id: Str = "creek") -> Private<Record> {
-  Private(gate_id, Record { chain: [], companies: [], note: "", author_id, at: Moment.epoch() })
+  Private(gate_id, blank_record(author_id))
+}
+
+fn blank_record(author_id: Str) -> Record {
+  Record { chain: [], companies: [], note: "", author_id, at: Moment.epoch(), landowner_id: "ann" }
 }
 
 fn visit_by(agent_id: Str) -> Visit { Visit { agent_id, due: time.date(Moment.epoch()) } }
@@ -164,14 +168,7 @@ test "a gate and a chain only name companies that exist" {
   gate = Gate { name: "Creek", milepost: 1.5, companies: [id], directions: "" }
   expect is_allowed("gus", :agent, db => db.gates.put("creek", Private("ann", gate))) == exists
 
-  record = Record {
-    chain: [padlock(:company(id), 0, 9)],
-    companies: [],
-    note: "",
-    author_id: "gus",
-    at: Moment.epoch(),
-  }
-
+  record = Record { ..blank_record("gus"), chain: [padlock(:company(id), 0, 9)] }
   expect is_allowed("gus", :agent, db => db.records.put(("creek", 2), Private("creek", record)))
     == exists
 }
@@ -181,8 +178,7 @@ fn gate_listing(companies: List<Text>) -> Private<Gate> {
 }
 
 fn record_of_power(author_id: Str) -> Private<Record> {
-  chain: Chain = [padlock(:company("power"), 0, 9)]
-  Private("creek", Record { chain, companies: [], note: "", author_id, at: Moment.epoch() })
+  Private("creek", Record { ..blank_record(author_id), chain: [padlock(:company("power"), 0, 9)] })
 }
 
 test "a record takes no company off its gate, whoever saves it" {
@@ -210,4 +206,9 @@ test "only a supervisor takes a company off a recorded gate" {
     :agent,
     db => db.gates.put("never recorded", gate_of("ann")),
   )
+}
+
+test "a record says whose gate it was" {
+  record = Private("creek", Record { ..blank_record("gus"), landowner_id: each("bo", "") })
+  expect not is_allowed("gus", :agent, db => db.records.put(("creek", 2), record))
 }
