@@ -13,9 +13,7 @@ The brief is silent on these. Each says what the program does until the owner de
 - **What does a new landowner see when a gate changes hands?** All of it, with its earlier records
   and reports. The last landowner no longer sees any of it.
 - **Whose is the landowner's padlock once a gate has changed hands?** The new landowner's, even in
-  earlier records. So they're said to get through whether or not they have its key, and the history
-  can say that they were locked out before the gate was theirs. The alternative is to save the
-  landowner with each record, and to list the gate for a visit.
+  earlier records. So they're said to get through whether or not they have its key.
 - **Are 20 padlocks enough?** A longer chain can't be recorded. So a gate with 20 that still locks a
   party out can't be put right by adding one, and isn't shown "How it should hang".
 
@@ -56,6 +54,9 @@ The brief is silent on these. Each says what the program does until the owner de
   nobody.
 - Nobody takes a company off a gate while it has a padlock in the latest record. An edit that's
   refused changes nothing. A box that its editor can't untick is ticked and fixed, with the reason.
+- In the history, a record that was saved under another landowner calls that party "Earlier
+  landowner", in its badges too. One that was saved when the gate had no landowner's account, or
+  before records kept their landowner, names the present one. So does the gate's own page.
 - A gate can be registered before its landowner has an account.
 - A chain has up to 20 padlocks. One may hang on a single link, where it joins nothing. One whose
   owner isn't known is opened by no party.

@@ -14,6 +14,8 @@ pub fn landowner(name: Str) -> Party {
   Party { owner: :landowner, name: if name.is_empty() { "Landowner" } else { name } }
 }
 
+pub fn earlier_landowner() -> Party { Party { owner: :landowner, name: "Earlier landowner" } }
+
 pub fn unknown_owner() -> Party { Party { owner: :unknown, name: "Unknown owner" } }
 
 pub fn named(known: [Party], owner: Owner) -> Party {

@@ -88,12 +88,14 @@ pub spec fn Arrangement.shows(self, db: State, gate_id: Str, record: Record) -> 
     }
 }
 
-// The chain that hangs there now has to serve the companies that are listed now.
+// The chain that hangs there now has to serve the present landowner, and the companies that are
+// listed now.
 fn current_arrangement(db: State, gate: VisibleGate) -> Arrangement? {
   claim if gate.is_as_saved(db) { is_latest_at(db, gate.id, result) }
 
   record = try gate.latest_record(db)
-  arrangement(db, gate, gate.record_count(db), Record { ..record, companies: gate.saved.companies })
+  as_now = Record { ..record, companies: gate.saved.companies, landowner_id: gate.landowner_id }
+  arrangement(db, gate, gate.record_count(db), as_now)
 }
 
 pub fn arrangement(db: State, gate: VisibleGate, number: Int, record: Record) -> Arrangement {
@@ -103,11 +105,24 @@ pub fn arrangement(db: State, gate: VisibleGate, number: Int, record: Record) ->
   Arrangement {
     number,
     chain: record.chain,
-    parties: parties.at_gate(record.companies, record.chain).map(it => party(db, gate, it)),
+    parties: parties.at_gate(record.companies, record.chain)
+      .map(it => party_in(db, gate, record, it)),
     note: record.note,
     author: account.name_of(db, record.author_id),
     at: record.at,
   }
+}
+
+// The party as it was when `record` was saved.
+pub fn party_in(db: State, gate: VisibleGate, record: Record, owner: Owner) -> Party {
+  claim if owner is not :unknown and gate.is_as_saved(db) {
+    result.owner == owner and on_file.party_name_in(db, gate.id, record, owner) == result.name
+  }
+
+  has_changed_hands =
+    not record.landowner_id.is_empty() and record.landowner_id != gate.landowner_id
+  if owner is :landowner and has_changed_hands { return parties.earlier_landowner() }
+  party(db, gate, owner)
 }
 
 pub fn party(db: State, gate: VisibleGate, owner: Owner) -> Party {

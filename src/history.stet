@@ -3,7 +3,7 @@ import server/backend { User }
 import ../share/parties
 import ./access
 import ./access { VisibleGate }
-import ./gate_file { Arrangement, arrangement, party }
+import ./gate_file { Arrangement, arrangement, party_in }
 import ./on_file
 import ./state { State }
 
@@ -69,7 +69,9 @@ fn entry(db: State, gate: VisibleGate, number: Int) -> Entry {
       none => :first_record
       some(earlier) => if earlier.chain == record.chain { :same_chain } else { :rehung }
     },
-    locked_out: is_out.filter(it => not was_out.has(it)).map(it => party(db, gate, it).name),
-    let_back_in: is_in.filter(it => was_out.has(it)).map(it => party(db, gate, it).name),
+    locked_out: is_out
+      .filter(it => not was_out.has(it))
+      .map(it => party_in(db, gate, record, it).name),
+    let_back_in: is_in.filter(it => was_out.has(it)).map(it => party_in(db, gate, record, it).name),
   }
 }

@@ -42,8 +42,9 @@ export mutation save(
   // What the agent sent is then read back as the gate's latest record, in their name.
   claim if succeeds {
     on_file.gate(db, id) is some(Gate { companies, .. })
+      and db.gates.row(id)?.owner is some(landowner_id)
       and on_file.latest_record(db, id)
-        == Record { chain, note, companies, author_id: tx.user_id, at: tx.now }
+        == Record { chain, note, companies, author_id: tx.user_id, at: tx.now, landowner_id }
   }
 
   // The gate's list gains the companies that have a padlock in this chain, and loses none. Nothing
@@ -71,7 +72,15 @@ export mutation save(
   if not companies.all(it => db.companies.has(it)) { panic("a company is never deleted") }
   db.gates.put(id, Private(gate.landowner_id, Gate { ..gate.saved, companies }))
 
-  record = Record { chain, note, companies, author_id: tx.user_id, at: tx.now }
+  record = Record {
+    chain,
+    note,
+    companies,
+    author_id: tx.user_id,
+    at: tx.now,
+    landowner_id: gate.landowner_id,
+  }
+
   if not append(edit db, id, follows, record) {
     author = gate.latest_record(db).map(latest => account.name_of(db, latest.author_id))
     fail calls.invalid(
