@@ -1,9 +1,12 @@
 import test_tabs { BrowserTab, css }
 import server/scenarios
 import ../share/passage { padlock }
+import ../share/rehang
+import ./account { signed_in }
 import ./companies { add_company }
-import ./gates { edit_gate }
+import ./gates { add_gate, edit_gate }
 import ./main { play }
+import ./people { invited }
 import ./records { record_chain }
 import ./reports
 import ./valley { valley }
@@ -132,5 +135,21 @@ test "a gate that stands open isn't shown as sound, and is shown how it should h
     expect tab.texts(css(".remedy"))
       == ["Hang the padlocks one after another, so that opening any of them parts the chain."]
     expect tab.texts(css(".yard .ring text")) == ["1"]
+  })
+}
+
+const too_many = "This gate needs more than 20 padlocks, which is more than can be recorded."
+
+fn row_of(owners: [Owner]) -> Chain { rehang.in_a_row(owners.map(owner => padlock(owner, 0, 9))) }
+
+test "a gate that needs more than 20 padlocks says so, in place of the row"
+    with scenarios, test_tabs {
+  play(() => {
+    (office, (ann, ann_id)) = (signed_in("admin"), invited("ann"))
+    id = add_gate(office, "Creek", 9, ann_id, [add_company(office, "Valley Power")])
+    record_chain(office, id, row_of(List.filled(20, Owner.landowner)))
+    tab = ann.open_tab("/gates/{id}")
+    expect tab.texts(css(".summary")) == ["Valley Power is locked out."]
+    expect tab.is_visible(too_many) and tab.count(css(".yard")) == 0
   })
 }
