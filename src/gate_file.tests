@@ -153,3 +153,22 @@ test "a gate that needs more than 20 padlocks says so, in place of the row"
     expect tab.is_visible(too_many) and tab.count(css(".yard")) == 0
   })
 }
+
+test "every faulty gate shows either how it should hang, or why it can't"
+    with scenarios, test_tabs {
+  set_time_limit(2m)
+  play(() => {
+    office = signed_in("admin")
+    companies = ["Power", "Crew"].map(name => add_company(office, name))
+    (known, unknown) = each((1, 0), (18, 0), (18, 2), (19, 0), (19, 1), (20, 0))
+    for lacking in 0..=2 {
+      id = add_gate(office, "Creek", 9, none, companies[..lacking])
+      loose = List.filled(known, padlock(:landowner, 0, 0))
+      record_chain(office, id, loose + List.filled(unknown, padlock(:unknown, 0, 9)))
+      tab = office.open_tab("/gates/{id}")
+      fits = known + lacking <= 20
+      expect tab.is_visible("How it should hang") and tab.is_visible(too_many) == not fits
+      expect tab.count(css(".yard .owner")) == if fits { known + lacking } else { 0 }
+    }
+  })
+}
