@@ -14,8 +14,6 @@ The brief is silent on these. Each says what the program does until the owner de
   and reports. The last landowner no longer sees any of it.
 - **Whose is the landowner's padlock once a gate has changed hands?** The new landowner's, even in
   earlier records. So they're said to get through whether or not they have its key.
-- **Are 20 padlocks enough?** A longer chain can't be recorded. So a gate with 20 that still locks a
-  party out can't be put right by adding one, and isn't shown "How it should hang".
 
 ## Rules that must always hold
 1. A party gets through exactly when taking off its own padlocks leaves the chain's two ends
@@ -62,7 +60,7 @@ The brief is silent on these. Each says what the program does until the owner de
   owner isn't known is opened by no party.
 - A chain is saved as the agent found it, even if it locks someone out.
 - "How it should hang" leaves out a padlock whose owner isn't known, which would let a stranger in.
-  It isn't shown if the row would need more than 20 padlocks.
+  If the row would need more than 20 padlocks, the gate says that in its place.
 - An agent whose record is refused is shown the newer one. They can then start from it, or say that
   theirs is how the chain hangs now and save that after it. The two are never merged, and Undo takes
   either choice back.

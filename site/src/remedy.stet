@@ -1,6 +1,6 @@
 // How to put a faulty chain right.
 import locale
-import ../../share/chain { Chain }
+import ../../share/chain { Chain, max_padlocks }
 import ../../share/parties { Party }
 import ../../share/rehang
 import ./drawing/picture { Thumbnail }
@@ -9,7 +9,6 @@ import ./summary { summarize }
 pub view Remedy(padlocks: Chain, needed: [Party]) {
   if summarize(padlocks, needed).is_sound { return }
 
-  mended = rehang.mended(padlocks, needed.map(party => party.owner)) else return
   missing = needed.filter(party => not padlocks.any(padlock => padlock.owner == party.owner))
 
   <h2>"How it should hang"</h2>
@@ -22,5 +21,11 @@ pub view Remedy(padlocks: Chain, needed: [Party]) {
       " Leave out any whose owner isn't known."
     }
   </p>
-  <Thumbnail padlocks={mended} needed={needed}/>
+  if rehang.mended(padlocks, needed.map(party => party.owner)) is some(mended) {
+    <Thumbnail padlocks={mended} needed={needed}/>
+  } else {
+    <p class="empty">
+      "This gate needs more than {max_padlocks} padlocks, which is more than can be recorded."
+    </p>
+  }
 }
