@@ -172,3 +172,12 @@ test "every faulty gate shows either how it should hang, or why it can't"
     }
   })
 }
+
+test "a gate with three unknown padlocks says how many" with scenarios, test_tabs {
+  play(() => {
+    here = valley()
+    record_chain(here.gus, here.north, row_of([:landowner, :unknown, :unknown, :unknown]))
+    expect here.ann.open_tab("/gates/{here.north}").texts(css(".warning"))
+      == ["Nobody knows who owns 3 of these padlocks."]
+  })
+}
