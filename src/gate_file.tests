@@ -181,3 +181,24 @@ test "a gate with three unknown padlocks says how many" with scenarios, test_tab
       == ["Nobody knows who owns 3 of these padlocks."]
   })
 }
+
+test "the warning counts the unknown padlocks, however many there are" with scenarios, test_tabs {
+  set_time_limit(2m)
+  play(() => {
+    office = signed_in("admin")
+    id = add_gate(office, "Creek", 9, none)
+    tab = office.open_tab("/")
+    for count in 0..=20 {
+      owners = List.filled_by(20, i => if i < count { Owner.unknown } else { Owner.landowner })
+      record_chain(office, id, row_of(owners))
+      tab.visit("/gates/{id}")
+      expected: List<Text> = match count {
+        0 => []
+        1 => ["Nobody knows who owns one of these padlocks."]
+        else => ["Nobody knows who owns {count} of these padlocks."]
+      }
+
+      expect tab.texts(css(".warning")) == expected
+    }
+  })
+}
