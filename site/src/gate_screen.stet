@@ -93,8 +93,11 @@ view Notices(gate: GateFile) {
   } else if gate.latest is some(latest) {
     <ChainAlert padlocks={latest.chain} needed={latest.parties}/>
   }
+
+  unknown_count = gate.latest?.chain.count(padlock => padlock.owner is :unknown) else 0
+
   for reason in gate.reasons {
-    text = caution(reason) else continue
+    text = caution(reason, unknown_count) else continue
     <p class="alert notice warning"><Icon name={icons.circle_alert}/><span>{text}</span></p>
   }
   if gate.booking is some(booking) {
@@ -106,11 +109,14 @@ view Notices(gate: GateFile) {
 }
 
 // The rest of the screen already makes the other reasons plain.
-table caution(reason: Reason) -> Str? {
-  :reported                                        => "Trouble has been reported, so the chain may not hang as it's drawn here."
-  :unknown_padlock                                 => "Nobody knows who owns one of these padlocks."
-  :overdue                                         => "This chain hasn't been looked at for a year, so it may have changed."
-  :locked_out or :standing_open or :never_recorded => none
+fn caution(reason: Reason, unknown_count: Int) -> Text? {
+  match reason {
+    :reported => "Trouble has been reported, so the chain may not hang as it's drawn here."
+    :unknown_padlock if unknown_count == 1 => "Nobody knows who owns one of these padlocks."
+    :unknown_padlock => "Nobody knows who owns {unknown_count} of these padlocks."
+    :overdue => "This chain hasn't been looked at for a year, so it may have changed."
+    :locked_out | :standing_open | :never_recorded => none
+  }
 }
 
 view LastRecord(id: Str, latest: Arrangement) {
