@@ -1,20 +1,5 @@
 # Notes
 
-## Open questions
-The brief is silent on these. Each says what the program does until the owner decides.
-
-- **Is a chain that doesn't join its two ends a fault?** By the brief's rule every party gets
-  through it, even one with no padlock. The app says so, and also lists the gate for a visit,
-  since it's standing open.
-- **How is a padlock recorded when it's hooked straight through another's shackle?** As though there
-  were a link between the two. That's exact for two padlocks. Where a third hangs from the same
-  shackle, the app still takes the other two to be joined once that shackle is opened.
-- **How often should a sound gate be looked at?** Once in 365 days.
-- **What does a new landowner see when a gate changes hands?** All of it, with its earlier records
-  and reports. The last landowner no longer sees any of it.
-- **Whose is the landowner's padlock once a gate has changed hands?** The new landowner's, even in
-  earlier records. So they're said to get through whether or not they have its key.
-
 ## Rules that must always hold
 1. A party gets through exactly when taking off its own padlocks leaves the chain's two ends
    unconnected.
@@ -52,15 +37,22 @@ The brief is silent on these. Each says what the program does until the owner de
   nobody.
 - Nobody takes a company off a gate while it has a padlock in the latest record. An edit that's
   refused changes nothing. A box that its editor can't untick is ticked and fixed, with the reason.
-- In the history, a record that was saved under another landowner calls that party "Earlier
-  landowner", in its badges too. One that was saved when the gate had no landowner's account, or
-  before records kept their landowner, names the present one. So does the gate's own page.
 - A gate can be registered before its landowner has an account.
+- When a gate changes hands, its history and reports go to the new landowner, and the last one no
+  longer sees any of it. The landowner's padlock goes with the gate too.
+- In the history, a record that was saved under another landowner calls that party "Earlier
+  landowner". One that was saved when the gate had no landowner's account, or before records kept
+  their landowner, names the present one. So does the gate's own page.
+- A record's badges call the landowner what that record does. So one that ends a lockout which came
+  with the gate says that it let the new landowner back in.
 - A chain has up to 20 padlocks. One may hang on a single link, where it joins nothing. One whose
   owner isn't known is opened by no party.
+- A padlock that's hooked through another's shackle is recorded as if a link lay between them.
+- Every party gets through a chain that doesn't hold its gate shut, even one with no padlock.
 - A chain is saved as the agent found it, even if it locks someone out.
 - "How it should hang" leaves out a padlock whose owner isn't known, which would let a stranger in.
   If the row would need more than 20 padlocks, the gate says that in its place.
+- A gate's page says how many of its padlocks have no known owner.
 - An agent whose record is refused is shown the newer one. They can then start from it, or say that
   theirs is how the chain hangs now and save that after it. The two are never merged, and Undo takes
   either choice back.
