@@ -114,7 +114,7 @@ pub fn arrangement(db: State, gate: VisibleGate, number: Int, record: Record) ->
 }
 
 // The party as it was when `record` was saved.
-pub fn party_in(db: State, gate: VisibleGate, record: Record, owner: Owner) -> Party {
+fn party_in(db: State, gate: VisibleGate, record: Record, owner: Owner) -> Party {
   claim if owner is not :unknown and gate.is_as_saved(db) {
     result.owner == owner and on_file.party_name_in(db, gate.id, record, owner) == result.name
   }

@@ -3,7 +3,7 @@ import server/backend { User }
 import ../share/parties
 import ./access
 import ./access { VisibleGate }
-import ./gate_file { Arrangement, arrangement, party_in }
+import ./gate_file { Arrangement, arrangement }
 import ./on_file
 import ./state { State }
 
@@ -61,17 +61,17 @@ fn entry(db: State, gate: VisibleGate, number: Int) -> Entry {
   is_out = parties.locked_out(record.companies, record.chain)
   was_out = previous.map(it => parties.locked_out(it.companies, it.chain)) else []
 
-  // A company that has left the gate is no longer locked out, but it hasn't been let in either.
-  is_in = parties.at_gate(record.companies, record.chain).filter(it => not is_out.has(it))
+  // A company that has left the gate is no longer locked out, but it hasn't been let in either. So
+  // this only looks at the record's own parties.
+  shown = arrangement(db, gate, number, record)
+  affected = shown.parties.filter(it => is_out.has(it.owner) != was_out.has(it.owner))
   Entry {
-    arrangement: arrangement(db, gate, number, record),
+    arrangement: shown,
     change: match previous {
       none => :first_record
       some(earlier) => if earlier.chain == record.chain { :same_chain } else { :rehung }
     },
-    locked_out: is_out
-      .filter(it => not was_out.has(it))
-      .map(it => party_in(db, gate, record, it).name),
-    let_back_in: is_in.filter(it => was_out.has(it)).map(it => party_in(db, gate, record, it).name),
+    locked_out: affected.filter(it => is_out.has(it.owner)).map(it => it.name),
+    let_back_in: affected.filter(it => was_out.has(it.owner)).map(it => it.name),
   }
 }

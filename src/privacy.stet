@@ -171,6 +171,10 @@ pub fn name_is_hidden_from_history(
   after = outcome(() => history.page(user, db, id, newest))
   if (before, after) is (:replied(a), :replied(b)) {
     prove a.entries.size == b.entries.size
+    prove every i in 0..a.entries.size {
+      identical(a.entries[i].arrangement, b.entries[i].arrangement)
+    }
+
     prove every i in 0..a.entries.size { identical(a.entries[i], b.entries[i]) }
   }
 
