@@ -12,12 +12,17 @@
 8. Only a gate's landowner or the staff can report trouble with it, and only in their own name.
 9. A company that's a party to a recorded gate stays one until a supervisor takes it off.
 10. No invitation changes anyone's role, and only a supervisor enables anyone.
+11. Following a plan's steps gives the chain that it draws, which holds the gate shut and lets every
+    party through.
+12. A plan never moves a padlock whose key it doesn't ask for, and never loses a known padlock.
+13. No row like a plan's can be made with fewer of the available keys.
 
 | | Landowner | Land agent | Supervisor |
 |-|-|-|-|
-| See a gate, its history and its reports | Their own | All | All |
+| See a gate, its plan, its history and its reports | Their own | All | All |
 | Report trouble | Their own | All | All |
 | Register a gate, record a chain, answer a report | | Yes | Yes |
+| Mark keys as unavailable, record as planned | | Yes | Yes |
 | See the list of visits | | Those booked for them | All |
 | Take a company off a gate | | Before its first record | Yes |
 | Book visits, retire gates, edit companies | | | Yes |
@@ -50,8 +55,20 @@
 - A padlock that's hooked through another's shackle is recorded as if a link lay between them.
 - Every party gets through a chain that doesn't hold its gate shut, even one with no padlock.
 - A chain is saved as the agent found it, even if it locks someone out.
-- "How it should hang" leaves out a padlock whose owner isn't known, which would let a stranger in.
-  If the row would need more than 20 padlocks, the gate says that in its place.
+- A gate in use has a plan if its latest chain locks someone out or doesn't hold it shut. If the row
+  would need more than 20 padlocks, the gate's page says that in its place.
+- A plan ends in one row from the post end to the gate end, of every known padlock and a new one for
+  each party that has none. Unknown padlocks are cut off, and that takes no key. Nor does a new one.
+- A padlock that isn't opened stays through the same two points. Links keep their numbers, and freed
+  ones are used before any spare. A spare takes the lowest number that the record doesn't have.
+- The plan is the one with the fewest parties' keys, then without the landowner's, then with the
+  fewest padlocks opened, and then the one that opens the earliest padlock on which they differ.
+- A plan's steps cut, then move, then add, and otherwise go in the record's order. Its result keeps
+  that order too, with the new padlocks last.
+- A key that's marked unavailable changes only the plan on that screen, until the person leaves it.
+  Its party may still be asked for a new padlock. Visits and their notices ignore the marks.
+- "Record as planned" opens the editor on the result that was showing, as begun from the record that
+  the plan was made from. That counts as an unsaved record, even before it's changed.
 - A gate's page says how many of its padlocks have no known owner.
 - An agent whose record is refused is shown the newer one. They can then start from it, or say that
   theirs is how the chain hangs now and save that after it. The two are never merged, and Undo takes
@@ -63,6 +80,10 @@
   is 365 days old. The list is in that order, and then by milepost.
 - A visit is booked only to a gate that needs one, and not for a day that has ended in every time
   zone. The gate's landowner sees who is coming, and by when.
+- The notice of a visit says if its plan needs the landowner's key or new padlock. Staff see that too.
+- Each gate on a list of visits says what to bring for its plan, and an agent's list begins with the
+  total. A supervisor's has no total. Each landowner is a party of their own in it, whatever their
+  name, and so is the landowner of each gate that has no landowner's account.
 - A booked visit ends when its gate no longer needs one. It's also canceled if its agent is disabled
   or made a landowner, and the gate then stays on the list.
 - A report stays open until one of the staff answers it. A gate has at most 10 open reports.
