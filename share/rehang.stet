@@ -89,11 +89,13 @@ pub fn used_links(padlocks: [Padlock]) -> List<Point> {
   all_links().filter(link => padlocks.any(padlock => padlock.from == link or padlock.to == link))
 }
 
-// The link with the lowest number that no padlock is shut through.
-pub fn spare_link(padlocks: [Padlock]) -> Point? {
+// The links that no padlock is shut through, with the lowest number first.
+pub fn spare_links(padlocks: [Padlock]) -> List<Point> {
   used = used_links(padlocks)
-  all_links().first_where(link => not used.has(link))
+  all_links().filter(link => not used.has(link))
 }
+
+pub fn spare_link(padlocks: [Padlock]) -> Point? { spare_links(padlocks).first() }
 
 fn all_links() -> List<Point> { List.filled_by(2 * max_padlocks, i => Point.link(i + 1)) }
 

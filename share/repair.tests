@@ -1,0 +1,135 @@
+import ./opening { Sketch, late_surprise, scattered }
+import ./parties
+import ./passage { gets_through, holds_shut, padlock }
+
+const ann = Owner.landowner
+const power = Owner.company("power")
+const crew = Owner.company("crew")
+
+fn planned(padlocks: Chain, needed: [Owner] = [ann, power, crew], without: [Owner] = []) -> Plan {
+  :planned(found) = plan(padlocks, needed, without) else panic("there's no plan")
+  expect_sound(padlocks, needed, found)
+  found
+}
+
+fn moved(was: Padlock, from: Int, to: Int) -> Step { :move(was, padlock(was.owner, from, to)) }
+
+// Follows the steps as an agent would, with just the keys and links that the plan says to bring.
+fn expect_sound(padlocks: Chain, needed: [Owner], found: Plan) {
+  var hanging: List<Padlock> = copy padlocks
+  for step in found.steps {
+    match step {
+      :cut(it) => {
+        expect it.owner is :unknown
+        _ = hanging.remove(hanging.find(it) else panic("it isn't there to be cut"))
+      }
+      :move(was, becomes) => {
+        expect found.keys.has(was.owner) and not was.joins(becomes.from, becomes.to)
+        expect (becomes.owner, becomes.marking) == (was.owner, was.marking)
+        _ = hanging.remove(hanging.find(was) else panic("it isn't there to be moved"))
+        hanging.push(becomes)
+      }
+      :add(it) => {
+        expect needed.has(it.owner) and not hanging.any(other => other.owner == it.owner)
+        hanging.push(it)
+      }
+    }
+  }
+
+  expect hanging.size == found.row.size
+  expect hanging.all(it => hanging.count(same => same == it) == found.row.count(same => same == it))
+  expect holds_shut(hanging) and needed.all(party => gets_through(hanging, party))
+  expect found.keys.all(key => found.steps.any(it => it is :move(was, _) and was.owner == key))
+
+  // It's one row if it parts wherever a single padlock is taken off.
+  for i, it in hanging {
+    expect it.owner is not :unknown and not holds_shut(hanging[..i] + hanging[i + 1..])
+  }
+
+  recorded = rehang.used_links(padlocks)
+  expect found.spare_links == rehang.used_links(hanging).filter(link => not recorded.has(link))
+  expect found.spare_links.size == max(0, hanging.size - 1 - recorded.size)
+}
+
+test "a bypass is mended with one key, or with another if that one is unavailable" {
+  bypass: Chain = [padlock(ann, 0, 1), padlock(power, 1, 2), padlock(crew, 1, 9)]
+  expect planned(bypass).steps == [moved(bypass[2], 2, 9)]
+  expect planned(bypass, without: [crew]).steps == [moved(bypass[0], 0, 2)]
+  expect plan(bypass, [ann, power, crew], [crew, ann]) is :too_few_keys
+}
+
+test "two padlocks side by side take two keys and a spare link" {
+  found = planned([padlock(ann, 0, 1), padlock(power, 0, 1), padlock(crew, 1, 9)])
+  expect found.keys == [power, crew] and found.spare_links == [:link(2)]
+  expect found.row[0] == padlock(ann, 0, 1)
+}
+
+test "a new padlock takes a key, unless it can go where an unknown one was" {
+  expect planned([padlock(ann, 0, 1), padlock(power, 1, 9)]).steps
+    == [moved(padlock(power, 1, 9), 1, 2), :add(padlock(crew, 2, 9))]
+  stranger: Chain = [padlock(ann, 0, 1), padlock(:unknown, 1, 2), padlock(power, 2, 9)]
+  expect planned(stranger, without: [ann, power, crew]).steps
+    == [:cut(stranger[1]), :add(padlock(crew, 1, 2))]
+}
+
+test "one step cuts off a stranger's bypass, or closes a gap" {
+  across: Chain = [padlock(ann, 0, 1), padlock(power, 1, 9), padlock(:unknown, 0, 9)]
+  expect planned(across, needed: [ann, power]).steps == [:cut(across[2])]
+  expect planned([padlock(ann, 0, 1), padlock(crew, 2, 9)], needed: [ann, crew]).steps
+    == [moved(padlock(crew, 2, 9), 1, 9)]
+}
+
+test "three padlocks are opened with one key, though two would do with two keys" {
+  found = planned([
+    padlock(power, 0, 1),
+    padlock(power, 1, 2),
+    padlock(ann, 2, 9),
+    padlock(crew, 0, 1),
+    padlock(power, 0, 3),
+  ])
+  expect (found.keys, found.steps.size, found.spare_links.size) == ([power], 3, 1)
+}
+
+test "a piece that has come loose goes back in whole, and a bare gate gets new padlocks" {
+  loose: Chain = [padlock(ann, 7, 5), padlock(ann, 3, 7), padlock(power, 0, 0), padlock(crew, 9, 9)]
+  expect planned(loose).steps == [moved(loose[2], 0, 5), moved(loose[3], 3, 9)]
+  expect planned([]).row == [padlock(ann, 0, 1), padlock(power, 1, 2), padlock(crew, 2, 9)]
+  expect planned([padlock(ann, 0, 0)], needed: [ann]).row == [padlock(ann, 0, 9)]
+}
+
+test "a full chain has a plan only if it lacks no padlock, or has an unknown one to cut off" {
+  var full = List.filled(max_padlocks, padlock(power, 0, 9))
+  expect planned(full, needed: [power]).row.size == max_padlocks
+  expect plan(full, [ann, power], each([], [power])) is :too_many_padlocks
+  full[0].owner = :unknown
+  expect planned(full, needed: [ann, power]).row.size == max_padlocks
+}
+
+test "the hardest chains of 20 padlocks get their plans" {
+  everyone = [ann] + List.filled_by(19, i => Owner.company("{i}"))
+  side_by_side = planned(everyone.map(owner => padlock(owner, 0, 9)), needed: everyone)
+  expect side_by_side.keys == everyone and side_by_side.spare_links.size == 19
+  expect planned(scattered(everyone), needed: everyone).keys == everyone[1..12]
+  expect planned(late_surprise(power, ann), needed: [ann, power]).steps.size == 2
+}
+
+type Sketches = List<Sketch> where it.size <= 18
+
+test "a plan for a tangle can be followed, with the keys that are available" (
+  sketches: Sketches,
+  lacks_crews_key: Bool,
+) {
+  var padlocks: Chain = sketches.map(it => it.padlock([ann, power, crew, :unknown]))
+  for i in 0..padlocks.size { padlocks[i].marking = "{i % 3}" }
+  needed = parties.at_gate(["power"], padlocks)
+  unavailable: List<Owner> = if lacks_crews_key { [crew] } else { [] }
+  if lacks_crews_key and plan(padlocks, needed, unavailable) is :too_few_keys { return }
+  expect not planned(padlocks, needed: needed, without: unavailable).keys
+    .any(it => unavailable.has(it))
+}
+
+test "a plan for any chain can be followed" (padlocks: Chain) {
+  // This leaves room for the landowner's padlock.
+  first = padlocks[..min(padlocks.size, max_padlocks - 1)]
+  _ = planned(first, needed: parties.at_gate([], first))
+}
