@@ -48,6 +48,11 @@ pub fn to_visit(facts: Facts) -> List<Reason> {
   Reason.all.filter(reason => applies(reason, facts))
 }
 
+// Whether a gate with these reasons has a chain to rehang.
+pub fn call_for_repair(found: [Reason]) -> Bool {
+  found.has(:locked_out) or found.has(:standing_open)
+}
+
 fn applies(reason: Reason, facts: Facts) -> Bool {
   if reason is :reported { return facts.has_open_report }
   seen = facts.latest else return reason is :never_recorded

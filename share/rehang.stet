@@ -28,41 +28,6 @@ pub fn in_a_row(padlocks: Chain) -> Chain {
   row
 }
 
-// How a chain should hang so that all of `needed` get through. Returns none if that would take more
-// padlocks than a chain may have.
-pub fn mended(padlocks: Chain, needed: [Owner]) -> Chain? {
-  spec count = padlocks.count(it => it.owner is not :unknown)
-    + needed.count(owner => not padlocks.any(it => it.owner == owner))
-  claim if result is some(row) { row.size == count } else { count > max_padlocks }
-
-  claim if result is some(row) and not needed.has(:unknown) {
-    (needed.is_empty() or is_connected(row, none))
-      and every owner in needed { not is_connected(row, some(owner)) }
-  }
-
-  // Nobody else gets a padlock in it, and nobody who is known loses theirs.
-  claim if result is some(row) {
-    every hung in row {
-      needed.has(hung.owner)
-        or (hung.owner is not :unknown and any it in padlocks { it.owner == hung.owner })
-    }
-  }
-
-  claim if result is some(row) {
-    every padlock in padlocks {
-      padlock.owner is :unknown or any hung in row {
-        hung.owner == padlock.owner and hung.marking == padlock.marking
-      }
-    }
-  }
-
-  // In the row, an unknown padlock would let a stranger through.
-  known = padlocks.filter(padlock => padlock.owner is not :unknown)
-  missing = needed.filter(owner => not padlocks.any(padlock => padlock.owner == owner))
-  added = missing.map(owner => Padlock { owner, from: :gate_end, to: :gate_end })
-  in_a_row(try Chain.of(known + added))
-}
-
 fn point_at(position: Int, count: Int) -> Point {
   require 0 <= position <= count <= max_padlocks
 

@@ -71,15 +71,14 @@ test "someone else's gate is the same as none, and an unrecorded one has no verd
   })
 }
 
-test "a faulty gate shows how it should hang, with any padlock that it lacks"
-    with scenarios, test_tabs {
+test "a faulty gate shows its plan, with any padlock that it lacks" with scenarios, test_tabs {
   play(() => {
     here = valley()
-    expect not here.ann.open_tab("/gates/{here.north}").is_visible("How it should hang")
+    expect not here.ann.open_tab("/gates/{here.north}").is_visible("Repair plan")
     fiber = add_company(here.supervisor, "County Fiber")
     edit_gate(here.gus, here.creek, gate => gate.companies.push(fiber))
     tab = here.ann.open_tab("/gates/{here.creek}")
-    expect tab.has_text(css(".remedy"), "It also needs one from County Fiber.")
+    expect tab.has_text(css(".bring"), "a new padlock from County Fiber")
     expect tab.texts(css(".yard .owner"))
       == ["Ann Keller", "Valley Power", "Pipeline Crew", "County Fiber"]
     expect tab.texts(css(".yard .ring text")) == ["1", "2", "3"]
@@ -111,8 +110,8 @@ test "a gate's page, its history and both lists name the same parties as locked 
     everyone = "Ann Keller, Valley Power, and Pipeline Crew"
     tab = here.supervisor.open_tab("/gates/{here.north}")
     expect tab.texts(css(".summary.danger")) == ["{everyone} are locked out."]
-    expect tab.texts(css(".remedy")) == [
-      "Hang the padlocks one after another, so that opening any of them parts the chain. It also needs one from Valley Power and Pipeline Crew. Leave out any whose owner isn't known.",
+    expect tab.texts(css(".bring")) == [
+      "Bring Ann Keller's key, a new padlock from Valley Power, a new padlock from Pipeline Crew, 2 spare links, and bolt cutters.",
     ]
 
     tab.visit("/gates/{here.north}/history")
@@ -125,15 +124,13 @@ test "a gate's page, its history and both lists name the same parties as locked 
   })
 }
 
-test "a gate that stands open isn't shown as sound, and is shown how it should hang"
-    with scenarios, test_tabs {
+test "a gate that stands open isn't shown as sound, and is given a plan" with scenarios, test_tabs {
   play(() => {
     here = valley()
     tab = here.bo.open_tab("/gates/{here.wash}")
     expect tab.texts(css(".summary.danger"))
       == ["The chain doesn't hold the gate shut, so anyone can get through."]
-    expect tab.texts(css(".remedy"))
-      == ["Hang the padlocks one after another, so that opening any of them parts the chain."]
+    expect tab.texts(css(".bring")) == ["Bring Pipeline Crew's key."]
     expect tab.texts(css(".yard .ring text")) == ["1"]
   })
 }
@@ -154,8 +151,7 @@ test "a gate that needs more than 20 padlocks says so, in place of the row"
   })
 }
 
-test "every faulty gate shows either how it should hang, or why it can't"
-    with scenarios, test_tabs {
+test "every faulty gate shows either a plan, or why it has none" with scenarios, test_tabs {
   set_time_limit(2m)
   play(() => {
     office = signed_in("admin")
@@ -167,7 +163,7 @@ test "every faulty gate shows either how it should hang, or why it can't"
       record_chain(office, id, loose + List.filled(unknown, padlock(:unknown, 0, 9)))
       tab = office.open_tab("/gates/{id}")
       fits = known + lacking <= 20
-      expect tab.is_visible("How it should hang") and tab.is_visible(too_many) == not fits
+      expect tab.is_visible("Repair plan") and tab.is_visible(too_many) == not fits
       expect tab.count(css(".yard .owner")) == if fits { known + lacking } else { 0 }
     }
   })

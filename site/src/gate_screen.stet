@@ -2,6 +2,7 @@
 import icons { Icon }
 import locale
 import widgets/dialog
+import ../../share/reasons
 import ../../share/reasons { Reason }
 import ../../src/account
 import ../../src/account { Me }
@@ -32,17 +33,13 @@ view GateScreen(id: Text) at "/gates/{id}" in Shell {
     <Notices gate={@gate}/>
     if @gate.latest is some(latest) {
       <ChainExplorer padlocks={latest.chain} needed={latest.parties}/>
+      if reasons.call_for_repair(@gate.reasons) { <Remedy latest={latest}/> }
     } else {
       <p class="empty">"A land agent hasn't recorded this gate's chain yet."</p>
     }
     <div class="columns">
       <section>
-        if @gate.latest is some(latest) {
-          if not @gate.is_retired {
-            <Remedy padlocks={latest.chain} needed={latest.parties}/>
-          }
-          <LastRecord id={id} latest={latest}/>
-        }
+        if @gate.latest is some(latest) { <LastRecord id={id} latest={latest}/> }
         <h2>"Directions"</h2>
         if @gate.directions.is_blank() {
           <p class="muted">"None have been written."</p>

@@ -1,31 +1,67 @@
-// How to put a faulty chain right.
-import locale
-import ../../share/chain { Chain, max_padlocks }
+// The plan for putting a faulty chain right.
+import ../../share/chain { Padlock, Point, max_padlocks }
+import ../../share/parties
 import ../../share/parties { Party }
-import ../../share/rehang
+import ../../share/repair
+import ../../share/repair { Plan, Step }
+import ../../share/supplies
+import ../../src/gate_file { Arrangement }
 import ./drawing/picture { Thumbnail }
-import ./summary { summarize }
+import ./wording
 
-pub view Remedy(padlocks: Chain, needed: [Party]) {
-  if summarize(padlocks, needed).is_sound { return }
+pub view Remedy(latest: Arrangement) {
+  live outcome = repair.plan(latest.chain, latest.parties.map(party => party.owner), [])
 
-  missing = needed.filter(party => not padlocks.any(padlock => padlock.owner == party.owner))
-
-  <h2>"How it should hang"</h2>
-  <p class="remedy">
-    "Hang the padlocks one after another, so that opening any of them parts the chain."
-    if not missing.is_empty() {
-      " It also needs one from {locale.list(missing.map(it => it.name))}."
+  <section class="remedy">
+    <h2>"Repair plan"</h2>
+    match @outcome {
+      :planned(plan) => <PlanDetails plan={plan} known={latest.parties}/>
+      :too_few_keys => <p class="empty">"This chain can't be rehung without more keys."</p>
+      :too_many_padlocks => <p class="empty">
+        "This gate needs more than {max_padlocks} padlocks, which is more than can be recorded."
+      </p>
     }
-    if padlocks.any(padlock => padlock.owner is :unknown) {
-      " Leave out any whose owner isn't known."
-    }
-  </p>
-  if rehang.mended(padlocks, needed.map(party => party.owner)) is some(mended) {
-    <Thumbnail padlocks={mended} needed={needed}/>
-  } else {
-    <p class="empty">
-      "This gate needs more than {max_padlocks} padlocks, which is more than can be recorded."
-    </p>
+  </section>
+}
+
+view PlanDetails(plan: Plan, known: [Party]) {
+  <p class="bring"><strong>{wording.bring(supplies.for_plan(plan, known))}</strong></p>
+  <ol class="steps">
+    for i, step in plan.steps key i { <li>{instruction(step, known, plan.spare_links)}</li> }
+  </ol>
+  <Thumbnail padlocks={plan.row} needed={known}/>
+}
+
+fn instruction(step: Step, known: [Party], spares: [Point]) -> Text {
+  match step {
+    :cut(it) => "Cut off {described(it, known)} at {place(it, spares)}."
+    :move(was, becomes) =>
+      "Move {described(was, known)} from {place(was, spares)} to {place(becomes, spares)}."
+    :add(it) =>
+      "Add a new padlock from {parties.named(known, it.owner).name} at {place(it, spares)}."
   }
+}
+
+fn described(padlock: Padlock, known: [Party]) -> Text {
+  whose: Text = if padlock.owner is :unknown {
+    "the unknown"
+  } else {
+    "{parties.named(known, padlock.owner).name}'s"
+  }
+
+  if padlock.marking.is_blank() {
+    "{whose} padlock"
+  } else {
+    "{whose} padlock marked “{padlock.marking}”"
+  }
+}
+
+fn place(padlock: Padlock, spares: [Point]) -> Text {
+  (from, to) = (point_name(padlock.from, spares), point_name(padlock.to, spares))
+  if padlock.from == padlock.to { "{from} alone" } else { "{from}–{to}" }
+}
+
+fn point_name(point: Point, spares: [Point]) -> Text {
+  name = point.label().lower_ascii()
+  if spares.has(point) { "spare {name}" } else { name }
 }

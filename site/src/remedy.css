@@ -1,0 +1,3 @@
+.remedy { display: grid; grid-template-columns: minmax(0, 1fr); gap: 0.75rem }
+.remedy > * { margin-block: 0 }
+.bring, .steps { overflow-wrap: anywhere }

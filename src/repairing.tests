@@ -1,0 +1,156 @@
+// Repair plans, as a gate's page shows them.
+import test_tabs { BrowserTab, css }
+import server/scenarios
+import server/scenarios { TestClient, becomes_true }
+import ../share/chain { Chain, Owner, Padlock }
+import ../share/passage { padlock }
+import ./companies { add_company }
+import ./gates { add_gate, edit_gate }
+import ./main { play }
+import ./people { id_of }
+import ./records { record_chain }
+import ./valley { Valley, valley }
+
+with scenarios
+
+pub type Holder = ann | power | crew | stranger
+
+// Registers a gate of Ann's and records its chain. As in `padlock`, 0 is the post and 9 the gate.
+pub fn gate_with(
+  here: Valley,
+  hung: [(Holder, Int, Int)],
+  name: Str = "Mill race",
+  listed: [Holder] = [:power, :crew],
+) -> Text {
+  ids = here.gus.send(Server.gates.details(here.north)).companies
+  owners: List<Owner> = [:landowner, :company(ids[0]), :company(ids[1]), :unknown]
+  companies = listed.map(holder => ids[Int(holder) - 1])
+  id = add_gate(here.gus, name, 30, id_of(here.supervisor, "ann"), companies)
+  record_chain(
+    here.gus,
+    id,
+    hung.map(((holder, from, to)) => padlock(owners[Int(holder)], from, to)),
+  )
+  id
+}
+
+// What to bring, and then each step.
+pub fn plan_on(tab: BrowserTab) -> List<Text> { tab.texts(css(".bring, .steps li")) }
+
+// The drawing of the result: its padlocks' owners, and its links from the post to the gate.
+fn drawn(tab: BrowserTab) -> List<Text> { tab.texts(css(".remedy .owner, .remedy .ring text")) }
+
+pub const creek_plan: List<Text> = [
+  "Bring Pipeline Crew's key.",
+  "Move Pipeline Crew's padlock from link 1–gate end to link 2–gate end.",
+]
+
+test "everyone who sees a bypassed gate sees its plan, until it's retired" with test_tabs {
+  play(() => {
+    here = valley()
+    tab = [here.ann, here.gus, here.supervisor][each(0..3)].open_tab("/gates/{here.creek}")
+    expect plan_on(tab) == creek_plan
+    expect drawn(tab) == ["Ann Keller", "Valley Power", "Pipeline Crew", "1", "2"]
+    expect tab.count(css(".remedy .open")) == 0
+    here.supervisor.send(Server.gates.set_retired(here.creek, true))
+    expect becomes_true(15s, () => not tab.is_visible("Repair plan"))
+  })
+}
+
+fn plan_for(
+  here: Valley,
+  hung: [(Holder, Int, Int)],
+  listed: [Holder] = [:power, :crew],
+) -> List<Text> {
+  plan_on(here.gus.open_tab("/gates/{gate_with(here, hung, listed: listed)}"))
+}
+
+test "a plan says whose keys and new padlocks to bring, and how many spare links" with test_tabs {
+  play(() => {
+    here = valley()
+    expect plan_for(here, [(:ann, 0, 1), (:power, 0, 1), (:crew, 1, 9)]) == [
+      "Bring Valley Power's key, Pipeline Crew's key, and 1 spare link.",
+      "Move Valley Power's padlock from post end–link 1 to link 1–spare link 2.",
+      "Move Pipeline Crew's padlock from link 1–gate end to spare link 2–gate end.",
+    ]
+    expect plan_for(here, [(:ann, 0, 1), (:power, 1, 9)]) == [
+      "Bring Valley Power's key, a new padlock from Pipeline Crew, and 1 spare link.",
+      "Move Valley Power's padlock from link 1–gate end to link 1–spare link 2.",
+      "Add a new padlock from Pipeline Crew at spare link 2–gate end.",
+    ]
+    expect plan_for(here, [(:power, 0, 1), (:crew, 1, 9)])[0]
+      == "Bring Valley Power's key, a new padlock from Ann Keller, and 1 spare link."
+  })
+}
+
+test "an unknown padlock is cut off with no key, but only where the chain is faulty"
+    with test_tabs {
+  play(() => {
+    here = valley()
+    stranger: List<(Holder, Int, Int)> = [(:ann, 0, 1), (:stranger, 1, 2), (:power, 2, 9)]
+    expect plan_for(here, stranger) == [
+      "Bring a new padlock from Pipeline Crew and bolt cutters.",
+      "Cut off the unknown padlock at link 1–link 2.",
+      "Add a new padlock from Pipeline Crew at link 1–link 2.",
+    ]
+    expect plan_for(here, [(:ann, 0, 1), (:power, 1, 9), (:stranger, 0, 9)], listed: [:power])
+      == ["Bring bolt cutters.", "Cut off the unknown padlock at post end–gate end."]
+    expect plan_for(here, stranger, listed: [:power]).is_empty()
+  })
+}
+
+test "a plan closes a gap with no spare link, and opens three padlocks to save a key"
+    with test_tabs {
+  play(() => {
+    here = valley()
+    expect plan_for(here, [(:ann, 0, 1), (:crew, 2, 9)], listed: [:crew]) == [
+      "Bring Pipeline Crew's key.",
+      "Move Pipeline Crew's padlock from link 2–gate end to link 1–gate end.",
+    ]
+    expect plan_for(here, [
+      (:power, 0, 1), (:power, 1, 2), (:ann, 2, 9), (:crew, 0, 1), (:power, 0, 3),
+    ])
+      == [
+        "Bring Valley Power's key and 1 spare link.",
+        "Move Valley Power's padlock from post end–link 1 to link 1–link 3.",
+        "Move Valley Power's padlock from link 1–link 2 to link 3–spare link 4.",
+        "Move Valley Power's padlock from post end–link 3 to spare link 4–link 2.",
+      ]
+  })
+}
+
+test "a step gives a padlock's marking, and the plan follows a new record" with test_tabs {
+  play(() => {
+    here = valley()
+    tab = here.ann.open_tab("/gates/{here.creek}")
+    record_chain(here.gus, here.creek, [
+      Padlock { ..padlock(:landowner, 3, 3), marking: "Brass" },
+      Padlock { ..padlock(:unknown, 9, 0), marking: "X1" },
+    ])
+    expect becomes_true(15s, () => plan_on(tab) != creek_plan)
+    expect plan_on(tab)[1..3] == [
+      "Cut off the unknown padlock marked “X1” at gate end–post end.",
+      "Move Ann Keller's padlock marked “Brass” from link 3 alone to post end–link 3.",
+    ]
+    expect tab.texts(css(".remedy .marking")).has("Brass")
+  })
+}
+
+// Ann and 19 companies each have a padlock from the post to the gate.
+pub fn crowded_gate(here: Valley) -> Text {
+  companies = List.filled_by(19, i => add_company(here.supervisor, "Northern Utility {i + 1}"))
+  id = add_gate(here.gus, "Yard gate", 40, id_of(here.supervisor, "ann"), companies)
+  owners = [Owner.landowner] + companies.map(company => Owner.company(company))
+  record_chain(here.gus, id, owners.map(owner => padlock(owner, 0, 9)))
+  id
+}
+
+test "20 padlocks side by side take all 20 keys and 19 spare links" with test_tabs {
+  play(() => {
+    here = valley()
+    tab = here.ann.open_tab("/gates/{crowded_gate(here)}")
+    keys = List.filled_by(19, i => "Northern Utility {i + 1}'s key").join(", ")
+    expect plan_on(tab)[0] == "Bring Ann Keller's key, {keys}, and 19 spare links."
+    expect tab.count(css(".steps li")) == 20 and drawn(tab).size == 20 + 19
+  })
+}
