@@ -154,3 +154,58 @@ test "20 padlocks side by side take all 20 keys and 19 spare links" with test_ta
     expect tab.count(css(".steps li")) == 20 and drawn(tab).size == 20 + 19
   })
 }
+
+// ## Keys that can't be had
+
+const no_way = "This chain can't be rehung without more keys."
+
+test "an agent who marks keys as unavailable gets the best plan without them" with test_tabs {
+  play(() => {
+    here = valley()
+    tab = here.gus.open_tab("/gates/{here.creek}")
+    tab.click("Pipeline Crew's key")
+    expect plan_on(tab) == [
+      "Bring Ann Keller's key.",
+      "Move Ann Keller's padlock from post end–link 1 to post end–link 2.",
+    ]
+    expect drawn(tab)[3..] == ["2", "1"]
+    tab.click("Ann Keller's key")
+    expect tab.is_visible(no_way) and plan_on(tab).is_empty() and drawn(tab).is_empty()
+    tab.click("Pipeline Crew's key")
+    expect plan_on(tab) == creek_plan and not tab.is_visible(no_way)
+  })
+}
+
+test "the marks aren't saved, and affect nobody else" with test_tabs {
+  play(() => {
+    here = valley()
+    address: Text = "/gates/{here.creek}"
+    tab = here.gus.open_tab(address)
+    tab.click("Pipeline Crew's key")
+    (office, farm) = (here.supervisor.open_tab(address), here.ann.open_tab(address))
+    expect plan_on(office) == creek_plan and office.is_visible("Unavailable keys")
+    expect plan_on(farm) == creek_plan and not farm.is_visible("Unavailable keys")
+
+    match each("reload", "back", "another gate") {
+      "reload" => tab.reload()
+      "back" => {
+        tab.click("Visits")
+        tab.back()
+      }
+      else => tab.visit("/gates/{gate_with(here, [(:ann, 0, 1), (:power, 1, 2), (:crew, 1, 9)])}")
+    }
+
+    expect plan_on(tab) == creek_plan and not tab.is_checked("Pipeline Crew's key")
+  })
+}
+
+test "a mark outlasts a new record, and doesn't stop its party bringing a padlock" with test_tabs {
+  play(() => {
+    here = valley()
+    tab = here.gus.open_tab("/gates/{here.wash}")
+    tab.click("Pipeline Crew's key")
+    record_chain(here.supervisor, here.wash, [padlock(:landowner, 0, 1)])
+    expect becomes_true(15s, () => plan_on(tab)[0] == "Bring a new padlock from Pipeline Crew.")
+    expect tab.is_checked("Pipeline Crew's key")
+  })
+}

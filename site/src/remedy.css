@@ -1,3 +1,4 @@
 .remedy { display: grid; grid-template-columns: minmax(0, 1fr); gap: 0.75rem }
 .remedy > * { margin-block: 0 }
 .bring, .steps { overflow-wrap: anywhere }
+.marks { display: flex; flex-flow: row wrap; gap: 0.4rem 1.25rem; overflow-wrap: anywhere }

@@ -1,5 +1,5 @@
 // The plan for putting a faulty chain right.
-import ../../share/chain { Padlock, Point, max_padlocks }
+import ../../share/chain { Owner, Padlock, Point, max_padlocks }
 import ../../share/parties
 import ../../share/parties { Party }
 import ../../share/repair
@@ -9,11 +9,15 @@ import ../../src/gate_file { Arrangement }
 import ./drawing/picture { Thumbnail }
 import ./wording
 
-pub view Remedy(latest: Arrangement) {
-  live outcome = repair.plan(latest.chain, latest.parties.map(party => party.owner), [])
+pub view Remedy(latest: Arrangement, is_staff: Bool) {
+  var unavailable = List<Owner>()
+  live outcome = repair.plan(latest.chain, latest.parties.map(party => party.owner), @unavailable)
 
   <section class="remedy">
     <h2>"Repair plan"</h2>
+    if is_staff and @outcome is not :too_many_padlocks {
+      <KeyMarks needed={latest.parties} unavailable={edit @unavailable}/>
+    }
     match @outcome {
       :planned(plan) => <PlanDetails plan={plan} known={latest.parties}/>
       :too_few_keys => <p class="empty">"This chain can't be rehung without more keys."</p>
@@ -22,6 +26,27 @@ pub view Remedy(latest: Arrangement) {
       </p>
     }
   </section>
+}
+
+view KeyMarks(needed: [Party], edit unavailable: List<Owner>) {
+  fn mark(owner: Owner, is_unavailable: Bool) {
+    @unavailable.retain(other => other != owner)
+    if is_unavailable { @unavailable.push(owner) }
+  }
+
+  <fieldset class="marks" data-never-store="">
+    <legend>"Unavailable keys"</legend>
+    for i, party in needed key i {
+      <label>
+        <input
+          type="checkbox"
+          checked={@unavailable.has(party.owner)}
+          on.change={mark(party.owner, checked)}
+        />
+        "{party.name}'s key"
+      </label>
+    }
+  </fieldset>
 }
 
 view PlanDetails(plan: Plan, known: [Party]) {
