@@ -5,11 +5,13 @@ import server/scenarios { TestClient, becomes_true }
 import ../share/chain { Chain, Owner, Padlock }
 import ../share/passage { padlock }
 import ./companies { add_company }
+import ./gate_file
 import ./gates { add_gate, edit_gate }
 import ./main { play }
 import ./people { id_of }
 import ./records { record_chain }
 import ./valley { Valley, valley }
+import ./visits { book_visit }
 
 with scenarios
 
@@ -171,6 +173,7 @@ test "an agent who marks keys as unavailable gets the best plan without them" wi
     expect drawn(tab)[3..] == ["2", "1"]
     tab.click("Ann Keller's key")
     expect tab.is_visible(no_way) and plan_on(tab).is_empty() and drawn(tab).is_empty()
+    expect not tab.is_visible("Record as planned")
     tab.click("Pipeline Crew's key")
     expect plan_on(tab) == creek_plan and not tab.is_visible(no_way)
   })
@@ -185,6 +188,7 @@ test "the marks aren't saved, and affect nobody else" with test_tabs {
     (office, farm) = (here.supervisor.open_tab(address), here.ann.open_tab(address))
     expect plan_on(office) == creek_plan and office.is_visible("Unavailable keys")
     expect plan_on(farm) == creek_plan and not farm.is_visible("Unavailable keys")
+    expect not farm.is_visible("Record as planned")
 
     match each("reload", "back", "another gate") {
       "reload" => tab.reload()
@@ -207,5 +211,84 @@ test "a mark outlasts a new record, and doesn't stop its party bringing a padloc
     record_chain(here.supervisor, here.wash, [padlock(:landowner, 0, 1)])
     expect becomes_true(15s, () => plan_on(tab)[0] == "Bring a new padlock from Pipeline Crew.")
     expect tab.is_checked("Pipeline Crew's key")
+  })
+}
+
+// ## Recording the repair
+
+fn latest_chain(here: Valley, id: Str) -> Chain {
+  here.gus.send(Server.gate_file.show(id)).latest?.chain else never
+}
+
+test "a repair that's recorded as planned ends the plan and the booking" with test_tabs {
+  play(() => {
+    here = valley()
+    book_visit(here.supervisor, here.creek, here.gus_id)
+    found = latest_chain(here, here.creek)
+    tab = here.gus.open_tab("/gates/{here.creek}")
+    tab.click("Record as planned")
+    expect tab.value("Marking on padlock 2") == "VP 4471"
+    expect latest_chain(here, here.creek) == found
+    tab.click("Save record")
+
+    expect tab.is_visible("Every party can get through.") and not tab.is_visible("Repair plan")
+    expect latest_chain(here, here.creek) == found[..2] + [padlock(found[2].owner, 2, 9)]
+    expect here.gus.send(Server.gate_file.show(here.creek)).booking is none
+    tab.back()
+    expect tab.address() == "/gates/{here.creek}"
+  })
+}
+
+test "the editor opens on the result that's being shown, and it can be changed" with test_tabs {
+  play(() => {
+    here = valley()
+    var found = latest_chain(here, here.creek)
+    found[0].marking = `"#1" & 100% 🔒+\`
+    record_chain(here.gus, here.creek, found)
+    tab = here.gus.open_tab("/gates/{here.creek}")
+    tab.click("Pipeline Crew's key")
+    tab.click("Record as planned")
+    editor = if each(false, true) { here.gus.open_tab(tab.address()) } else { tab }
+    editor.type("Marking on padlock 3", "PC 9")
+    editor.focus("Note")
+    editor.click("Save record")
+    expect latest_chain(here, here.creek)
+      == [Padlock { ..found[0], to: :link(2) }, found[1], Padlock { ..found[2], marking: "PC 9" }]
+  })
+}
+
+test "a repair is refused if there's a newer record than its plan's" with test_tabs {
+  play(() => {
+    here = valley()
+    tab = here.gus.open_tab("/gates/{here.creek}")
+
+    // The page may not have heard of the newer record when the button is pressed.
+    is_saved_first = each(false, true)
+    if not is_saved_first { tab.click("Record as planned") }
+    record_chain(here.supervisor, here.creek, [padlock(:landowner, 0, 9)])
+    if is_saved_first {
+      expect plan_on(tab) == creek_plan
+      tab.click("Record as planned")
+    }
+
+    tab.click("Save record")
+    expect tab.is_visible("Supervisor has saved a newer arrangement, so yours wasn't saved.")
+    expect becomes_true(15s, () => tab.texts(css(".newer .owner")) == ["Ann Keller"])
+    expect tab.value("Padlock 3 joins") == "Link 2"
+    expect latest_chain(here, here.creek) == [padlock(:landowner, 0, 9)]
+  })
+}
+
+test "an agent is asked before leaving a planned record, and Cancel forgets it" with test_tabs {
+  play(() => {
+    here = valley()
+    tab = here.gus.open_tab("/gates/{here.creek}")
+    tab.click("Record as planned")
+    tab.click("Visits")
+    expect tab.browser_messages().size == 1
+    tab.click("Cancel")
+    expect plan_on(tab) == creek_plan
+    tab.click("Record the chain")
+    expect tab.is_visible("Valley Power is locked out.") and tab.browser_messages().size == 1
   })
 }

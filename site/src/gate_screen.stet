@@ -33,7 +33,9 @@ view GateScreen(id: Text) at "/gates/{id}" in Shell {
     <Notices gate={@gate}/>
     if @gate.latest is some(latest) {
       <ChainExplorer padlocks={latest.chain} needed={latest.parties}/>
-      if reasons.call_for_repair(@gate.reasons) { <Remedy latest={latest} is_staff={@me.is_staff}/> }
+      if reasons.call_for_repair(@gate.reasons) {
+        <Remedy gate_id={id} latest={latest} is_staff={@me.is_staff}/>
+      }
     } else {
       <p class="empty">"A land agent hasn't recorded this gate's chain yet."</p>
     }

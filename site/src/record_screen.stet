@@ -15,6 +15,7 @@ import ./chain_explorer { ChainExplorer }
 import ./drawing/picture { Thumbnail }
 import ./layout { Shell }
 import ./padlock_fields { PadlockFields }
+import ./proposal { Proposal, in_address }
 import ./summary { ChainAlert }
 
 view RecordScreen(id: Text) at "/gates/{id}/record" in Shell {
@@ -51,21 +52,19 @@ fn starting_chain(gate: GateFile) -> Chain {
   padlocks
 }
 
-// `follows` is the number of the record that the chain is meant to come after. Undo takes the two
-// back together, so an old chain can't be left with a newer record's number.
-data Proposal { padlocks: Chain, follows: Int }
-
 // This doesn't edit a Draft, which would merge two agents' changes into a chain that neither saw.
 // Nor is its typing stored, since a reload would put that back on top of a newer record.
 view ChainEditor(gate: GateFile, owners: [Party]) {
-  var proposal = Proposal { padlocks: starting_chain(gate), follows: gate.latest?.number else 0 }
+  var planned = in_address()
+  var proposal = @planned
+    else Proposal { padlocks: starting_chain(gate), follows: gate.latest?.number else 0 }
   var history = undo.History<Proposal>.new()
   live padlocks = @proposal.padlocks
   live needed = parties.at_gate(gate.companies, @padlocks).map(it => parties.named(owners, it))
 
   // The history has neither the note, nor a marking that's still being typed.
   task guard_unsaved_work {
-    run while @history.can_undo() or form_state.is_dirty("chain-editor")
+    run while @planned is not none or @history.can_undo() or form_state.is_dirty("chain-editor")
     await router.ask_before_leaving("Leave without saving this record?")
   }
 
@@ -83,7 +82,13 @@ view ChainEditor(gate: GateFile, owners: [Party]) {
       // allow(unchecked-edit): the note starts blank, and `follows` refuses a stale chain.
       await Server.records.save(gate.id, @proposal.follows, @padlocks, form)
       toasts.show("The chain has been recorded.", kind: :success)
-      router.push("/gates/{gate.id}")
+
+      // Back would otherwise offer the same plan again, as if it hadn't been recorded.
+      if @planned is none {
+        router.push("/gates/{gate.id}")
+      } else {
+        router.replace("/gates/{gate.id}")
+      }
     }
   >
     <div class="preview">

@@ -1,4 +1,5 @@
 // The plan for putting a faulty chain right.
+import icons { Icon }
 import ../../share/chain { Owner, Padlock, Point, max_padlocks }
 import ../../share/parties
 import ../../share/parties { Party }
@@ -7,9 +8,10 @@ import ../../share/repair { Plan, Step }
 import ../../share/supplies
 import ../../src/gate_file { Arrangement }
 import ./drawing/picture { Thumbnail }
+import ./proposal { Proposal }
 import ./wording
 
-pub view Remedy(latest: Arrangement, is_staff: Bool) {
+pub view Remedy(gate_id: Str, latest: Arrangement, is_staff: Bool) {
   var unavailable = List<Owner>()
   live outcome = repair.plan(latest.chain, latest.parties.map(party => party.owner), @unavailable)
 
@@ -19,7 +21,15 @@ pub view Remedy(latest: Arrangement, is_staff: Bool) {
       <KeyMarks needed={latest.parties} unavailable={edit @unavailable}/>
     }
     match @outcome {
-      :planned(plan) => <PlanDetails plan={plan} known={latest.parties}/>
+      :planned(plan) => {
+        <PlanDetails plan={plan} known={latest.parties}/>
+        if is_staff {
+          proposal = Proposal { padlocks: plan.row, follows: latest.number }
+          <a class="button" href={proposal.editor_address(gate_id)}>
+            <Icon name={icons.clipboard_check}/>"Record as planned"
+          </a>
+        }
+      }
       :too_few_keys => <p class="empty">"This chain can't be rehung without more keys."</p>
       :too_many_padlocks => <p class="empty">
         "This gate needs more than {max_padlocks} padlocks, which is more than can be recorded."
