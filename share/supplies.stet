@@ -1,6 +1,8 @@
 // What an agent has to bring to carry out a plan.
+import ./chain { Chain }
 import ./parties
 import ./parties { Party }
+import ./repair
 import ./repair { Plan }
 
 pub data Supplies {
@@ -18,4 +20,10 @@ pub fn for_plan(plan: Plan, known: [Party]) -> Supplies {
     spare_links: plan.spare_links.size,
     needs_cutters: plan.steps.any(step => step is :cut(_)),
   }
+}
+
+// For the plan that's shown while every key is available, if the chain has one.
+pub fn for_chain(padlocks: Chain, needed: [Party]) -> Supplies? {
+  :planned(plan) = repair.plan(padlocks, needed.map(party => party.owner), []) else return none
+  for_plan(plan, needed)
 }

@@ -67,7 +67,7 @@ export query show(user: User, db: State, now: Now, id: Text) -> GateFile {
 }
 
 // Whether this is the gate's latest record, with the parties that the gate has now.
-spec fn is_latest_at(db: State, id: Str, shown: Arrangement?) -> Bool {
+pub spec fn is_latest_at(db: State, id: Str, shown: Arrangement?) -> Bool {
   record = on_file.latest_record(db, id) else return shown is none
   (some(latest), some(saved)) = (shown, on_file.gate(db, id)) else return false
   latest.number == on_file.record_count(db, id)
@@ -90,7 +90,7 @@ pub spec fn Arrangement.shows(self, db: State, gate_id: Str, record: Record) -> 
 
 // The chain that hangs there now has to serve the present landowner, and the companies that are
 // listed now.
-fn current_arrangement(db: State, gate: VisibleGate) -> Arrangement? {
+pub fn current_arrangement(db: State, gate: VisibleGate) -> Arrangement? {
   claim if gate.is_as_saved(db) { is_latest_at(db, gate.id, result) }
 
   record = try gate.latest_record(db)

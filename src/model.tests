@@ -7,6 +7,7 @@ import server/scenarios { TestClient, kill, start, wait }
 import ../share/chain { Owner, Padlock, Point }
 import ../share/passage { padlock }
 import ../share/reasons { Reason }
+import ../share/supplies { Supplies }
 import ./account { signed_in }
 import ./companies { add_company }
 import ./gate_file
@@ -72,6 +73,18 @@ fn ModelGate.locked_out(self) -> List<Text> {
     some(:power_bypassed) => ["Power"]
     some(:side_by_side) => [farmer, "Power"]
     else => []
+  }
+}
+
+// Whose keys and new padlocks its plan takes, and how many spare links.
+fn ModelGate.supplies(self) -> (List<Text>, List<Text>, Int)? {
+  farmer: Text = @farmer?.name else "Landowner"
+  match try @records.last() {
+    :farmer_alone if @is_power_listed => some(([farmer], ["Power"], 1))
+    :power_bypassed => some(([farmer], [], 0))
+    :side_by_side => some(([farmer, "Power"], [], 1))
+    :in_pieces => some((["Power"], [], 0))
+    else => none
   }
 }
 
@@ -179,6 +192,10 @@ fn take_step(world: World, edit clients: Clients, edit model: List<ModelGate>, s
   }
 }
 
+fn in_brief(it: Supplies) -> (List<Text>, List<Text>, Int) {
+  (it.keys.map(party => party.name), it.new_padlocks.map(party => party.name), it.spare_links)
+}
+
 fn expect_agreement(world: World, clients: Clients, model: [ModelGate]) {
   // Creek comes first along the line.
   needing =
@@ -186,6 +203,8 @@ fn expect_agreement(world: World, clients: Clients, model: [ModelGate]) {
   expect clients.office.send(Server.visits.list())
       .map(stop => (copy stop.gate.id, copy stop.gate.reasons, copy stop.gate.locked_out))
     == needing.map(i => (copy world.gate_ids[i], model[i].reasons(), model[i].locked_out()))
+  expect clients.office.send(Server.visits.list()).map(stop => stop.supplies.map(in_brief))
+    == needing.map(i => model[i].supplies())
   expect clients.agent.send(Server.visits.list()).map(stop => stop.gate.id)
     == needing.filter(i => model[i].is_booked).map(i => world.gate_ids[i])
 

@@ -189,6 +189,8 @@ test "the marks aren't saved, and affect nobody else" with test_tabs {
     expect plan_on(office) == creek_plan and office.is_visible("Unavailable keys")
     expect plan_on(farm) == creek_plan and not farm.is_visible("Unavailable keys")
     expect not farm.is_visible("Record as planned")
+    office.click("Visits")
+    expect office.texts(css(".bring"))[0] == creek_plan[0]
 
     match each("reload", "back", "another gate") {
       "reload" => tab.reload()

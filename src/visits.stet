@@ -4,10 +4,14 @@ import calls { Seen }
 import time
 import server/backend { Now, Staff, Tx, User }
 import ../share/chain { Owner }
+import ../share/reasons
 import ../share/reasons { Reason }
+import ../share/supplies
+import ../share/supplies { Supplies }
 import ./access
 import ./access { VisibleGate }
 import ./account
+import ./gate_file
 import ./on_file
 import ./register { ListedGate, listed, reasons_to_visit }
 import ./roles
@@ -16,7 +20,14 @@ import ./state { State }
 
 pub data Booking { agent_id: Text, agent: Text, due: time.Date }
 
-pub data Stop { gate: ListedGate, directions: Text, reports: List<Text>, booking: Booking? }
+pub data Stop {
+  gate: ListedGate,
+  landowner_id: Text,  // This is "" if they have no account.
+  directions: Text,
+  reports: List<Text>,
+  supplies: Supplies?,  // for its plan, if it has one
+  booking: Booking?,
+}
 
 pub spec fn is_booking_at(db: State, gate_id: Str, shown: Booking?) -> Bool {
   Visit { agent_id, due } = db.visits.row(gate_id) else return shown is none
@@ -100,12 +111,20 @@ fn stop_at(db: State, gate: VisibleGate, now: Moment) -> Stop {
     on_file.needs_visit_for(db, gate.id, now, result.gate.reasons[0])
   }
 
+  listing = listed(db, gate, now)
   Stop {
-    gate: listed(db, gate, now),
+    gate: listing,
+    landowner_id: gate.landowner_id,
     directions: gate.saved.directions,
     reports: gate.open_reports(db).map(report => report.message.text),
+    supplies: if reasons.call_for_repair(listing.reasons) { supplies_at(db, gate) } else { none },
     booking: booking_at(db, gate.id),
   }
+}
+
+fn supplies_at(db: State, gate: VisibleGate) -> Supplies? {
+  latest = try gate_file.current_arrangement(db, gate)
+  supplies.for_chain(latest.chain, latest.parties)
 }
 
 // `seen` is the booking that this replaces, so that one supervisor doesn't undo another's unawares.

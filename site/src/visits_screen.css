@@ -10,8 +10,8 @@
 .stack { --gap: 0.45rem; flex-basis: 20rem }
 h2 a { color: inherit; text-decoration: none }
 h2 a:hover { text-decoration: underline }
-.directions { display: flex; gap: 0.4rem }
-.directions > :global(svg) { flex: none; margin-top: 0.2rem }
+.directions, .supplies { display: flex; gap: 0.4rem }
+:is(.directions, .supplies) > :global(svg) { flex: none; margin-top: 0.2rem }
 
 .booking { display: grid; align-content: center; gap: 0.5rem; width: 13rem }
 .booking p { display: grid; margin: 0 }

@@ -9,6 +9,7 @@ import ../../src/account
 import ../../src/people { Person }
 import ../../src/visits { Booking, Stop }
 import ./layout { Field, Shell }
+import ./packing_list { PackingList }
 import ./status { StatusBadges }
 import ./wording
 
@@ -40,6 +41,7 @@ view VisitsScreen() at "/visits" in Shell {
         if @me.is_supervisor { "No gate needs a visit." } else { "No visits are booked for you." }
       </p>
     }
+    if not @me.is_supervisor { <PackingList stops={@stops}/> }
     <ol class="stops">
       for stop in @stops key stop.gate.id {
         <StopCard stop={stop} agents={@agents} today={@today} may_book={@me.is_supervisor}/>
@@ -73,6 +75,11 @@ view StopCard(stop: Stop, agents: [Person], today: time.Date, may_book: Bool) {
         <p>{wording.place(@gate.milepost, @gate.landowner)}</p>
       </hgroup>
       <StatusBadges gate={@gate}/>
+      if stop.supplies is some(supplies) {
+        <p class="supplies">
+          <Icon name={icons.key_round}/><span class="bring written">{wording.bring(supplies)}</span>
+        </p>
+      }
       for i, report in stop.reports key i { <blockquote class="written">{report}</blockquote> }
       if not stop.directions.is_blank() {
         <p class="directions muted">

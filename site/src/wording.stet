@@ -8,18 +8,11 @@ pub fn place(milepost: Milepost, landowner: Str) -> Text {
 }
 
 pub fn bring(supplies: Supplies) -> Text {
-  items = supplies.keys.map(party => "{party.name}'s key")
-    + supplies.new_padlocks.map(party => "a new padlock from {party.name}")
-    + hardware(supplies.spare_links, supplies.needs_cutters)
+  var items = supplies.keys.map(party => "{party.name}'s key")
+  items += supplies.new_padlocks.map(party => "a new padlock from {party.name}")
+  if supplies.spare_links > 0 { items.push(spare_links(supplies.spare_links)) }
+  if supplies.needs_cutters { items.push("bolt cutters") }
   "Bring {locale.list(items)}."
 }
 
-pub fn hardware(spare_links: Int, needs_cutters: Bool) -> List<Text> {
-  var items = List<Text>()
-  if spare_links > 0 {
-    items.push(spare_links.with_noun("spare link", "spare links"))
-  }
-
-  if needs_cutters { items.push("bolt cutters") }
-  items
-}
+pub fn spare_links(count: Int) -> Text { count.with_noun("spare link", "spare links") }

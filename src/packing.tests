@@ -1,0 +1,122 @@
+// What the lists of visits say to bring.
+import calls { Edit }
+import test_tabs { BrowserTab, css }
+import server/scenarios
+import server/scenarios { becomes_true }
+import ../share/chain { Padlock }
+import ../share/passage { padlock }
+import ./companies { add_company }
+import ./gates { add_gate, edit_gate }
+import ./main { play }
+import ./people { id_of, invited }
+import ./records { record_chain }
+import ./repairing { gate_with }
+import ./valley { valley }
+import ./visits { book_visit }
+
+with scenarios
+
+fn total(tab: BrowserTab) -> List<Text> { tab.texts(css(".packing-list li")) }
+
+test "each gate on the list says what to bring, if it has a plan" with test_tabs {
+  play(() => {
+    here = valley()
+    _ = gate_with(here, [(:ann, 0, 1), (:stranger, 1, 2), (:power, 2, 9)], name: "Sound", listed: [
+      :power,
+    ])
+    _ = gate_with(here, List.filled(20, (:ann, 0, 9)), name: "Full")
+    tab = here.supervisor.open_tab("/visits")
+    expect tab.texts(css(".stops h2, .bring")) == [
+      "Creek crossing",
+      "Bring Pipeline Crew's key.",
+      "Orchard lane",
+      "Bring Valley Power's key, Pipeline Crew's key, and 1 spare link.",
+      "Full",
+      "Dry wash",
+      "Bring Pipeline Crew's key.",
+      "Sound",
+      "Ridge road",
+    ]
+    expect total(tab).is_empty()
+  })
+}
+
+test "an agent's list begins with the total for their own gates" with test_tabs {
+  play(() => {
+    here = valley()
+    for id in [
+      gate_with(here, [(:ann, 0, 1), (:power, 1, 2), (:crew, 1, 9)], name: "One"),
+      gate_with(here, [(:ann, 0, 1), (:power, 0, 1), (:crew, 1, 9)], name: "Three"),
+      gate_with(here, [(:ann, 0, 1), (:power, 1, 9)], name: "Four"),
+      gate_with(here, [(:ann, 0, 1), (:stranger, 1, 2), (:power, 2, 9)], name: "Five"),
+    ] {
+      book_visit(here.supervisor, id, here.gus_id)
+    }
+
+    book_visit(here.supervisor, here.orchard, invited("hal", :agent).1)
+    tab = here.gus.open_tab("/visits")
+    expect tab.texts(css("h2")) == ["What to bring", "One", "Three", "Four", "Five"]
+    expect total(tab) == [
+      "Pipeline Crew's key for 2 gates: One and Three",
+      "Valley Power's key for 2 gates: Three and Four",
+      "2 new padlocks from Pipeline Crew: Four and Five",
+      "2 spare links",
+      "Bolt cutters",
+    ]
+  })
+}
+
+test "the total keeps landowners apart, even if they have the same name or no account"
+    with test_tabs {
+  play(() => {
+    here = valley()
+    (ann_id, bo_id) = (id_of(here.supervisor, "ann"), id_of(here.supervisor, "bo"))
+    _ = here.supervisor.send(Server.people.rename(bo_id, Edit.of("Bo Lindqvist", "Ann Keller")))
+    hung = each(List<Padlock>(), [padlock(:landowner, 0, 0)])
+    landowners: List<Text?> = [copy ann_id, bo_id, ann_id, none, none]
+    for i, landowner in landowners {
+      id = add_gate(here.gus, "Gate {i}", 1, landowner)
+      record_chain(here.gus, id, hung)
+      book_visit(here.supervisor, id, here.gus_id)
+    }
+
+    expect total(here.gus.open_tab("/visits"))
+      == if hung.is_empty() {
+        [
+          "2 new padlocks from Ann Keller: Gate 0 and Gate 2",
+          "1 new padlock from Ann Keller: Gate 1",
+          "1 new padlock from Landowner: Gate 3",
+          "1 new padlock from Landowner: Gate 4",
+        ]
+      } else {
+        [
+          "Ann Keller's key for 2 gates: Gate 0 and Gate 2",
+          "Ann Keller's key for 1 gate: Gate 1",
+          "Landowner's key for 1 gate: Gate 3",
+          "Landowner's key for 1 gate: Gate 4",
+        ]
+      }
+  })
+}
+
+test "what to bring follows new records, and changes to a gate's parties" with test_tabs {
+  play(() => {
+    here = valley()
+    book_visit(here.supervisor, here.ridge, here.gus_id)
+    tab = here.gus.open_tab("/visits")
+    expect not tab.is_visible("What to bring")
+
+    edit_gate(here.gus, here.ridge, gate => gate.companies.clear())
+    record_chain(here.gus, here.ridge, [padlock(:landowner, 0, 1)])
+    expect becomes_true(15s, () => total(tab) == ["Landowner's key for 1 gate: Ridge road"])
+
+    fiber = add_company(here.supervisor, "County Fiber")
+    edit_gate(here.gus, here.ridge, gate => gate.companies.push(fiber))
+    expect becomes_true(15s, () => total(tab) == ["1 new padlock from County Fiber: Ridge road"])
+    expect tab.texts(css(".bring")) == ["Bring a new padlock from County Fiber."]
+
+    record_chain(here.gus, here.ridge, [padlock(:company(fiber), 0, 1)])
+    edit_gate(here.gus, here.ridge, gate => { gate.landowner_id = id_of(here.supervisor, "bo") })
+    expect becomes_true(15s, () => total(tab) == ["1 new padlock from Bo Lindqvist: Ridge road"])
+  })
+}
