@@ -1,8 +1,8 @@
-// What the lists of visits say to bring.
+// What the lists of visits, and the notice of one, say to bring.
 import calls { Edit }
 import test_tabs { BrowserTab, css }
 import server/scenarios
-import server/scenarios { becomes_true }
+import server/scenarios { becomes_true, wait }
 import ../share/chain { Padlock }
 import ../share/passage { padlock }
 import ./companies { add_company }
@@ -11,6 +11,7 @@ import ./main { play }
 import ./people { id_of, invited }
 import ./records { record_chain }
 import ./repairing { gate_with }
+import ./reports
 import ./valley { valley }
 import ./visits { book_visit }
 
@@ -118,5 +119,46 @@ test "what to bring follows new records, and changes to a gate's parties" with t
     record_chain(here.gus, here.ridge, [padlock(:company(fiber), 0, 1)])
     edit_gate(here.gus, here.ridge, gate => { gate.landowner_id = id_of(here.supervisor, "bo") })
     expect becomes_true(15s, () => total(tab) == ["1 new padlock from Bo Lindqvist: Ridge road"])
+  })
+}
+
+// ## The landowner's notice
+
+const due = "Gus Ortega is due to visit by Mar 3, 2027."
+
+fn notice(tab: BrowserTab) -> Text { tab.texts(css(".visit")).join("") }
+
+test "the notice of a visit says when its plan needs the landowner's padlock or key"
+    with test_tabs {
+  play(() => {
+    here = valley()
+    id = gate_with(here, [(:power, 0, 1), (:crew, 1, 9)])
+    (farm, field) = (here.ann.open_tab("/gates/{id}"), here.gus.open_tab("/gates/{id}"))
+    expect notice(farm) == ""
+    book_visit(here.supervisor, id, here.gus_id)
+    wait(15s)
+    expect notice(farm) == "{due} A new padlock of yours is needed."
+    expect notice(field) == "{due} A new padlock from Ann Keller is needed."
+
+    record_chain(here.gus, id, [padlock(:landowner, 0, 9)])
+    wait(15s)
+    expect notice(farm) == "{due} Your key is needed."
+    expect notice(field) == "{due} Ann Keller's key is needed."
+
+    // The visit stays booked for the report, but there's no longer a plan.
+    here.ann.send(Server.reports.add(id, "My key is stiff."))
+    edit_gate(here.supervisor, id, gate => gate.companies.clear())
+    wait(15s)
+    expect notice(farm) == due
+  })
+}
+
+test "the notice asks nothing of a landowner who isn't needed, whatever is marked" with test_tabs {
+  play(() => {
+    here = valley()
+    book_visit(here.supervisor, here.creek, here.gus_id)
+    field = here.gus.open_tab("/gates/{here.creek}")
+    field.click("Pipeline Crew's key")
+    expect notice(field) == due and notice(here.ann.open_tab("/gates/{here.creek}")) == due
   })
 }

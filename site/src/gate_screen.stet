@@ -4,6 +4,7 @@ import locale
 import widgets/dialog
 import ../../share/reasons
 import ../../share/reasons { Reason }
+import ../../share/supplies
 import ../../src/account
 import ../../src/account { Me }
 import ../../src/gate_file { Arrangement, GateFile }
@@ -30,7 +31,7 @@ view GateScreen(id: Text) at "/gates/{id}" in Shell {
       </hgroup>
       if @me.is_staff { <GateButtons gate={@gate} me={@me}/> }
     </header>
-    <Notices gate={@gate}/>
+    <Notices gate={@gate} is_staff={@me.is_staff}/>
     if @gate.latest is some(latest) {
       <ChainExplorer padlocks={latest.chain} needed={latest.parties}/>
       if reasons.call_for_repair(@gate.reasons) {
@@ -84,7 +85,7 @@ view GateButtons(gate: GateFile, me: Me) {
   }
 }
 
-view Notices(gate: GateFile) {
+view Notices(gate: GateFile, is_staff: Bool) {
   if gate.is_retired {
     <p class="alert notice">
       <Icon name={icons.archive}/><span>"This gate has been retired."</span>
@@ -102,8 +103,28 @@ view Notices(gate: GateFile) {
   if gate.booking is some(booking) {
     <p class="alert notice">
       <Icon name={icons.calendar_check}/>
-      <span>"{booking.agent} is due to visit by {locale.date(booking.due)}."</span>
+      <span class="visit">
+        <span>"{booking.agent} is due to visit by {locale.date(booking.due)}."</span>
+        if landowners_part(gate, is_staff) is some(part) { " " <strong>{part}</strong> }
+      </span>
     </p>
+  }
+}
+
+// What the gate's plan needs from its landowner, who is the only reader that isn't on the staff.
+fn landowners_part(gate: GateFile, is_staff: Bool) -> Text? {
+  if not reasons.call_for_repair(gate.reasons) { return none }
+  latest = try gate.latest
+  needed = try supplies.for_chain(latest.chain, latest.parties)
+  if needed.keys.first_where(party => party.owner is :landowner) is some(landowner) {
+    return if is_staff { "{landowner.name}'s key is needed." } else { "Your key is needed." }
+  }
+
+  landowner = try needed.new_padlocks.first_where(party => party.owner is :landowner)
+  if is_staff {
+    "A new padlock from {landowner.name} is needed."
+  } else {
+    "A new padlock of yours is needed."
   }
 }
 
