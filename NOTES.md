@@ -69,6 +69,8 @@
   Its party may still be asked for a new padlock. Visits and their notices ignore the marks.
 - "Record as planned" opens the editor on the result that was showing, as begun from the record that
   the plan was made from. That counts as an unsaved record, even before it's changed.
+- On a phone, a chain that's more than three padlocks long scrolls sideways. So does one on any screen
+  that would be too small to read and has no zoom buttons. Those buttons are below the picture.
 - A gate's page says how many of its padlocks have no known owner.
 - An agent whose record is refused is shown the newer one. They can then start from it, or say that
   theirs is how the chain hangs now and save that after it. The two are never merged, and Undo takes

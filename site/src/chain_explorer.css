@@ -9,8 +9,7 @@ figure {
 }
 figcaption {
   margin: 0;
-  padding: 0.7rem 1rem;
-  border-top: 1px solid var(--border);
+  padding: 0.4rem 1rem 0.7rem;
   background: var(--card);
   color: var(--foreground);
   font-size: 1em;
@@ -33,7 +32,17 @@ figcaption {
 .key strong { display: block; font-weight: 600; overflow-wrap: anywhere }
 .key small { display: flex; align-items: center; gap: 0.2rem }
 
-/* This leaves room for the zoom buttons, which would otherwise cover a padlock. */
-@media (max-width: 40rem) {
-  figure :global(.chain-picture) { margin-bottom: 2.5rem }
+/* The picture fills the frame's width, however little its scroller asks for. */
+figure :global(.zoomable-fit) { width: 100% }
+
+/* The zoom buttons go below the picture, where they can't cover the chain. */
+figure :global(.zoomable-buttons) {
+  position: static;
+  justify-content: end;
+  padding: 0.5rem 0.5rem 0;
+  border-top: 1px solid var(--border);
+  background: var(--card);
 }
+
+/* While it's zoomed in, a finger moves the picture and doesn't scroll it. */
+figure :global(.zoomable-frame div) { touch-action: inherit }

@@ -11,3 +11,6 @@ li:hover { border-color: var(--primary) }
 /* The name's link covers the whole card. */
 h2 a { color: inherit; text-decoration: none }
 h2 a::after { content: ""; position: absolute; inset: 0; z-index: 1 }
+
+/* A finger has to reach a long chain to scroll it. */
+li :global(.chain-scroller.long) { position: relative; z-index: 2 }

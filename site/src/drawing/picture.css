@@ -7,10 +7,17 @@
 }
 .yard {
   display: grid;
-  align-items: start;
   overflow: hidden;
   border-radius: 0.5rem;
   background: var(--yard);
+  --least-scale: 0.7;
+}
+
+.chain-scroller { display: grid; overflow-x: auto; outline-offset: -2px }
+.ground { overflow: hidden }
+
+@media screen {
+  .long > .ground { min-width: calc(var(--full-width) * var(--least-scale, 0)) }
 }
 
 path { fill: none; stroke-linecap: round }
@@ -61,8 +68,9 @@ text { fill: var(--foreground); font-size: 14px; text-anchor: middle }
   .lead, .lock, .shackle { transition: none }
 }
 
-/* The picture shrinks to fit a phone, so its smallest words are drawn larger there. */
+/* A short chain shrinks to fit a phone, so its smallest words are drawn larger there. */
 @media (max-width: 40rem) {
-  .owner, .ring text, .initials { font-size: 18px }
-  .marking, .fence text { font-size: 16px }
+  .long { --least-scale: 0.95 }
+  .chain-scroller:not(.long) :is(.owner, .ring text, .initials) { font-size: 18px }
+  .chain-scroller:not(.long) :is(.marking, .fence text) { font-size: 16px }
 }

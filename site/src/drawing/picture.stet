@@ -9,6 +9,7 @@ import ./plan { PlacedPadlock, Plan, Spot }
 
 const column_width = 156
 const lane_height = 128
+const columns_on_a_phone = 3
 
 // With an `opener`, their padlocks are drawn open, and any route that still holds is drawn in red.
 pub view ChainPicture(
@@ -23,34 +24,43 @@ pub view ChainPicture(
   live bottom = @layout.bottom_lane * lane_height + 104
   live width = @layout.last_column * column_width
 
-  <svg
-    class="chain-picture"
-    viewBox="-64 {@top} {@width + 184} {@bottom - @top}"
-    style.max-width="{(@width + 184) * 5 / 4}px"
-    role="img"
-    aria-label="The chain, with {padlocks.size.with_noun("padlock", "padlocks")}"
-  >
-    <Fence top={@top} bottom={@bottom} gate_x={@width}/>
+  <Scroller width={@width + 184} is_long={@layout.last_column > columns_on_a_phone}>
+    <svg
+      class="chain-picture"
+      viewBox="-64 {@top} {@width + 184} {@bottom - @top}"
+      style.max-width="{(@width + 184) * 5 / 4}px"
+      role="img"
+      aria-label="The chain, with {padlocks.size.with_noun("padlock", "padlocks")}"
+    >
+      <Fence top={@top} bottom={@bottom} gate_x={@width}/>
 
-    // The chain is drawn first, so that it never covers a padlock's name.
-    for placed in @layout.padlocks {
-      padlock = padlocks.get(placed.position) else continue
-      <g class="leads {look_of(padlock, opener, @bypass)}">
-        for i, end in placed.leads key i { <Lead path={lead_path(placed, end)}/> }
-      </g>
-    }
-    for placed in @layout.padlocks {
-      padlock = padlocks.get(placed.position) else continue
-      party = parties.named(known, padlock.owner)
-      <g class="padlock {look_of(padlock, opener, @bypass)}">
-        <Lock placed={placed} padlock={padlock} party={party} is_numbered={is_numbered}/>
-      </g>
-    }
-    for point in @layout.points.keys() key point.label() {
-      spot = @layout.points.get(point) else continue
-      <Ring point={point} spot={spot} is_holding={@bypass.has(point)}/>
-    }
-  </svg>
+      // The chain is drawn first, so that it never covers a padlock's name.
+      for placed in @layout.padlocks {
+        padlock = padlocks.get(placed.position) else continue
+        <g class="leads {look_of(padlock, opener, @bypass)}">
+          for i, end in placed.leads key i { <Lead path={lead_path(placed, end)}/> }
+        </g>
+      }
+      for placed in @layout.padlocks {
+        padlock = padlocks.get(placed.position) else continue
+        party = parties.named(known, padlock.owner)
+        <g class="padlock {look_of(padlock, opener, @bypass)}">
+          <Lock placed={placed} padlock={padlock} party={party} is_numbered={is_numbered}/>
+        </g>
+      }
+      for point in @layout.points.keys() key point.label() {
+        spot = @layout.points.get(point) else continue
+        <Ring point={point} spot={spot} is_holding={@bypass.has(point)}/>
+      }
+    </svg>
+  </Scroller>
+}
+
+// A long chain scrolls sideways, where it would otherwise shrink until it couldn't be read.
+view Scroller(width: Int, is_long: Bool, children: view()) {
+  <div class="chain-scroller" class.long={is_long} tabindex={if is_long { 0 }}>
+    <div class="ground" style.--full-width="{width}px">children()</div>
+  </div>
 }
 
 // A picture for a list, which shows the first bypass if there is one.
