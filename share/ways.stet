@@ -1,6 +1,7 @@
 // What it means to rehang a chain as one row, put plainly for the claims in other files. None of
 // this is ever built or run, and it shares no code with the search that it's compared with.
 import ./chain { Owner, Padlock, Point }
+import ./passage { are_joined, is_connected, is_route }
 
 // `points` runs from the post to the gate. A padlock hangs in each place between one point and the
 // next, and `order` says which, by its position in a list.
@@ -26,6 +27,15 @@ pub spec fn Row.has_at(self, place: Int, padlock: Padlock) -> Bool {
   0 <= place < @points.size - 1
     and ((padlock.from == @points[place] and padlock.to == @points[place + 1])
       or (padlock.to == @points[place] and padlock.from == @points[place + 1]))
+}
+
+pub spec fn Row.is_made_of(self, padlocks: [Padlock]) -> Bool {
+  @has_size(padlocks.size)
+    and every place, position in @order { @has_at(place, padlocks[position]) }
+}
+
+pub spec fn is_one_row(padlocks: [Padlock]) -> Bool {
+  any row: Row { row.is_made_of(padlocks) }
 }
 
 // A way to rehang a chain: the row that it ends in, the padlocks that it opens and the keys it
@@ -56,4 +66,38 @@ pub spec fn Way.is_no_better_than(
   if @keys.size != key_count { return @keys.size > key_count }
   if @keys.has(:landowner) != has_landowners { return not has_landowners }
   @opened.size >= opened_count
+}
+
+// ## Why a row works
+
+pub proof fn a_row_serves_its_owners(padlocks: [Padlock]) {
+  require is_one_row(padlocks)
+  claim is_connected(padlocks, none)
+  claim every padlock in padlocks { not is_connected(padlocks, some(padlock.owner)) }
+
+  prove every row: Row {
+    if row.is_made_of(padlocks) { is_route(padlocks, none, row.points) }
+  }
+
+  prove every row: Row {
+    every position, padlock in padlocks {
+      every route: List<Point> {
+        if row.is_made_of(padlocks) { not is_route(padlocks, some(padlock.owner), route) }
+      }
+    }
+  } by {
+    if row.is_made_of(padlocks) and is_route(padlocks, some(padlock.owner), route) {
+      prove row.order.has(position)
+      stops_short(padlocks, row, row.order.find(position) else 0, route, route.size - 1)
+    }
+  }
+}
+
+// No route from the post gets past the place where a padlock has been opened.
+proof fn stops_short(padlocks: [Padlock], row: Row, opened: Int, route: [Point], at: Int) {
+  require row.is_made_of(padlocks) and 0 <= opened < padlocks.size and 0 <= at < route.size
+  require is_route(padlocks, some(padlocks[row.order[opened]].owner), route)
+  claim any i in 0..=opened { row.points[i] == route[at] }
+
+  if at > 0 { stops_short(padlocks, row, opened, route, at - 1) }
 }

@@ -35,7 +35,8 @@ test "20 padlocks in a row can be read on a phone, with no button over them" wit
     for i in 1..names.size { expect not names[i - 1].overlaps(names[i]) }
     expect tab.overflows_horizontally(css(".long")) and not tab.overflows_horizontally(css("html"))
     for picture in tab.bounding_boxes(css(".chain-scroller")) {
-      expect not tab.bounding_boxes(css("main :is(button, .button)")).any(button => button.overlaps(picture))
+      expect not tab.bounding_boxes(css("main :is(button, .button)"))
+        .any(button => button.overlaps(picture))
     }
   })
 }
