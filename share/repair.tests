@@ -1,3 +1,4 @@
+import random
 import ./opening { Sketch, late_surprise, scattered }
 import ./parties
 import ./passage { gets_through, holds_shut, padlock }
@@ -132,4 +133,23 @@ test "a plan for any chain can be followed" (padlocks: Chain) {
   // This leaves room for the landowner's padlock.
   first = padlocks[..min(padlocks.size, max_padlocks - 1)]
   _ = planned(first, needed: parties.at_gate([], first))
+}
+
+// Generated tangles keep few padlocks shut. These are rows with a few slips, which leave long
+// pieces.
+test "a plan for a row that was rehung carelessly can be followed" (seed: u32) {
+  var dice = random.new(seed)
+  var points = List.filled_by(2 * max_padlocks, i => Point.link(i + 1))
+  dice.shuffle(edit points)
+  size = 1 + dice.below(max_padlocks - 3)
+  (points[0], points[size]) = (:post_end, :gate_end)
+
+  owners = [ann, power, crew, Owner.company("fiber"), :unknown]
+  var padlocks = List.filled_by(size, i => {
+    Padlock { owner: owners[dice.below(owners.size)], from: points[i], to: points[i + 1] }
+  })
+
+  for _ in 0..dice.below(5) { padlocks[dice.below(size)].to = points[dice.below(size + 3)] }
+  dice.shuffle(edit padlocks)
+  _ = planned(padlocks, needed: parties.at_gate(["power", "crew"], padlocks))
 }
