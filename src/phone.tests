@@ -1,7 +1,9 @@
 // Long chains on a phone. Only `stet test --browser` has a layout to measure.
 import test_tabs { browser_only, css }
 import server/scenarios
+import ../share/passage { padlock }
 import ./main { play }
+import ./records { record_chain }
 import ./repairing { crowded_gate }
 import ./valley { valley }
 
@@ -15,6 +17,17 @@ test "a long chain is drawn where it can scroll, and a short one isn't" with tes
     expect tab.count(css(".remedy .long .padlock")) == 20
     tab.click("Record as planned")
     expect tab.count(css("figure .long .padlock")) == 20
+  })
+}
+
+test "a landowner's picture of a long chain still opens its gate" with test_tabs {
+  play(() => {
+    here = valley()
+    id = crowded_gate(here)
+    record_chain(here.gus, id, List.filled_by(5, i => padlock(:landowner, i, i + 1)))
+    tab = here.ann.open_tab("/")
+    tab.click(css(".long"))
+    expect tab.address() == "/gates/{id}"
   })
 }
 

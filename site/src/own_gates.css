@@ -12,5 +12,6 @@ li:hover { border-color: var(--primary) }
 h2 a { color: inherit; text-decoration: none }
 h2 a::after { content: ""; position: absolute; inset: 0; z-index: 1 }
 
-/* A finger has to reach a long chain to scroll it. */
-li :global(.chain-scroller.long) { position: relative; z-index: 2 }
+/* A finger has to reach a long chain to scroll it, so the picture is a link above that one. */
+.own-gates { isolation: isolate }
+.picture { display: grid; min-width: 0; z-index: 2; text-decoration: none }

@@ -31,7 +31,9 @@ view GateCard(gate: ListedGate) {
     </hgroup>
     <StatusBadges gate={gate}/>
     if @file?.latest is some(latest) {
-      <Thumbnail padlocks={latest.chain} needed={latest.parties}/>
+      <a class="picture" href="/gates/{gate.id}" tabindex="-1">
+        <Thumbnail padlocks={latest.chain} needed={latest.parties}/>
+      </a>
     }
   </li>
 }
