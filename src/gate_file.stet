@@ -67,7 +67,7 @@ export query show(user: User, db: State, now: Now, id: Text) -> GateFile {
 }
 
 // Whether this is the gate's latest record, with the parties that the gate has now.
-pub spec fn is_latest_at(db: State, id: Str, shown: Arrangement?) -> Bool {
+spec fn is_latest_at(db: State, id: Str, shown: Arrangement?) -> Bool {
   record = on_file.latest_record(db, id) else return shown is none
   (some(latest), some(saved)) = (shown, on_file.gate(db, id)) else return false
   latest.number == on_file.record_count(db, id)
