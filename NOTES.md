@@ -1,5 +1,11 @@
 # Notes
 
+## Open question
+- **May a gate that locks a party out be put off?** The ticket for putting gates off allows any gate
+  on the list, and has it stay off through other records and edits. But rule 7 keeps such a gate on
+  the list, and the ticket doesn't name that rule, so it stands. Until the owner says otherwise, the
+  gate can't be put off, and one that's put off comes back once a record or an edit locks a party out.
+
 ## Rules that must always hold
 1. A party gets through exactly when taking off its own padlocks leaves the chain's two ends
    unconnected.
@@ -16,6 +22,10 @@
     party through.
 12. A plan never moves a padlock whose key it doesn't ask for, and never loses a known padlock.
 13. No row like a plan's can be made with fewer of the available keys.
+14. Only a supervisor puts a gate off or presses "Bring back".
+15. From its day on, a gate that was put off and still needs a visit is on the list again, without
+    anyone doing anything.
+16. Putting a gate off changes none of its records, reports or parties.
 
 | | Landowner | Land agent | Supervisor |
 |-|-|-|-|
@@ -26,6 +36,7 @@
 | See the list of visits | | Those booked for them | All |
 | Take a company off a gate | | Before its first record | Yes |
 | Book visits, retire gates, edit companies | | | Yes |
+| Put a gate off, bring it back | | | Yes |
 | Invite and disable people | | Landowners | Anyone else |
 | Give roles, rename people, enable people | | | Yes |
 
@@ -80,14 +91,26 @@
 - A gate needs a visit if a party is locked out, the chain doesn't hold it shut, a report is
   unanswered, a padlock's owner isn't known, its chain has never been recorded, or its last record
   is 365 days old. The list is in that order, and then by milepost.
-- A visit is booked only to a gate that needs one, and not for a day that has ended in every time
-  zone. The gate's landowner sees who is coming, and by when.
+- A visit is booked only to a gate on the list, and not for a day that has ended in every time zone.
+  The gate's landowner sees who is coming, and by when.
 - The notice of a visit says if its plan needs the landowner's key or new padlock. Staff see that too.
 - Each gate on a list of visits says what to bring for its plan, and an agent's list begins with the
   total. A supervisor's has no total. Each landowner is a party of their own in it, whatever their
   name, and so is the landowner of each gate that has no landowner's account.
 - A booked visit ends when its gate no longer needs one. It's also canceled if its agent is disabled
   or made a landowner, and the gate then stays on the list.
+- A gate on the list that locks nobody out can be put off until a day that's after today and at most
+  180 days ahead, by UTC. That takes a reason of up to 200 characters, which isn't blank.
+- A gate that's put off leaves the list of visits and its count, and its booking is canceled. Its page
+  gives the day and the reason to everyone who sees the gate, even a new landowner.
+- The register gives it a "Put off" badge, which its filter and search find, and so does its
+  landowner's card. The register's "Need a visit" still counts it, and an empty list of visits says
+  if any gates are put off.
+- It stops being put off when its day begins in UTC, a supervisor brings it back, anyone reports new
+  trouble, it locks a party out, or it no longer needs a visit. That never resumes. It then has its
+  usual place in the list, with nobody booked.
+- If someone has changed a gate's booking since it was shown, "Put off" says so and has to be pressed
+  again. So does "Bring back", if the day or the reason has changed.
 - A report stays open until one of the staff answers it. A gate has at most 10 open reports.
 - No two companies have the same name, whatever its case, spacing or invisible characters.
 - A retired gate keeps its history, needs no visits and takes no records or reports. Gates and
