@@ -6,6 +6,7 @@ import server/two_worlds
 import ../share/passage { padlock }
 import ./account { joined, signed_in }
 import ./companies { add_company }
+import ./deferrals { put_off_until }
 import ./gates { add_gate, edit_gate }
 import ./main { play }
 import ./people { id_of, invitation, invited }
@@ -49,7 +50,7 @@ test "a landowner can't tell that a neighbor has a gate, or what happens there" 
     record_chain(office, add_gate(office, "Orchard", 2, bo_id), [padlock(:landowner, 0, 9)])
     creek = add_gate(office, "Creek", 1, ann_id)
     _ = worlds.secretly(owner: office, outsiders: [copy bo, anonymous()], () => {
-      _ = add_gate(office, "Ridge", 3, ann_id)
+      put_off_until(office, add_gate(office, "Ridge", 3, ann_id), "2027-04-01", "Secret")
       record_chain(office, creek, [padlock(:unknown, 0, 9)], "Secret")
       book_visit(office, creek, id_of(office, "admin"))
       _ = office.send(Server.people.rename(ann_id, Edit.of("ann", "Ann Keller")))
@@ -69,7 +70,7 @@ test "no request breaks a rule or panics" (seed: request_search.Seed) with scena
 
 // An agent's list says what they may use, so that a route that's added later is refused too.
 const only_for_supervisors = """
-  /_calls/people/* /_calls/companies/* /_calls/visits/* /_calls/gates/set_retired
+  /_calls/people/* /_calls/companies/* /_calls/visits/* /_calls/gates/set_retired /_calls/deferrals/*
   except /_calls/people/list
   /_calls/people/invite /_calls/people/withdraw /_calls/people/set_disabled /_calls/companies/list
   /_calls/visits/list
@@ -90,6 +91,12 @@ fn set_up_users(name: Str) -> Customer {
 
   // The search seldom gets these to succeed by itself.
   edit_gate(agent, gate, details => { details.directions = "{name} track" })
+  put_off_until(
+    office,
+    add_gate(agent, "{name} ford", 2, landowner_id),
+    "2027-04-01",
+    "{name} flood",
+  )
   _ = invitation(office, "waiting-{name}")
   (spare_id, _) = invitation(office, "spare-{name}")
   office.send(Server.people.set_role(spare_id, :agent))
@@ -99,7 +106,7 @@ fn set_up_users(name: Str) -> Customer {
     staff: [copy office, copy agent],  // They may see every landowner's gates.
     staff_only: [
       "/_calls/people/*", "/_calls/companies/*", "/_calls/gates/*", "/_calls/records/*",
-      "/_calls/reports/answer", "/_calls/visits/*",
+      "/_calls/reports/answer", "/_calls/visits/*", "/_calls/deferrals/*",
     ],
     refused: [(signed_out, "/_calls/account/me"), (agent, only_for_supervisors)],
     leavers: [(leaver, office.new_call(Server.people.set_disabled(leaver_id, true)))],

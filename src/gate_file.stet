@@ -7,6 +7,8 @@ import ../share/reasons { Reason }
 import ./access
 import ./access { VisibleGate }
 import ./account
+import ./deferrals
+import ./deferrals { PutOff }
 import ./on_file
 import ./register { reasons_to_visit }
 import ./rows { Milepost, Record }
@@ -33,6 +35,7 @@ pub data GateFile {
   latest: Arrangement?,
   reasons: List<Reason>,
   booking: Booking?,
+  put_off: PutOff?,
   is_retired: Bool,
 }
 
@@ -45,6 +48,7 @@ export query show(user: User, db: State, now: Now, id: Text) -> GateFile {
       and (every it: Text { result.companies.has(it) == on_file.is_listed(db, id, it) })
       and on_file.landowner_name(db, id) == result.landowner
       and is_booking_at(db, id, result.booking)
+      and deferrals.is_notice_at(db, id, now, result.put_off)
       and is_latest_at(db, id, result.latest)
       and every reason: Reason {
         result.reasons.has(reason) == on_file.needs_visit_for(db, id, now, reason)
@@ -62,6 +66,7 @@ export query show(user: User, db: State, now: Now, id: Text) -> GateFile {
     latest: current_arrangement(db, gate),
     reasons: reasons_to_visit(db, gate, now),
     booking: booking_at(db, id),
+    put_off: deferrals.notice_at(db, gate, now),
     is_retired: gate.saved.is_retired,
   }
 }

@@ -94,6 +94,22 @@ pub spec fn has_open_report(db: State, gate_id: Str) -> Bool {
   }
 }
 
+// ## Which gates are on the list of visits
+
+pub spec fn needs_visit(db: State, gate_id: Str, now: Moment) -> Bool {
+  any reason: Reason { needs_visit_for(db, gate_id, now, reason) }
+}
+
+pub spec fn is_put_off(db: State, gate_id: Str, now: Moment) -> Bool {
+  db.deferrals.row(gate_id) is some(deferral)
+    and now < deferral.until.start_of_day()
+    and not needs_visit_for(db, gate_id, now, :locked_out)
+}
+
+pub spec fn is_on_list(db: State, gate_id: Str, now: Moment) -> Bool {
+  needs_visit(db, gate_id, now) and not is_put_off(db, gate_id, now)
+}
+
 // ## What people are called
 
 pub spec fn person_name(db: State, person_id: Str) -> Text { db.names.row(person_id) else "" }

@@ -7,6 +7,7 @@ import ../share/reasons { Facts, Reason, Sighting }
 import ./access
 import ./access { VisibleGate }
 import ./account
+import ./deferrals
 import ./gate_file { party }
 import ./on_file
 import ./rows { Milepost }
@@ -21,6 +22,7 @@ pub data ListedGate {
   locked_out: List<Text>,  // their names
   recorded_at: Moment?,
   is_retired: Bool,
+  is_put_off: Bool,
 }
 
 // Its reasons are just those that apply, with the most urgent first.
@@ -43,6 +45,7 @@ pub spec fn ListedGate.is_true(self, db: State, now: Moment) -> Bool {
   on_file.gate(db, @id) is some(saved)
     and (@name, @milepost, @is_retired) == (saved.name, saved.milepost, saved.is_retired)
     and @recorded_at == on_file.latest_record(db, @id)?.at
+    and @is_put_off == on_file.is_put_off(db, @id, now)
     and @has_true_reasons(db, now)
     and @has_true_names(db)
 }
@@ -73,6 +76,7 @@ pub fn listed(db: State, gate: VisibleGate, now: Moment) -> ListedGate {
     locked_out: locked_out.map(owner => party(db, gate, owner).name),
     recorded_at: latest?.at,
     is_retired: gate.saved.is_retired,
+    is_put_off: deferrals.notice_at(db, gate, now) is not none,
   }
 }
 

@@ -4,6 +4,7 @@ import server/http
 import ./account
 import ./account_mail
 import ./companies
+import ./deferrals
 import ./gate_file
 import ./gates
 import ./history
@@ -26,6 +27,7 @@ pub fn config() -> http.Config {
 pub fn add(edit router: backend.Router) {
   account.add_routes(edit router)
   companies.add_routes(edit router)
+  deferrals.add_routes(edit router)
   gate_file.add_routes(edit router)
   gates.add_routes(edit router)
   history.add_routes(edit router)

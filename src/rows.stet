@@ -15,6 +15,9 @@ pub type Message = Text
   where not it.is_blank() and it.char_count() <= 1_000,
     "Write something, in up to 1,000 characters."
 
+pub type DeferralReason = Text
+  where not it.is_blank() and it.char_count() <= 200, "Give a reason, in up to 200 characters."
+
 // How far along the pipeline a gate is.
 pub type Milepost = Decimal(2) where 0 <= it < 10_000, "Enter a milepost from 0 to 9999.99."
 
@@ -48,3 +51,6 @@ pub data Signed { text: Message, author_id: Text, at: Moment }
 pub data Report { message: Signed, answer: Signed? = none }
 
 pub data Visit { agent_id: Text, due: time.Date }
+
+// A gate is put off until this day begins in UTC.
+pub data Deferral { until: time.Date, reason: DeferralReason }

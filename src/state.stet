@@ -7,7 +7,7 @@ import server/store
 import ../share/chain { Chain, Padlock }
 import ./roles
 import ./roles { Role }
-import ./rows { Company, Gate, Record, Report, UserName, Visit }
+import ./rows { Company, Deferral, Gate, Record, Report, UserName, Visit }
 
 pub type State {
   // By user id. Show these to others, and not email addresses.
@@ -23,7 +23,8 @@ pub type State {
   pub records: store.Table<(Text, Int), Private<Record>> = store.Table(),
   pub reports: store.Table<(Text, Int), Private<Report>> = store.Table(),
 
-  pub visits: store.Table<Text, Visit> = store.Table(),  // by gate
+  pub visits: store.Table<Text, Visit> = store.Table(),        // by gate
+  pub deferrals: store.Table<Text, Deferral> = store.Table(),  // by gate
 }
 
 pub State is store.Tables
@@ -47,7 +48,7 @@ pub State is saved_state.Stored {
   // This runs after every change, and if a rule is broken, nothing is saved. Each `proved require`
   // also has the prover show that no mutation can break its rule.
   fn rules(before: State, after: State, edit tx: saved_state.Tx) {
-    State { names, companies, gates, records, reports, visits } = after
+    State { names, companies, gates, records, reports, visits, deferrals } = after
     (is_staff, is_supervisor) = (roles.is_staff(tx.role), roles.is_supervisor(tx.role))
 
     only_own_name = names.all_changes(before.names, (member_id, _, _) => member_id == tx.user_id)
@@ -158,6 +159,11 @@ pub State is saved_state.Stored {
     )
     kept_bookings = tx.keeps_rule("only a supervisor books a visit", supervisors_book)
     proved require kept_bookings
+
+    supervisors_put_off =
+      deferrals.all_changes(before.deferrals, (_, _, deferral) => is_supervisor or deferral is none)
+    kept_deferrals = tx.keeps_rule("only a supervisor puts a gate off", supervisors_put_off)
+    proved require kept_deferrals
 
     reports_are_genuine = reports.all_changes(before.reports, (key, old_row, new_row) => {
       reader = private_rows.read_as(key.0)

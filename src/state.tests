@@ -24,6 +24,10 @@ fn blank_record(author_id: Str) -> Record {
 
 fn visit_by(agent_id: Str) -> Visit { Visit { agent_id, due: time.date(Moment.epoch()) } }
 
+fn deferral() -> Deferral {
+  Deferral { until: time.date(Moment.epoch() + 24h), reason: "Flooded" }
+}
+
 fn signed_by(author_id: Str) -> Signed { Signed { text: "Hello", author_id, at: Moment.epoch() } }
 
 fn report_by(author_id: Str, answered_by: Str? = none) -> Private<Report> {
@@ -141,6 +145,15 @@ test "only a supervisor books a visit" {
   expect not is_allowed("gus", :agent, db => db.visits.put(each("creek", "new"), visit_by("gus")))
   expect is_allowed("gus", :agent, db => db.visits.remove("creek"))
   expect not is_allowed("ann", :landowner, db => db.visits.remove("creek"))
+}
+
+test "only a supervisor puts a gate off" {
+  expect is_allowed("sue", :supervisor, db => db.deferrals.put("creek", deferral()))
+  expect not is_allowed(
+    "ann",
+    each(Role.agent, Role.landowner),
+    db => db.deferrals.put("creek", deferral()),
+  )
 }
 
 test "a record or a report can't be filed under another gate" {

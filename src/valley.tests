@@ -61,7 +61,7 @@ pub fn valley() -> Valley {
   Valley { supervisor, gus, ann, bo, gus_id, north, creek, orchard, wash, ridge }
 }
 
-fn person(supervisor: TestClient, login: Str, name: Str, role: Role) -> (TestClient, Text) {
+pub fn person(supervisor: TestClient, login: Str, name: Str, role: Role) -> (TestClient, Text) {
   since = checkpoint()
   supervisor.send(Server.people.invite(name, "{login}@example.com", role))
   anonymous().send(Server.reset.set_password(mailed_code(login, since), "a-password"))

@@ -11,6 +11,7 @@ import ../share/supplies { Supplies }
 import ./access
 import ./access { VisibleGate }
 import ./account
+import ./deferrals
 import ./gate_file
 import ./on_file
 import ./register { ListedGate, listed, reasons_to_visit }
@@ -55,11 +56,11 @@ export query list(staff: Staff, db: State, now: Now) -> List<Stop> {
     }
   }
 
-  // It has every gate of their round that needs a visit, with just the reasons that apply.
+  // It has every gate of their round that needs a visit and isn't put off, with just the reasons
+  // that apply.
   claim succeeds and every id: Text {
     (any stop in result { stop.gate.id == id })
-      == (on_file.is_on_round(db, User.of_staff(staff), id)
-        and any reason: Reason { on_file.needs_visit_for(db, id, now, reason) })
+      == (on_file.is_on_round(db, User.of_staff(staff), id) and on_file.is_on_list(db, id, now))
   }
 
   claim succeeds and every stop in result { stop.gate.is_true(db, now) }
@@ -67,12 +68,15 @@ export query list(staff: Staff, db: State, now: Now) -> List<Stop> {
   claim succeeds and every i in 1..result.size { is_in_order(result[i - 1].gate, result[i].gate) }
 
   round = access.their_round(db, User.of_staff(staff))
-  stops = round.map(gate => stop_at(db, gate, now)).filter(stop => not stop.gate.reasons.is_empty())
+  stops = round
+    .map(gate => stop_at(db, gate, now))
+    .filter(stop => not stop.gate.reasons.is_empty() and not stop.gate.is_put_off)
 
-  // The filter drops no gate that needs a visit, and keeps no other.
+  // The filter drops no gate that belongs on the list, and keeps no other.
   prove every gate in round {
     every reason: Reason {
-      if on_file.needs_visit_for(db, gate.id, now, reason) {
+      if on_file.needs_visit_for(db, gate.id, now, reason)
+          and not on_file.is_put_off(db, gate.id, now) {
         any stop in stops { stop.gate.id == gate.id and stop.gate.reasons.has(reason) }
       }
     }
@@ -141,6 +145,10 @@ export mutation book(
   gate = access.gate(db, User.of_staff(staff), id)
   if reasons_to_visit(db, gate, tx.now).is_empty() {
     fail calls.invalid("This gate no longer needs a visit.")
+  }
+
+  if deferrals.notice_at(db, gate, tx.now) is not none {
+    fail calls.invalid("This gate has been put off, so bring it back first.")
   }
 
   seen.check_unchanged(booking_at(db, id))

@@ -1,0 +1,67 @@
+// Putting a gate off until a later day, which takes it off the list of visits until then.
+import calls
+import calls { Seen }
+import time
+import server/backend { Staff, Tx, User }
+import ./access
+import ./access { VisibleGate }
+import ./on_file
+import ./register { reasons_to_visit }
+import ./rows { Deferral, DeferralReason }
+import ./state { State }
+import ./visits { Booking, booking_at }
+
+const max_days_ahead = 180
+
+// What a gate's page says while it's put off.
+pub data PutOff { until: time.Date, reason: Text }
+
+pub spec fn is_notice_at(db: State, gate_id: Str, now: Moment, shown: PutOff?) -> Bool {
+  if not on_file.is_put_off(db, gate_id, now) { return shown is none }
+  db.deferrals.row(gate_id) is some(Deferral { until, reason })
+    and shown == PutOff { until, reason }
+}
+
+// No saved row can keep a gate off the list once its day has begun, or while it locks a party out.
+pub fn notice_at(db: State, gate: VisibleGate, now: Moment) -> PutOff? {
+  claim if gate.is_as_saved(db) { is_notice_at(db, gate.id, now, result) }
+
+  Deferral { until, reason } = try db.deferrals.get(gate.id)
+  if now >= until.start_of_day() or reasons_to_visit(db, gate, now).has(:locked_out) { return none }
+  PutOff { until, reason }
+}
+
+// `seen` is the booking that this cancels, so that one supervisor doesn't undo another's unawares.
+export mutation put_off(
+  staff: Staff,
+  edit db: State,
+  edit tx: Tx,
+  id: Text,
+  seen: Seen<Booking?>,
+  until: time.Date,
+  reason: DeferralReason,
+) {
+  access.require_supervisor(staff.role)
+  gate = access.gate(db, User.of_staff(staff), id)
+  reasons = reasons_to_visit(db, gate, tx.now)
+  if reasons.is_empty() { fail calls.invalid("This gate no longer needs a visit.") }
+  if reasons.has(:locked_out) {
+    fail calls.invalid("This gate locks someone out, so it has to stay on the list.")
+  }
+
+  if notice_at(db, gate, tx.now) is not none {
+    fail calls.invalid("This gate has already been put off.")
+  }
+
+  seen.check_unchanged(booking_at(db, id))
+  today = time.date(tx.now)
+  if not 1 <= time.days_between(today, until) <= max_days_ahead {
+    fail calls.invalid(
+      "Choose a day 1 to {max_days_ahead} days from today, which is {today} in UTC.",
+      field: "until",
+    )
+  }
+
+  db.visits.remove(id)
+  db.deferrals.put(id, Deferral { until, reason })
+}

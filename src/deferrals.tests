@@ -1,0 +1,190 @@
+import tasks
+import server/scenarios
+import server/scenarios { TestClient, wait }
+import ../share/chain { Chain, Owner }
+import ../share/passage { padlock }
+import ./account { signed_in }
+import ./companies { add_company }
+import ./gate_file
+import ./gates { add_gate }
+import ./main { play }
+import ./records { record_chain }
+import ./valley { person, valley }
+import ./visits { book_visit, names_on_list }
+
+with scenarios
+
+// Gus is a land agent, and Ann and Bo are landowners. A scene starts on March 1, 2027.
+pub data Farms {
+  office: TestClient,
+  gus: TestClient,
+  ann: TestClient,
+  bo: TestClient,
+  gus_id: Text,
+  power: Owner,
+  wash: Text,   // Bo's, and it isn't held shut
+  mill: Text,   // Ann's, with an unknown padlock
+  ridge: Text,  // Ann's, and never recorded
+  north: Text,  // Ann's, and it needs no visit
+}
+
+pub const whole_list: List<Text> = ["Dry wash", "Mill race", "Ridge road"]
+
+pub fn farms() -> Farms {
+  office = signed_in("admin")
+  (gus, gus_id) = person(office, "gus", "Gus", :agent)
+  (ann, ann_id) = person(office, "ann", "Ann", :landowner)
+  (bo, bo_id) = person(office, "bo", "Bo", :landowner)
+  (power, crew) =
+    (add_company(office, "Valley Power"), add_company(office, "Pipeline Crew", :orange))
+  wash = add_gate(gus, "Dry wash", 4, bo_id, [copy crew])
+  mill = add_gate(gus, "Mill race", 3, ann_id, [copy power])
+  ridge = add_gate(gus, "Ridge road", 2, ann_id, [copy power])
+  north = add_gate(gus, "North pasture", 1, ann_id, [copy power])
+  record_chain(gus, wash, [padlock(:landowner, 0, 1), padlock(:company(crew), 2, 9)])
+  record_chain(gus, mill, with_stranger(:company(power)))
+  record_chain(gus, north, sound(:company(power)))
+  Farms { office, gus, ann, bo, gus_id, power: :company(power), wash, mill, ridge, north }
+}
+
+fn sound(power: Owner) -> Chain { [padlock(:landowner, 0, 1), padlock(power, 1, 9)] }
+
+fn with_stranger(power: Owner) -> Chain {
+  [padlock(:landowner, 0, 1), padlock(:unknown, 1, 2), padlock(power, 2, 9)]
+}
+
+fn day(text: Str) -> time.Date { time.Date.parse(text) else panic("it isn't a date") }
+
+// Puts a gate off as someone who has just looked at it would.
+pub fn put_off_until(client: TestClient, id: Str, until: Str, reason: Str = "Track flooded") {
+  seen = Seen.of(client.send(Server.gate_file.show(id)).booking)
+  client.send(Server.deferrals.put_off(id, seen, day(until), reason))
+}
+
+fn notice(viewer: TestClient, id: Str) -> PutOff? { viewer.send(Server.gate_file.show(id)).put_off }
+
+test "a gate that's put off leaves the lists, loses its booking and takes no new one" {
+  play(() => {
+    here = farms()
+    for id in [here.wash[..], here.ridge[..]] { book_visit(here.office, id, here.gus_id) }
+    before = here.bo.send(Server.gate_file.show(here.wash))
+    put_off_until(here.office, here.wash, "2027-04-01", "Chain is off for sowing")
+    expect names_on_list(here.office) == ["Mill race", "Ridge road"]
+    expect names_on_list(here.gus) == ["Ridge road"]
+    expect here.bo.send(Server.gate_file.show(here.wash)) == gate_file.GateFile {
+      ..before,
+      booking: none,
+      put_off: PutOff { until: day("2027-04-01"), reason: "Chain is off for sowing" },
+    }
+
+    expect book_visit(here.office, here.wash, here.gus_id) fails e
+      and e.message == "This gate has been put off, so bring it back first."
+  })
+}
+
+test "a day that's too near or too far is refused, and the booking stays" {
+  play(() => {
+    here = farms()
+    book_visit(here.office, here.ridge, here.gus_id)
+    for until in ["0000-01-01", "2027-02-28", "2027-03-01", "2027-08-29", "9999-12-31"] {
+      expect put_off_until(here.office, here.ridge, until) fails e
+        and e.message == "Choose a day 1 to 180 days from today, which is 2027-03-01 in UTC."
+    }
+
+    expect names_on_list(here.office) == whole_list and names_on_list(here.gus) == ["Ridge road"]
+  })
+}
+
+test "the days are counted by UTC" {
+  play(() => {
+    here = farms()
+    wait(14h + 58m)
+    expect put_off_until(here.office, here.ridge, "2027-08-29") fails e and e.kind is :invalid
+    put_off_until(here.office, here.wash, "2027-03-02")
+    wait(2m)
+    expect put_off_until(here.office, here.ridge, "2027-03-02") fails e and e.kind is :invalid
+    put_off_until(here.office, here.ridge, "2027-08-29")
+    expect names_on_list(here.office) == ["Dry wash", "Mill race"]
+  })
+}
+
+test "the server refuses a reason that's blank or too long, whatever the page sends" {
+  play(() => {
+    here = farms()
+    good = here.office.new_call(
+      Server.deferrals.put_off(here.ridge, Seen.of(none), day("2027-03-02"), "REASON")
+    )
+    for reason in ["", "   ", "\u{a0}\u{3000}", "x".repeat(201)] {
+      expect here.office.post(good.path, good.body.replace("REASON", reason)).status() == 400
+    }
+
+    expect names_on_list(here.office) == whole_list
+    expect here.office.post(good.path, good.body).status() == 200
+  })
+}
+
+test "the nearest and the farthest day are accepted, but only once" {
+  play(() => {
+    here = farms()
+    (until, length) = each(("2027-03-02", 1), ("2027-08-28", 200))
+    reason = "é".repeat(length)
+    put_off_until(here.office, here.ridge, until, reason)
+    expect put_off_until(here.office, here.ridge, "2027-04-01") fails e
+      and e.message == "This gate has already been put off."
+    expect notice(here.ann, here.ridge) == PutOff { until: day(until), reason }
+  })
+}
+
+test "a gate that needs no visit can't be put off" {
+  play(() => {
+    here = farms()
+    here.office.send(Server.gates.set_retired(here.mill, true))
+    for id in [here.north[..], here.mill[..]] {
+      expect put_off_until(here.office, id, "2027-03-15") fails e
+        and e.message == "This gate no longer needs a visit."
+    }
+  })
+}
+
+test "a gate that locks a party out can't be put off" {
+  play(() => {
+    here = valley()
+    book_visit(here.supervisor, here.creek, here.gus_id)
+    expect put_off_until(here.supervisor, here.creek, "2027-03-15") fails e
+      and e.message == "This gate locks someone out, so it has to stay on the list."
+    expect names_on_list(here.gus) == ["Creek crossing"]
+  })
+}
+
+test "an agent or a landowner can't put a gate off" {
+  play(() => {
+    here = farms()
+    for client in [copy here.gus, copy here.ann] {
+      expect put_off_until(client, here.mill, "2027-03-15") fails e and e.kind is :forbidden
+    }
+  })
+}
+
+test "when two put a gate off as a third books it, just one of them succeeds" {
+  play(() => {
+    here = farms()
+    days = [day("2027-03-15"), day("2027-04-01")]
+    simulate(only: [], () => {
+      statuses = tasks.map_index(
+        3,
+        i => here.office.post_call(
+          if i < 2 {
+            Server.deferrals.put_off(here.mill, Seen.of(none), days[i], "Track flooded")
+          } else {
+            Server.visits.book(here.mill, Seen.of(none), here.gus_id, days[0])
+          }
+        ).status(),
+      )
+
+      expect statuses.count(it => it == 200) == 1
+      file = here.ann.send(Server.gate_file.show(here.mill))
+      expect (file.booking is not none) == (statuses[2] == 200)
+      expect file.put_off?.until == days.get(statuses.find(200) else never)
+    })
+  })
+}
