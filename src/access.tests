@@ -6,7 +6,7 @@ import server/two_worlds
 import ../share/passage { padlock }
 import ./account { joined, signed_in }
 import ./companies { add_company }
-import ./deferrals { put_off_until }
+import ./deferrals { bring_gate_back, put_off_until }
 import ./gates { add_gate, edit_gate }
 import ./main { play }
 import ./people { id_of, invitation, invited }
@@ -91,12 +91,10 @@ fn set_up_users(name: Str) -> Customer {
 
   // The search seldom gets these to succeed by itself.
   edit_gate(agent, gate, details => { details.directions = "{name} track" })
-  put_off_until(
-    office,
-    add_gate(agent, "{name} ford", 2, landowner_id),
-    "2027-04-01",
-    "{name} flood",
-  )
+  ford = add_gate(agent, "{name} ford", 2, landowner_id)
+  put_off_until(office, ford, "2027-03-15", "{name} crop")
+  bring_gate_back(office, ford)
+  put_off_until(office, ford, "2027-04-01", "{name} flood")
   _ = invitation(office, "waiting-{name}")
   (spare_id, _) = invitation(office, "spare-{name}")
   office.send(Server.people.set_role(spare_id, :agent))

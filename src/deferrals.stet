@@ -2,13 +2,15 @@
 import calls
 import calls { Seen }
 import time
-import server/backend { Staff, Tx, User }
+import server/backend { Now, Staff, Tx, User }
+import server/jobs
+import server/saved_state
 import ./access
 import ./access { VisibleGate }
 import ./on_file
 import ./register { reasons_to_visit }
 import ./rows { Deferral, DeferralReason }
-import ./state { State }
+import ./state { State, database }
 import ./visits { Booking, booking_at }
 
 const max_days_ahead = 180
@@ -64,4 +66,22 @@ export mutation put_off(
 
   db.visits.remove(id)
   db.deferrals.put(id, Deferral { until, reason })
+}
+
+export mutation bring_back(staff: Staff, edit db: State, now: Now, id: Text, seen: Seen<PutOff?>) {
+  access.require_supervisor(staff.role)
+  gate = access.gate(db, User.of_staff(staff), id)
+  seen.check_unchanged(notice_at(db, gate, now))
+  db.deferrals.remove(id)
+}
+
+// The queries go by the clock, and don't wait for this. But a screen that's open only asks them
+// again after a change, and a row that was left behind would resume if the clock were set back.
+pub fn end_each_on_its_day() {
+  jobs.when_due(database, db => db.deferrals.times(it => it.ends), end_on_its_day)
+}
+
+fn end_on_its_day(edit db: State, edit tx: saved_state.Tx, id: Str) {
+  deferral = db.deferrals.get(id) else panic("a row that's due is there")
+  if tx.now >= deferral.until.start_of_day() { db.deferrals.remove(id) }
 }

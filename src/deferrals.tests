@@ -1,14 +1,15 @@
 import tasks
 import server/scenarios
-import server/scenarios { TestClient, wait }
+import server/scenarios { TestClient, kill, move_clock, start, wait }
 import ../share/chain { Chain, Owner }
 import ../share/passage { padlock }
 import ./account { signed_in }
 import ./companies { add_company }
 import ./gate_file
-import ./gates { add_gate }
+import ./gates { add_gate, edit_gate }
 import ./main { play }
 import ./records { record_chain }
+import ./reports
 import ./valley { person, valley }
 import ./visits { book_visit, names_on_list }
 
@@ -59,6 +60,14 @@ fn day(text: Str) -> time.Date { time.Date.parse(text) else panic("it isn't a da
 pub fn put_off_until(client: TestClient, id: Str, until: Str, reason: Str = "Track flooded") {
   seen = Seen.of(client.send(Server.gate_file.show(id)).booking)
   client.send(Server.deferrals.put_off(id, seen, day(until), reason))
+}
+
+pub fn bring_gate_back(client: TestClient, id: Str) {
+  client.send(Server.deferrals.bring_back(id, Seen.of(notice(client, id))))
+}
+
+pub fn wait_until(moment: Str) {
+  wait((time.parse(moment) else panic("it isn't a time")) - Clock.now())
 }
 
 fn notice(viewer: TestClient, id: Str) -> PutOff? { viewer.send(Server.gate_file.show(id)).put_off }
@@ -156,12 +165,16 @@ test "a gate that locks a party out can't be put off" {
   })
 }
 
-test "an agent or a landowner can't put a gate off" {
+test "an agent or a landowner can't put a gate off, or bring one back" {
   play(() => {
     here = farms()
+    put_off_until(here.office, here.ridge, "2027-03-15")
     for client in [copy here.gus, copy here.ann] {
       expect put_off_until(client, here.mill, "2027-03-15") fails e and e.kind is :forbidden
+      expect bring_gate_back(client, here.ridge) fails e and e.kind is :forbidden
     }
+
+    expect names_on_list(here.office) == ["Dry wash", "Mill race"]
   })
 }
 
@@ -186,5 +199,132 @@ test "when two put a gate off as a third books it, just one of them succeeds" {
       expect (file.booking is not none) == (statuses[2] == 200)
       expect file.put_off?.until == days.get(statuses.find(200) else never)
     })
+  })
+}
+
+// ## Coming back
+
+test "a gate comes back when its day begins in UTC, even after a restart" {
+  play(() => {
+    here = farms()
+    put_off_until(here.office, here.mill, "2027-03-15")
+    kill()
+    start([])
+    wait_until("2027-03-14T23:59:00Z")
+    office = signed_in("admin")
+    expect names_on_list(office) == ["Dry wash", "Ridge road"]
+    wait_until("2027-03-15T00:00:00Z")
+    expect names_on_list(office) == whole_list and notice(office, here.mill) is none
+
+    wait(1m)
+    move_clock(-1h)
+    expect names_on_list(office) == whole_list
+  })
+}
+
+test "a gate whose day came while the server was down can be booked, or put off again" {
+  play(() => {
+    here = farms()
+    for id in [here.wash[..], here.mill[..]] { put_off_until(here.office, id, "2027-03-02") }
+    kill()
+    wait(24h)
+    start([])
+    book_visit(here.office, here.wash, here.gus_id)
+    put_off_until(here.office, here.mill, "2027-03-03")
+    wait(1h)
+    expect names_on_list(here.office) == ["Dry wash", "Ridge road"]
+  })
+}
+
+test "a supervisor brings a gate back, unless it has been put off afresh since they looked" {
+  play(() => {
+    here = farms()
+    book_visit(here.office, here.wash, here.gus_id)
+    put_off_until(here.office, here.wash, "2027-04-01")
+    seen = Seen.of(notice(here.office, here.wash))
+    here.office.send(Server.deferrals.bring_back(here.wash, seen))
+    expect names_on_list(here.office) == whole_list and names_on_list(here.gus).is_empty()
+
+    put_off_until(here.office, here.wash, "2027-05-01")
+    expect here.office.send(Server.deferrals.bring_back(here.wash, seen)) fails e
+      and e.code == "changed_elsewhere"
+  })
+}
+
+test "a record and an edit leave a gate put off, and a new report brings it back for good" {
+  play(() => {
+    here = farms()
+    put_off_until(here.office, here.mill, "2027-03-15")
+    record_chain(here.gus, here.mill, with_stranger(here.power))
+    edit_gate(here.gus, here.mill, gate => { gate.directions = "Past the weir" })
+    expect here.bo.send(Server.reports.add(here.mill, "Not mine")) fails e and e.kind is :not_found
+    expect names_on_list(here.office) == ["Dry wash", "Ridge road"]
+
+    each(copy here.ann, copy here.gus).send(Server.reports.add(here.mill, "My key sticks"))
+    expect names_on_list(here.office) == whole_list and notice(here.ann, here.mill) is none
+    here.gus.send(Server.reports.answer(here.mill, 1, "Oiled"))
+    expect names_on_list(here.office) == whole_list
+    expect here.office.send(Server.visits.list())[1].gate.reasons == [:unknown_padlock]
+  })
+}
+
+test "earlier reports leave a gate put off, until the last is answered" {
+  play(() => {
+    here = farms()
+    for text in ["Stiff", "Rusty"] { here.ann.send(Server.reports.add(here.north, text)) }
+    put_off_until(here.office, here.north, "2027-03-15")
+    here.gus.send(Server.reports.answer(here.north, 1, "Oiled"))
+    expect names_on_list(here.office) == whole_list and notice(here.ann, here.north) is not none
+    here.gus.send(Server.reports.answer(here.north, 2, "Oiled"))
+    expect notice(here.ann, here.north) is none
+  })
+}
+
+test "a gate that has been put right isn't put off when it next goes wrong" {
+  play(() => {
+    here = farms()
+    put_off_until(here.office, here.ridge, "2027-06-01")
+    record_chain(here.gus, here.ridge, sound(here.power))
+    expect notice(here.ann, here.ridge) is none
+    expect not here.gus.send(Server.register.list()).any(gate => gate.is_put_off)
+    wait(24h)
+    record_chain(here.gus, here.ridge, with_stranger(here.power))
+    expect names_on_list(here.office) == ["Dry wash", "Ridge road", "Mill race"]
+  })
+}
+
+test "a gate that's retired and put back in use isn't put off" {
+  play(() => {
+    here = farms()
+    put_off_until(here.office, here.mill, "2027-06-01")
+    for is_retired in [true, false] {
+      here.office.send(Server.gates.set_retired(here.mill, is_retired))
+      expect notice(here.ann, here.mill) is none
+    }
+
+    expect names_on_list(here.office) == whole_list
+  })
+}
+
+test "a record or an edit that locks a party out brings the gate back for good" {
+  play(() => {
+    here = farms()
+    put_off_until(here.office, here.mill, "2027-06-01")
+    by_record = each(true, false)
+    if by_record {
+      record_chain(here.gus, here.mill, [padlock(:landowner, 0, 9)])
+    } else {
+      water = add_company(here.office, "Water Board")
+      edit_gate(here.gus, here.mill, gate => gate.companies.push(water))
+    }
+
+    expect names_on_list(here.office) == ["Mill race", "Dry wash", "Ridge road"]
+    if by_record {
+      record_chain(here.gus, here.mill, with_stranger(here.power))
+    } else {
+      edit_gate(here.office, here.mill, gate => gate.companies.truncate(1))
+    }
+
+    expect names_on_list(here.office) == whole_list and notice(here.ann, here.mill) is none
   })
 }

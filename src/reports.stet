@@ -77,6 +77,7 @@ export mutation add(user: User, edit db: State, edit tx: Tx, id: Text, text: Mes
 
   report = Report { message: Signed { text, author_id: tx.user_id, at: tx.now } }
   db.reports.insert((id, db.reports.count_under(id) + 1), Private(id, report))
+  db.deferrals.remove(id)
 }
 
 export mutation answer(

@@ -23,11 +23,21 @@ pub type State {
   pub records: store.Table<(Text, Int), Private<Record>> = store.Table(),
   pub reports: store.Table<(Text, Int), Private<Report>> = store.Table(),
 
-  pub visits: store.Table<Text, Visit> = store.Table(),        // by gate
-  pub deferrals: store.Table<Text, Deferral> = store.Table(),  // by gate
+  pub visits: store.Table<Text, Visit> = store.Table(),  // by gate
+
+  // By gate.
+  pub deferrals: store.Table<Text, Deferral, store.InMemory, DeferralIndexes> = store.Table(),
 }
 
 pub State is store.Tables
+
+pub data DeferralIndexes { ends: store.Due }
+
+pub DeferralIndexes is store.Indexes<Text, Deferral> {
+  fn add_keys(edit self, _gate_id: Text, deferral: Deferral) {
+    @ends.add(deferral.until.start_of_day())
+  }
+}
 
 pub const database = saved_state.Database<State>.new()
 
@@ -164,6 +174,17 @@ pub State is saved_state.Stored {
       deferrals.all_changes(before.deferrals, (_, _, deferral) => is_supervisor or deferral is none)
     kept_deferrals = tx.keeps_rule("only a supervisor puts a gate off", supervisors_put_off)
     proved require kept_deferrals
+
+    // An agent brings a gate back by what they record, edit or answer there.
+    ends_for_a_cause = deferrals.all_changes(before.deferrals, (id, earlier, _) => {
+      is_staff
+        or reports.count_under(id) > before.reports.count_under(id)
+        or (earlier is some(deferral) and tx.now >= deferral.until.start_of_day())
+    })
+
+    kept_ending =
+      tx.keeps_rule("only the staff, a new report or its day brings a gate back", ends_for_a_cause)
+    proved require kept_ending
 
     reports_are_genuine = reports.all_changes(before.reports, (key, old_row, new_row) => {
       reader = private_rows.read_as(key.0)

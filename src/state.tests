@@ -156,6 +156,24 @@ test "only a supervisor puts a gate off" {
   )
 }
 
+test "only the staff, a new report or its day brings a gate back" {
+  var before = sample_state()
+  before.deferrals.insert("creek", deferral())
+  before.deferrals.insert("ridge", Deferral { ..deferral(), until: time.date(Moment.epoch()) })
+  expect is_allowed_after(before, "gus", :agent, db => db.deferrals.remove("creek"))
+  expect is_allowed_after(before, "", :landowner, db => db.deferrals.remove("ridge"))
+  expect not is_allowed_after(
+    before,
+    each("ann", ""),
+    :landowner,
+    db => db.deferrals.remove("creek"),
+  )
+  expect is_allowed_after(before, "ann", :landowner, db => {
+    db.reports.put(("creek", 3), report_by("ann"))
+    db.deferrals.remove("creek")
+  })
+}
+
 test "a record or a report can't be filed under another gate" {
   stray = Private("ridge", Report { message: signed_by("gus") })
   expect not is_allowed("gus", :agent, db => db.reports.put(("creek", 3), stray))

@@ -174,11 +174,13 @@ export mutation cancel(staff: Staff, edit db: State, id: Text, seen: Seen<Bookin
   db.visits.remove(id)
 }
 
-// Call this after any change that may put a gate right. A booking that was left behind would come
-// back with the gate's next fault.
+// Call this after any change that may put a gate right, or lock a party out. A booking or a
+// deferral that was left behind would come back with the gate's next fault.
 pub fn end_if_done(edit db: State, staff: Staff, id: Str, now: Moment) {
   gate = access.gate(db, User.of_staff(staff), id)
-  if reasons_to_visit(db, gate, now).is_empty() { db.visits.remove(id) }
+  found = reasons_to_visit(db, gate, now)
+  if found.is_empty() { db.visits.remove(id) }
+  if found.is_empty() or found.has(:locked_out) { db.deferrals.remove(id) }
 }
 
 // For someone who is no longer an agent. Their gates stay on the list, for someone else.
