@@ -43,3 +43,16 @@ test "whoever leaves a screen is asked first, or finds their typing there again"
     expect tab.value(field) == "Mind the bull" or tab.screen().contains("Mind the bull")
   })
 }
+
+test "a reason for putting a gate off is there again after leaving" with scenarios, test_tabs {
+  play(() => {
+    tab = valley().supervisor.open_tab("/companies")
+    tab.visit("/visits")
+    tab.click("Put off Dry wash")
+    tab.type("Reason", "Mind the bull")
+    if each(true, false) { tab.back() } else { tab.reload() }
+    if tab.address() != "/visits" { tab.visit("/visits") }
+    tab.click("Put off Dry wash")
+    expect tab.value("Reason") == "Mind the bull" or tab.screen().contains("Mind the bull")
+  })
+}

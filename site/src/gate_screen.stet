@@ -1,4 +1,5 @@
 // One gate, with its chain as it was last recorded.
+import calls
 import icons { Icon }
 import locale
 import widgets/dialog
@@ -7,6 +8,7 @@ import ../../share/reasons { Reason }
 import ../../share/supplies
 import ../../src/account
 import ../../src/account { Me }
+import ../../src/deferrals
 import ../../src/gate_file { Arrangement, GateFile }
 import ../../src/gates
 import ../../src/reports
@@ -32,6 +34,7 @@ view GateScreen(id: Text) at "/gates/{id}" in Shell {
       if @me.is_staff { <GateButtons gate={@gate} me={@me}/> }
     </header>
     <Notices gate={@gate} is_staff={@me.is_staff}/>
+    <PutOffNotice gate={@gate} may_bring_back={@me.is_supervisor}/>
     if @gate.latest is some(latest) {
       <ChainExplorer padlocks={latest.chain} needed={latest.parties}/>
       if reasons.call_for_repair(@gate.reasons) {
@@ -107,6 +110,22 @@ view Notices(gate: GateFile, is_staff: Bool) {
         <span>"{booking.agent} is due to visit by {locale.date(booking.due)}."</span>
         if landowners_part(gate, is_staff) is some(part) { " " <strong>{part}</strong> }
       </span>
+    </p>
+  }
+}
+
+view PutOffNotice(gate: GateFile, may_bring_back: Bool) {
+  live decision = calls.deciding_on(gate.put_off)
+
+  if gate.put_off is some(put_off) {
+    <p class="alert notice">
+      <Icon name={icons.calendar_clock}/>
+      <span class="written grow">"Put off until {locale.date(put_off.until)}: {put_off.reason}"</span>
+      if may_bring_back {
+        <button class="small" on.click={await Server.deferrals.bring_back(gate.id, @decision.seen)}>
+          "Bring back"
+        </button>
+      }
     </p>
   }
 }

@@ -14,9 +14,14 @@ pub fn headline(gate: ListedGate) -> Text {
   if gate.is_retired { "Retired" } else { gate.reasons.first()?.label else "In order" }
 }
 
+const put_off_label = "Put off"
+
 // One for each of the gate's badges.
 pub fn conditions(gate: ListedGate) -> List<Text> {
-  if gate.reasons.is_empty() { [headline(gate)] } else { gate.reasons.map(it => Text(it.label)) }
+  if gate.reasons.is_empty() { return [headline(gate)] }
+  var labels = gate.reasons.map(it => Text(it.label))
+  if gate.is_put_off { labels.push(put_off_label) }
+  labels
 }
 
 pub view StatusBadges(gate: ListedGate) {
@@ -33,5 +38,6 @@ pub view StatusBadges(gate: ListedGate) {
     if gate.reasons.is_empty() {
       <span class="badge" class.success={not gate.is_retired}>{headline(gate)}</span>
     }
+    if gate.is_put_off { <span class="badge">{put_off_label}</span> }
   </span>
 }

@@ -6,7 +6,10 @@ import locale
 import time
 import widgets/dialog
 import ../../src/account
+import ../../src/deferrals
 import ../../src/people { Person }
+import ../../src/register
+import ../../src/rows { DeferralReason }
 import ../../src/visits { Booking, Stop }
 import ./layout { Field, Shell }
 import ./packing_list { PackingList }
@@ -38,7 +41,7 @@ view VisitsScreen() at "/visits" in Shell {
     if @stops.is_empty() {
       <p class="empty">
         <Icon name={icons.circle_check}/>
-        if @me.is_supervisor { "No gate needs a visit." } else { "No visits are booked for you." }
+        if @me.is_supervisor { <NoGatesLeft/> } else { "No visits are booked for you." }
       </p>
     }
     if not @me.is_supervisor { <PackingList stops={@stops}/> }
@@ -48,6 +51,18 @@ view VisitsScreen() at "/visits" in Shell {
       }
     </ol>
   </main>
+}
+
+view NoGatesLeft() {
+  live gates = Server.register.list()
+
+  if @gates is some(gates) {
+    if gates.any(gate => gate.is_put_off) {
+      "No gate needs a visit, apart from those that are put off."
+    } else {
+      "No gate needs a visit."
+    }
+  }
 }
 
 fn tally(stops: [Stop]) -> Text {
@@ -114,6 +129,7 @@ view StopCard(stop: Stop, agents: [Person], today: time.Date, may_book: Bool) {
           </button>
         }
       </div>
+      if may_book { <PutOffButton stop={stop}/> }
     </div>
     if @is_booking {
       <dialog.Dialog aria-label="Book a visit" on.close={@is_booking = false}>
@@ -128,6 +144,41 @@ view StopCard(stop: Stop, agents: [Person], today: time.Date, may_book: Bool) {
       </dialog.Dialog>
     }
   </li>
+}
+
+view PutOffButton(stop: Stop) {
+  live gate = stop.gate
+  live has_to_stay = @gate.reasons.has(:locked_out)
+  live decision = calls.deciding_on(stop.booking)
+  var is_asking = false
+
+  action put_off(until: time.Date, reason: DeferralReason) {
+    skip if running
+
+    await Server.deferrals.put_off(@gate.id, @decision.seen, until, reason)
+    @is_asking = false
+  }
+
+  <div class="row">
+    <button class="ghost" aria-label="Put off {@gate.name}" disabled={@has_to_stay} on.click={@is_asking = true}>
+      <Icon name={icons.calendar_clock}/>"Put off"
+    </button>
+    if @has_to_stay { <small class="muted">"It can't be put off while it locks someone out."</small> }
+  </div>
+  if @is_asking {
+    <dialog.Dialog aria-label="Put a gate off" on.close={@is_asking = false}>
+      <form on.submit={put_off(form)}>
+        <h2>"Put off {@gate.name}"</h2>
+        if stop.booking is some(booking) { <p>"This cancels {booking.agent}'s visit."</p> }
+        <Field label="Until" name="until" type="date" required/>
+        <Field label="Reason" name="reason" placeholder="The landowner sees this too" required/>
+        <footer>
+          <button class="primary">"Put off"</button>
+          <button type="button" on.click={@is_asking = false}>"Close"</button>
+        </footer>
+      </form>
+    </dialog.Dialog>
+  }
 }
 
 fn due_text(due: time.Date, today: time.Date) -> Text {

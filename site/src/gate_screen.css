@@ -1,0 +1,1 @@
+.notice > button { align-self: center }
