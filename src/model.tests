@@ -10,6 +10,7 @@ import ../share/reasons { Reason }
 import ../share/supplies { Supplies }
 import ./account { signed_in }
 import ./companies { add_company }
+import ./deferrals
 import ./gate_file
 import ./gates { Details, add_gate, edit_gate }
 import ./main { play }
@@ -24,6 +25,13 @@ type Farmer = ann | bo
 type Editor = agent | supervisor
 type Hanging = in_a_row | farmer_alone | power_bypassed | side_by_side | in_pieces | with_stranger
 
+table Delay   | days: Int {
+  none_at_all | 0
+  shortest    | 1
+  longest     | 180
+  too_long    | 181
+}
+
 type Action =
   | record(Hanging)
   | record_late(Hanging)
@@ -33,7 +41,10 @@ type Action =
   | report(Farmer)
   | answer
   | book
+  | put_off(Delay)
+  | bring_back
   | restart
+  | let_a_day_pass
   | let_days_pass
 
 data Step { place: Place, action: Action }
@@ -48,6 +59,7 @@ data ModelGate {
   reports: Int = 0,
   answers: Int = 0,
   is_booked: Bool = false,
+  days_put_off: Int = 0,  // how many are left
 }
 
 fn chain_of(hanging: Hanging, power: Owner) -> List<Padlock> {
@@ -103,6 +115,8 @@ fn ModelGate.reasons(self) -> List<Reason> {
 
   found
 }
+
+fn ModelGate.is_on_list(self) -> Bool { not @reasons().is_empty() and @days_put_off == 0 }
 
 data World { gate_ids: List<Text>, farmer_ids: List<Text>, agent_id: Text, power_id: Text }
 
@@ -161,7 +175,10 @@ fn take_step(world: World, edit clients: Clients, edit model: List<ModelGate>, s
       is_full = gate.reports - gate.answers == 10
       expect status
         == if gate.farmer != farmer { 404 } else if gate.is_retired or is_full { 400 } else { 200 }
-      if status == 200 { gate.reports += 1 }
+      if status == 200 {
+        gate.reports += 1
+        gate.days_put_off = 0
+      }
     }
     :answer => {
       status =
@@ -173,22 +190,43 @@ fn take_step(world: World, edit clients: Clients, edit model: List<ModelGate>, s
       seen = Seen.of(clients.office.send(Server.gate_file.show(id)).booking)
       due = time.Date.parse("2099-01-01") else never
       status = clients.office.post_call(Server.visits.book(id, seen, world.agent_id, due)).status()
-      expect status == if gate.reasons().is_empty() { 400 } else { 200 }
-      gate.is_booked = true
+      expect status == if gate.is_on_list() { 200 } else { 400 }
+      if status == 200 { gate.is_booked = true }
+    }
+    :put_off(delay) => {
+      seen = Seen.of(clients.office.send(Server.gate_file.show(id)).booking)
+      until = time.date(Clock.now() + 24h * delay.days)
+      status = clients.office.post_call(Server.deferrals.put_off(id, seen, until, "Flood")).status()
+      is_allowed =
+        gate.is_on_list() and gate.locked_out().is_empty() and delay is :shortest | :longest
+      expect status == if is_allowed { 200 } else { 400 }
+      if is_allowed {
+        gate.days_put_off = delay.days
+        gate.is_booked = false
+      }
+    }
+    :bring_back => {
+      deferrals.bring_gate_back(clients.office, id)
+      gate.days_put_off = 0
     }
     :restart => {
       kill()
       start([])
     }
-    :let_days_pass => {
-      wait(24h * 200)
+    :let_a_day_pass | :let_days_pass => {
+      days = if step.action is :let_a_day_pass { 1 } else { 200 }
+      wait(24h * days)
       clients = sign_in_all()
-      for edit it in model { it.days_unseen += 200 }
+      for edit it in model {
+        it.days_unseen += days
+        it.days_put_off = max(0, it.days_put_off - days)
+      }
     }
   }
 
   for edit it in model {
     if it.reasons().is_empty() { it.is_booked = false }
+    if it.reasons().is_empty() or not it.locked_out().is_empty() { it.days_put_off = 0 }
   }
 }
 
@@ -198,8 +236,7 @@ fn in_brief(it: Supplies) -> (List<Text>, List<Text>, Int) {
 
 fn expect_agreement(world: World, clients: Clients, model: [ModelGate]) {
   // Creek comes first along the line.
-  needing =
-    [0, 1].filter(i => not model[i].reasons().is_empty()).sorted_by(i => Int(model[i].reasons()[0]))
+  needing = [0, 1].filter(i => model[i].is_on_list()).sorted_by(i => Int(model[i].reasons()[0]))
   expect clients.office.send(Server.visits.list())
       .map(stop => (copy stop.gate.id, copy stop.gate.reasons, copy stop.gate.locked_out))
     == needing.map(i => (copy world.gate_ids[i], model[i].reasons(), model[i].locked_out()))
@@ -209,8 +246,11 @@ fn expect_agreement(world: World, clients: Clients, model: [ModelGate]) {
     == needing.filter(i => model[i].is_booked).map(i => world.gate_ids[i])
 
   for farmer in Farmer.all {
-    expect clients.farmers[Int(farmer)].send(Server.register.list()).map(it => it.id)
-      == [0, 1].filter(i => model[i].farmer == farmer).map(i => world.gate_ids[i])
+    expect clients.farmers[Int(farmer)].send(Server.register.list())
+        .map(it => (copy it.id, it.is_put_off))
+      == [0, 1]
+        .filter(i => model[i].farmer == farmer)
+        .map(i => (copy world.gate_ids[i], model[i].days_put_off > 0))
   }
 
   for i, gate in model {
@@ -219,6 +259,13 @@ fn expect_agreement(world: World, clients: Clients, model: [ModelGate]) {
       == gate.records.last().map(it => chain_of(it, :company(world.power_id)))
     expect (file.latest?.number else 0) == gate.records.size
     expect (file.booking is not none) == gate.is_booked
+    expect file.put_off?.until
+      == if gate.days_put_off > 0 {
+        some(time.date(Clock.now() + 24h * gate.days_put_off))
+      } else {
+        none
+      }
+
     expect file.companies == if gate.is_power_listed { [copy world.power_id] } else { [] }
   }
 }
@@ -261,6 +308,26 @@ test "it agrees while each kind of fault is booked for and put right" with scena
     :hand_to(some(:bo)), :report(:ann), :report(:bo), :book, :answer,
     :let_days_pass, :book, :let_days_pass, :book, :record(:with_stranger), :record(:in_pieces),
     :record(:in_a_row),
+  ]
+
+  play_steps(actions.map(action => Step { place: :creek, action }))
+}
+
+test "it agrees while a gate is put off, and comes back in each way" with scenarios {
+  set_time_limit(2m)
+  actions: List<Action> = [
+    :book, :put_off(:none_at_all), :put_off(:too_long), :put_off(:shortest), :book, :let_a_day_pass,
+    :put_off(:longest), :put_off(:shortest), :let_a_day_pass, :hand_to(some(:bo)), :restart,
+    :retire(false),
+    :list_power(false, :agent), :record(:in_pieces), :record_late(:in_a_row), :report(:ann),
+    :report(:bo),
+    :put_off(:longest), :record(:farmer_alone), :put_off(:longest), :list_power(false, :supervisor),
+    :put_off(:longest), :list_power(true, :agent), :list_power(false, :supervisor),
+    :put_off(:longest), :answer, :record(:with_stranger),
+    :put_off(:longest), :retire(true), :retire(false),
+    :put_off(:longest), :bring_back, :book,
+    :put_off(:longest), :record(:in_a_row), :let_days_pass, :let_days_pass,
+    :put_off(:longest), :let_days_pass,
   ]
 
   play_steps(actions.map(action => Step { place: :creek, action }))
