@@ -1,7 +1,8 @@
 #!/usr/bin/env python3
 # Times the built server's list of visits, with 500 faulty gates of five padlocks each, and then with
-# the chains of 20 whose plans take longest to find. Each list has to come within two seconds.
-import http.cookiejar, json, os, random, subprocess, tempfile, time, urllib.request, uuid
+# the chains of 20 whose plans take longest to find. Each list has to come within two seconds,
+# and so do the list and the register once 500 more gates have been put off.
+import datetime, http.cookiejar, json, os, random, subprocess, tempfile, time, urllib.request, uuid
 
 URL = os.environ["URL"]
 client = urllib.request.build_opener(
@@ -35,13 +36,17 @@ def add_gate(hung, companies):
     return gate
 
 
-def timed_list():
+def timed(name):
     start = time.monotonic()
-    stops = call("visits/list")
+    gates = call(name)
     seconds = time.monotonic() - start
-    print(f"{len(stops)} gates were listed in {seconds:.3f} s")
+    print(f"{name} gave {len(gates)} gates in {seconds:.3f} s")
     assert seconds < 2
-    return {stop["gate"]["id"]: stop["supplies"] for stop in stops}
+    return gates
+
+
+def timed_list():
+    return {stop["gate"]["id"]: stop["supplies"] for stop in timed("visits/list")}
 
 
 def check():
@@ -63,6 +68,13 @@ def check():
     supplies = timed_list()
     assert [len(supplies[gate]["keys"]) for gate in (side_by_side, scattered, late_surprise)] == [20, 11, 2]
     assert supplies[side_by_side]["spare_links"] == 19
+
+    until = datetime.datetime.now(datetime.timezone.utc).date() + datetime.timedelta(days=180)
+    for _ in range(500):
+        gate = add_gate([(owner, i, i + 1) for i, owner in enumerate(owners)], companies)
+        call("deferrals/put_off", id=gate, seen=None, until=str(until), reason="é" * 200)
+    assert timed_list() == supplies
+    assert sum(gate["is_put_off"] for gate in timed("register/list")) == 500
 
 
 if __name__ == "__main__":
