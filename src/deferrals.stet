@@ -9,6 +9,7 @@ import ./access
 import ./access { VisibleGate }
 import ./on_file
 import ./register { reasons_to_visit }
+import ./roles
 import ./rows { Deferral, DeferralReason }
 import ./state { State, database }
 import ./visits { Booking, booking_at }
@@ -43,6 +44,23 @@ export mutation put_off(
   until: time.Date,
   reason: DeferralReason,
 ) {
+  // A supervisor can put off just a gate on the list that locks nobody out, for 1 to 180 days.
+  claim succeeds
+    == (roles.is_supervisor(staff.role)
+      and on_file.is_on_list(old db, id, tx.now)
+      and not on_file.needs_visit_for(old db, id, tx.now, :locked_out)
+      and visits.is_booking_at(old db, id, seen.value)
+      and 1 <= until.day_number() - time.date(tx.now).day_number() <= 180)
+
+  claim if succeeds {
+    db.deferrals.row(id) == Deferral { until, reason } and db.visits.row(id) is none
+  }
+
+  // Nothing else changes, such as a record, a report, a party or another gate's booking.
+  claim identical(db, State { ..old db, visits: db.visits, deferrals: db.deferrals })
+  claim db.visits.differs_only_at(old db.visits, id)
+    and db.deferrals.differs_only_at(old db.deferrals, id)
+
   access.require_supervisor(staff.role)
   gate = access.gate(db, User.of_staff(staff), id)
   reasons = reasons_to_visit(db, gate, tx.now)
@@ -69,6 +87,10 @@ export mutation put_off(
 }
 
 export mutation bring_back(staff: Staff, edit db: State, now: Now, id: Text, seen: Seen<PutOff?>) {
+  claim if succeeds {
+    roles.is_supervisor(staff.role) and db.deferrals.row(id) is none
+  }
+
   access.require_supervisor(staff.role)
   gate = access.gate(db, User.of_staff(staff), id)
   seen.check_unchanged(notice_at(db, gate, now))

@@ -75,6 +75,18 @@ export mutation update(
     every it: Text { on_file.is_listed(db, id, it) == result.companies.has(it) }
   }
 
+  // It still has each company that the caller may not take off.
+  claim if succeeds {
+    every it: Text {
+      if on_file.is_listed(old db, id, it)
+          and not on_file.may_take_off(old db, User.of_staff(staff), id, it) {
+        result.companies.has(it)
+      }
+    }
+  }
+
+  claim if succeeds { on_file.is_deferral_settled(old db, db, id, now) }
+
   gate = access.gate(db, User.of_staff(staff), id)
   saved = details_of(db, gate)
   changed = change.over(saved)
@@ -97,6 +109,8 @@ export mutation set_retired(staff: Staff, edit db: State, now: Now, id: Text, is
     db.gates.row(id)?.owner == old db.gates.row(id)?.owner
       and on_file.gate(db, id) == on_file.gate(old db, id).map(it => Gate { ..it, is_retired })
   }
+
+  claim if succeeds { on_file.is_deferral_settled(old db, db, id, now) }
 
   access.require_supervisor(staff.role)
   gate = access.gate(db, User.of_staff(staff), id)

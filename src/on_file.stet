@@ -110,6 +110,14 @@ pub spec fn is_on_list(db: State, gate_id: Str, now: Moment) -> Bool {
   needs_visit(db, gate_id, now) and not is_put_off(db, gate_id, now)
 }
 
+// Whether a change left the gate put off as it was, unless it then needed no visit or locked a
+// party out. Those leave nothing that could resume.
+pub spec fn is_deferral_settled(before: State, after: State, gate_id: Str, now: Moment) -> Bool {
+  has_ended =
+    not needs_visit(after, gate_id, now) or needs_visit_for(after, gate_id, now, :locked_out)
+  after.deferrals.row(gate_id) == if has_ended { none } else { before.deferrals.row(gate_id) }
+}
+
 // ## What people are called
 
 pub spec fn person_name(db: State, person_id: Str) -> Text { db.names.row(person_id) else "" }

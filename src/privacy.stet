@@ -16,7 +16,7 @@ import ./register
 import ./register { ListedGate }
 import ./reports
 import ./reports { ShownReport }
-import ./rows { Gate, Record, Report, UserName, Visit }
+import ./rows { Deferral, Gate, Record, Report, UserName, Visit }
 import ./state { State }
 
 // Every query that a landowner may call. For a new one, add a case here and a function under Names.
@@ -76,6 +76,49 @@ pub fn booking_is_hidden(
   if booking is some(visit) { db.visits.put(gate_id, visit) } else { db.visits.remove(gate_id) }
   after = reply_to(db, user, now, query)
   proof_only(identical(before, after))
+}
+
+// ## Gates that are put off
+
+// The register has a function of its own, below.
+pub fn deferral_is_hidden(
+  edit db: State,
+  user: User,
+  now: Now,
+  query: Query,
+  gate_id: Text,
+  deferral: Deferral?,
+) -> ProofOnly<Bool> fails nothing {
+  proved require is_someone_elses(db, user, gate_id) and query is not :register
+  claim result
+
+  before = reply_to(db, user, now, query)
+  set_deferral(edit db, gate_id, deferral)
+  after = reply_to(db, user, now, query)
+  proof_only(identical(before, after))
+}
+
+pub fn deferral_is_hidden_from_register(
+  edit db: State,
+  user: User,
+  now: Now,
+  gate_id: Text,
+  deferral: Deferral?,
+) -> ProofOnly<Bool> fails nothing {
+  proved require is_someone_elses(db, user, gate_id)
+  claim result
+
+  gates = access.gates(db, user)
+  prove every gate in gates { gate.id != gate_id }
+  before = outcome(() => register.list(user, db, now))
+  set_deferral(edit db, gate_id, deferral)
+  after = outcome(() => register.list(user, db, now))
+  prove identical(gates, access.gates(db, user))
+  proof_only(identical(before, after))
+}
+
+fn set_deferral(edit db: State, gate_id: Str, deferral: Deferral?) {
+  if deferral is some(row) { db.deferrals.put(gate_id, row) } else { db.deferrals.remove(gate_id) }
 }
 
 // ## Names

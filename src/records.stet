@@ -62,6 +62,8 @@ export mutation save(
       and on_file.gate(old db, id).map(it => Gate { ..it, companies: saved.companies }) == saved
   }
 
+  claim if succeeds { on_file.is_deferral_settled(old db, db, id, tx.now) }
+
   gate = access.gate_in_use(db, User.of_staff(staff), id)
   if not chain.all(padlock => padlock.owner is not :company(company) or db.companies.has(company)) {
     fail calls.invalid("Choose each padlock's owner from the list.")

@@ -70,6 +70,8 @@ export mutation add(user: User, edit db: State, edit tx: Tx, id: Text, text: Mes
     on_file.may_see(old db, user, id) and on_file.is_in_use(old db, id)
   }
 
+  claim if succeeds { db.deferrals.row(id) is none }
+
   gate = access.gate_in_use(db, user, id)
   if gate.open_reports(db).size >= max_open_reports {
     fail calls.invalid("This gate already has {max_open_reports} reports waiting for an answer.")
@@ -88,6 +90,8 @@ export mutation answer(
   number: Int,
   text: Message,
 ) {
+  claim if succeeds { on_file.is_deferral_settled(old db, db, id, tx.now) }
+
   reports = access.gate(db, User.of_staff(staff), id).reports(db)
   report = reports.get(number) else fail calls.not_found("There's no such report.")
   if report.answer is some(earlier) {

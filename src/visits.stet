@@ -56,6 +56,16 @@ export query list(staff: Staff, db: State, now: Now) -> List<Stop> {
     }
   }
 
+  // Whatever has been put off, a gate that needs a visit is there from its day on.
+  claim every id: Text {
+    if roles.is_supervisor(staff.role)
+        and on_file.needs_visit(db, id, now)
+        and db.deferrals.row(id) is some(deferral)
+        and now >= deferral.until.start_of_day() {
+      succeeds and any stop in result { stop.gate.id == id }
+    }
+  }
+
   // It has every gate of their round that needs a visit and isn't put off, with just the reasons
   // that apply.
   claim succeeds and every id: Text {
@@ -141,6 +151,8 @@ export mutation book(
   agent_id: Text,
   due: time.Date,
 ) {
+  claim if succeeds { on_file.is_on_list(old db, id, tx.now) }
+
   access.require_supervisor(staff.role)
   gate = access.gate(db, User.of_staff(staff), id)
   if reasons_to_visit(db, gate, tx.now).is_empty() {
@@ -177,6 +189,9 @@ export mutation cancel(staff: Staff, edit db: State, id: Text, seen: Seen<Bookin
 // Call this after any change that may put a gate right, or lock a party out. A booking or a
 // deferral that was left behind would come back with the gate's next fault.
 pub fn end_if_done(edit db: State, staff: Staff, id: Str, now: Moment) {
+  claim if succeeds { on_file.is_deferral_settled(old db, db, id, now) }
+  claim identical(db, State { ..old db, visits: db.visits, deferrals: db.deferrals })
+
   gate = access.gate(db, User.of_staff(staff), id)
   found = reasons_to_visit(db, gate, now)
   if found.is_empty() { db.visits.remove(id) }

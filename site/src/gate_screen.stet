@@ -120,7 +120,9 @@ view PutOffNotice(gate: GateFile, may_bring_back: Bool) {
   if gate.put_off is some(put_off) {
     <p class="alert notice">
       <Icon name={icons.calendar_clock}/>
-      <span class="written grow">"Put off until {locale.date(put_off.until)}: {put_off.reason}"</span>
+      <span class="written grow">
+        "Put off until {locale.date(put_off.until)}: {put_off.reason}"
+      </span>
       if may_bring_back {
         <button class="small" on.click={await Server.deferrals.bring_back(gate.id, @decision.seen)}>
           "Bring back"

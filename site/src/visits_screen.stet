@@ -160,10 +160,17 @@ view PutOffButton(stop: Stop) {
   }
 
   <div class="row">
-    <button class="ghost" aria-label="Put off {@gate.name}" disabled={@has_to_stay} on.click={@is_asking = true}>
+    <button
+      class="ghost"
+      aria-label="Put off {@gate.name}"
+      disabled={@has_to_stay}
+      on.click={@is_asking = true}
+    >
       <Icon name={icons.calendar_clock}/>"Put off"
     </button>
-    if @has_to_stay { <small class="muted">"It can't be put off while it locks someone out."</small> }
+    if @has_to_stay {
+      <small class="muted">"It can't be put off while it locks someone out."</small>
+    }
   </div>
   if @is_asking {
     <dialog.Dialog aria-label="Put a gate off" on.close={@is_asking = false}>
