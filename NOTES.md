@@ -101,6 +101,7 @@
   or made a landowner, and the gate then stays on the list.
 - A gate on the list that locks nobody out can be put off until a day that's after today and at most
   180 days ahead, by UTC. That takes a reason of up to 200 characters, which isn't blank.
+  A gate that locks someone out has its "Put off" button disabled, and says why.
 - A gate that's put off leaves the list of visits and its count, and its booking is canceled. Its page
   gives the day and the reason to everyone who sees the gate, even a new landowner.
 - The register gives it a "Put off" badge, which its filter and search find, and so does its
