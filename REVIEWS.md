@@ -50,3 +50,47 @@ worst come first.
   own words "Locks out Bo Lindqvist and Valley Power" find nothing.
 - A reason or a company's name that's just an invisible direction mark (U+200E) isn't taken as blank.
 - A gate's name that's 60 letters with no space runs off a phone's screen.
+
+## 2027-01-09, of c9c4a47
+
+**One small bug was found.** This review looked where the one above didn't.
+
+### Bug: the history says "Chain changed" of a chain that hasn't
+- **Input:** Mill race is Ann's, and lists Valley Power. Gus records Ann post–1, VP gate–1. Later he
+  opens the editor, presses "Hang in a row" and saves, which records Ann post–1, VP 1–gate.
+- **Right answer:** "2. Checked, with no change". A record says which two points each padlock joins
+  (SPEC.md), and those "have no direction" (share/chain.stet). The same padlocks join the same points.
+- **What it did:** "2. Chain changed", beside a drawing that's the same as the first record's. So Ann
+  is told that her chain was rehung when it wasn't.
+- It also happens when two ends are swapped by hand, or the same padlocks are entered in another
+  order: Ann post–1, VP 1–gate, and then VP 1–gate, Ann post–1. Who gets through is still right.
+
+### What was tried
+All of it was on the built server, or its page in Chromium, apart from a few scenes.
+- **Plans and drawings, as the page shows them:** 700 random chains of up to 8 padlocks, with keys
+  marked as unavailable. The 1,557 plans were followed from their wording, and matched a separate
+  search of every choice, in ties, spare links and what to bring too. So did the verdicts, and the 525
+  answers that more keys are needed. Each padlock was drawn to its own links, and through no others.
+- **Running it:** an upgrade from the data of 64f57fe with an editor left open, a rollback, two servers
+  on one folder, a store's file cut short, a missing folder, and mail that's unset or down.
+- **Accounts:** two supervisors demoting or disabling each other at once, 150 times. ADMIN_EMAIL naming
+  a demoted or invited person, odd addresses, and an invitation followed from its link to signing in.
+- **Forms:** markings through Remove and Undo, Back and reloads around a newer record, a half-typed
+  landowner, odd mileposts, odd addresses for the register, and a visit due today in Honolulu.
+- **Size:** with 3,000 people, 5,000 gates, and 1,000 records and reports at one gate, the register,
+  the people, that gate and its history each came in under a second.
+- **Not tried:** the Dockerfile and out/backup, since this toolchain lacks what `stet deploy` needs.
+  `stet release --verify` passed, but lacked the tool that verifies.
+
+### For the owner to decide
+Each of these was seen, and none breaks a written rule. The worst come first.
+
+1. **Retiring a gate strands its open reports.** Ann reports "Cattle out", and the gate is retired. She
+   still sees "Waiting for an answer", but neither the register nor the list of visits shows the report.
+2. **Two agents with the same name look alike in "Who goes",** so the wrong one can be booked. That
+   list also offers someone who hasn't accepted their invitation, and doesn't say so.
+3. **A double click on a padlock's Remove button takes off two padlocks.** The drawing shows it.
+4. **Disabling an invited person ends their link, even once they're enabled again.** "Get a new link"
+   then mails nothing. They have to be invited again.
+5. **Long names can be drawn alike.** Northern Illinois Gas and Northern Illinois Power are both "NI"
+   and "Northern Illinois…" on their padlocks, and may be given the same color.
