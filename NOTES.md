@@ -1,11 +1,5 @@
 # Notes
 
-## Open question
-- **May a gate that locks a party out be put off?** The ticket for putting gates off allows any gate
-  on the list, and has it stay off through other records and edits. But rule 7 keeps such a gate on
-  the list, and the ticket doesn't name that rule, so it stands. Until the owner says otherwise, the
-  gate can't be put off, and one that's put off comes back once a record or an edit locks a party out.
-
 ## Rules that must always hold
 1. A party gets through exactly when taking off its own padlocks leaves the chain's two ends
    unconnected.
@@ -14,7 +8,8 @@
 4. A record is never changed or removed, and it names the person who saved it.
 5. Only land agents and supervisors register gates, change them and record chains.
 6. Only a supervisor keeps the list of companies, books visits and retires gates.
-7. A gate in use that locks a party out is always on the supervisor's list of visits.
+7. A gate in use that locks a party out is always on the supervisor's list of visits. So it can't be
+   put off, and one that's put off comes back if it locks a party out.
 8. Only a gate's landowner or the staff can report trouble with it, and only in their own name.
 9. A company that's a party to a recorded gate stays one until a supervisor takes it off.
 10. No invitation changes anyone's role, and only a supervisor enables anyone.

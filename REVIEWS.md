@@ -21,7 +21,7 @@ worst come first.
 
 1. **A gate that locks someone out can't be put off.** The ticket gives every gate on the list the
    button, but that gate's is disabled, and the server refuses it. So flooded gates of that kind
-   still head the list. This is the open question in NOTES.md.
+   still head the list. The owner has since made that part of rule 7 in NOTES.md.
 2. **A report that arrives while the "Put off" form is open is put off with the gate.** The supervisor
    opens the form for Mill race, Ann reports "Chain cut, cattle on the road", and the supervisor
    presses "Put off". The gate leaves the list until August. The report only showed behind the form.
