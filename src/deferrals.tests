@@ -23,6 +23,7 @@ pub data Farms {
   bo: TestClient,
   gus_id: Text,
   power: Owner,
+  crew: Owner,
   wash: Text,   // Bo's, and it isn't held shut
   mill: Text,   // Ann's, with an unknown padlock
   ridge: Text,  // Ann's, and never recorded
@@ -45,13 +46,25 @@ pub fn farms() -> Farms {
   record_chain(gus, wash, [padlock(:landowner, 0, 1), padlock(:company(crew), 2, 9)])
   record_chain(gus, mill, with_stranger(:company(power)))
   record_chain(gus, north, sound(:company(power)))
-  Farms { office, gus, ann, bo, gus_id, power: :company(power), wash, mill, ridge, north }
+  Farms {
+    office,
+    gus,
+    ann,
+    bo,
+    gus_id,
+    power: :company(power),
+    crew: :company(crew),
+    wash,
+    mill,
+    ridge,
+    north,
+  }
 }
 
 fn sound(power: Owner) -> Chain { [padlock(:landowner, 0, 1), padlock(power, 1, 9)] }
 
-fn with_stranger(power: Owner) -> Chain {
-  [padlock(:landowner, 0, 1), padlock(:unknown, 1, 2), padlock(power, 2, 9)]
+pub fn with_stranger(company: Owner) -> Chain {
+  [padlock(:landowner, 0, 1), padlock(:unknown, 1, 2), padlock(company, 2, 9)]
 }
 
 fn day(text: Str) -> time.Date { time.Date.parse(text) else panic("it isn't a date") }
@@ -326,5 +339,23 @@ test "a record or an edit that locks a party out brings the gate back for good" 
     }
 
     expect names_on_list(here.office) == whole_list and notice(here.ann, here.mill) is none
+  })
+}
+
+test "a record that newly leaves a gate open brings it back for good" {
+  play(() => {
+    here = farms()
+    book_visit(here.office, here.mill, here.gus_id)
+    for id in [here.mill[..], here.ridge[..]] { put_off_until(here.office, id, "2027-08-01") }
+    record_chain(here.gus, here.mill, [])
+    expect names_on_list(here.office) == ["Mill race", "Dry wash"]
+    expect names_on_list(here.gus).is_empty() and notice(here.ann, here.mill) is none
+    expect here.ann.send(Server.register.list()).filter(it => it.is_put_off).map(it => it.name)
+      == ["Ridge road"]
+
+    record_chain(here.gus, here.ridge, [padlock(:landowner, 0, 1)])
+    expect names_on_list(here.office) == ["Ridge road", "Mill race", "Dry wash"]
+    record_chain(here.gus, here.mill, with_stranger(here.power))
+    expect names_on_list(here.office) == ["Ridge road", "Dry wash", "Mill race"]
   })
 }

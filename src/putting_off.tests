@@ -2,9 +2,12 @@
 import test_tabs { BrowserTab, css }
 import server/scenarios
 import server/scenarios { TestClient, becomes_true, kill, start }
+import ../share/chain { Chain }
+import ../share/passage { padlock }
 import ./account { signed_in }
-import ./deferrals { farms, put_off_until, wait_until, whole_list }
+import ./deferrals { farms, put_off_until, wait_until, whole_list, with_stranger }
 import ./main { play }
+import ./records { record_chain }
 import ./repairing { plan_on }
 import ./valley { valley }
 import ./visits { book_visit, names_on_list }
@@ -143,5 +146,25 @@ test "an empty list doesn't say that all is well while a gate is put off" with t
 
     expect here.office.open_tab("/visits")
       .is_visible("No gate needs a visit, apart from those that are put off.")
+  })
+}
+
+test "a gate that stood open stays put off until it's shut and then opened again" with test_tabs {
+  play(() => {
+    here = farms()
+    tab = here.office.open_tab("/visits")
+    put_off_until(here.office, here.wash, "2027-08-01")
+    in_pieces: Chain = [padlock(:landowner, 0, 1), padlock(here.crew, 2, 9)]
+    for chain in [copy in_pieces, [], with_stranger(here.crew)] {
+      record_chain(here.gus, here.wash, chain)
+      expect names_on_list(here.office) == ["Mill race", "Ridge road"]
+    }
+
+    expect becomes_true(15s, () => stops(tab) == ["Mill race", "Ridge road"])
+    record_chain(here.gus, here.wash, in_pieces)
+    expect becomes_true(15s, () => stops(tab) == whole_list)
+    tab.click("Put off Dry wash")
+    send_form(tab, "2027-08-01", "Track flooded")
+    expect stops(tab) == ["Mill race", "Ridge road"]
   })
 }
