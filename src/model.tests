@@ -140,6 +140,7 @@ fn take_step(world: World, edit clients: Clients, edit model: List<ModelGate>, s
       saving = Server.records.save(id, gate.records.size, chain_of(hanging, power), "")
       expect clients.agent.post_call(saving).status() == if gate.is_retired { 400 } else { 200 }
       if not gate.is_retired {
+        if hanging is :in_pieces and gate.records.last() != some(:in_pieces) { gate.days_put_off = 0 }
         gate.records.push(hanging)
         gate.days_unseen = 0
         if gate.has_power_padlock() { gate.is_power_listed = true }
@@ -319,11 +320,12 @@ test "it agrees while a gate is put off, and comes back in each way" with scenar
     :book, :put_off(:none_at_all), :put_off(:too_long), :put_off(:shortest), :book, :let_a_day_pass,
     :put_off(:longest), :put_off(:shortest), :let_a_day_pass, :hand_to(some(:bo)), :restart,
     :retire(false),
-    :list_power(false, :agent), :record(:in_pieces), :record_late(:in_a_row), :report(:ann),
-    :report(:bo),
+    :list_power(false, :agent), :record(:in_pieces),
+    :put_off(:longest), :record(:in_pieces), :record_late(:in_a_row), :report(:ann), :report(:bo),
     :put_off(:longest), :record(:farmer_alone), :put_off(:longest), :list_power(false, :supervisor),
     :put_off(:longest), :list_power(true, :agent), :list_power(false, :supervisor),
     :put_off(:longest), :answer, :record(:with_stranger),
+    :put_off(:longest), :record(:in_pieces), :record(:with_stranger),
     :put_off(:longest), :retire(true), :retire(false),
     :put_off(:longest), :bring_back, :book,
     :put_off(:longest), :record(:in_a_row), :let_days_pass, :let_days_pass,

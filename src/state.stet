@@ -5,6 +5,7 @@ import server/private_rows { Private }
 import server/saved_state
 import server/store
 import ../share/chain { Chain, Padlock }
+import ../share/passage
 import ./roles
 import ./roles { Role }
 import ./rows { Company, Deferral, Gate, Record, Report, UserName, Visit }
@@ -186,6 +187,21 @@ pub State is saved_state.Stored {
       tx.keeps_rule("only the staff, a new report or its day brings a gate back", ends_for_a_cause)
     proved require kept_ending
 
+    // The supervisor who put the gate off can't have known of these.
+    openings_come_back = records.all_changes(before.records, (key, _, _) => {
+      not deferrals.has(key.0) or before.stands_open(key.0) or not after.stands_open(key.0)
+    })
+
+    reports_come_back = reports.all_changes(before.reports, (key, earlier, _) => {
+      not deferrals.has(key.0) or earlier is not none
+    })
+
+    kept_in_sight = tx.keeps_rule(
+      "a gate that's newly reported or left open doesn't stay put off",
+      openings_come_back and reports_come_back,
+    )
+    proved require kept_in_sight
+
     reports_are_genuine = reports.all_changes(before.reports, (key, old_row, new_row) => {
       reader = private_rows.read_as(key.0)
       report = new_row?.read(reader) else return false
@@ -292,6 +308,10 @@ fn State.ticked_companies(self, gate_id: Str) -> List<Text> {
 fn State.latest_chain(self, gate_id: Str) -> Chain? {
   row = try @records.get((gate_id, @records.count_under(gate_id)))
   row.read(private_rows.read_as(gate_id))?.chain
+}
+
+fn State.stands_open(self, gate_id: Str) -> Bool {
+  @latest_chain(gate_id) is some(chain) and not passage.holds_shut(chain)
 }
 
 // A report is added in its writer's name, and all that can then happen is that the staff answer it.

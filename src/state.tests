@@ -174,6 +174,32 @@ test "only the staff, a new report or its day brings a gate back" {
   })
 }
 
+test "a gate that's newly left open doesn't stay put off" {
+  var before = State {}
+  before.gates.insert("creek", gate_of("ann"))
+  before.deferrals.insert("creek", deferral())
+  open = blank_record("gus")
+  shut = Record { ..open, chain: [padlock(:landowner, 0, 9)] }
+  (earlier, later) = (each(none, some(copy shut), some(copy open)), each(copy shut, copy open))
+  if earlier is some(record) {
+    before.records.insert(("creek", 1), Private("creek", record))
+  }
+
+  is_brought_back = each(true, false)
+  expect is_allowed_after(before, "gus", :agent, db => {
+    db.records.put(("creek", db.records.size() + 1), Private("creek", later))
+    if is_brought_back { db.deferrals.remove("creek") }
+  }) == (is_brought_back or later == shut or earlier == open)
+}
+
+test "a gate that's newly reported doesn't stay put off" {
+  var before = sample_state()
+  before.deferrals.insert("creek", deferral())
+  (number, report) = each((2, report_by("ann", answered_by: "gus")), (3, report_by("gus")))
+  expect is_allowed_after(before, "gus", :agent, db => db.reports.put(("creek", number), report))
+    == (number == 2)
+}
+
 test "a record or a report can't be filed under another gate" {
   stray = Private("ridge", Report { message: signed_by("gus") })
   expect not is_allowed("gus", :agent, db => db.reports.put(("creek", 3), stray))
