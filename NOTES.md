@@ -104,7 +104,9 @@
   if any gates are put off.
 - It stops being put off when its day begins in UTC, a supervisor brings it back, anyone reports new
   trouble, it locks a party out, or it no longer needs a visit. That never resumes. It then has its
-  usual place in the list, with nobody booked.
+  usual place in the list, with nobody booked, and may be put off again.
+- It also stops being put off when a record doesn't hold it shut, and the record before did or there
+  was none. One that already stood open stays put off while it stays open.
 - If someone has changed a gate's booking since it was shown, "Put off" says so and has to be pressed
   again. So does "Bring back", if the day or the reason has changed.
 - A report stays open until one of the staff answers it. A gate has at most 10 open reports.

@@ -140,7 +140,10 @@ fn take_step(world: World, edit clients: Clients, edit model: List<ModelGate>, s
       saving = Server.records.save(id, gate.records.size, chain_of(hanging, power), "")
       expect clients.agent.post_call(saving).status() == if gate.is_retired { 400 } else { 200 }
       if not gate.is_retired {
-        if hanging is :in_pieces and gate.records.last() != some(:in_pieces) { gate.days_put_off = 0 }
+        if hanging is :in_pieces and gate.records.last() != some(:in_pieces) {
+          gate.days_put_off = 0
+        }
+
         gate.records.push(hanging)
         gate.days_unseen = 0
         if gate.has_power_padlock() { gate.is_power_listed = true }

@@ -75,11 +75,15 @@ pub spec fn is_locked_out(db: State, gate_id: Str, owner: Owner) -> Bool {
     and passage.is_connected(latest.chain, some(owner))
 }
 
+pub spec fn stands_open(db: State, gate_id: Str) -> Bool {
+  latest_record(db, gate_id) is some(latest) and not passage.is_connected(latest.chain, none)
+}
+
 pub spec fn needs_visit_for(db: State, gate_id: Str, now: Moment, reason: Reason) -> Bool {
   latest = latest_record(db, gate_id)
   is_in_use(db, gate_id) and match reason {
     :locked_out => any owner: Owner { is_locked_out(db, gate_id, owner) }
-    :standing_open => latest is some(seen) and not passage.is_connected(seen.chain, none)
+    :standing_open => stands_open(db, gate_id)
     :reported => has_open_report(db, gate_id)
     :unknown_padlock => latest is some(seen)
       and any padlock in seen.chain { padlock.owner is :unknown }

@@ -3,6 +3,7 @@ import calls
 import server/backend { Staff, Tx, User }
 import server/private_rows { Private }
 import ../share/chain { Chain }
+import ../share/passage
 import ./access
 import ./account
 import ./on_file
@@ -62,7 +63,14 @@ export mutation save(
       and on_file.gate(old db, id).map(it => Gate { ..it, companies: saved.companies }) == saved
   }
 
-  claim if succeeds { on_file.is_deferral_settled(old db, db, id, tx.now) }
+  // A gate that's put off also comes back if this leaves it open, unless it already stood open.
+  claim if succeeds {
+    if on_file.stands_open(db, id) and not on_file.stands_open(old db, id) {
+      db.deferrals.row(id) is none
+    } else {
+      on_file.is_deferral_settled(old db, db, id, tx.now)
+    }
+  }
 
   gate = access.gate_in_use(db, User.of_staff(staff), id)
   if not chain.all(padlock => padlock.owner is not :company(company) or db.companies.has(company)) {
@@ -83,13 +91,16 @@ export mutation save(
     landowner_id: gate.landowner_id,
   }
 
+  previous = gate.latest_record(db)
   if not append(edit db, id, follows, record) {
-    author = gate.latest_record(db).map(latest => account.name_of(db, latest.author_id))
+    author = previous.map(latest => account.name_of(db, latest.author_id))
     fail calls.invalid(
       "{author else "Someone"} has saved a newer arrangement, so yours wasn't saved."
     ).with_code("newer_arrangement")
   }
 
+  stood_open = previous is some(earlier) and not passage.holds_shut(earlier.chain)
+  if not stood_open and not passage.holds_shut(chain) { db.deferrals.remove(id) }
   visits.end_if_done(edit db, staff, id, tx.now)
 }
 
