@@ -1,14 +1,15 @@
 // Putting a gate off and bringing it back, on the screens.
 import test_tabs { BrowserTab, css }
 import server/scenarios
-import server/scenarios { TestClient, becomes_true, kill, start }
+import server/scenarios { TestClient, becomes_true, kill, start, wait }
 import ../share/chain { Chain }
 import ../share/passage { padlock }
 import ./account { signed_in }
-import ./deferrals { farms, put_off_until, wait_until, whole_list, with_stranger }
+import ./deferrals { Farms, farms, put_off_until, wait_until, whole_list, with_stranger }
 import ./main { play }
 import ./records { record_chain }
 import ./repairing { plan_on }
+import ./reports
 import ./valley { valley }
 import ./visits { book_visit, names_on_list }
 
@@ -19,8 +20,10 @@ fn stops(tab: BrowserTab) -> List<Text> { tab.texts(css(".stops h2")) }
 fn send_form(tab: BrowserTab, until: Str, reason: Str) {
   tab.type("Until", until)
   tab.type("Reason", reason)
-  tab.click(css("dialog button", text: "Put off"))
+  press(tab)
 }
+
+fn press(tab: BrowserTab) { tab.click(css("dialog button", text: "Put off")) }
 
 test "a gate that's put off leaves the list and its count, and its page says why" with test_tabs {
   play(() => {
@@ -166,5 +169,116 @@ test "a gate that stood open stays put off until it's shut and then opened again
     tab.click("Put off Dry wash")
     send_form(tab, "2027-08-01", "Track flooded")
     expect stops(tab) == ["Mill race", "Ridge road"]
+  })
+}
+
+// ## Trouble that comes while the form is open
+
+// The supervisor's list, with Mill race's form filled in. Unless it `is_told`, the screen then
+// hears of nobody else's changes.
+fn filled_form(here: Farms, is_told: Bool) -> BrowserTab {
+  tab = here.office.open_tab("/visits")
+  tab.click("Put off Mill race")
+  tab.type("Until", "2027-08-01")
+  tab.type("Reason", "Track flooded")
+  if not is_told { tab.set_network(:hold_streams) }
+  tab
+}
+
+fn news(tab: BrowserTab) -> List<Text> { tab.texts(css("dialog .news > :not(strong)")) }
+
+fn is_mill_put_off(here: Farms) -> Bool { not names_on_list(here.office).has("Mill race") }
+
+test "each new report stops a press, and the form shows it and keeps what was entered"
+    with test_tabs {
+  play(() => {
+    here = farms()
+    book_visit(here.office, here.mill, here.gus_id)
+    is_told = each(true, false)
+    tab = filled_form(here, is_told)
+    reported: List<Text> = ["Chain cut, cattle on the road", "Post is down"]
+    for i, text in reported {
+      here.ann.send(Server.reports.add(here.mill, text))
+      wait(5s)
+      expect tab.screen().contains(text) == is_told
+      press(tab)
+      expect names_on_list(here.office) == whole_list and names_on_list(here.gus) == ["Mill race"]
+      expect news(tab) == reported[..i + 1]
+      expect (tab.value("Until"), tab.value("Reason")) == ("2027-08-01", "Track flooded")
+    }
+
+    press(tab)
+    expect stops(tab) == ["Dry wash", "Ridge road"]
+    expect here.ann.open_tab("/gates/{here.mill}").count(css(".status"), "Waiting for an answer")
+      == 2
+  })
+}
+
+test "a gate that's newly left open stops a press, and the form says so" with test_tabs {
+  play(() => {
+    here = farms()
+    tab = filled_form(here, each(true, false))
+    record_chain(here.gus, here.mill, [])
+    wait(5s)
+    press(tab)
+    expect stops(tab) == ["Mill race", "Dry wash", "Ridge road"]
+    expect news(tab) == ["This gate isn't held shut."]
+    press(tab)
+    expect stops(tab) == ["Dry wash", "Ridge road"]
+  })
+}
+
+test "a press isn't stopped by what the list already showed, or by what's no longer wrong"
+    with test_tabs {
+  play(() => {
+    here = farms()
+    tab = here.office.open_tab("/visits")
+    here.ann.send(Server.reports.add(here.mill, "My key sticks"))
+    expect becomes_true(15s, () => tab.is_visible("My key sticks"))
+    tab.click("Put off Mill race")
+    match each("nothing", "same chain", "answered", "reported and answered") {
+      "same chain" => record_chain(here.gus, here.mill, with_stranger(here.power))
+      "answered" => here.gus.send(Server.reports.answer(here.mill, 1, "Oiled"))
+      "reported and answered" => {
+        here.ann.send(Server.reports.add(here.mill, "Post is down"))
+        here.gus.send(Server.reports.answer(here.mill, 2, "Stood it up"))
+      }
+      else => {}
+    }
+
+    wait(5s)
+    expect news(tab).is_empty()
+    send_form(tab, "2027-08-01", "Track flooded")
+    expect is_mill_put_off(here)
+  })
+}
+
+test "a new report stops a press even if it repeats one that has since been answered"
+    with test_tabs {
+  play(() => {
+    here = farms()
+    here.ann.send(Server.reports.add(here.mill, "Cattle out"))
+    tab = filled_form(here, each(true, false))
+    here.gus.send(Server.reports.answer(here.mill, 1, "Back in"))
+    here.ann.send(Server.reports.add(here.mill, "Cattle out"))
+    wait(5s)
+    press(tab)
+    expect not is_mill_put_off(here) and news(tab) == ["Cattle out"]
+  })
+}
+
+test "a changed booking stops one press, even if a report comes with it" with test_tabs {
+  play(() => {
+    here = farms()
+    tab = filled_form(here, each(true, false))
+    book_visit(here.office, here.mill, here.gus_id)
+    reported: List<Text> = each([], ["Post is down"])
+    for text in reported { here.ann.send(Server.reports.add(here.mill, text)) }
+    wait(5s)
+    press(tab)
+    expect not is_mill_put_off(here) and news(tab) == reported
+    expect tab.is_visible("This cancels Gus's visit.")
+    press(tab)
+    expect is_mill_put_off(here)
   })
 }
