@@ -103,10 +103,25 @@ pub fn VisibleGate.reports(self, db: State) -> Map<Int, Report> {
   reports
 }
 
-pub fn VisibleGate.open_reports(self, db: State) -> List<Report> {
+pub data OpenReport { key number: Int, text: Text }
+
+// Whether these are just the gate's open reports, in their own words.
+pub spec fn are_open_reports(db: State, gate_id: Str, shown: [OpenReport]) -> Bool {
+  (every it in shown {
+    on_file.report(db, gate_id, it.number)?.message.text == it.text
+  })
+    and every number: Int {
+      on_file.is_report_open(db, gate_id, number) == any it in shown { it.number == number }
+    }
+}
+
+pub fn VisibleGate.open_reports(self, db: State) -> List<OpenReport> {
+  claim are_open_reports(db, @id, result)
   claim result.is_empty() == not on_file.has_open_report(db, @id)
 
-  @reports(db).values().filter(report => report.answer is none)
+  @reports(db)
+    .filter((_, report) => report.answer is none)
+    .map((number, report) => OpenReport { number, text: report.message.text })
 }
 
 // A supervisor's list of visits covers every gate, and an agent's those that are booked for them.

@@ -34,6 +34,9 @@ pub fn notice_at(db: State, gate: VisibleGate, now: Moment) -> PutOff? {
   PutOff { until, reason }
 }
 
+// What a supervisor has been shown of a gate. The reports go by their numbers.
+pub data KnownTrouble { reports: List<Int> = [], stands_open: Bool = false }
+
 // `seen` is the booking that this cancels, so that one supervisor doesn't undo another's unawares.
 export mutation put_off(
   staff: Staff,
@@ -41,9 +44,17 @@ export mutation put_off(
   edit tx: Tx,
   id: Text,
   seen: Seen<Booking?>,
+  known: KnownTrouble,
   until: time.Date,
   reason: DeferralReason,
 ) {
+  // It never hides an open report, or that the gate isn't held shut, unless they were shown that.
+  claim if succeeds {
+    (known.stands_open or not on_file.stands_open(db, id)) and every number: Int {
+      known.reports.has(number) or not on_file.is_report_open(db, id, number)
+    }
+  }
+
   // A supervisor can put off just a gate on the list that locks nobody out, for 1 to 180 days.
   claim succeeds
     == (roles.is_supervisor(staff.role)

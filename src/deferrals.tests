@@ -71,8 +71,13 @@ fn day(text: Str) -> time.Date { time.Date.parse(text) else panic("it isn't a da
 
 // Puts a gate off as someone who has just looked at it would.
 pub fn put_off_until(client: TestClient, id: Str, until: Str, reason: Str = "Track flooded") {
-  seen = Seen.of(client.send(Server.gate_file.show(id)).booking)
-  client.send(Server.deferrals.put_off(id, seen, day(until), reason))
+  file = client.send(Server.gate_file.show(id))
+  known = KnownTrouble {
+    reports: client.send(Server.reports.list(id)).map(report => report.number),
+    stands_open: file.reasons.has(:standing_open),
+  }
+
+  client.send(Server.deferrals.put_off(id, Seen.of(file.booking), known, day(until), reason))
 }
 
 pub fn bring_gate_back(client: TestClient, id: Str) {
@@ -134,7 +139,13 @@ test "the server refuses a reason that's blank or too long, whatever the page se
   play(() => {
     here = farms()
     good = here.office.new_call(
-      Server.deferrals.put_off(here.ridge, Seen.of(none), day("2027-03-02"), "REASON")
+      Server.deferrals.put_off(
+        here.ridge,
+        Seen.of(none),
+        KnownTrouble {},
+        day("2027-03-02"),
+        "REASON",
+      )
     )
     for reason in ["", "   ", "\u{a0}\u{3000}", "x".repeat(201)] {
       expect here.office.post(good.path, good.body.replace("REASON", reason)).status() == 400
@@ -200,7 +211,13 @@ test "when two put a gate off as a third books it, just one of them succeeds" {
         3,
         i => here.office.post_call(
           if i < 2 {
-            Server.deferrals.put_off(here.mill, Seen.of(none), days[i], "Track flooded")
+            Server.deferrals.put_off(
+              here.mill,
+              Seen.of(none),
+              KnownTrouble {},
+              days[i],
+              "Track flooded",
+            )
           } else {
             Server.visits.book(here.mill, Seen.of(none), here.gus_id, days[0])
           }

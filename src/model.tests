@@ -10,7 +10,7 @@ import ../share/reasons { Reason }
 import ../share/supplies { Supplies }
 import ./account { signed_in }
 import ./companies { add_company }
-import ./deferrals
+import ./deferrals { KnownTrouble }
 import ./gate_file
 import ./gates { Details, add_gate, edit_gate }
 import ./main { play }
@@ -41,7 +41,9 @@ type Action =
   | report(Farmer)
   | answer
   | book
+  | open_form
   | put_off(Delay)
+  | put_off_from_form
   | bring_back
   | restart
   | let_a_day_pass
@@ -59,7 +61,8 @@ data ModelGate {
   reports: Int = 0,
   answers: Int = 0,
   is_booked: Bool = false,
-  days_put_off: Int = 0,  // how many are left
+  days_put_off: Int = 0,                 // how many are left
+  form: KnownTrouble = KnownTrouble {},  // what it showed when it was last opened
 }
 
 fn chain_of(hanging: Hanging, power: Owner) -> List<Padlock> {
@@ -117,6 +120,18 @@ fn ModelGate.reasons(self) -> List<Reason> {
 }
 
 fn ModelGate.is_on_list(self) -> Bool { not @reasons().is_empty() and @days_put_off == 0 }
+
+fn ModelGate.trouble(self) -> KnownTrouble {
+  KnownTrouble {
+    reports: List.filled_by(@reports - @answers, i => @answers + i + 1),
+    stands_open: @records.last() is some(:in_pieces),
+  }
+}
+
+fn ModelGate.has_news(self) -> Bool {
+  (@reports > @answers and @form.reports.last() != @reports)
+    or (@records.last() is some(:in_pieces) and not @form.stands_open)
+}
 
 data World { gate_ids: List<Text>, farmer_ids: List<Text>, agent_id: Text, power_id: Text }
 
@@ -197,12 +212,19 @@ fn take_step(world: World, edit clients: Clients, edit model: List<ModelGate>, s
       expect status == if gate.is_on_list() { 200 } else { 400 }
       if status == 200 { gate.is_booked = true }
     }
-    :put_off(delay) => {
+    :open_form => gate.form = gate.trouble()
+    :put_off(_) | :put_off_from_form => {
+      if step.action is :put_off(_) { gate.form = gate.trouble() }
+      delay = if step.action is :put_off(chosen) { chosen } else { Delay.longest }
       seen = Seen.of(clients.office.send(Server.gate_file.show(id)).booking)
       until = time.date(Clock.now() + 24h * delay.days)
-      status = clients.office.post_call(Server.deferrals.put_off(id, seen, until, "Flood")).status()
-      is_allowed =
-        gate.is_on_list() and gate.locked_out().is_empty() and delay is :shortest | :longest
+      status = clients.office.post_call(
+        Server.deferrals.put_off(id, seen, gate.form, until, "Flood")
+      ).status()
+      is_allowed = gate.is_on_list()
+        and gate.locked_out().is_empty()
+        and not gate.has_news()
+        and delay is :shortest | :longest
       expect status == if is_allowed { 200 } else { 400 }
       if is_allowed {
         gate.days_put_off = delay.days
@@ -333,6 +355,19 @@ test "it agrees while a gate is put off, and comes back in each way" with scenar
     :put_off(:longest), :bring_back, :book,
     :put_off(:longest), :record(:in_a_row), :let_days_pass, :let_days_pass,
     :put_off(:longest), :let_days_pass,
+  ]
+
+  play_steps(actions.map(action => Step { place: :creek, action }))
+}
+
+test "it agrees while trouble comes and goes behind the form that puts a gate off" with scenarios {
+  set_time_limit(2m)
+  actions: List<Action> = [
+    :book, :open_form, :report(:ann), :put_off_from_form,
+    :open_form, :answer, :report(:ann), :put_off_from_form,
+    :open_form, :record(:in_pieces), :put_off_from_form,
+    :open_form, :record(:in_pieces), :report(:ann), :answer, :answer, :put_off_from_form,
+    :bring_back, :record(:with_stranger), :put_off_from_form,
   ]
 
   play_steps(actions.map(action => Step { place: :creek, action }))

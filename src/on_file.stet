@@ -92,10 +92,12 @@ pub spec fn needs_visit_for(db: State, gate_id: Str, now: Moment, reason: Reason
   }
 }
 
+pub spec fn is_report_open(db: State, gate_id: Str, number: Int) -> Bool {
+  report(db, gate_id, number) is some(found) and found.answer is none
+}
+
 pub spec fn has_open_report(db: State, gate_id: Str) -> Bool {
-  any number: Int {
-    report(db, gate_id, number) is some(found) and found.answer is none
-  }
+  any number: Int { is_report_open(db, gate_id, number) }
 }
 
 // ## Which gates are on the list of visits

@@ -9,7 +9,7 @@ import ../share/reasons { Reason }
 import ../share/supplies
 import ../share/supplies { Supplies }
 import ./access
-import ./access { VisibleGate }
+import ./access { OpenReport, VisibleGate, are_open_reports }
 import ./account
 import ./deferrals
 import ./gate_file
@@ -25,7 +25,7 @@ pub data Stop {
   gate: ListedGate,
   landowner_id: Text,  // This is "" if they have no account.
   directions: Text,
-  reports: List<Text>,
+  open_reports: List<OpenReport>,
   supplies: Supplies?,  // for its plan, if it has one
   booking: Booking?,
 }
@@ -75,6 +75,7 @@ export query list(staff: Staff, db: State, now: Now) -> List<Stop> {
 
   claim succeeds and every stop in result { stop.gate.is_true(db, now) }
   claim succeeds and every stop in result { is_booking_at(db, stop.gate.id, stop.booking) }
+  claim succeeds and every stop in result { are_open_reports(db, stop.gate.id, stop.open_reports) }
   claim succeeds and every i in 1..result.size { is_in_order(result[i - 1].gate, result[i].gate) }
 
   round = access.their_round(db, User.of_staff(staff))
@@ -121,6 +122,7 @@ fn stop_at(db: State, gate: VisibleGate, now: Moment) -> Stop {
   claim result.gate.id == gate.id
   claim if gate.is_as_saved(db) { result.gate.is_true(db, now) }
   claim is_booking_at(db, gate.id, result.booking)
+  claim are_open_reports(db, gate.id, result.open_reports)
   claim if gate.is_as_saved(db) and not result.gate.reasons.is_empty() {
     on_file.needs_visit_for(db, gate.id, now, result.gate.reasons[0])
   }
@@ -130,7 +132,7 @@ fn stop_at(db: State, gate: VisibleGate, now: Moment) -> Stop {
     gate: listing,
     landowner_id: gate.landowner_id,
     directions: gate.saved.directions,
-    reports: gate.open_reports(db).map(report => report.message.text),
+    open_reports: gate.open_reports(db),
     supplies: if reasons.call_for_repair(listing.reasons) { supplies_at(db, gate) } else { none },
     booking: booking_at(db, gate.id),
   }

@@ -72,7 +72,8 @@ def check():
     until = datetime.datetime.now(datetime.timezone.utc).date() + datetime.timedelta(days=180)
     for _ in range(500):
         gate = add_gate([(owner, i, i + 1) for i, owner in enumerate(owners)], companies)
-        call("deferrals/put_off", id=gate, seen=None, until=str(until), reason="é" * 200)
+        known = {"reports": [], "stands_open": True}
+        call("deferrals/put_off", id=gate, seen=None, known=known, until=str(until), reason="é" * 200)
     assert timed_list() == supplies
     assert sum(gate["is_put_off"] for gate in timed("register/list")) == 500
 

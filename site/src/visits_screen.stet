@@ -6,7 +6,7 @@ import locale
 import time
 import widgets/dialog
 import ../../src/account
-import ../../src/deferrals
+import ../../src/deferrals { KnownTrouble }
 import ../../src/people { Person }
 import ../../src/register
 import ../../src/rows { DeferralReason }
@@ -95,7 +95,7 @@ view StopCard(stop: Stop, agents: [Person], today: time.Date, may_book: Bool) {
           <Icon name={icons.key_round}/><span class="bring written">{wording.bring(supplies)}</span>
         </p>
       }
-      for i, report in stop.reports key i { <blockquote class="written">{report}</blockquote> }
+      for report in stop.open_reports { <blockquote class="written">{report.text}</blockquote> }
       if not stop.directions.is_blank() {
         <p class="directions muted">
           <Icon name={icons.signpost}/><span class="written">{stop.directions}</span>
@@ -146,16 +146,29 @@ view StopCard(stop: Stop, agents: [Person], today: time.Date, may_book: Bool) {
   </li>
 }
 
+fn trouble_at(stop: Stop) -> KnownTrouble {
+  KnownTrouble {
+    reports: stop.open_reports.map(report => report.number),
+    stands_open: stop.gate.reasons.has(:standing_open),
+  }
+}
+
 view PutOffButton(stop: Stop) {
   live gate = stop.gate
   live has_to_stay = @gate.reasons.has(:locked_out)
   live decision = calls.deciding_on(stop.booking)
   var is_asking = false
+  var known = KnownTrouble {}
+
+  fn open_form() {
+    @known = trouble_at(stop)
+    @is_asking = true
+  }
 
   action put_off(until: time.Date, reason: DeferralReason) {
     skip if running
 
-    await Server.deferrals.put_off(@gate.id, @decision.seen, until, reason)
+    await Server.deferrals.put_off(@gate.id, @decision.seen, @known, until, reason)
     @is_asking = false
   }
 
@@ -164,7 +177,7 @@ view PutOffButton(stop: Stop) {
       class="ghost"
       aria-label="Put off {@gate.name}"
       disabled={@has_to_stay}
-      on.click={@is_asking = true}
+      on.click={open_form()}
     >
       <Icon name={icons.calendar_clock}/>"Put off"
     </button>
