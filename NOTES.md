@@ -21,6 +21,8 @@
 15. From its day on, a gate that was put off and still needs a visit is on the list again, without
     anyone doing anything.
 16. Putting a gate off changes none of its records, reports or parties.
+17. Putting a gate off never hides an open report, or that it isn't held shut, unless the supervisor
+    was shown that first.
 
 | | Landowner | Land agent | Supervisor |
 |-|-|-|-|
@@ -109,6 +111,10 @@
   was none. One that already stood open stays put off while it stays open.
 - If someone has changed a gate's booking since it was shown, "Put off" says so and has to be pressed
   again. So does "Bring back", if the day or the reason has changed.
+- "Put off" is refused, and changes nothing, if the gate has an open report or the condition "Not held
+  shut" that the list didn't show when the form was opened. Trouble that has come and gone again
+  doesn't count. The form shows what's new, and keeps the day and the reason. The next press goes
+  through unless there's more that's new, even if the booking had changed too.
 - A report stays open until one of the staff answers it. A gate has at most 10 open reports.
 - No two companies have the same name, whatever its case, spacing or invisible characters.
 - A retired gate keeps its history, needs no visits and takes no records or reports. Gates and

@@ -37,6 +37,12 @@ pub fn notice_at(db: State, gate: VisibleGate, now: Moment) -> PutOff? {
 // What a supervisor has been shown of a gate. The reports go by their numbers.
 pub data KnownTrouble { reports: List<Int> = [], stands_open: Bool = false }
 
+spec fn KnownTrouble.covers(self, db: State, gate_id: Str) -> Bool {
+  (@stands_open or not on_file.stands_open(db, gate_id)) and every number: Int {
+    @reports.has(number) or not on_file.is_report_open(db, gate_id, number)
+  }
+}
+
 // `seen` is the booking that this cancels, so that one supervisor doesn't undo another's unawares.
 export mutation put_off(
   staff: Staff,
@@ -49,11 +55,7 @@ export mutation put_off(
   reason: DeferralReason,
 ) {
   // It never hides an open report, or that the gate isn't held shut, unless they were shown that.
-  claim if succeeds {
-    (known.stands_open or not on_file.stands_open(db, id)) and every number: Int {
-      known.reports.has(number) or not on_file.is_report_open(db, id, number)
-    }
-  }
+  claim if succeeds { known.covers(db, id) }
 
   // A supervisor can put off just a gate on the list that locks nobody out, for 1 to 180 days.
   claim succeeds
@@ -61,6 +63,7 @@ export mutation put_off(
       and on_file.is_on_list(old db, id, tx.now)
       and not on_file.needs_visit_for(old db, id, tx.now, :locked_out)
       and visits.is_booking_at(old db, id, seen.value)
+      and known.covers(old db, id)
       and 1 <= until.day_number() - time.date(tx.now).day_number() <= 180)
 
   claim if succeeds {
@@ -76,6 +79,7 @@ export mutation put_off(
   gate = access.gate(db, User.of_staff(staff), id)
   reasons = reasons_to_visit(db, gate, tx.now)
   if reasons.is_empty() { fail calls.invalid("This gate no longer needs a visit.") }
+  prove on_file.needs_visit_for(db, id, tx.now, reasons[0])
   if reasons.has(:locked_out) {
     fail calls.invalid("This gate locks someone out, so it has to stay on the list.")
   }
@@ -85,6 +89,13 @@ export mutation put_off(
   }
 
   seen.check_unchanged(booking_at(db, id))
+  if (reasons.has(:standing_open) and not known.stands_open)
+      or gate.open_reports(db).any(report => not known.reports.has(report.number)) {
+    fail calls.invalid(
+      "This gate has new trouble, so it wasn't put off. Press again to put it off anyway."
+    ).with_code("new_trouble")
+  }
+
   today = time.date(tx.now)
   if not 1 <= time.days_between(today, until) <= max_days_ahead {
     fail calls.invalid(

@@ -232,6 +232,29 @@ test "when two put a gate off as a third books it, just one of them succeeds" {
   })
 }
 
+test "trouble that races a press is never put off unread" {
+  play(() => {
+    here = farms()
+    putting_off = Server.deferrals.put_off(
+      here.mill,
+      Seen.of(none),
+      KnownTrouble {},
+      day("2027-08-01"),
+      "Flood",
+    )
+    simulate(only: [], () => {
+      statuses = tasks.map_index(3, i => match i {
+        0 => here.office.post_call(putting_off).status()
+        1 => here.ann.post_call(Server.reports.add(here.mill, "Chain cut")).status()
+        else => here.gus.post_call(Server.records.save(here.mill, 1, [], "")).status()
+      })
+
+      expect statuses is [200 | 400, 200, 200]
+      expect names_on_list(here.office) == ["Mill race", "Dry wash", "Ridge road"]
+    })
+  })
+}
+
 // ## Coming back
 
 test "a gate comes back when its day begins in UTC, even after a restart" {

@@ -15,7 +15,7 @@ import ./visits { book_visit, names_on_list }
 
 with scenarios
 
-fn stops(tab: BrowserTab) -> List<Text> { tab.texts(css(".stops h2")) }
+fn stops(tab: BrowserTab) -> List<Text> { tab.texts(css(".stops hgroup h2")) }
 
 fn send_form(tab: BrowserTab, until: Str, reason: Str) {
   tab.type("Until", until)
@@ -174,15 +174,25 @@ test "a gate that stood open stays put off until it's shut and then opened again
 
 // ## Trouble that comes while the form is open
 
-// The supervisor's list, with Mill race's form filled in. Unless it `is_told`, the screen then
-// hears of nobody else's changes.
-fn filled_form(here: Farms, is_told: Bool) -> BrowserTab {
+// The supervisor's list, with Mill race's form filled in.
+fn filled_form(here: Farms) -> BrowserTab {
   tab = here.office.open_tab("/visits")
   tab.click("Put off Mill race")
   tab.type("Until", "2027-08-01")
   tab.type("Reason", "Track flooded")
-  if not is_told { tab.set_network(:hold_streams) }
   tab
+}
+
+// The server gets the press after someone's change, which the screen may not have heard of.
+fn press_after(tab: BrowserTab, has_heard: Bool, change: fn()) {
+  if not has_heard {
+    tab.set_network(:late_request(2s))
+    press(tab)
+  }
+
+  change()
+  wait(5s)
+  if has_heard { press(tab) }
 }
 
 fn news(tab: BrowserTab) -> List<Text> { tab.texts(css("dialog .news > :not(strong)")) }
@@ -194,14 +204,13 @@ test "each new report stops a press, and the form shows it and keeps what was en
   play(() => {
     here = farms()
     book_visit(here.office, here.mill, here.gus_id)
-    is_told = each(true, false)
-    tab = filled_form(here, is_told)
+    (tab, has_heard) = (filled_form(here), each(true, false))
     reported: List<Text> = ["Chain cut, cattle on the road", "Post is down"]
     for i, text in reported {
-      here.ann.send(Server.reports.add(here.mill, text))
-      wait(5s)
-      expect tab.screen().contains(text) == is_told
-      press(tab)
+      press_after(tab, has_heard, () => here.ann.send(Server.reports.add(here.mill, text)))
+      expect tab.is_visible(
+        "This gate has new trouble, so it wasn't put off. Press again to put it off anyway."
+      )
       expect names_on_list(here.office) == whole_list and names_on_list(here.gus) == ["Mill race"]
       expect news(tab) == reported[..i + 1]
       expect (tab.value("Until"), tab.value("Reason")) == ("2027-08-01", "Track flooded")
@@ -217,10 +226,8 @@ test "each new report stops a press, and the form shows it and keeps what was en
 test "a gate that's newly left open stops a press, and the form says so" with test_tabs {
   play(() => {
     here = farms()
-    tab = filled_form(here, each(true, false))
-    record_chain(here.gus, here.mill, [])
-    wait(5s)
-    press(tab)
+    tab = filled_form(here)
+    press_after(tab, each(true, false), () => record_chain(here.gus, here.mill, []))
     expect stops(tab) == ["Mill race", "Dry wash", "Ridge road"]
     expect news(tab) == ["This gate isn't held shut."]
     press(tab)
@@ -247,7 +254,6 @@ test "a press isn't stopped by what the list already showed, or by what's no lon
     }
 
     wait(5s)
-    expect news(tab).is_empty()
     send_form(tab, "2027-08-01", "Track flooded")
     expect is_mill_put_off(here)
   })
@@ -258,24 +264,41 @@ test "a new report stops a press even if it repeats one that has since been answ
   play(() => {
     here = farms()
     here.ann.send(Server.reports.add(here.mill, "Cattle out"))
-    tab = filled_form(here, each(true, false))
-    here.gus.send(Server.reports.answer(here.mill, 1, "Back in"))
-    here.ann.send(Server.reports.add(here.mill, "Cattle out"))
-    wait(5s)
-    press(tab)
+    tab = filled_form(here)
+    press_after(tab, each(true, false), () => {
+      here.gus.send(Server.reports.answer(here.mill, 1, "Back in"))
+      here.ann.send(Server.reports.add(here.mill, "Cattle out"))
+    })
+
     expect not is_mill_put_off(here) and news(tab) == ["Cattle out"]
+  })
+}
+
+test "a form that's opened again starts from what the list shows then" with test_tabs {
+  play(() => {
+    here = farms()
+    tab = filled_form(here)
+    press_after(tab, true, () => here.ann.send(Server.reports.add(here.mill, "Cattle out")))
+    tab.click("Close")
+    record_chain(here.gus, here.mill, [])
+    wait(5s)
+    tab.click("Put off Mill race")
+    expect news(tab).is_empty()
+    send_form(tab, "2027-08-01", "Track flooded")
+    expect is_mill_put_off(here)
   })
 }
 
 test "a changed booking stops one press, even if a report comes with it" with test_tabs {
   play(() => {
     here = farms()
-    tab = filled_form(here, each(true, false))
-    book_visit(here.office, here.mill, here.gus_id)
+    tab = filled_form(here)
     reported: List<Text> = each([], ["Post is down"])
-    for text in reported { here.ann.send(Server.reports.add(here.mill, text)) }
-    wait(5s)
-    press(tab)
+    press_after(tab, each(true, false), () => {
+      book_visit(here.office, here.mill, here.gus_id)
+      for text in reported { here.ann.send(Server.reports.add(here.mill, text)) }
+    })
+
     expect not is_mill_put_off(here) and news(tab) == reported
     expect tab.is_visible("This cancels Gus's visit.")
     press(tab)

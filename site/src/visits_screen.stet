@@ -5,6 +5,7 @@ import icons { Icon }
 import locale
 import time
 import widgets/dialog
+import ../../src/access { OpenReport }
 import ../../src/account
 import ../../src/deferrals { KnownTrouble }
 import ../../src/people { Person }
@@ -146,10 +147,13 @@ view StopCard(stop: Stop, agents: [Person], today: time.Date, may_book: Bool) {
   </li>
 }
 
-fn trouble_at(stop: Stop) -> KnownTrouble {
-  KnownTrouble {
-    reports: stop.open_reports.map(report => report.number),
-    stands_open: stop.gate.reasons.has(:standing_open),
+// Trouble that the list didn't show when a "Put off" form was opened.
+data News { reports: List<OpenReport> = [], stands_open: Bool = false }
+
+fn news_at(stop: Stop, listed: KnownTrouble) -> News {
+  News {
+    reports: stop.open_reports.filter(report => not listed.reports.has(report.number)),
+    stands_open: stop.gate.reasons.has(:standing_open) and not listed.stands_open,
   }
 }
 
@@ -158,17 +162,39 @@ view PutOffButton(stop: Stop) {
   live has_to_stay = @gate.reasons.has(:locked_out)
   live decision = calls.deciding_on(stop.booking)
   var is_asking = false
-  var known = KnownTrouble {}
+  var listed = KnownTrouble {}
+  var news = News {}
+
+  // The server is told of just what the list showed and what the form shows.
+  live known = KnownTrouble {
+    reports: @listed.reports + @news.reports.map(report => report.number),
+    stands_open: @listed.stands_open or @news.stands_open,
+  }
 
   fn open_form() {
-    @known = trouble_at(stop)
+    @listed = KnownTrouble {
+      reports: stop.open_reports.map(report => report.number),
+      stands_open: @gate.reasons.has(:standing_open),
+    }
+
+    @news = News {}
     @is_asking = true
   }
 
   action put_off(until: time.Date, reason: DeferralReason) {
     skip if running
 
-    await Server.deferrals.put_off(@gate.id, @decision.seen, @known, until, reason)
+    await Server.deferrals.put_off(@gate.id, @decision.seen, @known, until, reason) catch refusal {
+      if refusal.code is some("new_trouble" | "changed_elsewhere") {
+        stops = await Server.visits.list()  // This screen may not have heard yet.
+        if stops.first_where(it => it.gate.id == @gate.id) is some(latest) {
+          @news = news_at(latest, @listed)
+        }
+      }
+
+      fail refusal
+    }
+
     @is_asking = false
   }
 
@@ -192,6 +218,7 @@ view PutOffButton(stop: Stop) {
         if stop.booking is some(booking) { <p>"This cancels {booking.agent}'s visit."</p> }
         <Field label="Until" name="until" type="date" required/>
         <Field label="Reason" name="reason" placeholder="The landowner sees this too" required/>
+        if @news.stands_open or not @news.reports.is_empty() { <NewTrouble news={@news}/> }
         <footer>
           <button class="primary">"Put off"</button>
           <button type="button" on.click={@is_asking = false}>"Close"</button>
@@ -199,6 +226,14 @@ view PutOffButton(stop: Stop) {
       </form>
     </dialog.Dialog>
   }
+}
+
+view NewTrouble(news: News) {
+  <div class="news alert warning" role="status">
+    <strong>"New since you opened this form"</strong>
+    if news.stands_open { <p>"This gate isn't held shut."</p> }
+    for report in news.reports { <blockquote class="written">{report.text}</blockquote> }
+  </div>
 }
 
 fn due_text(due: time.Date, today: time.Date) -> Text {
