@@ -1,7 +1,9 @@
+import tasks
 import test_tabs { css, role }
-import server/scenarios { TestClient }
+import server/scenarios { TestClient, wait }
 import ./account { signed_in }
 import ./companies { add_company }
+import ./deferrals { farms }
 import ./main { play }
 import ./people { id_of, invited }
 import ./records { record_chain }
@@ -139,5 +141,40 @@ test "a retired gate needs no visit and takes no records, until it's back in use
     tab.click("Put back in use")
     expect names_on_list(here.supervisor)[0] == "Old crossing"
       and names_on_list(here.gus).is_empty()
+  })
+}
+
+test "a gate can't be retired until its open reports are answered" with scenarios, test_tabs {
+  play(() => {
+    here = farms()
+    tab = here.office.open_tab("/gates/{here.north}")
+    is_while_asked = each(true, false)
+    if is_while_asked { tab.click("Retire") }
+    here.ann.send(Server.reports.add(here.north, "Cattle out"))
+    wait(5s)
+    if not is_while_asked { tab.click("Retire") }
+    tab.click("Retire gate")
+    expect tab.is_visible("Answer this gate's open reports before you retire it.")
+    expect tab.is_visible("Record the chain") and names_on_list(here.office).has("North pasture")
+
+    here.gus.send(Server.reports.answer(here.north, 1, "Back in"))
+    tab.click("Retire")
+    tab.click("Retire gate")
+    expect tab.is_visible("This gate has been retired.")
+  })
+}
+
+test "when a gate is retired as trouble is reported, just one of them succeeds" with scenarios {
+  play(() => {
+    here = farms()
+    simulate(only: [], () => {
+      statuses = tasks.map_index(2, i => match i {
+        0 => here.office.post_call(Server.gates.set_retired(here.north, true)).status()
+        else => here.ann.post_call(Server.reports.add(here.north, "Cattle out")).status()
+      })
+
+      expect statuses.sorted() == [200, 400]
+      expect names_on_list(here.office).has("North pasture") == (statuses[1] == 200)
+    })
   })
 }
