@@ -7,6 +7,7 @@ import ./access
 import ./access { VisibleGate }
 import ./gate_file { party }
 import ./on_file
+import ./roles
 import ./rows { Gate, Milepost, Name, Note }
 import ./state { State }
 import ./visits
@@ -104,6 +105,12 @@ export mutation update(
 
 // For a gate that has been taken out, or was registered by mistake.
 export mutation set_retired(staff: Staff, edit db: State, now: Now, id: Text, is_retired: Bool) {
+  // A supervisor is refused just when this would retire a gate that has an open report.
+  claim succeeds
+    == (roles.is_supervisor(staff.role)
+      and on_file.gate(old db, id) is not none
+      and not (is_retired and on_file.is_in_use(old db, id) and on_file.has_open_report(old db, id)))
+
   // The gate doesn't change hands, and nothing else about it changes either.
   claim if succeeds {
     db.gates.row(id)?.owner == old db.gates.row(id)?.owner

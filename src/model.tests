@@ -186,8 +186,9 @@ fn take_step(world: World, edit clients: Clients, edit model: List<ModelGate>, s
       gate.farmer = farmer
     }
     :retire(is_retired) => {
-      clients.office.send(Server.gates.set_retired(id, is_retired))
-      gate.is_retired = is_retired
+      status = clients.office.post_call(Server.gates.set_retired(id, is_retired)).status()
+      expect status == if is_retired and gate.reports > gate.answers { 400 } else { 200 }
+      if status == 200 { gate.is_retired = is_retired }
     }
     :report(farmer) => {
       status = clients.farmers[Int(farmer)].post_call(Server.reports.add(id, "Stuck")).status()
@@ -331,7 +332,7 @@ test "it agrees while each kind of fault is booked for and put right" with scena
     :list_power(true, :agent), :book, :retire(true), :retire(false),
     :book, :record_late(:in_a_row), :record(:side_by_side), :hand_to(none), :restart,
     :record(:in_a_row),
-    :hand_to(some(:bo)), :report(:ann), :report(:bo), :book, :answer,
+    :hand_to(some(:bo)), :report(:ann), :report(:bo), :book, :retire(true), :retire(false), :answer,
     :let_days_pass, :book, :let_days_pass, :book, :record(:with_stranger), :record(:in_pieces),
     :record(:in_a_row),
   ]

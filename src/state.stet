@@ -6,6 +6,7 @@ import server/saved_state
 import server/store
 import ../share/chain { Chain, Padlock }
 import ../share/passage
+import ./on_file
 import ./roles
 import ./roles { Role }
 import ./rows { Company, Deferral, Gate, Record, Report, UserName, Visit }
@@ -89,17 +90,26 @@ pub State is saved_state.Stored {
     kept_gates = tx.keeps_rule("only staff change a gate, and nobody deletes one", staff_keep_gates)
     proved require kept_gates
 
-    keeps_retirement = gates.all_changes(before.gates, (_, old_row, new_row) => {
-      retired = [old_row, new_row].map(row => {
-        row is some(stored) and stored.read(private_rows.read_as(stored.owner))?.is_retired == true
-      })
-
-      retired[0] == retired[1]
-    })
-
+    keeps_retirement =
+      gates.all_changes(before.gates, (id, _, _) => before.is_retired(id) == after.is_retired(id))
     kept_retirement =
       tx.keeps_rule("only a supervisor retires a gate", keeps_retirement or is_supervisor)
     proved require kept_retirement
+
+    // A retired gate is on no list of visits. Earlier releases may have left one a report.
+    retired_when_answered = gates.all_changes(before.gates, (id, _, _) => {
+      before.is_retired(id) or not after.is_retired(id) or not after.has_open_report(id)
+    })
+
+    reported_in_use = reports.all_changes(before.reports, (key, earlier, _) => {
+      earlier is not none or not after.is_retired(key.0)
+    })
+
+    kept_answerable = tx.keeps_rule(
+      "no open report is stranded at a retired gate",
+      retired_when_answered and reported_in_use,
+    )
+    proved require kept_answerable
 
     history_is_fixed = records.all_old_rows(before.records, _ => false)
     kept_history = tx.keeps_rule("a record is never changed or removed", history_is_fixed)
@@ -303,6 +313,19 @@ fn is_party(listed: [Text], chain: [Padlock], company_id: Text) -> Bool {
 fn State.ticked_companies(self, gate_id: Str) -> List<Text> {
   row = @gates.get(gate_id) else return []
   row.read(private_rows.read_as(row.owner))?.companies else []
+}
+
+fn State.is_retired(self, gate_id: Str) -> Bool {
+  row = @gates.get(gate_id) else return false
+  row.read(private_rows.read_as(row.owner))?.is_retired == true
+}
+
+fn State.has_open_report(self, gate_id: Str) -> Bool {
+  claim result == on_file.has_open_report(self, gate_id)
+
+  @reports.all().under(gate_id).keys().any(key => {
+    @reports.get(key)?.read(private_rows.read_as(gate_id)) is some(report) and report.answer is none
+  })
 }
 
 fn State.latest_chain(self, gate_id: Str) -> Chain? {

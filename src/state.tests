@@ -90,9 +90,25 @@ test "only staff change a gate, and nobody deletes one" {
 }
 
 test "only a supervisor retires a gate" {
+  var before = sample_state()
+  before.reports.remove(("creek", 2))
+  (id, retired) = (each("creek", "new"), gate_of("ann", is_retired: true))
+  expect is_allowed_after(before, "sue", :supervisor, db => db.gates.put(id, retired))
+  expect not is_allowed_after(before, "gus", :agent, db => db.gates.put(id, retired))
+}
+
+test "no open report is stranded at a retired gate" {
   retired = gate_of("ann", is_retired: true)
-  expect is_allowed("sue", :supervisor, db => db.gates.put("creek", retired))
-  expect not is_allowed("gus", :agent, db => db.gates.put(each("creek", "new"), retired))
+  expect not is_allowed("sue", :supervisor, db => db.gates.put("creek", retired))
+
+  var before = sample_state()
+  before.gates.put("creek", retired)
+  expect not is_allowed_after(
+    before,
+    "ann",
+    :landowner,
+    db => db.reports.put(("creek", 3), report_by("ann")),
+  )
 }
 
 test "a record is never changed or removed" {
@@ -268,4 +284,18 @@ test "only a supervisor takes a company off a recorded gate" {
 test "a record says whose gate it was" {
   record = Private("creek", Record { ..blank_record("gus"), landowner_id: each("bo", "") })
   expect not is_allowed("gus", :agent, db => db.records.put(("creek", 2), record))
+}
+
+test "a gate that an earlier release retired with a report open holds nothing up" {
+  var before = sample_state()
+  before.gates.put("creek", gate_of("ann", is_retired: true))
+  before.gates.put("ridge", gate_of("ann"))
+  change = each("answer", "hand over", "put back", "record another", "retire another")
+  expect is_allowed_after(before, "sue", :supervisor, db => match change {
+    "answer" => db.reports.put(("creek", 2), report_by("ann", answered_by: "sue"))
+    "hand over" => db.gates.put("creek", gate_of("bo", is_retired: true))
+    "put back" => db.gates.put("creek", gate_of("ann"))
+    "record another" => db.records.put(("ridge", 1), record_by("sue", "ridge"))
+    else => db.gates.put("ridge", gate_of("ann", is_retired: true))
+  })
 }
