@@ -23,6 +23,7 @@
 16. Putting a gate off changes none of its records, reports or parties.
 17. Putting a gate off never hides an open report, or that it isn't held shut, unless the supervisor
     was shown that first.
+18. Nobody can retire a gate while it has an open report.
 
 | | Landowner | Land agent | Supervisor |
 |-|-|-|-|
@@ -119,3 +120,5 @@
 - No two companies have the same name, whatever its case, spacing or invisible characters.
 - A retired gate keeps its history, needs no visits and takes no records or reports. Gates and
   companies are never deleted.
+- A gate that an earlier release retired with a report open stays retired. The report can be answered
+  on its page, and the gate can be put back in use either way.

@@ -109,7 +109,9 @@ export mutation set_retired(staff: Staff, edit db: State, now: Now, id: Text, is
   claim succeeds
     == (roles.is_supervisor(staff.role)
       and on_file.gate(old db, id) is not none
-      and not (is_retired and on_file.is_in_use(old db, id) and on_file.has_open_report(old db, id)))
+      and not (is_retired
+        and on_file.is_in_use(old db, id)
+        and on_file.has_open_report(old db, id)))
 
   // The gate doesn't change hands, and nothing else about it changes either.
   claim if succeeds {
@@ -121,6 +123,10 @@ export mutation set_retired(staff: Staff, edit db: State, now: Now, id: Text, is
 
   access.require_supervisor(staff.role)
   gate = access.gate(db, User.of_staff(staff), id)
+  if is_retired and not gate.saved.is_retired and not gate.open_reports(db).is_empty() {
+    fail calls.invalid("Answer this gate's open reports before you retire it.")
+  }
+
   db.gates.put(id, Private(gate.landowner_id, Gate { ..gate.saved, is_retired }))
   visits.end_if_done(edit db, staff, id, now)
 }

@@ -81,7 +81,10 @@ fn add_drawn_gate(office: TestClient, name: Str, drawn: DrawnGate) {
   }
 
   if drawn.is_reported { office.send(Server.reports.add(id, "Stuck")) }
-  if drawn.is_retired { office.send(Server.gates.set_retired(id, true)) }
+  if drawn.is_retired {
+    if drawn.is_reported { office.send(Server.reports.answer(id, 1, "Oiled")) }
+    office.send(Server.gates.set_retired(id, true))
+  }
 }
 
 fn has_condition(gate: ListedGate, condition: Str) -> Bool {
