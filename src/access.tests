@@ -92,6 +92,7 @@ fn set_up_users(name: Str) -> Customer {
   // The search seldom gets these to succeed by itself.
   edit_gate(agent, gate, details => { details.directions = "{name} track" })
   ford = add_gate(agent, "{name} ford", 2, landowner_id)
+  landowner.send(Server.reports.add(ford, "{name} washout"))
   put_off_until(office, ford, "2027-03-15", "{name} crop")
   bring_gate_back(office, ford)
   put_off_until(office, ford, "2027-04-01", "{name} flood")
