@@ -1,10 +1,11 @@
 import test_tabs { css }
 import server/scenarios
 import server/scenarios { TestClient }
-import ../share/chain { Chain }
+import ../share/chain { Chain, Owner, Padlock }
 import ../share/passage { padlock }
 import ./account { signed_in }
 import ./companies { add_company }
+import ./deferrals { farms }
 import ./gate_file { verdicts }
 import ./gates { add_gate, edit_gate }
 import ./main { play }
@@ -33,6 +34,37 @@ test "the history says which record locked someone out, and which let them back 
     (sound, bypassed) = ("Every party can get through.", "Valley Power is locked out.")
     expect tab.texts(css(".outcome")) == [sound, bypassed, bypassed, sound]
     expect here.bo.send(Server.history.page(here.creek, none)) fails e and e.kind is :not_found
+  })
+}
+
+test "a chain hasn't changed if the same padlocks join the same points" with test_tabs {
+  play(() => {
+    here = farms()
+    (ann, power) = (padlock(:landowner, 0, 7), padlock(here.power, 7, 9))
+    chains: List<Chain> = [
+      [padlock(:landowner, 0, 1), padlock(here.power, 9, 1)],
+      [padlock(here.power, 1, 9), padlock(:landowner, 1, 0)],
+      [copy ann, copy power],
+      [copy ann, copy ann, copy power],
+      [copy ann, copy power, copy power],
+      [copy ann, copy power, Padlock { ..power, marking: "VP 4471" }],
+      [copy ann, copy power, Padlock { ..power, marking: "VP 4471", owner: Owner.unknown }],
+    ]
+
+    for chain in chains { record_chain(here.gus, here.north, chain) }
+    expect here.ann.open_tab("/gates/{here.north}/history").texts(css(".history h2")) == [
+      "8. Chain changed",
+      "7. Chain changed",
+      "6. Chain changed",
+      "5. Chain changed",
+      "4. Chain changed",
+      "3. Checked, with no change",
+      "2. Checked, with no change",
+      "1. First recorded",
+    ]
+
+    entries = here.ann.send(Server.history.page(here.north, none)).entries
+    expect entries.reversed()[1..].map(it => it.arrangement.chain) == chains
   })
 }
 

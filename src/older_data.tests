@@ -28,6 +28,12 @@ test "a record that doesn't say whose gate it was names the present landowner" {
   expect history.page(fake_user("ann"), db, "creek", none).entries[0].locked_out == ["Ann"]
 }
 
+test "records that were saved with their padlocks or ends in another order show no change" {
+  (ann, power) = (padlock(:landowner, 0, 1), padlock(:company("power"), 9, 1))
+  db = creek_with([[copy ann, copy power], [padlock(power.owner, 1, 9), padlock(:landowner, 1, 0)]])
+  expect history.page(fake_user("ann"), db, "creek", none).entries[0].change is :same_chain
+}
+
 test "a padlock lists its company only if it's in the latest record" {
   both: Chain = [padlock(:landowner, 0, 1), padlock(:company("power"), 1, 9)]
   alone: Chain = [padlock(:landowner, 0, 9)]
