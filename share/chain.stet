@@ -24,6 +24,16 @@ pub fn Padlock.joins(self, a: Point, b: Point) -> Bool {
   (@from == a and @to == b) or (@from == b and @to == a)
 }
 
+// Whether the same padlocks join the same points, in whatever order they or their ends are written.
+pub spec fn hang_alike(first: [Padlock], second: [Padlock]) -> Bool {
+  every padlock: Padlock { count_like(first, padlock) == count_like(second, padlock) }
+}
+
+spec fn count_like(padlocks: [Padlock], padlock: Padlock) -> Int {
+  turned = Padlock { ..padlock, from: padlock.to, to: padlock.from }
+  padlocks.count(it => it == padlock or it == turned)
+}
+
 pub fn Point.label(self) -> Text {
   match self {
     :post_end => "Post end"

@@ -1,5 +1,6 @@
 // A gate's records, newest first, with whom each one locked out or let back in.
 import server/backend { User }
+import ../share/chain
 import ../share/parties
 import ./access
 import ./access { VisibleGate }
@@ -29,6 +30,10 @@ export query page(user: User, db: State, id: Text, newest: Int?) -> History {
     every it in result.entries { it.is_from(db, id) }
   }
 
+  claim if succeeds {
+    every it in result.entries { it.change == change_made_by(db, id, it.arrangement.number) }
+  }
+
   gate = access.gate(db, user, id)
   count = gate.record_count(db)
   last = (newest else count).clamp(0, count)
@@ -53,8 +58,15 @@ spec fn Entry.is_from(self, db: State, gate_id: Str) -> Bool {
     }
 }
 
+spec fn change_made_by(db: State, gate_id: Str, number: Int) -> Change? {
+  record = try on_file.record(db, gate_id, number)
+  earlier = on_file.record(db, gate_id, number - 1) else return :first_record
+  if chain.hang_alike(earlier.chain, record.chain) { :same_chain } else { :rehung }
+}
+
 fn entry(db: State, gate: VisibleGate, number: Int) -> Entry {
   claim if gate.is_as_saved(db) { result.is_from(db, gate.id) }
+  claim result.change == change_made_by(db, gate.id, result.arrangement.number)
 
   record = gate.record(db, number) else panic("records are numbered without gaps")
   previous = gate.record(db, number - 1)
