@@ -24,6 +24,8 @@
 17. Putting a gate off never hides an open report, or that it isn't held shut, unless the supervisor
     was shown that first.
 18. Nobody can retire a gate while it has an open report.
+19. The history says "Checked, with no change" exactly when the same padlocks join the same points as
+    in the record before.
 
 | | Landowner | Land agent | Supervisor |
 |-|-|-|-|
@@ -57,6 +59,9 @@
 - In the history, a record that was saved under another landowner calls that party "Earlier
   landowner". One that was saved when the gate had no landowner's account, or before records kept
   their landowner, names the present one. So does the gate's own page.
+- The order of a record's padlocks, or of a padlock's two ends, is no change. A different owner,
+  marking, link number or count of padlocks is one. A new landowner isn't, since the padlock goes with
+  the gate.
 - A record's badges call the landowner what that record does. So one that ends a lockout which came
   with the gate says that it let the new landowner back in.
 - A chain has up to 20 padlocks. One may hang on a single link, where it joins nothing. One whose

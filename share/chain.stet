@@ -24,6 +24,18 @@ pub fn Padlock.joins(self, a: Point, b: Point) -> Bool {
   (@from == a and @to == b) or (@from == b and @to == a)
 }
 
+pub fn is_unchanged(earlier: [Padlock], later: [Padlock]) -> Bool {
+  claim result == hang_alike(earlier, later)
+
+  (earlier + later).all(padlock => {
+    earlier.count(it => it.matches(padlock)) == later.count(it => it.matches(padlock))
+  })
+}
+
+fn Padlock.matches(self, other: Padlock) -> Bool {
+  @owner == other.owner and @marking == other.marking and @joins(other.from, other.to)
+}
+
 // Whether the same padlocks join the same points, in whatever order they or their ends are written.
 pub spec fn hang_alike(first: [Padlock], second: [Padlock]) -> Bool {
   every padlock: Padlock { count_like(first, padlock) == count_like(second, padlock) }

@@ -81,7 +81,11 @@ fn entry(db: State, gate: VisibleGate, number: Int) -> Entry {
     arrangement: shown,
     change: match previous {
       none => :first_record
-      some(earlier) => if earlier.chain == record.chain { :same_chain } else { :rehung }
+      some(earlier) => if chain.is_unchanged(earlier.chain, record.chain) {
+        :same_chain
+      } else {
+        :rehung
+      }
     },
     locked_out: affected.filter(it => is_out.has(it.owner)).map(it => it.name),
     let_back_in: affected.filter(it => was_out.has(it.owner)).map(it => it.name),
