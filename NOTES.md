@@ -85,6 +85,9 @@
   the plan was made from. That counts as an unsaved record, even before it's changed.
 - On a phone, a chain that's more than three padlocks long scrolls sideways. So does one on any screen
   that would be too small to read and has no zoom buttons. Those buttons are below the picture.
+- A drawing gives each owner's whole name, and no name runs over another, a marking, a padlock or the
+  picture's edge. If the names all have 18 characters or fewer and keep clear on one line, each name and
+  marking has one. Otherwise they're all wrapped, at spaces where they can be, and the drawing is taller.
 - A gate's page says how many of its padlocks have no known owner.
 - An agent whose record is refused is shown the newer one. They can then start from it, or say that
   theirs is how the chain hangs now and save that after it. The two are never merged, and Undo takes

@@ -163,6 +163,20 @@ test "20 names of 60 letters keep clear, in a row or side by side" with test_tab
   })
 }
 
+test "on a phone, a row of long names has letters as large as one of short names" with test_tabs {
+  browser_only()
+  play(() => {
+    (here, screen) = (farms(), each("record", "history"))
+    record_chain(here.gus, here.north, List.filled_by(5, i => padlock(:landowner, i, i + 1)))
+    tab = open_drawing(here, twenty(:usual, 7, true), screen)
+    tab.resize(390, 800)
+    line = tab.bounding_boxes(css(".owner tspan"))[0]
+    expect not tab.overflows_horizontally(css("html"))
+    tab.visit("/gates/{here.north}/{screen}")
+    expect line.height.to_fixed(1) == tab.bounding_boxes(css(".owner"))[0].height.to_fixed(1)
+  })
+}
+
 test "short names keep clear too, however wide their letters are" with test_tabs {
   browser_only()
   set_time_limit(5m)

@@ -68,7 +68,8 @@ text { fill: var(--foreground); font-size: 14px; text-anchor: middle }
   .lead, .lock, .shackle { transition: none }
 }
 
-/* A short chain shrinks to fit a phone, so its smallest words are drawn larger there. */
+/* A short chain shrinks to fit a phone, so its smallest words are drawn larger there.
+   lettering.stet has these sizes too, and picture.stet this width. */
 @media (max-width: 40rem) {
   .long { --least-scale: 0.95 }
   .chain-scroller:not(.long) :is(.owner, .ring text, .initials) { font-size: 18px }

@@ -1,15 +1,19 @@
 // Draws a chain between its post and its gate.
+import viewport
 import /share/chain { Owner, Padlock, Point }
 import /share/parties
 import /share/parties { Party }
 import /share/passage
 import ../party_marks { color_of, initials_of }
+import ./lettering
+import ./lettering { FontSize, Label, Lettering, Lines }
 import ./plan
 import ./plan { PlacedPadlock, Plan, Spot }
 
 const column_width = 156
-const lane_height = 128
 const columns_on_a_phone = 3
+const phone_width = 640  // as in picture.css
+const label_top = 54     // how far below its lane a padlock's words begin
 
 // With an `opener`, their padlocks are drawn open, and any route that still holds is drawn in red.
 pub view ChainPicture(
@@ -20,11 +24,22 @@ pub view ChainPicture(
 ) {
   live layout = plan.lay_out(padlocks)
   live bypass = if opener is none { [] } else { passage.find_route(padlocks, opener) else [] }
-  live top = @layout.top_lane * lane_height - 72
-  live bottom = @layout.bottom_lane * lane_height + 104
   live width = @layout.last_column * column_width
+  live is_long = @layout.last_column > columns_on_a_phone
+  live labels = @layout.padlocks.map(placed => Label {
+    name: parties.named(known, padlocks[placed.position].owner).name,
+    marking: padlocks[placed.position].marking,
+    x: middle_x(placed),
+    lane: placed.lane,
+  })
 
-  <Scroller width={@width + 184} is_long={@layout.last_column > columns_on_a_phone}>
+  live words = letter(@labels, @width, @is_long)
+  live label_bottom = label_top + @words.depth() * @words.line_height
+  live lane_height = @label_bottom + @words.line_height + 20
+  live top = @layout.top_lane * @lane_height - 72
+  live bottom = @layout.bottom_lane * @lane_height + @label_bottom + 14
+
+  <Scroller width={@width + 184} is_long={@is_long}>
     <svg
       class="chain-picture"
       viewBox="-64 {@top} {@width + 184} {@bottom - @top}"
@@ -38,22 +53,39 @@ pub view ChainPicture(
       for placed in @layout.padlocks {
         padlock = padlocks.get(placed.position) else continue
         <g class="leads {look_of(padlock, opener, @bypass)}">
-          for i, end in placed.leads key i { <Lead path={lead_path(placed, end)}/> }
+          for i, end in placed.leads key i { <Lead path={lead_path(placed, end, @lane_height)}/> }
         </g>
       }
       for placed in @layout.padlocks {
         padlock = padlocks.get(placed.position) else continue
         party = parties.named(known, padlock.owner)
+        lines = @words.lines.get(placed.position) else continue
         <g class="padlock {look_of(padlock, opener, @bypass)}">
-          <Lock placed={placed} padlock={padlock} party={party} is_numbered={is_numbered}/>
+          <g transform="translate({middle_x(placed)} {placed.lane * @lane_height})">
+            <title>"{party.name}: {padlock.from.label()} to {padlock.to.label()}"</title>
+            <Lock party={party}/>
+            <Words lines={lines} line_height={@words.line_height}/>
+            if is_numbered {
+              <text class="marking" y="-20">"Padlock {placed.position + 1}"</text>
+            }
+          </g>
         </g>
       }
       for point in @layout.points.keys() key point.label() {
         spot = @layout.points.get(point) else continue
-        <Ring point={point} spot={spot} is_holding={@bypass.has(point)}/>
+        <Ring point={point} spot={spot} lane_height={@lane_height} is_holding={@bypass.has(point)}/>
       }
     </svg>
   </Scroller>
+}
+
+// A phone enlarges a short chain's words, so they may fit on one line everywhere but there.
+fn letter(labels: [Label], gate_x: Int, is_long: Bool) -> Lettering {
+  largest = if is_long { FontSize.usual } else { FontSize.enlarged }
+  (left, right) = (-64, gate_x + 120)
+  all_fit = lettering.fit_on_one_line(labels, largest, left, right)
+    or (lettering.fit_on_one_line(labels, :usual, left, right) and viewport.width > phone_width)
+  if all_fit { lettering.on_one_line(labels) } else { lettering.wrapped(labels, largest) }
 }
 
 // A long chain scrolls sideways, where it would otherwise shrink until it couldn't be read.
@@ -92,7 +124,7 @@ fn middle_x(placed: PlacedPadlock) -> Int {
 }
 
 // The length of chain from one side of a padlock's shackle to a link.
-fn lead_path(placed: PlacedPadlock, end: Spot) -> Text {
+fn lead_path(placed: PlacedPadlock, end: Spot, lane_height: Int) -> Text {
   (link_x, link_y, y) =
     (end.column * column_width, end.lane * lane_height, placed.lane * lane_height)
   inward = if end == placed.left { 1 } else { -1 }
@@ -115,27 +147,30 @@ view Lead(path: Str) {
   </g>
 }
 
-view Lock(placed: PlacedPadlock, padlock: Padlock, party: Party, is_numbered: Bool) {
-  <g transform="translate({middle_x(placed)} {placed.lane * lane_height})">
-    <title>"{party.name}: {padlock.from.label()} to {padlock.to.label()}"</title>
-    <g class="lock">
-      <path class="shackle" d="M-12 16 V0 a12 12 0 0 1 24 0 V16"/>
-      <rect class="body" x="-23" y="13" width="46" height="36" rx="7" fill={color_of(party)}/>
-      <text class="initials" y="37">{initials_of(party)}</text>
-    </g>
-    <text class="owner" y="72">{shortened(party.name)}</text>
-    <text class="marking" y="90">{padlock.marking}</text>
-    if is_numbered {
-      <text class="marking" y="-20">"Padlock {placed.position + 1}"</text>
-    }
+view Lock(party: Party) {
+  <g class="lock">
+    <path class="shackle" d="M-12 16 V0 a12 12 0 0 1 24 0 V16"/>
+    <rect class="body" x="-23" y="13" width="46" height="36" rx="7" fill={color_of(party)}/>
+    <text class="initials" y="37">{initials_of(party)}</text>
   </g>
 }
 
-fn shortened(name: Str) -> Text {
-  if name.char_count() <= 18 { name } else { "{name.first_bytes(17).trim()}…" }
+view Words(lines: Lines, line_height: Int) {
+  <text class="owner" y={label_top + line_height}>
+    <Wrapped lines={lines.name} line_height={line_height}/>
+  </text>
+  <text class="marking" y={label_top + (lines.name.size + 1) * line_height}>
+    <Wrapped lines={lines.marking} line_height={line_height}/>
+  </text>
 }
 
-view Ring(point: Point, spot: Spot, is_holding: Bool) {
+view Wrapped(lines: [Text], line_height: Int) {
+  for i, line in lines key i {
+    if i == 0 { {line} } else { <tspan x="0" dy={line_height}>{line}</tspan> }
+  }
+}
+
+view Ring(point: Point, spot: Spot, lane_height: Int, is_holding: Bool) {
   <g
     class="ring"
     class.holding={is_holding}
@@ -150,7 +185,7 @@ view Ring(point: Point, spot: Spot, is_holding: Bool) {
 // The wooden post on the left, and the near end of the steel gate on the right. They run on
 // past the picture's edges, to fill whatever frame it's in.
 view Fence(top: Int, bottom: Int, gate_x: Int) {
-  ground = bottom + 4 * lane_height
+  ground = bottom + 512
 
   <g class="fence">
     for y in top + 56..ground by 40 key y {
