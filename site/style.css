@@ -7,6 +7,7 @@
 :root { --yard: light-dark(#f4f1e4, #23261f) }
 
 .summary, .notice { max-width: none }
+.summary { overflow-wrap: anywhere }
 blockquote { padding-inline-start: 0.75rem; border-inline-start: 3px solid var(--border) }
 .written { white-space: pre-line; overflow-wrap: anywhere }
 .narrow > form.card { max-width: none }

@@ -177,6 +177,19 @@ test "on a phone, a row of long names has letters as large as one of short names
   })
 }
 
+test "the words beside a drawing don't cut a long name off either" with test_tabs {
+  browser_only()
+  play(() => {
+    here = farms()
+    tab = open_drawing(here, twenty(:usual, 60, false)[..2], each("record", "history"))
+    tab.resize(390, 800)
+    expect not tab.overflows_horizontally(css("html"))
+    tab.visit("/gates/{here.ridge}")
+    expect not tab.overflows_horizontally(css("html"))
+      and not tab.overflows_horizontally(css("figure"))
+  })
+}
+
 test "short names keep clear too, however wide their letters are" with test_tabs {
   browser_only()
   set_time_limit(5m)

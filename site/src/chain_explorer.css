@@ -13,6 +13,7 @@ figcaption {
   background: var(--card);
   color: var(--foreground);
   font-size: 1em;
+  overflow-wrap: anywhere;
 }
 
 .keys { display: grid; grid-template-columns: repeat(auto-fit, minmax(12.5rem, 1fr)); gap: 0.5rem }
