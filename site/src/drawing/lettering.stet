@@ -89,13 +89,16 @@ const letter_widths: List<(Text, Int)> = [
   ("aceksvxyzJ0123456789–", 56),
   ("EFLPSTVXYZ", 65),
   ("wGMOQ", 80),
-  ("mWæœÆŒжмфшщыюЖМФШЩЫЮ", 94),
+  ("mW@%æœÆŒжмфшщыюЖМФШЩЫЮ", 94),
 ]
 
 fn letter_width(letter: Char) -> Int {
   if letter_widths.first_where(it => it.0.contains("{letter}")) is some((_, found)) { return found }
-  if unicode.is_lower(letter) { return 61 }
-  if unicode.is_upper(letter) { return 72 }
-  if unicode.char_width(letter) == 0 { return 0 }
-  if unicode.is_letter(letter) or letter <= '~' { 100 } else { 125 }
+  match letter {
+    'a'..='z' | 'ß'..='ÿ' | 'ά'..='ώ' | 'а'..='џ' => 61
+    '\u{300}'..='\u{36f}' => 0      // an accent on the letter before
+    '\u{0}'..='\u{6ff}' => 72       // the other alphabets, up to Arabic
+    '\u{3000}'..='\u{d7ff}' => 100  // Chinese, Japanese and Korean
+    else => 125                     // as wide as an emoji
+  }
 }
