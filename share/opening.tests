@@ -1,28 +1,28 @@
 import ./chain { Point }
-import ./passage { padlock }
-
-const ann = Owner.landowner
-const power = Owner.company("power")
-const crew = Owner.company("crew")
+import ./chains { Sketch, ann, crew, gate_end, late_surprise, padlock, post_end, power, scattered }
 
 fn opened(known: List<Padlock>, added: Int = 0, unavailable: List<Owner> = []) -> List<Int>? {
   cheapest(known, known.size + added, unavailable)?.positions
 }
 
 test "a row needs nothing opened, unless a new padlock has to go in" {
-  row: List<Padlock> = [padlock(ann, 0, 1), padlock(power, 9, 1)]
+  row: List<Padlock> = [padlock(ann, post_end, 1), padlock(power, gate_end, 1)]
   expect opened(row) == some([])
   expect opened(row, added: 1) == some([1])
   expect opened([], added: 2) == some([])
 }
 
 test "fewer keys come first, even if one is the landowner's" {
-  expect opened([padlock(power, 0, 1), padlock(crew, 2, 9), padlock(ann, 0, 9)]) == some([2])
+  expect opened([
+    padlock(power, post_end, 1),
+    padlock(crew, 2, gate_end),
+    padlock(ann, post_end, gate_end),
+  ]) == some([2])
 }
 
 // This takes either the middle padlock, or one of Valley Power's on each side of it.
 fn two_forks(middle: Owner) -> List<Padlock> {
-  [(0, 1), (1, 3), (2, 4), (2, 9)].map(((from, to)) => padlock(power, from, to))
+  [(post_end, 1), (1, 3), (2, 4), (2, gate_end)].map(((from, to)) => padlock(power, from, to))
     + [padlock(middle, 1, 2)]
 }
 
@@ -32,29 +32,13 @@ test "the landowner is spared next, even if that opens more padlocks" {
 
 test "then the fewest are opened, and then the earliest" {
   expect opened(two_forks(crew)) == some([4])
-  expect opened([padlock(crew, 0, 1), padlock(power, 0, 1)]) == some([0])
+  expect opened([padlock(crew, post_end, 1), padlock(power, post_end, 1)]) == some([0])
 }
 
 test "a padlock whose key is unavailable stays shut" {
-  pair: List<Padlock> = [padlock(ann, 0, 1), padlock(power, 0, 1)]
+  pair: List<Padlock> = [padlock(ann, post_end, 1), padlock(power, post_end, 1)]
   expect opened(pair, unavailable: [power]) == some([0])
   expect opened(pair, unavailable: [power, ann]) is none
-}
-
-// ## The chains that take longest
-
-fn between_links(owner: Owner, from: Int, to: Int) -> Padlock {
-  Padlock { owner, from: :link(from), to: :link(to) }
-}
-
-// No two padlocks share a link, so any nine can stay.
-pub fn scattered(owners: [Owner]) -> List<Padlock> {
-  List.filled_by(20, i => between_links(owners[i], 2 * i + 1, 2 * i + 2))
-}
-
-// Any of the first 19 can stay, and only the last shows that a second key is needed.
-pub fn late_surprise(first: Owner, last: Owner) -> List<Padlock> {
-  List.filled_by(19, i => between_links(first, i + 1, i + 2)) + [between_links(last, 1, 1)]
 }
 
 test "the hardest chains of 20 padlocks are solved" {
@@ -73,7 +57,7 @@ fn every_row(links: [Point], size: Int, start: List<Point> = [:post_end]) -> Lis
 }
 
 // The positions that the ticket says to open.
-pub fn model_opening(known: [Padlock], size: Int, unavailable: [Owner]) -> List<Int>? {
+fn model_opening(known: [Padlock], size: Int, unavailable: [Owner]) -> List<Int>? {
   var links = known.flat_map(it => [it.from, it.to]).filter(it => it is :link(_))
   links = Set.of(links).keys()
   spares = List.filled_by(max(0, size - 1 - links.size), i => Point.link(30 + i))
@@ -97,18 +81,6 @@ pub fn model_opening(known: [Padlock], size: Int, unavailable: [Owner]) -> List<
   })
 }
 
-// Few points and few owners make for ties.
-pub data Sketch {
-  owner: Int where 0 <= it <= 3,
-  from: Int where 0 <= it <= 6,
-  to: Int where 0 <= it <= 6,
-}
-
-pub fn Sketch.padlock(self, owners: [Owner]) -> Padlock {
-  points = [0, 9, 1, 2, 3, 4, 5]
-  padlock(owners[@owner], points[@from], points[@to])
-}
-
 type Sketches = List<Sketch> where it.size <= 6
 
 test "agrees with the model on tangles" (
@@ -128,7 +100,7 @@ test "agrees with the model on tangles" (
 
 test "agrees with the model on every way to hang three padlocks on four links" {
   set_time_limit(2m)
-  points = [0, 1, 2, 3, 4, 9]
+  points = [post_end, 1, 2, 3, 4, gate_end]
   places = points.flat_map(from => points.filter(to => from <= to).map(to => (from, to)))
   size = each(3, 4)
   for first in places {

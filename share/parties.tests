@@ -1,11 +1,11 @@
-import ./passage { padlock }
+import ./chains { crew, gate_end, padlock, post_end, power }
 
 test "a company is a party if it's listed or has a padlock, and an unknown owner never is" {
-  (power, crew, fiber) = (Owner.company("power"), Owner.company("crew"), Owner.company("fiber"))
+  fiber = Owner.company("fiber")
   padlocks = [
-    padlock(:landowner, 0, 1),
+    padlock(:landowner, post_end, 1),
     padlock(:unknown, 1, 2),
-    padlock(power, 2, 9),
+    padlock(power, 2, gate_end),
     padlock(fiber, 2, 3),
     padlock(fiber, 3, 3),
   ]

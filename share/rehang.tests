@@ -1,9 +1,9 @@
-import ./passage { Drawn, gets_through, holds_shut, padlock, tangle }
+import ./chains { Drawn, gate_end, landowner_alone, padlock, post_end, power, tangle }
+import ./passage { gets_through, holds_shut }
 
 test "a tangle is rehung from the post to the gate" {
-  power = Owner.company("power")
-  expect in_a_row([padlock(power, 4, 4), padlock(:landowner, 9, 0)])
-    == [padlock(power, 0, 1), padlock(:landowner, 1, 9)]
+  expect in_a_row([padlock(power, 4, 4), padlock(:landowner, gate_end, post_end)])
+    == [padlock(power, post_end, 1), padlock(:landowner, 1, gate_end)]
   expect in_a_row([]).is_empty()
 }
 
@@ -20,6 +20,6 @@ test "a new padlock lets its owner through, and changes nothing for anyone else"
 }
 
 test "the first padlock joins the two ends, and a link's number is used again once it's free" {
-  expect with_padlock([], :landowner) == [padlock(:landowner, 0, 9)]
+  expect with_padlock([], :landowner) == landowner_alone()
   expect spare_link([padlock(:landowner, 3, 1)]) == Point.link(2)
 }

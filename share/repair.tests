@@ -1,11 +1,7 @@
 import random
-import ./opening { Sketch, late_surprise, scattered }
+import ./chains { Sketch, ann, crew, gate_end, late_surprise, padlock, post_end, power, scattered }
 import ./parties
-import ./passage { gets_through, holds_shut, padlock }
-
-const ann = Owner.landowner
-const power = Owner.company("power")
-const crew = Owner.company("crew")
+import ./passage { gets_through, holds_shut }
 
 fn planned(padlocks: Chain, needed: [Owner] = [ann, power, crew], without: [Owner] = []) -> Plan {
   :planned(found) = plan(padlocks, needed, without) else panic("there's no plan")
@@ -53,53 +49,69 @@ fn expect_sound(padlocks: Chain, needed: [Owner], found: Plan) {
 }
 
 test "a bypass is mended with one key, or with another if that one is unavailable" {
-  bypass: Chain = [padlock(ann, 0, 1), padlock(power, 1, 2), padlock(crew, 1, 9)]
-  expect planned(bypass).steps == [moved(bypass[2], 2, 9)]
-  expect planned(bypass, without: [crew]).steps == [moved(bypass[0], 0, 2)]
+  bypass: Chain = [padlock(ann, post_end, 1), padlock(power, 1, 2), padlock(crew, 1, gate_end)]
+  expect planned(bypass).steps == [moved(bypass[2], 2, gate_end)]
+  expect planned(bypass, without: [crew]).steps == [moved(bypass[0], post_end, 2)]
   expect plan(bypass, [ann, power, crew], [crew, ann]) is :too_few_keys
 }
 
 test "two padlocks side by side take two keys and a spare link" {
-  found = planned([padlock(ann, 0, 1), padlock(power, 0, 1), padlock(crew, 1, 9)])
+  found =
+    planned([padlock(ann, post_end, 1), padlock(power, post_end, 1), padlock(crew, 1, gate_end)])
   expect found.keys == [power, crew] and found.spare_links == [:link(2)]
-  expect found.row[0] == padlock(ann, 0, 1)
+  expect found.row[0] == padlock(ann, post_end, 1)
 }
 
 test "a new padlock takes a key, unless it can go where an unknown one was" {
-  expect planned([padlock(ann, 0, 1), padlock(power, 1, 9)]).steps
-    == [moved(padlock(power, 1, 9), 1, 2), :add(padlock(crew, 2, 9))]
-  stranger: Chain = [padlock(ann, 0, 1), padlock(:unknown, 1, 2), padlock(power, 2, 9)]
+  expect planned([padlock(ann, post_end, 1), padlock(power, 1, gate_end)]).steps
+    == [moved(padlock(power, 1, gate_end), 1, 2), :add(padlock(crew, 2, gate_end))]
+  stranger: Chain = [
+    padlock(ann, post_end, 1),
+    padlock(:unknown, 1, 2),
+    padlock(power, 2, gate_end),
+  ]
   expect planned(stranger, without: [ann, power, crew]).steps
     == [:cut(stranger[1]), :add(padlock(crew, 1, 2))]
 }
 
 test "one step cuts off a stranger's bypass, or closes a gap" {
-  across: Chain = [padlock(ann, 0, 1), padlock(power, 1, 9), padlock(:unknown, 0, 9)]
+  across: Chain = [
+    padlock(ann, post_end, 1),
+    padlock(power, 1, gate_end),
+    padlock(:unknown, post_end, gate_end),
+  ]
   expect planned(across, needed: [ann, power]).steps == [:cut(across[2])]
-  expect planned([padlock(ann, 0, 1), padlock(crew, 2, 9)], needed: [ann, crew]).steps
-    == [moved(padlock(crew, 2, 9), 1, 9)]
+  expect planned([padlock(ann, post_end, 1), padlock(crew, 2, gate_end)], needed: [ann, crew]).steps
+    == [moved(padlock(crew, 2, gate_end), 1, gate_end)]
 }
 
 test "three padlocks are opened with one key, though two would do with two keys" {
   found = planned([
-    padlock(power, 0, 1),
+    padlock(power, post_end, 1),
     padlock(power, 1, 2),
-    padlock(ann, 2, 9),
-    padlock(crew, 0, 1),
-    padlock(power, 0, 3),
+    padlock(ann, 2, gate_end),
+    padlock(crew, post_end, 1),
+    padlock(power, post_end, 3),
   ])
   expect (found.keys, found.steps.size, found.spare_links.size) == ([power], 3, 1)
 }
 
 test "a piece that has come loose goes back in whole, and a bare gate gets new padlocks" {
-  loose: Chain = [padlock(ann, 7, 5), padlock(ann, 3, 7), padlock(power, 0, 0), padlock(crew, 9, 9)]
-  expect planned(loose).steps == [moved(loose[2], 0, 5), moved(loose[3], 3, 9)]
-  expect planned([]).row == [padlock(ann, 0, 1), padlock(power, 1, 2), padlock(crew, 2, 9)]
-  expect planned([padlock(ann, 0, 0)], needed: [ann]).row == [padlock(ann, 0, 9)]
+  loose: Chain = [
+    padlock(ann, 7, 5),
+    padlock(ann, 3, 7),
+    padlock(power, post_end, post_end),
+    padlock(crew, gate_end, gate_end),
+  ]
+  expect planned(loose).steps == [moved(loose[2], post_end, 5), moved(loose[3], 3, gate_end)]
+  expect planned([]).row
+    == [padlock(ann, post_end, 1), padlock(power, 1, 2), padlock(crew, 2, gate_end)]
+  expect planned([padlock(ann, post_end, post_end)], needed: [ann]).row
+    == [padlock(ann, post_end, gate_end)]
 }
 
 test "a full chain has a plan only if it lacks no padlock, or has an unknown one to cut off" {
-  var full = List.filled(max_padlocks, padlock(power, 0, 9))
+  var full = List.filled(max_padlocks, padlock(power, post_end, gate_end))
   expect planned(full, needed: [power]).row.size == max_padlocks
   expect plan(full, [ann, power], each([], [power])) is :too_many_padlocks
   full[0].owner = :unknown
@@ -108,7 +120,8 @@ test "a full chain has a plan only if it lacks no padlock, or has an unknown one
 
 test "the hardest chains of 20 padlocks get their plans" {
   everyone = [ann] + List.filled_by(19, i => Owner.company("{i}"))
-  side_by_side = planned(everyone.map(owner => padlock(owner, 0, 9)), needed: everyone)
+  side_by_side =
+    planned(everyone.map(owner => padlock(owner, post_end, gate_end)), needed: everyone)
   expect side_by_side.keys == everyone and side_by_side.spare_links.size == 19
   expect planned(scattered(everyone), needed: everyone).keys == everyone[1..12]
   expect planned(late_surprise(power, ann), needed: [ann, power]).steps.size == 2

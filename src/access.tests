@@ -3,7 +3,7 @@ import server/access_test { Customer }
 import server/request_search
 import server/scenarios { anonymous }
 import server/two_worlds
-import ../share/passage { padlock }
+import ../share/chains { gate_end, landowner_alone, padlock, post_end }
 import ./account { joined, signed_in }
 import ./companies { add_company }
 import ./deferrals { bring_gate_back, put_off_until }
@@ -47,11 +47,11 @@ test "a landowner can't tell that a neighbor has a gate, or what happens there" 
   set_time_limit(5m)
   two_worlds.run(play, worlds => {
     (office, (ann, ann_id), (bo, bo_id)) = (signed_in("admin"), invited("ann"), invited("bo"))
-    record_chain(office, add_gate(office, "Orchard", 2, bo_id), [padlock(:landowner, 0, 9)])
+    record_chain(office, add_gate(office, "Orchard", 2, bo_id), landowner_alone())
     creek = add_gate(office, "Creek", 1, ann_id)
     _ = worlds.secretly(owner: office, outsiders: [copy bo, anonymous()], () => {
       put_off_until(office, add_gate(office, "Ridge", 3, ann_id), "2027-04-01", "Secret")
-      record_chain(office, creek, [padlock(:unknown, 0, 9)], "Secret")
+      record_chain(office, creek, [padlock(:unknown, post_end, gate_end)], "Secret")
       book_visit(office, creek, id_of(office, "admin"))
       _ = office.send(Server.people.rename(ann_id, Edit.of("ann", "Ann Keller")))
       ann.post_call(Server.reports.add(creek, "Stuck"))
@@ -85,7 +85,7 @@ fn set_up_users(name: Str) -> Customer {
     (invited("agent-{name}", :agent), invited("left-{name}", :agent))
   company = add_company(office, "{name} power")
   gate = add_gate(agent, "{name} gate", 1, landowner_id, [copy company])
-  record_chain(agent, gate, [padlock(:company(company), 0, 9)], "{name} note")
+  record_chain(agent, gate, [padlock(:company(company), post_end, gate_end)], "{name} note")
   landowner.send(Server.reports.add(gate, "{name} trouble"))
   book_visit(office, gate, agent_id)
 

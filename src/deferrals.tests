@@ -2,7 +2,7 @@ import tasks
 import server/scenarios
 import server/scenarios { TestClient, kill, move_clock, start, wait }
 import ../share/chain { Chain, Owner }
-import ../share/passage { padlock }
+import ../share/chains { in_pieces, landowner_alone, padlock, post_end, row_of_both, with_stranger }
 import ./account { signed_in }
 import ./companies { add_company }
 import ./gate_file
@@ -43,9 +43,9 @@ pub fn farms() -> Farms {
   mill = add_gate(gus, "Mill race", 3, ann_id, [copy power])
   ridge = add_gate(gus, "Ridge road", 2, ann_id, [copy power])
   north = add_gate(gus, "North pasture", 1, ann_id, [copy power])
-  record_chain(gus, wash, [padlock(:landowner, 0, 1), padlock(:company(crew), 2, 9)])
+  record_chain(gus, wash, in_pieces(:company(crew)))
   record_chain(gus, mill, with_stranger(:company(power)))
-  record_chain(gus, north, sound(:company(power)))
+  record_chain(gus, north, row_of_both(:company(power)))
   Farms {
     office,
     gus,
@@ -59,12 +59,6 @@ pub fn farms() -> Farms {
     ridge,
     north,
   }
-}
-
-fn sound(power: Owner) -> Chain { [padlock(:landowner, 0, 1), padlock(power, 1, 9)] }
-
-pub fn with_stranger(company: Owner) -> Chain {
-  [padlock(:landowner, 0, 1), padlock(:unknown, 1, 2), padlock(company, 2, 9)]
 }
 
 fn day(text: Str) -> time.Date { time.Date.parse(text) else panic("it isn't a date") }
@@ -337,7 +331,7 @@ test "a gate that has been put right isn't put off when it next goes wrong" {
   play(() => {
     here = farms()
     put_off_until(here.office, here.ridge, "2027-06-01")
-    record_chain(here.gus, here.ridge, sound(here.power))
+    record_chain(here.gus, here.ridge, row_of_both(here.power))
     expect notice(here.ann, here.ridge) is none
     expect not here.gus.send(Server.register.list()).any(gate => gate.is_put_off)
     wait(24h)
@@ -365,7 +359,7 @@ test "a record or an edit that locks a party out brings the gate back for good" 
     put_off_until(here.office, here.mill, "2027-06-01")
     by_record = each(true, false)
     if by_record {
-      record_chain(here.gus, here.mill, [padlock(:landowner, 0, 9)])
+      record_chain(here.gus, here.mill, landowner_alone())
     } else {
       water = add_company(here.office, "Water Board")
       edit_gate(here.gus, here.mill, gate => gate.companies.push(water))
@@ -393,7 +387,7 @@ test "a record that newly leaves a gate open brings it back for good" {
     expect here.ann.send(Server.register.list()).filter(it => it.is_put_off).map(it => it.name)
       == ["Ridge road"]
 
-    record_chain(here.gus, here.ridge, [padlock(:landowner, 0, 1)])
+    record_chain(here.gus, here.ridge, [padlock(:landowner, post_end, 1)])
     expect names_on_list(here.office) == ["Ridge road", "Mill race", "Dry wash"]
     record_chain(here.gus, here.mill, with_stranger(here.power))
     expect names_on_list(here.office) == ["Ridge road", "Dry wash", "Mill race"]

@@ -1,6 +1,6 @@
 import test_tabs { BrowserTab, css }
 import server/scenarios
-import ../share/passage { padlock }
+import ../share/chains { gate_end, padlock, post_end }
 import ../share/rehang
 import ./account { signed_in }
 import ./companies { add_company }
@@ -90,7 +90,10 @@ test "a gate warns of a report and an unknown padlock, which its remedy leaves o
     with scenarios, test_tabs {
   play(() => {
     here = valley()
-    record_chain(here.gus, here.wash, [padlock(:landowner, 0, 9), padlock(:unknown, 0, 9)])
+    record_chain(here.gus, here.wash, [
+      padlock(:landowner, post_end, gate_end),
+      padlock(:unknown, post_end, gate_end),
+    ])
     here.bo.send(Server.reports.add(here.wash, "Whose lock is that?"))
     tab = here.bo.open_tab("/gates/{here.wash}")
     expect tab.texts(css(".alert")) == [
@@ -106,7 +109,10 @@ test "a gate's page, its history and both lists name the same parties as locked 
     with scenarios, test_tabs {
   play(() => {
     here = valley()
-    record_chain(here.gus, here.north, [padlock(:unknown, 0, 9), padlock(:landowner, 0, 9)])
+    record_chain(here.gus, here.north, [
+      padlock(:unknown, post_end, gate_end),
+      padlock(:landowner, post_end, gate_end),
+    ])
     everyone = "Ann Keller, Valley Power, and Pipeline Crew"
     tab = here.supervisor.open_tab("/gates/{here.north}")
     expect tab.texts(css(".summary.danger")) == ["{everyone} are locked out."]
@@ -137,7 +143,9 @@ test "a gate that stands open isn't shown as sound, and is given a plan" with sc
 
 const too_many = "This gate needs more than 20 padlocks, which is more than can be recorded."
 
-fn row_of(owners: [Owner]) -> Chain { rehang.in_a_row(owners.map(owner => padlock(owner, 0, 9))) }
+fn row_of(owners: [Owner]) -> Chain {
+  rehang.in_a_row(owners.map(owner => padlock(owner, post_end, gate_end)))
+}
 
 test "a gate that needs more than 20 padlocks says so, in place of the row"
     with scenarios, test_tabs {
@@ -159,8 +167,8 @@ test "every faulty gate shows either a plan, or why it has none" with scenarios,
     (known, unknown) = each((1, 0), (18, 0), (18, 2), (19, 0), (19, 1), (20, 0))
     for lacking in 0..=2 {
       id = add_gate(office, "Creek", 9, none, companies[..lacking])
-      loose = List.filled(known, padlock(:landowner, 0, 0))
-      record_chain(office, id, loose + List.filled(unknown, padlock(:unknown, 0, 9)))
+      loose = List.filled(known, padlock(:landowner, post_end, post_end))
+      record_chain(office, id, loose + List.filled(unknown, padlock(:unknown, post_end, gate_end)))
       tab = office.open_tab("/gates/{id}")
       fits = known + lacking <= 20
       expect tab.is_visible("Repair plan") and tab.is_visible(too_many) == not fits

@@ -2,7 +2,7 @@ import test_tabs { css }
 import server/scenarios
 import server/scenarios { TestClient }
 import ../share/chain { Chain, Owner, Padlock }
-import ../share/passage { padlock }
+import ../share/chains { gate_end, landowner_alone, padlock, post_end, row_of_both }
 import ./account { signed_in }
 import ./companies { add_company }
 import ./deferrals { farms }
@@ -40,10 +40,10 @@ test "the history says which record locked someone out, and which let them back 
 test "a chain hasn't changed if the same padlocks join the same points" with test_tabs {
   play(() => {
     here = farms()
-    (ann, power) = (padlock(:landowner, 0, 7), padlock(here.power, 7, 9))
+    (ann, power) = (padlock(:landowner, post_end, 7), padlock(here.power, 7, gate_end))
     chains: List<Chain> = [
-      [padlock(:landowner, 0, 1), padlock(here.power, 9, 1)],
-      [padlock(here.power, 1, 9), padlock(:landowner, 1, 0)],
+      [padlock(:landowner, post_end, 1), padlock(here.power, gate_end, 1)],
+      [padlock(here.power, 1, gate_end), padlock(:landowner, 1, post_end)],
       [copy ann, copy power],
       [copy ann, copy ann, copy power],
       [copy ann, copy power, copy power],
@@ -71,9 +71,9 @@ test "a chain hasn't changed if the same padlocks join the same points" with tes
 test "a company that leaves a gate stays in its history, and isn't said to be let in" {
   play(() => {
     here = valley()
-    record_chain(here.gus, here.ridge, [padlock(:landowner, 0, 9)])
+    record_chain(here.gus, here.ridge, landowner_alone())
     edit_gate(here.supervisor, here.ridge, gate => gate.companies.clear())
-    record_chain(here.gus, here.ridge, [padlock(:landowner, 0, 9)])
+    record_chain(here.gus, here.ridge, landowner_alone())
     entries = here.gus.send(Server.history.page(here.ridge, none)).entries
     expect entries[1].locked_out == ["Valley Power", "Pipeline Crew"]
     expect entries[0].locked_out.is_empty() and entries[0].let_back_in.is_empty()
@@ -99,8 +99,8 @@ test "a record that was saved under another landowner doesn't name anyone as tha
     ((gus, _), (_, ann_id), (bo, bo_id)) = (invited("gus", :agent), invited("ann"), invited("bo"))
     power = add_company(signed_in("admin"), "Valley Power")
     id = add_gate(gus, "Creek", 9, ann_id, [copy power])
-    row: Chain = [padlock(:landowner, 0, 1), padlock(:company(power), 1, 9)]
-    record_chain(gus, id, [padlock(:company(power), 0, 9)])
+    row: Chain = row_of_both(:company(power))
+    record_chain(gus, id, [padlock(:company(power), post_end, gate_end)])
     record_chain(gus, id, row)
     edit_gate(gus, id, gate => { gate.landowner_id = copy bo_id })
     expect verdicts(bo.open_tab("/gates/{id}"))[0] == "bo: Gets through"
@@ -130,9 +130,9 @@ test "a record that was saved under another landowner doesn't name anyone as tha
 test "a record saved with no landowner's account names the present one" {
   play(() => {
     here = valley()
-    record_chain(here.gus, here.ridge, [padlock(:unknown, 0, 9)])
+    record_chain(here.gus, here.ridge, [padlock(:unknown, post_end, gate_end)])
     edit_gate(here.gus, here.ridge, gate => { gate.landowner_id = id_of(here.gus, "bo") })
-    record_chain(here.gus, here.ridge, [padlock(:unknown, 0, 9)])
+    record_chain(here.gus, here.ridge, [padlock(:unknown, post_end, gate_end)])
     expect landowners_named(here.gus, here.ridge) == ["Bo Lindqvist", "Bo Lindqvist"]
     edit_gate(here.gus, here.ridge, gate => { gate.landowner_id = none })
     expect landowners_named(here.gus, here.ridge) == ["Earlier landowner", "Landowner"]

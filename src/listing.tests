@@ -4,8 +4,7 @@ import tasks
 import test_tabs { BrowserTab, css }
 import server/scenarios
 import server/scenarios { TestClient, becomes_true }
-import ../share/chain { Padlock }
-import ../share/passage { padlock }
+import ../share/chains { landowner_alone, row_of_both }
 import ./account { signed_in }
 import ./companies { add_company }
 import ./gate_file { verdicts }
@@ -27,16 +26,12 @@ fn unlisted_creek() -> Creek {
   Creek { id: add_gate(gus, "Creek", 9, invited("ann").1), office, gus, gus_id, power }
 }
 
-fn Creek.row_of_both(self) -> List<Padlock> {
-  [padlock(:landowner, 0, 1), padlock(:company(@power), 1, 9)]
-}
-
 fn Creek.listed(self) -> List<Text> { @gus.send(Server.gates.details(@id)).companies }
 
 test "a company that wasn't ticked is locked out when its padlock is cut off" with test_tabs {
   play(() => {
     creek = unlisted_creek()
-    record_chain(creek.gus, creek.id, creek.row_of_both())
+    record_chain(creek.gus, creek.id, row_of_both(:company(creek.power)))
     expect creek.listed() == [copy creek.power]
     tab = creek.gus.open_tab("/gates/{creek.id}/record")
     tab.click("Remove padlock 2")
@@ -52,7 +47,7 @@ test "a company that wasn't ticked is locked out when its padlock is cut off" wi
     tab.click("See all 2 records")
     expect tab.texts(css("li:nth-child(1) .badge")) == ["Locked out Valley Power"]
 
-    record_chain(creek.gus, creek.id, [padlock(:landowner, 0, 9)])
+    record_chain(creek.gus, creek.id, landowner_alone())
     expect creek.listed() == [copy creek.power]
   })
 }
@@ -73,8 +68,8 @@ test "a padlock that's tried in the editor and never saved lists nobody" with te
 }
 
 fn Creek.cut_off_power(self) {
-  record_chain(@gus, @id, @row_of_both())
-  record_chain(@gus, @id, [padlock(:landowner, 0, 9)])
+  record_chain(@gus, @id, row_of_both(:company(@power)))
+  record_chain(@gus, @id, landowner_alone())
 }
 
 test "only a supervisor takes a locked-out company off, and a refused edit changes nothing" {
@@ -108,7 +103,7 @@ test "nobody takes off a company that has a padlock, and an agent may before the
     edit_gate(creek.gus, creek.id, gate => gate.companies.clear())
     expect creek.listed().is_empty()
 
-    record_chain(creek.gus, creek.id, creek.row_of_both())
+    record_chain(creek.gus, creek.id, row_of_both(:company(creek.power)))
     for editor in [copy creek.gus, copy creek.office] {
       expect edit_gate(editor, creek.id, gate => gate.companies.clear()) fails e
         and e.message == "Valley Power has to stay listed. It has a padlock in the latest record."
@@ -125,11 +120,13 @@ test "a company stays listed if its padlock is recorded while someone takes it o
     simulate(only: [], () => {
       statuses = tasks.map_index(2, i => {
         if i == 0 { return creek.office.post_call(taking_off).status() }
-        creek.gus.post_call(Server.records.save(creek.id, 2, creek.row_of_both(), "")).status()
+        creek.gus.post_call(
+          Server.records.save(creek.id, 2, row_of_both(:company(creek.power)), "")
+        ).status()
       })
 
       expect statuses[1] == 200
-      record_chain(creek.gus, creek.id, [padlock(:landowner, 0, 9)])
+      record_chain(creek.gus, creek.id, landowner_alone())
       expect creek.office.send(Server.visits.list())[0].gate.locked_out == ["Valley Power"]
     })
   })
@@ -144,7 +141,7 @@ test "a box that can't be unticked is fixed, with the reason, and the rest can b
   play(() => {
     creek = unlisted_creek()
     crew = add_company(creek.office, "Pipeline Crew")
-    record_chain(creek.gus, creek.id, creek.row_of_both())
+    record_chain(creek.gus, creek.id, row_of_both(:company(creek.power)))
     address: Text = "/gates/{creek.id}/edit"
     (office, field) = (creek.office.open_tab(address), creek.gus.open_tab(address))
     for tab in [office, field] {
@@ -152,7 +149,7 @@ test "a box that can't be unticked is fixed, with the reason, and the rest can b
       expect tab.texts(css(".company small")) == ["It has a padlock in the latest record."]
     }
 
-    record_chain(creek.gus, creek.id, [padlock(:landowner, 0, 9)])
+    record_chain(creek.gus, creek.id, landowner_alone())
     expect becomes_true(15s, () => office.is_enabled("Valley Power"))
     expect becomes_true(
       15s,
@@ -181,7 +178,7 @@ test "a box that was unticked is ticked again when someone records that company'
     tab.click("Valley Power")
     tab.type("Name", "Ford")
     expect not tab.is_checked("Valley Power")
-    record_chain(creek.office, creek.id, creek.row_of_both())
+    record_chain(creek.office, creek.id, row_of_both(:company(creek.power)))
     expect becomes_true(15s, () => is_fixed(tab, "Valley Power"))
     tab.click("Save")
     expect tab.texts(css("h1")) == ["Ford"] and creek.listed() == [copy creek.power]

@@ -1,8 +1,8 @@
 // Owners' names in the drawings. Only `stet test --browser` has a layout to measure.
 import test_tabs { BrowserTab, browser_only, css }
 import server/scenarios
-import ../share/chain { Padlock }
-import ../share/passage { padlock }
+import ../share/chain { Padlock, Point }
+import ../share/chains { gate_end, padlock, point, post_end }
 import ./companies { add_company }
 import ./deferrals { Farms, farms }
 import ./main { play }
@@ -17,8 +17,8 @@ test "two companies whose names begin alike are told apart in every drawing" wit
     (gas, power) =
       (add_company(here.office, names[1], :blue), add_company(here.office, names[2], :blue))
     record_chain(here.gus, here.ridge, [
-      padlock(:landowner, 0, 1),
-      padlock(:company(gas), 1, 9),
+      padlock(:landowner, post_end, 1),
+      padlock(:company(gas), 1, gate_end),
       padlock(:company(power), 1, 2),
     ])
 
@@ -44,9 +44,9 @@ test "names that fit stay on one line, and leave the drawing its usual size" wit
       add_company(here.office, "Greenwood Power Co"),
     )
     record_chain(here.gus, here.ridge, [
-      padlock(:company(water), 0, 1),
-      padlock(:company(power), 1, 9),
-      padlock(:landowner, 0, 1),
+      padlock(:company(water), post_end, 1),
+      padlock(:company(power), 1, gate_end),
+      padlock(:landowner, post_end, 1),
     ])
 
     tab = here.gus.open_tab("/gates/{here.ridge}/history")
@@ -68,14 +68,14 @@ table Letter | text: Str {
   emoji      | "🐄"
 }
 
-// A padlock whose owner's name and marking repeat one letter. 0 is the post and 9 the gate.
+// A padlock whose owner's name and marking repeat one letter.
 data Hung {
   letter: Letter,
   length: Int where 1 <= it <= 60,
   word_length: Int where 1 <= it <= 60,
   marking_length: Int where 0 <= it <= 20,
-  from: Int where 0 <= it <= 29,
-  to: Int where 0 <= it <= 29,
+  from: Point,
+  to: Point,
 }
 
 type FewHung = List<Hung> where 1 <= it.size <= 6
@@ -94,7 +94,9 @@ fn Hung.name(self, position: Int) -> Text {
 // Opens a screen that shows this chain in a single drawing.
 fn open_drawing(here: Farms, hung: [Hung], screen: Str) -> BrowserTab {
   chain = List.filled_by(hung.size, i => Padlock {
-    ..padlock(:company(add_company(here.office, hung[i].name(i))), hung[i].from, hung[i].to),
+    owner: :company(add_company(here.office, hung[i].name(i))),
+    from: hung[i].from,
+    to: hung[i].to,
     marking: hung[i].letter.text.repeat(hung[i].marking_length),
   })
 
@@ -136,15 +138,14 @@ test "in any chain with a long name, no name runs over anything" (hung: FewHung)
   })
 }
 
-// The row skips 9, since that's the gate.
 fn twenty(letter: Letter, word_length: Int, is_row: Bool) -> List<Hung> {
   List.filled_by(20, i => Hung {
     letter,
     length: 60,
     word_length,
     marking_length: 20,
-    from: if is_row and i > 0 { i + 9 } else { 0 },
-    to: if is_row and i < 19 { i + 10 } else { 9 },
+    from: point(if is_row { i } else { post_end }),
+    to: point(if is_row and i < 19 { i + 1 } else { gate_end }),
   })
 }
 
@@ -201,8 +202,8 @@ test "short names keep clear too, however wide their letters are" with test_tabs
       length: 18,
       word_length: 60,
       marking_length: 0,
-      from: i,
-      to: if i == count - 1 { 9 } else { i + 1 },
+      from: point(i),
+      to: point(if i == count - 1 { gate_end } else { i + 1 }),
     })
 
     tab = open_drawing(farms(), hung, "history")

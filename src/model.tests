@@ -5,7 +5,7 @@ import calls { Edit, Seen }
 import time
 import server/scenarios { TestClient, kill, start, wait }
 import ../share/chain { Owner, Padlock, Point }
-import ../share/passage { padlock }
+import ../share/chains { gate_end, in_pieces, landowner_alone, padlock, post_end, row_of_both }
 import ../share/reasons { Reason }
 import ../share/supplies { Supplies }
 import ./account { signed_in }
@@ -67,12 +67,16 @@ data ModelGate {
 
 fn chain_of(hanging: Hanging, power: Owner) -> List<Padlock> {
   match hanging {
-    :in_a_row => [padlock(:landowner, 0, 1), padlock(power, 1, 9)]
-    :farmer_alone => [padlock(:landowner, 0, 9)]
-    :power_bypassed => [padlock(:landowner, 0, 9), padlock(power, 0, 1)]
-    :side_by_side => [padlock(:landowner, 0, 9), padlock(power, 0, 9)]
-    :in_pieces => [padlock(:landowner, 0, 1), padlock(power, 2, 9)]
-    :with_stranger => [padlock(:landowner, 0, 1), padlock(power, 1, 2), padlock(:unknown, 2, 9)]
+    :in_a_row => row_of_both(power)
+    :farmer_alone => landowner_alone()
+    :power_bypassed => [padlock(:landowner, post_end, gate_end), padlock(power, post_end, 1)]
+    :side_by_side => [padlock(:landowner, post_end, gate_end), padlock(power, post_end, gate_end)]
+    :in_pieces => in_pieces(power)
+    :with_stranger => [
+      padlock(:landowner, post_end, 1),
+      padlock(power, 1, 2),
+      padlock(:unknown, 2, gate_end),
+    ]
   }
 }
 

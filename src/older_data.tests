@@ -2,7 +2,7 @@
 import server/backend { fake_user }
 import server/private_rows { Private }
 import ../share/chain { Chain }
-import ../share/passage { padlock }
+import ../share/chains { gate_end, landowner_alone, padlock, post_end, row_of_both }
 import ./gate_file
 import ./history
 import ./rows { Company, Gate, Record }
@@ -24,19 +24,22 @@ fn creek_with(chains: [Chain]) -> State {
 }
 
 test "a record that doesn't say whose gate it was names the present landowner" {
-  db = creek_with([[padlock(:company("power"), 0, 9)]])
+  db = creek_with([[padlock(:company("power"), post_end, gate_end)]])
   expect history.page(fake_user("ann"), db, "creek", none).entries[0].locked_out == ["Ann"]
 }
 
 test "records that were saved with their padlocks or ends in another order show no change" {
-  (ann, power) = (padlock(:landowner, 0, 1), padlock(:company("power"), 9, 1))
-  db = creek_with([[copy ann, copy power], [padlock(power.owner, 1, 9), padlock(:landowner, 1, 0)]])
+  (ann, power) = (padlock(:landowner, post_end, 1), padlock(:company("power"), gate_end, 1))
+  db = creek_with([
+    [copy ann, copy power],
+    [padlock(power.owner, 1, gate_end), padlock(:landowner, 1, post_end)],
+  ])
   expect history.page(fake_user("ann"), db, "creek", none).entries[0].change is :same_chain
 }
 
 test "a padlock lists its company only if it's in the latest record" {
-  both: Chain = [padlock(:landowner, 0, 1), padlock(:company("power"), 1, 9)]
-  alone: Chain = [padlock(:landowner, 0, 9)]
+  both: Chain = row_of_both(:company("power"))
+  alone: Chain = landowner_alone()
   (ann, now) = (fake_user("ann"), Moment.epoch())
   expect gate_file.show(ann, creek_with([copy alone, copy both]), now, "creek").companies
     == ["power"]

@@ -4,7 +4,7 @@ import test_tabs { BrowserTab, css }
 import server/scenarios
 import server/scenarios { becomes_true, wait }
 import ../share/chain { Padlock }
-import ../share/passage { padlock }
+import ../share/chains { gate_end, landowner_alone, padlock, post_end }
 import ./companies { add_company }
 import ./gates { add_gate, edit_gate }
 import ./main { play }
@@ -22,10 +22,13 @@ fn total(tab: BrowserTab) -> List<Text> { tab.texts(css(".packing-list li")) }
 test "each gate on the list says what to bring, if it has a plan" with test_tabs {
   play(() => {
     here = valley()
-    _ = gate_with(here, [(:ann, 0, 1), (:stranger, 1, 2), (:power, 2, 9)], name: "Sound", listed: [
-      :power,
-    ])
-    _ = gate_with(here, List.filled(20, (:ann, 0, 9)), name: "Full")
+    _ = gate_with(
+      here,
+      [(:ann, post_end, 1), (:stranger, 1, 2), (:power, 2, gate_end)],
+      name: "Sound",
+      listed: [:power],
+    )
+    _ = gate_with(here, List.filled(20, (:ann, post_end, gate_end)), name: "Full")
     tab = here.supervisor.open_tab("/visits")
     expect tab.texts(css(".stops h2, .bring")) == [
       "Creek crossing",
@@ -46,10 +49,18 @@ test "an agent's list begins with the total for their own gates" with test_tabs 
   play(() => {
     here = valley()
     for id in [
-      gate_with(here, [(:ann, 0, 1), (:power, 1, 2), (:crew, 1, 9)], name: "One"),
-      gate_with(here, [(:ann, 0, 1), (:power, 0, 1), (:crew, 1, 9)], name: "Three"),
-      gate_with(here, [(:ann, 0, 1), (:power, 1, 9)], name: "Four"),
-      gate_with(here, [(:ann, 0, 1), (:stranger, 1, 2), (:power, 2, 9)], name: "Five"),
+      gate_with(here, [(:ann, post_end, 1), (:power, 1, 2), (:crew, 1, gate_end)], name: "One"),
+      gate_with(
+        here,
+        [(:ann, post_end, 1), (:power, post_end, 1), (:crew, 1, gate_end)],
+        name: "Three",
+      ),
+      gate_with(here, [(:ann, post_end, 1), (:power, 1, gate_end)], name: "Four"),
+      gate_with(
+        here,
+        [(:ann, post_end, 1), (:stranger, 1, 2), (:power, 2, gate_end)],
+        name: "Five",
+      ),
     ] {
       book_visit(here.supervisor, id, here.gus_id)
     }
@@ -73,7 +84,7 @@ test "the total keeps landowners apart, even if they have the same name or no ac
     here = valley()
     (ann_id, bo_id) = (id_of(here.supervisor, "ann"), id_of(here.supervisor, "bo"))
     _ = here.supervisor.send(Server.people.rename(bo_id, Edit.of("Bo Lindqvist", "Ann Keller")))
-    hung = each(List<Padlock>(), [padlock(:landowner, 0, 0)])
+    hung = each(List<Padlock>(), [padlock(:landowner, post_end, post_end)])
     landowners: List<Text?> = [copy ann_id, bo_id, ann_id, none, none]
     for i, landowner in landowners {
       id = add_gate(here.gus, "Gate {i}", 1, landowner)
@@ -108,7 +119,7 @@ test "what to bring follows new records, and changes to a gate's parties" with t
     expect not tab.is_visible("What to bring")
 
     edit_gate(here.gus, here.ridge, gate => gate.companies.clear())
-    record_chain(here.gus, here.ridge, [padlock(:landowner, 0, 1)])
+    record_chain(here.gus, here.ridge, [padlock(:landowner, post_end, 1)])
     expect becomes_true(15s, () => total(tab) == ["Landowner's key for 1 gate: Ridge road"])
 
     fiber = add_company(here.supervisor, "County Fiber")
@@ -116,7 +127,7 @@ test "what to bring follows new records, and changes to a gate's parties" with t
     expect becomes_true(15s, () => total(tab) == ["1 new padlock from County Fiber: Ridge road"])
     expect tab.texts(css(".bring")) == ["Bring a new padlock from County Fiber."]
 
-    record_chain(here.gus, here.ridge, [padlock(:company(fiber), 0, 1)])
+    record_chain(here.gus, here.ridge, [padlock(:company(fiber), post_end, 1)])
     edit_gate(here.gus, here.ridge, gate => { gate.landowner_id = id_of(here.supervisor, "bo") })
     expect becomes_true(15s, () => total(tab) == ["1 new padlock from Bo Lindqvist: Ridge road"])
   })
@@ -132,7 +143,7 @@ test "the notice of a visit says when its plan needs the landowner's padlock or 
     with test_tabs {
   play(() => {
     here = valley()
-    id = gate_with(here, [(:power, 0, 1), (:crew, 1, 9)])
+    id = gate_with(here, [(:power, post_end, 1), (:crew, 1, gate_end)])
     (farm, field) = (here.ann.open_tab("/gates/{id}"), here.gus.open_tab("/gates/{id}"))
     expect notice(farm) == ""
     book_visit(here.supervisor, id, here.gus_id)
@@ -140,7 +151,7 @@ test "the notice of a visit says when its plan needs the landowner's padlock or 
     expect notice(farm) == "{due} A new padlock of yours is needed."
     expect notice(field) == "{due} A new padlock from Ann Keller is needed."
 
-    record_chain(here.gus, id, [padlock(:landowner, 0, 9)])
+    record_chain(here.gus, id, landowner_alone())
     wait(15s)
     expect notice(farm) == "{due} Your key is needed."
     expect notice(field) == "{due} Ann Keller's key is needed."

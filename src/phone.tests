@@ -1,7 +1,7 @@
 // Long chains on a phone. Only `stet test --browser` has a layout to measure.
 import test_tabs { browser_only, css }
 import server/scenarios
-import ../share/passage { padlock }
+import ../share/chains { padlock }
 import ./main { play }
 import ./records { record_chain }
 import ./repairing { crowded_gate }

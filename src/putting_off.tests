@@ -2,10 +2,9 @@
 import test_tabs { BrowserTab, css }
 import server/scenarios
 import server/scenarios { TestClient, becomes_true, kill, start, wait }
-import ../share/chain { Chain }
-import ../share/passage { padlock }
+import ../share/chains { in_pieces, with_stranger }
 import ./account { signed_in }
-import ./deferrals { Farms, farms, put_off_until, wait_until, whole_list, with_stranger }
+import ./deferrals { Farms, farms, put_off_until, wait_until, whole_list }
 import ./main { play }
 import ./records { record_chain }
 import ./repairing { plan_on }
@@ -157,14 +156,13 @@ test "a gate that stood open stays put off until it's shut and then opened again
     here = farms()
     tab = here.office.open_tab("/visits")
     put_off_until(here.office, here.wash, "2027-08-01")
-    in_pieces: Chain = [padlock(:landowner, 0, 1), padlock(here.crew, 2, 9)]
-    for chain in [copy in_pieces, [], with_stranger(here.crew)] {
+    for chain in [in_pieces(here.crew), [], with_stranger(here.crew)] {
       record_chain(here.gus, here.wash, chain)
       expect names_on_list(here.office) == ["Mill race", "Ridge road"]
     }
 
     expect becomes_true(15s, () => stops(tab) == ["Mill race", "Ridge road"])
-    record_chain(here.gus, here.wash, in_pieces)
+    record_chain(here.gus, here.wash, in_pieces(here.crew))
     expect becomes_true(15s, () => stops(tab) == whole_list)
     tab.click("Put off Dry wash")
     send_form(tab, "2027-08-01", "Track flooded")

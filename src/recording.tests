@@ -2,13 +2,13 @@
 import test_tabs { BrowserTab, css }
 import server/scenarios
 import server/scenarios { becomes_true, wait }
-import ../share/passage { padlock }
+import ../share/chains { landowner_alone }
 import ./account { signed_in }
 import ./gate_file { verdicts }
 import ./gates { add_gate }
 import ./main { play }
 import ./people { invited }
-import ./records { one_padlock, record_chain }
+import ./records { record_chain }
 import ./valley { valley }
 
 with scenarios
@@ -76,7 +76,7 @@ test "an agent whose screen is behind is refused until they've chosen what to ke
     here = valley()
     tab = here.gus.open_tab("/gates/{here.creek}/record")
     tab.click("Hang in a row")
-    record_chain(here.supervisor, here.creek, [padlock(:landowner, 0, 9)], "Two were cut off.")
+    record_chain(here.supervisor, here.creek, landowner_alone(), "Two were cut off.")
     expect becomes_true(15s, () => tab.is_visible("Supervisor has saved a newer arrangement"))
     expect tab.texts(css(".newer .owner")) == ["Ann Keller"]
 
@@ -96,7 +96,7 @@ test "an agent who undoes \"Start from theirs\" is refused again" with test_tabs
   play(() => {
     here = valley()
     tab = here.gus.open_tab("/gates/{here.north}/record")
-    record_chain(here.supervisor, here.north, [padlock(:landowner, 0, 9)], "Two were cut off.")
+    record_chain(here.supervisor, here.north, landowner_alone(), "Two were cut off.")
     expect becomes_true(15s, () => tab.is_visible("Start from theirs"))
     tab.click("Start from theirs")
     tab.click("Undo")
@@ -121,7 +121,7 @@ test "whatever an agent does in the editor, they only save over a record that th
     (office, (gus, _)) = (signed_in("admin"), invited("gus", :agent))
     id = add_gate(office, "Creek", 9, none)
     var latest = Attempt { marking: "First", knows_of: 1 }
-    record_chain(office, id, one_padlock(latest.marking))
+    record_chain(office, id, landowner_alone(latest.marking))
     tab = gus.open_tab("/gates/{id}/record")
 
     var shown = copy latest, earlier = List<Attempt>()
@@ -135,7 +135,7 @@ test "whatever an agent does in the editor, they only save over a record that th
         }
         :another_saves => {
           latest = Attempt { marking: "Theirs {i}", knows_of: latest.knows_of + 1 }
-          record_chain(office, id, one_padlock(latest.marking))
+          record_chain(office, id, landowner_alone(latest.marking))
           wait(5s)
         }
         :start_from_theirs | :keep_mine => if shown.knows_of < latest.knows_of {
@@ -159,9 +159,9 @@ test "whatever an agent does in the editor, they only save over a record that th
     tab.click("Save record")
     expect office.send(Server.gate_file.show(id)).latest.map(it => (it.number, it.chain))
       == if shown.knows_of == latest.knows_of {
-        (latest.knows_of + 1, one_padlock(shown.marking))
+        (latest.knows_of + 1, landowner_alone(shown.marking))
       } else {
-        (latest.knows_of, one_padlock(latest.marking))
+        (latest.knows_of, landowner_alone(latest.marking))
       }
   })
 }

@@ -1,7 +1,6 @@
 import tasks
 import server/scenarios { TestClient, kill, start }
-import ../share/chain { Padlock }
-import ../share/passage { padlock }
+import ../share/chains { gate_end, landowner_alone, padlock, post_end }
 import ./account { signed_in }
 import ./gate_file
 import ./gates { add_gate }
@@ -14,8 +13,6 @@ pub fn record_chain(staff: TestClient, id: Str, chain: Chain, note: Str = "") {
   staff.send(Server.records.save(id, follows, chain, note))
 }
 
-pub fn one_padlock(marking: Str) -> Chain { [Padlock { ..padlock(:landowner, 0, 9), marking }] }
-
 fn latest(viewer: TestClient, id: Str) -> gate_file.Arrangement {
   viewer.send(Server.gate_file.show(id)).latest else panic("it hasn't been recorded")
 }
@@ -24,16 +21,16 @@ test "an update is refused if someone has saved a newer arrangement" with scenar
   play(() => {
     ((gus, _), (hal, _)) = (invited("gus", :agent), invited("hal", :agent))
     id = add_gate(gus, "Creek", 9, none)
-    gus.send(Server.records.save(id, 0, one_padlock("A"), ""))
-    hal.send(Server.records.save(id, 1, one_padlock("B"), "Rehung"))
+    gus.send(Server.records.save(id, 0, landowner_alone("A"), ""))
+    hal.send(Server.records.save(id, 1, landowner_alone("B"), "Rehung"))
     for follows in [-1, 0, 1, 3, Int.max_value()] {
-      expect gus.send(Server.records.save(id, follows, one_padlock("C"), "")) fails e
+      expect gus.send(Server.records.save(id, follows, landowner_alone("C"), "")) fails e
         and e.message == "hal has saved a newer arrangement, so yours wasn't saved."
     }
 
     saved = latest(gus, id)
     expect (saved.number, saved.chain, saved.note, saved.author)
-      == (2, one_padlock("B"), "Rehung", "hal")
+      == (2, landowner_alone("B"), "Rehung", "hal")
   })
 }
 
@@ -41,8 +38,8 @@ test "it's refused even if the chain has since been put back as it was" with sce
   play(() => {
     office = signed_in("admin")
     id = add_gate(office, "Creek", 9, none)
-    for marking in ["A", "B", "A"] { record_chain(office, id, one_padlock(marking)) }
-    expect office.send(Server.records.save(id, 1, one_padlock("C"), "")) fails e
+    for marking in ["A", "B", "A"] { record_chain(office, id, landowner_alone(marking)) }
+    expect office.send(Server.records.save(id, 1, landowner_alone("C"), "")) fails e
       and e.code == "newer_arrangement"
   })
 }
@@ -51,7 +48,7 @@ test "a record at one gate doesn't get in the way of another's" with scenarios {
   play(() => {
     office = signed_in("admin")
     for id in [add_gate(office, "Creek", 9, none), add_gate(office, "Ridge", 10, none)] {
-      office.send(Server.records.save(id, 0, one_padlock("A"), ""))
+      office.send(Server.records.save(id, 0, landowner_alone("A"), ""))
       expect latest(office, id).number == 1
     }
   })
@@ -64,12 +61,12 @@ test "of four agents who save at once, exactly one succeeds" with scenarios {
     id = add_gate(agents[0], "Creek", 9, none)
     simulate(only: [], () => {
       replies = tasks.map_index(agents.size, i => {
-        agents[i].post_call(Server.records.save(id, 0, one_padlock(names[i]), ""))
+        agents[i].post_call(Server.records.save(id, 0, landowner_alone(names[i]), ""))
       })
 
       expect replies.count(reply => reply.status() == 200) == 1
       winner = names[replies.find_where(reply => reply.status() == 200) else never]
-      expect latest(agents[0], id).chain == one_padlock(winner)
+      expect latest(agents[0], id).chain == landowner_alone(winner)
     })
   })
 }
@@ -79,11 +76,11 @@ test "a record is saved once, even if the server crashes or its disk fails" with
     office = signed_in("admin")
     id = add_gate(office, "Creek", 9, none)
     same_call = office.with_header("idempotency-key", "first-record")
-    _ = simulate(() => same_call.post_call(Server.records.save(id, 0, one_padlock("A"), "")))
-    same_call.send(Server.records.save(id, 0, one_padlock("A"), ""))
+    _ = simulate(() => same_call.post_call(Server.records.save(id, 0, landowner_alone("A"), "")))
+    same_call.send(Server.records.save(id, 0, landowner_alone("A"), ""))
     kill()
     start([])
-    expect latest(office, id).number == 1 and latest(office, id).chain == one_padlock("A")
+    expect latest(office, id).number == 1 and latest(office, id).chain == landowner_alone("A")
   })
 }
 
@@ -91,8 +88,8 @@ test "a landowner can't record a chain, and nobody can record a made-up company"
   play(() => {
     (office, (ann, ann_id)) = (signed_in("admin"), invited("ann"))
     id = add_gate(office, "Creek", 9, ann_id)
-    expect record_chain(ann, id, one_padlock("A")) fails e and e.kind is :forbidden
-    expect record_chain(office, id, [padlock(:company("nobody"), 0, 9)]) fails e
+    expect record_chain(ann, id, landowner_alone("A")) fails e and e.kind is :forbidden
+    expect record_chain(office, id, [padlock(:company("nobody"), post_end, gate_end)]) fails e
       and e.message == "Choose each padlock's owner from the list."
     expect office.send(Server.records.save("made-up", 0, [], "")) fails e and e.kind is :not_found
   })

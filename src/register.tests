@@ -1,7 +1,7 @@
 import test_tabs { css, open_tab }
 import server/scenarios { TestClient, anonymous }
 import ../share/chain { Padlock }
-import ../share/passage { Drawn, tangle }
+import ../share/chains { Drawn, tangle }
 import ./account { sign_in_by_form, signed_in }
 import ./gates { add_gate }
 import ./main { play }

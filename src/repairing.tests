@@ -3,7 +3,7 @@ import test_tabs { BrowserTab, css }
 import server/scenarios
 import server/scenarios { TestClient, becomes_true }
 import ../share/chain { Chain, Owner, Padlock }
-import ../share/passage { padlock }
+import ../share/chains { gate_end, landowner_alone, padlock, post_end }
 import ./companies { add_company }
 import ./gate_file
 import ./gates { add_gate, edit_gate }
@@ -17,7 +17,7 @@ with scenarios
 
 pub type Holder = ann | power | crew | stranger
 
-// Registers a gate of Ann's and records its chain. As in `padlock`, 0 is the post and 9 the gate.
+// Registers a gate of Ann's and records its chain. The points are numbered as for `padlock`.
 pub fn gate_with(
   here: Valley,
   hung: [(Holder, Int, Int)],
@@ -70,17 +70,17 @@ fn plan_for(
 test "a plan says whose keys and new padlocks to bring, and how many spare links" with test_tabs {
   play(() => {
     here = valley()
-    expect plan_for(here, [(:ann, 0, 1), (:power, 0, 1), (:crew, 1, 9)]) == [
+    expect plan_for(here, [(:ann, post_end, 1), (:power, post_end, 1), (:crew, 1, gate_end)]) == [
       "Bring Valley Power's key, Pipeline Crew's key, and 1 spare link.",
       "Move Valley Power's padlock from post end–link 1 to link 1–spare link 2.",
       "Move Pipeline Crew's padlock from link 1–gate end to spare link 2–gate end.",
     ]
-    expect plan_for(here, [(:ann, 0, 1), (:power, 1, 9)]) == [
+    expect plan_for(here, [(:ann, post_end, 1), (:power, 1, gate_end)]) == [
       "Bring Valley Power's key, a new padlock from Pipeline Crew, and 1 spare link.",
       "Move Valley Power's padlock from link 1–gate end to link 1–spare link 2.",
       "Add a new padlock from Pipeline Crew at spare link 2–gate end.",
     ]
-    expect plan_for(here, [(:power, 0, 1), (:crew, 1, 9)])[0]
+    expect plan_for(here, [(:power, post_end, 1), (:crew, 1, gate_end)])[0]
       == "Bring Valley Power's key, a new padlock from Ann Keller, and 1 spare link."
   })
 }
@@ -89,14 +89,21 @@ test "an unknown padlock is cut off with no key, but only where the chain is fau
     with test_tabs {
   play(() => {
     here = valley()
-    stranger: List<(Holder, Int, Int)> = [(:ann, 0, 1), (:stranger, 1, 2), (:power, 2, 9)]
+    stranger: List<(Holder, Int, Int)> = [
+      (:ann, post_end, 1),
+      (:stranger, 1, 2),
+      (:power, 2, gate_end),
+    ]
     expect plan_for(here, stranger) == [
       "Bring a new padlock from Pipeline Crew and bolt cutters.",
       "Cut off the unknown padlock at link 1–link 2.",
       "Add a new padlock from Pipeline Crew at link 1–link 2.",
     ]
-    expect plan_for(here, [(:ann, 0, 1), (:power, 1, 9), (:stranger, 0, 9)], listed: [:power])
-      == ["Bring bolt cutters.", "Cut off the unknown padlock at post end–gate end."]
+    expect plan_for(
+      here,
+      [(:ann, post_end, 1), (:power, 1, gate_end), (:stranger, post_end, gate_end)],
+      listed: [:power],
+    ) == ["Bring bolt cutters.", "Cut off the unknown padlock at post end–gate end."]
     expect plan_for(here, stranger, listed: [:power]).is_empty()
   })
 }
@@ -105,12 +112,16 @@ test "a plan closes a gap with no spare link, and opens three padlocks to save a
     with test_tabs {
   play(() => {
     here = valley()
-    expect plan_for(here, [(:ann, 0, 1), (:crew, 2, 9)], listed: [:crew]) == [
+    expect plan_for(here, [(:ann, post_end, 1), (:crew, 2, gate_end)], listed: [:crew]) == [
       "Bring Pipeline Crew's key.",
       "Move Pipeline Crew's padlock from link 2–gate end to link 1–gate end.",
     ]
     expect plan_for(here, [
-      (:power, 0, 1), (:power, 1, 2), (:ann, 2, 9), (:crew, 0, 1), (:power, 0, 3),
+      (:power, post_end, 1),
+      (:power, 1, 2),
+      (:ann, 2, gate_end),
+      (:crew, post_end, 1),
+      (:power, post_end, 3),
     ])
       == [
         "Bring Valley Power's key and 1 spare link.",
@@ -127,7 +138,7 @@ test "a step gives a padlock's marking, and the plan follows a new record" with 
     tab = here.ann.open_tab("/gates/{here.creek}")
     record_chain(here.gus, here.creek, [
       Padlock { ..padlock(:landowner, 3, 3), marking: "Brass" },
-      Padlock { ..padlock(:unknown, 9, 0), marking: "X1" },
+      Padlock { ..padlock(:unknown, gate_end, post_end), marking: "X1" },
     ])
     expect becomes_true(15s, () => plan_on(tab) != creek_plan)
     expect plan_on(tab)[1..3] == [
@@ -143,7 +154,7 @@ pub fn crowded_gate(here: Valley) -> Text {
   companies = List.filled_by(19, i => add_company(here.supervisor, "Northern Utility {i + 1}"))
   id = add_gate(here.gus, "Yard gate", 40, id_of(here.supervisor, "ann"), companies)
   owners = [Owner.landowner] + companies.map(company => Owner.company(company))
-  record_chain(here.gus, id, owners.map(owner => padlock(owner, 0, 9)))
+  record_chain(here.gus, id, owners.map(owner => padlock(owner, post_end, gate_end)))
   id
 }
 
@@ -198,7 +209,9 @@ test "the marks aren't saved, and affect nobody else" with test_tabs {
         tab.click("Visits")
         tab.back()
       }
-      else => tab.visit("/gates/{gate_with(here, [(:ann, 0, 1), (:power, 1, 2), (:crew, 1, 9)])}")
+      else => tab.visit(
+        "/gates/{gate_with(here, [(:ann, post_end, 1), (:power, 1, 2), (:crew, 1, gate_end)])}"
+      )
     }
 
     expect plan_on(tab) == creek_plan and not tab.is_checked("Pipeline Crew's key")
@@ -210,7 +223,7 @@ test "a mark outlasts a new record, and doesn't stop its party bringing a padloc
     here = valley()
     tab = here.gus.open_tab("/gates/{here.wash}")
     tab.click("Pipeline Crew's key")
-    record_chain(here.supervisor, here.wash, [padlock(:landowner, 0, 1)])
+    record_chain(here.supervisor, here.wash, [padlock(:landowner, post_end, 1)])
     expect becomes_true(15s, () => plan_on(tab)[0] == "Bring a new padlock from Pipeline Crew.")
     expect tab.is_checked("Pipeline Crew's key")
   })
@@ -234,7 +247,7 @@ test "a repair that's recorded as planned ends the plan and the booking" with te
     tab.click("Save record")
 
     expect tab.is_visible("Every party can get through.") and not tab.is_visible("Repair plan")
-    expect latest_chain(here, here.creek) == found[..2] + [padlock(found[2].owner, 2, 9)]
+    expect latest_chain(here, here.creek) == found[..2] + [padlock(found[2].owner, 2, gate_end)]
     expect here.gus.send(Server.gate_file.show(here.creek)).booking is none
     tab.back()
     expect tab.address() == "/gates/{here.creek}"
@@ -267,7 +280,7 @@ test "a repair is refused if there's a newer record than its plan's" with test_t
     // The page may not have heard of the newer record when the button is pressed.
     is_saved_first = each(false, true)
     if not is_saved_first { tab.click("Record as planned") }
-    record_chain(here.supervisor, here.creek, [padlock(:landowner, 0, 9)])
+    record_chain(here.supervisor, here.creek, landowner_alone())
     if is_saved_first {
       expect plan_on(tab) == creek_plan
       tab.click("Record as planned")
@@ -277,7 +290,7 @@ test "a repair is refused if there's a newer record than its plan's" with test_t
     expect tab.is_visible("Supervisor has saved a newer arrangement, so yours wasn't saved.")
     expect becomes_true(15s, () => tab.texts(css(".newer .owner")) == ["Ann Keller"])
     expect tab.value("Padlock 3 joins") == "Link 2"
-    expect latest_chain(here, here.creek) == [padlock(:landowner, 0, 9)]
+    expect latest_chain(here, here.creek) == landowner_alone()
   })
 }
 

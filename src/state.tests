@@ -1,7 +1,7 @@
 // These tests break each rule in `State.rules` on purpose. The mutations never do, so nothing else
 // would notice if a rule were weakened or removed.
 import time
-import ../share/passage { padlock }
+import ../share/chains { gate_end, landowner_alone, padlock, post_end }
 import ./rows { Signed }
 
 fn gate_of(landowner_id: Str, is_retired: Bool = false) -> Private<Gate> {
@@ -195,7 +195,7 @@ test "a gate that's newly left open doesn't stay put off" {
   before.gates.insert("creek", gate_of("ann"))
   before.deferrals.insert("creek", deferral())
   open = blank_record("gus")
-  shut = Record { ..open, chain: [padlock(:landowner, 0, 9)] }
+  shut = Record { ..open, chain: landowner_alone() }
   (earlier, later) = (each(none, some(copy shut), some(copy open)), each(copy shut, copy open))
   if earlier is some(record) {
     before.records.insert(("creek", 1), Private("creek", record))
@@ -241,7 +241,7 @@ test "a gate and a chain only name companies that exist" {
   gate = Gate { name: "Creek", milepost: 1.5, companies: [id], directions: "" }
   expect is_allowed("gus", :agent, db => db.gates.put("creek", Private("ann", gate))) == exists
 
-  record = Record { ..blank_record("gus"), chain: [padlock(:company(id), 0, 9)] }
+  record = Record { ..blank_record("gus"), chain: [padlock(:company(id), post_end, gate_end)] }
   expect is_allowed("gus", :agent, db => db.records.put(("creek", 2), Private("creek", record)))
     == exists
 }
@@ -251,7 +251,10 @@ fn gate_listing(companies: List<Text>) -> Private<Gate> {
 }
 
 fn record_of_power(author_id: Str) -> Private<Record> {
-  Private("creek", Record { ..blank_record(author_id), chain: [padlock(:company("power"), 0, 9)] })
+  Private("creek", Record {
+    ..blank_record(author_id),
+    chain: [padlock(:company("power"), post_end, gate_end)],
+  })
 }
 
 test "a record takes no company off its gate, whoever saves it" {

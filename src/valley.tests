@@ -1,7 +1,7 @@
 // A stretch of pipeline with something of everything, for tests of the page and for screenshots.
 import server/scenarios { TestClient, anonymous, checkpoint }
 import ../share/chain { Owner, Padlock }
-import ../share/passage { padlock }
+import ../share/chains { gate_end, padlock, post_end }
 import ./account { mailed_code, signed_in }
 import ./companies { add_company }
 import ./gates { add_gate, edit_gate }
@@ -45,19 +45,23 @@ pub fn valley() -> Valley {
   })
 
   row: List<Padlock> = [
-    padlock(farmer, 0, 1),
+    padlock(farmer, post_end, 1),
     Padlock { ..padlock(power, 1, 2), marking: "VP 4471" },
-    padlock(crew, 2, 9),
+    padlock(crew, 2, gate_end),
   ]
   for id in [north[..], creek[..]] { record_chain(gus, id, row) }
   record_chain(
     gus,
     creek,
-    [copy row[0], copy row[1], padlock(crew, 1, 9)],
+    [copy row[0], copy row[1], padlock(crew, 1, gate_end)],
     "Rehung after the valve work.",
   )
-  record_chain(gus, orchard, [padlock(farmer, 0, 1), padlock(power, 0, 1), padlock(crew, 1, 9)])
-  record_chain(gus, wash, [padlock(farmer, 0, 1), padlock(crew, 2, 9)])
+  record_chain(gus, orchard, [
+    padlock(farmer, post_end, 1),
+    padlock(power, post_end, 1),
+    padlock(crew, 1, gate_end),
+  ])
+  record_chain(gus, wash, [padlock(farmer, post_end, 1), padlock(crew, 2, gate_end)])
   Valley { supervisor, gus, ann, bo, gus_id, north, creek, orchard, wash, ridge }
 }
 

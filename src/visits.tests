@@ -1,7 +1,7 @@
 import test_tabs { css }
 import server/scenarios
 import server/scenarios { TestClient, becomes_true, wait }
-import ../share/passage { padlock }
+import ../share/chains { landowner_alone }
 import ./account { signed_in }
 import ./gates { edit_gate }
 import ./main { play }
@@ -76,7 +76,7 @@ test "a visit also ends when an answer or an edit leaves nothing wrong" {
   play(() => {
     here = valley()
     here.ann.send(Server.reports.add(here.north, "My key is stiff."))
-    record_chain(here.gus, here.ridge, [padlock(:landowner, 0, 9)])
+    record_chain(here.gus, here.ridge, landowner_alone())
     for id in [here.north[..], here.ridge[..]] { book_visit(here.supervisor, id, here.gus_id) }
     here.gus.send(Server.reports.answer(here.north, 1, "Oiled."))
     edit_gate(here.supervisor, here.ridge, gate => gate.companies.clear())

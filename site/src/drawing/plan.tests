@@ -1,4 +1,4 @@
-import /share/passage { Drawn, padlock, tangle }
+import /share/chains { Drawn, gate_end, padlock, post_end, tangle }
 
 fn spot(column: Int, lane: Int) -> Spot { Spot { column, lane } }
 
@@ -8,20 +8,26 @@ fn spans(plan: Plan) -> List<(Int, Int, Int)> {
 }
 
 test "a row is drawn in the order that it hangs, and not the order that it's written" {
-  plan = lay_out([padlock(:unknown, 9, 1), padlock(:unknown, 0, 2), padlock(:unknown, 1, 2)])
+  plan = lay_out([
+    padlock(:unknown, gate_end, 1),
+    padlock(:unknown, post_end, 2),
+    padlock(:unknown, 1, 2),
+  ])
   expect spans(plan) == [(0, 2, 3), (0, 0, 1), (0, 1, 2)]
 }
 
 test "a bypass loops around the padlocks that it skips" {
   plan = lay_out([
-    padlock(:unknown, 1, 9), padlock(:unknown, 0, 1), padlock(:unknown, 1, 2),
-    padlock(:unknown, 2, 9),
+    padlock(:unknown, 1, gate_end),
+    padlock(:unknown, post_end, 1),
+    padlock(:unknown, 1, 2),
+    padlock(:unknown, 2, gate_end),
   ])
   expect spans(plan) == [(1, 1, 3), (0, 0, 1), (0, 1, 2), (0, 2, 3)]
 }
 
 test "a broken chain has a gap between its two pieces" {
-  expect spans(lay_out([padlock(:unknown, 0, 1), padlock(:unknown, 2, 9)]))
+  expect spans(lay_out([padlock(:unknown, post_end, 1), padlock(:unknown, 2, gate_end)]))
     == [(0, 0, 1), (0, 2, 3)]
   expect lay_out([]).points.values() == [spot(0, 0), spot(1, 0)]
 }
