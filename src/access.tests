@@ -4,15 +4,14 @@ import server/request_search
 import server/scenarios { anonymous }
 import server/two_worlds
 import ../share/chains { gate_end, landowner_alone, padlock, post_end }
-import ./account { joined, signed_in }
-import ./companies { add_company }
-import ./deferrals { bring_gate_back, put_off_until }
-import ./gates { add_gate, edit_gate }
+import ./helpers {
+  add_company, add_gate, book_visit, bring_gate_back, edit_gate, id_of, invite, invited,
+  put_off_until, record_chain, signed_in,
+}
 import ./main { play }
-import ./people { id_of, invitation, invited }
-import ./records { record_chain }
+import ./people
 import ./reports
-import ./visits { book_visit }
+import ./visits
 
 // This fails if a user can see or change what's another's, or use what's only for staff. It finds
 // each export by itself, so it covers any that are added later.
@@ -79,7 +78,7 @@ const only_for_supervisors = """
 // This is called for each of two landowners, on one server.
 fn set_up_users(name: Str) -> Customer {
   ((landowner, landowner_id), signed_out, office) =
-    (invited(name), joined("old-{name}"), signed_in("admin"))
+    (invited(name), invited("old-{name}").0, signed_in("admin"))
   expect signed_out.post("/_calls/sign_out", "").status() == 204
   ((agent, agent_id), (leaver, leaver_id)) =
     (invited("agent-{name}", :agent), invited("left-{name}", :agent))
@@ -96,8 +95,8 @@ fn set_up_users(name: Str) -> Customer {
   put_off_until(office, ford, "2027-03-15", "{name} crop")
   bring_gate_back(office, ford)
   put_off_until(office, ford, "2027-04-01", "{name} flood")
-  _ = invitation(office, "waiting-{name}")
-  (spare_id, _) = invitation(office, "spare-{name}")
+  _ = invite(office, "waiting-{name}")
+  (spare_id, _) = invite(office, "spare-{name}")
   office.send(Server.people.set_role(spare_id, :agent))
   office.send(Server.people.withdraw(spare_id))
   Customer {

@@ -1,12 +1,7 @@
 import test_tabs { css }
-import server/scenarios { TestClient }
-import ./account { signed_in }
+import server/scenarios
+import ./helpers { add_company, invited, signed_in }
 import ./main { play }
-import ./people { invited }
-
-pub fn add_company(supervisor: TestClient, name: Str, paint: Paint = :blue) -> Text {
-  supervisor.send(Server.companies.add(Company { name, paint }))
-}
 
 test "a supervisor adds and renames companies, but not to a name that's taken"
     with scenarios, test_tabs {

@@ -3,15 +3,17 @@ import server/scenarios
 import server/scenarios { TestClient, kill, move_clock, start, wait }
 import ../share/chain { Chain, Owner }
 import ../share/chains { in_pieces, landowner_alone, padlock, post_end, row_of_both, with_stranger }
-import ./account { signed_in }
-import ./companies { add_company }
 import ./gate_file
-import ./gates { add_gate, edit_gate }
+import ./gates
+import ./helpers {
+  add_company, add_gate, book_visit, bring_gate_back, day, deferral_at, edit_gate, invited,
+  names_on_list, put_off_until, record_chain, signed_in, wait_until,
+}
 import ./main { play }
-import ./records { record_chain }
+import ./records
 import ./reports
-import ./valley { person, valley }
-import ./visits { book_visit, names_on_list }
+import ./valley { valley }
+import ./visits
 
 with scenarios
 
@@ -34,9 +36,9 @@ pub const whole_list: List<Text> = ["Dry wash", "Mill race", "Ridge road"]
 
 pub fn farms() -> Farms {
   office = signed_in("admin")
-  (gus, gus_id) = person(office, "gus", "Gus", :agent)
-  (ann, ann_id) = person(office, "ann", "Ann", :landowner)
-  (bo, bo_id) = person(office, "bo", "Bo", :landowner)
+  (gus, gus_id) = invited("Gus", :agent)
+  (ann, ann_id) = invited("Ann")
+  (bo, bo_id) = invited("Bo")
   (power, crew) =
     (add_company(office, "Valley Power"), add_company(office, "Pipeline Crew", :orange))
   wash = add_gate(gus, "Dry wash", 4, bo_id, [copy crew])
@@ -60,29 +62,6 @@ pub fn farms() -> Farms {
     north,
   }
 }
-
-fn day(text: Str) -> time.Date { time.Date.parse(text) else panic("it isn't a date") }
-
-// Puts a gate off as someone who has just looked at it would.
-pub fn put_off_until(client: TestClient, id: Str, until: Str, reason: Str = "Track flooded") {
-  file = client.send(Server.gate_file.show(id))
-  known = KnownTrouble {
-    reports: client.send(Server.reports.list(id)).map(report => report.number),
-    stands_open: file.reasons.has(:standing_open),
-  }
-
-  client.send(Server.deferrals.put_off(id, Seen.of(file.booking), known, day(until), reason))
-}
-
-pub fn bring_gate_back(client: TestClient, id: Str) {
-  client.send(Server.deferrals.bring_back(id, Seen.of(notice(client, id))))
-}
-
-pub fn wait_until(moment: Str) {
-  wait((time.parse(moment) else panic("it isn't a time")) - Clock.now())
-}
-
-fn notice(viewer: TestClient, id: Str) -> PutOff? { viewer.send(Server.gate_file.show(id)).put_off }
 
 test "a gate that's put off leaves the lists, loses its booking and takes no new one" {
   play(() => {
@@ -158,7 +137,7 @@ test "the nearest and the farthest day are accepted, but only once" {
     put_off_until(here.office, here.ridge, until, reason)
     expect put_off_until(here.office, here.ridge, "2027-04-01") fails e
       and e.message == "This gate has already been put off."
-    expect notice(here.ann, here.ridge) == PutOff { until: day(until), reason }
+    expect deferral_at(here.ann, here.ridge) == PutOff { until: day(until), reason }
   })
 }
 
@@ -261,7 +240,7 @@ test "a gate comes back when its day begins in UTC, even after a restart" {
     office = signed_in("admin")
     expect names_on_list(office) == ["Dry wash", "Ridge road"]
     wait_until("2027-03-15T00:00:00Z")
-    expect names_on_list(office) == whole_list and notice(office, here.mill) is none
+    expect names_on_list(office) == whole_list and deferral_at(office, here.mill) is none
 
     wait(1m)
     move_clock(-1h)
@@ -288,7 +267,7 @@ test "a supervisor brings a gate back, unless it has been put off afresh since t
     here = farms()
     book_visit(here.office, here.wash, here.gus_id)
     put_off_until(here.office, here.wash, "2027-04-01")
-    seen = Seen.of(notice(here.office, here.wash))
+    seen = Seen.of(deferral_at(here.office, here.wash))
     here.office.send(Server.deferrals.bring_back(here.wash, seen))
     expect names_on_list(here.office) == whole_list and names_on_list(here.gus).is_empty()
 
@@ -308,7 +287,7 @@ test "a record and an edit leave a gate put off, and a new report brings it back
     expect names_on_list(here.office) == ["Dry wash", "Ridge road"]
 
     each(copy here.ann, copy here.gus).send(Server.reports.add(here.mill, "My key sticks"))
-    expect names_on_list(here.office) == whole_list and notice(here.ann, here.mill) is none
+    expect names_on_list(here.office) == whole_list and deferral_at(here.ann, here.mill) is none
     here.gus.send(Server.reports.answer(here.mill, 1, "Oiled"))
     expect names_on_list(here.office) == whole_list
     expect here.office.send(Server.visits.list())[1].gate.reasons == [:unknown_padlock]
@@ -321,9 +300,10 @@ test "earlier reports leave a gate put off, until the last is answered" {
     for text in ["Stiff", "Rusty"] { here.ann.send(Server.reports.add(here.north, text)) }
     put_off_until(here.office, here.north, "2027-03-15")
     here.gus.send(Server.reports.answer(here.north, 1, "Oiled"))
-    expect names_on_list(here.office) == whole_list and notice(here.ann, here.north) is not none
+    expect names_on_list(here.office) == whole_list
+      and deferral_at(here.ann, here.north) is not none
     here.gus.send(Server.reports.answer(here.north, 2, "Oiled"))
-    expect notice(here.ann, here.north) is none
+    expect deferral_at(here.ann, here.north) is none
   })
 }
 
@@ -332,7 +312,7 @@ test "a gate that has been put right isn't put off when it next goes wrong" {
     here = farms()
     put_off_until(here.office, here.ridge, "2027-06-01")
     record_chain(here.gus, here.ridge, row_of_both(here.power))
-    expect notice(here.ann, here.ridge) is none
+    expect deferral_at(here.ann, here.ridge) is none
     expect not here.gus.send(Server.register.list()).any(gate => gate.is_put_off)
     wait(24h)
     record_chain(here.gus, here.ridge, with_stranger(here.power))
@@ -346,7 +326,7 @@ test "a gate that's retired and put back in use isn't put off" {
     put_off_until(here.office, here.mill, "2027-06-01")
     for is_retired in [true, false] {
       here.office.send(Server.gates.set_retired(here.mill, is_retired))
-      expect notice(here.ann, here.mill) is none
+      expect deferral_at(here.ann, here.mill) is none
     }
 
     expect names_on_list(here.office) == whole_list
@@ -372,7 +352,7 @@ test "a record or an edit that locks a party out brings the gate back for good" 
       edit_gate(here.office, here.mill, gate => gate.companies.truncate(1))
     }
 
-    expect names_on_list(here.office) == whole_list and notice(here.ann, here.mill) is none
+    expect names_on_list(here.office) == whole_list and deferral_at(here.ann, here.mill) is none
   })
 }
 
@@ -383,7 +363,7 @@ test "a record that newly leaves a gate open brings it back for good" {
     for id in [here.mill[..], here.ridge[..]] { put_off_until(here.office, id, "2027-08-01") }
     record_chain(here.gus, here.mill, [])
     expect names_on_list(here.office) == ["Mill race", "Dry wash"]
-    expect names_on_list(here.gus).is_empty() and notice(here.ann, here.mill) is none
+    expect names_on_list(here.gus).is_empty() and deferral_at(here.ann, here.mill) is none
     expect here.ann.send(Server.register.list()).filter(it => it.is_put_off).map(it => it.name)
       == ["Ridge road"]
 

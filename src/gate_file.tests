@@ -1,21 +1,11 @@
-import test_tabs { BrowserTab, css }
+import test_tabs { css }
 import server/scenarios
 import ../share/chains { gate_end, padlock, post_end }
 import ../share/rehang
-import ./account { signed_in }
-import ./companies { add_company }
-import ./gates { add_gate, edit_gate }
+import ./helpers { add_company, add_gate, edit_gate, invited, record_chain, signed_in, verdicts }
 import ./main { play }
-import ./people { invited }
-import ./records { record_chain }
 import ./reports
 import ./valley { valley }
-
-// Each party's name, and how they fare.
-pub fn verdicts(tab: BrowserTab) -> List<Text> {
-  (names, labels) = (tab.texts(css(".key strong")), tab.texts(css(".key small")))
-  List.filled_by(names.size, i => "{names[i]}: {labels[i]}")
-}
 
 test "a gate's page shows who is bypassed, and the route that does it" with scenarios, test_tabs {
   play(() => {

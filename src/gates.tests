@@ -1,34 +1,17 @@
 import tasks
 import test_tabs { css, role }
-import server/scenarios { TestClient, wait }
-import ./account { signed_in }
-import ./companies { add_company }
+import server/scenarios { wait }
 import ./deferrals { farms }
+import ./helpers {
+  add_company, add_gate, book_visit, edit_gate, id_of, invited, names_on_list, record_chain,
+  signed_in,
+}
 import ./main { play }
-import ./people { id_of, invited }
-import ./records { record_chain }
+import ./people
 import ./reports
 import ./valley { valley }
-import ./visits { book_visit, names_on_list }
 import ./register
 import ./gate_file
-
-pub fn add_gate(
-  staff: TestClient,
-  name: Str,
-  milepost: Milepost,
-  landowner_id: Text?,
-  companies: List<Text> = [],
-) -> Text {
-  staff.send(Server.gates.add(Details { name, milepost, landowner_id, companies }))
-}
-
-pub fn edit_gate(staff: TestClient, id: Str, make_edit: fn(edit Details)) {
-  saved = staff.send(Server.gates.details(id))
-  var changed = copy saved
-  make_edit(edit changed)
-  _ = staff.send(Server.gates.update(id, Edit.of(saved, changed)))
-}
 
 test "an agent registers a gate, and is told of a mistake" with scenarios, test_tabs {
   play(() => {

@@ -3,14 +3,11 @@ import server/scenarios
 import server/scenarios { TestClient }
 import ../share/chain { Chain, Owner, Padlock }
 import ../share/chains { gate_end, landowner_alone, padlock, post_end, row_of_both }
-import ./account { signed_in }
-import ./companies { add_company }
 import ./deferrals { farms }
-import ./gate_file { verdicts }
-import ./gates { add_gate, edit_gate }
+import ./helpers {
+  add_company, add_gate, edit_gate, id_of, invited, record_chain, signed_in, verdicts,
+}
 import ./main { play }
-import ./people { id_of, invited }
-import ./records { record_chain }
 import ./valley { valley }
 
 with scenarios

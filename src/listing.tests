@@ -5,15 +5,16 @@ import test_tabs { BrowserTab, css }
 import server/scenarios
 import server/scenarios { TestClient, becomes_true }
 import ../share/chains { landowner_alone, row_of_both }
-import ./account { signed_in }
-import ./companies { add_company }
-import ./gate_file { verdicts }
-import ./gates { Details, add_gate, edit_gate }
+import ./gate_file
+import ./gates { Details }
+import ./helpers {
+  add_company, add_gate, book_visit, edit_gate, invited, names_on_list, record_chain, signed_in,
+  verdicts,
+}
 import ./main { play }
-import ./people { invited }
-import ./records { record_chain }
+import ./records
 import ./history
-import ./visits { book_visit, names_on_list }
+import ./visits
 
 with scenarios
 

@@ -3,10 +3,9 @@ import test_tabs { BrowserTab, browser_only, css }
 import server/scenarios
 import ../share/chain { Padlock, Point }
 import ../share/chains { gate_end, padlock, point, post_end }
-import ./companies { add_company }
 import ./deferrals { Farms, farms }
+import ./helpers { add_company, record_chain }
 import ./main { play }
-import ./records { record_chain }
 
 with scenarios
 

@@ -4,17 +4,15 @@
 import calls { Edit, Seen }
 import time
 import server/scenarios { TestClient, kill, start, wait }
-import ../share/chain { Owner, Padlock, Point }
+import ../share/chain { Owner, Padlock }
 import ../share/chains { gate_end, in_pieces, landowner_alone, padlock, post_end, row_of_both }
 import ../share/reasons { Reason }
 import ../share/supplies { Supplies }
-import ./account { signed_in }
-import ./companies { add_company }
 import ./deferrals { KnownTrouble }
 import ./gate_file
-import ./gates { Details, add_gate, edit_gate }
+import ./gates { Details }
+import ./helpers { add_company, add_gate, bring_gate_back, edit_gate, invited, signed_in }
 import ./main { play }
-import ./people { invited }
 import ./records
 import ./register
 import ./reports
@@ -237,7 +235,7 @@ fn take_step(world: World, edit clients: Clients, edit model: List<ModelGate>, s
       }
     }
     :bring_back => {
-      deferrals.bring_gate_back(clients.office, id)
+      bring_gate_back(clients.office, id)
       gate.days_put_off = 0
     }
     :restart => {

@@ -5,15 +5,12 @@ import server/scenarios
 import server/scenarios { becomes_true, wait }
 import ../share/chain { Padlock }
 import ../share/chains { gate_end, landowner_alone, padlock, post_end }
-import ./companies { add_company }
-import ./gates { add_gate, edit_gate }
+import ./helpers { add_company, add_gate, book_visit, edit_gate, id_of, invited, record_chain }
 import ./main { play }
-import ./people { id_of, invited }
-import ./records { record_chain }
+import ./people
 import ./repairing { gate_with }
 import ./reports
 import ./valley { valley }
-import ./visits { book_visit }
 
 with scenarios
 

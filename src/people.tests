@@ -1,27 +1,17 @@
 import tasks
 import test_tabs { css }
 import server/scenarios { TestClient, anonymous, checkpoint }
-import ./account { mailed_code, signed_in }
-import ./gates { add_gate, edit_gate }
+import ./account
+import ./gates
+import ./helpers {
+  add_gate, book_visit, edit_gate, id_of, invite, invited, mailed_code, names_on_list, signed_in,
+}
 import ./main { play }
 import ./people
 import ./reset
 import ./roles { Role }
-import ./visits { book_visit, names_on_list }
+import ./visits
 import ./gate_file
-
-// Returns someone whom the admin has invited, and their account's id.
-pub fn invited(name: Str, role: Role = :landowner) -> (TestClient, Text) {
-  (admin, since) = (signed_in("admin"), checkpoint())
-  admin.send(Server.people.invite(name, "{name}@example.com", role))
-  anonymous().send(Server.reset.set_password(mailed_code(name, since), "a-password"))
-  (signed_in(name), id_of(admin, name))
-}
-
-pub fn id_of(staff: TestClient, name: Str) -> Text {
-  everyone = staff.send(Server.people.list())
-  copy (everyone.first_where(it => it.email == "{name}@example.com") else panic("not listed")).id
-}
 
 test "a supervisor invites an agent, demotes them, and disables them" with scenarios, test_tabs {
   play(() => {
@@ -79,13 +69,6 @@ test "a supervisor renames someone, and an agent can't" with scenarios, test_tab
   })
 }
 
-// Invites someone who doesn't accept. Returns their account's id, and the code in their link.
-pub fn invitation(staff: TestClient, name: Str, role: Role = :landowner) -> (Text, Text) {
-  since = checkpoint()
-  staff.send(Server.people.invite(name, "{name}@example.com", role))
-  (id_of(staff, name), mailed_code(name, since))
-}
-
 fn names_of_people(staff: TestClient) -> List<Text> {
   staff.send(Server.people.list()).map(person => person.name).sorted()
 }
@@ -93,7 +76,7 @@ fn names_of_people(staff: TestClient) -> List<Text> {
 test "withdrawing an invitation ends its link, and frees its address" with scenarios, test_tabs {
   play(() => {
     (gus, _) = invited("gus", :agent)
-    ((ann_id, ann_code), (_, bo_code)) = (invitation(gus, "ann"), invitation(gus, "bo"))
+    ((ann_id, ann_code), (_, bo_code)) = (invite(gus, "ann"), invite(gus, "bo"))
     tab = gus.open_tab("/people")
     tab.click("Change ann@example.com")
     tab.click("Withdraw invitation")
@@ -111,7 +94,7 @@ test "withdrawing an invitation ends its link, and frees its address" with scena
 test "an invitation can be withdrawn once its person's gates have gone to others" with scenarios {
   play(() => {
     (office, (_, bo_id)) = (signed_in("admin"), invited("bo"))
-    (ann_id, _) = invitation(office, "ann")
+    (ann_id, _) = invite(office, "ann")
     (creek, ridge) = (add_gate(office, "Creek", 9, ann_id), add_gate(office, "Ridge", 10, ann_id))
     office.send(Server.gates.set_retired(ridge, true))
     for id in [creek, ridge] {
@@ -130,7 +113,7 @@ test "withdrawing an agent's invitation takes a supervisor, and hands back just 
     with scenarios {
   play(() => {
     (office, (gus, gus_id)) = (signed_in("admin"), invited("gus", :agent))
-    (hal_id, _) = invitation(office, "hal", :agent)
+    (hal_id, _) = invite(office, "hal", :agent)
     book_visit(office, add_gate(office, "Creek", 9, none), hal_id)
     book_visit(office, add_gate(office, "Ridge", 10, none), gus_id)
     expect gus.send(Server.people.withdraw(hal_id)) fails e and e.kind is :forbidden
@@ -152,7 +135,7 @@ test "a withdrawal races with an acceptance or a new gate, and exactly one succe
     with scenarios {
   play(() => {
     office = signed_in("admin")
-    (ann_id, code) = invitation(office, "ann")
+    (ann_id, code) = invite(office, "ann")
     is_accepting = each(true, false)
     details = gates.Details { name: "Creek", milepost: 9, landowner_id: copy ann_id }
     simulate(only: [], () => {
@@ -178,7 +161,7 @@ test "inviting someone again replaces their link, and a supervisor's their name,
     with scenarios {
   play(() => {
     (gus, _) = invited("gus", :agent)
-    ((ann_id, first_code), since) = (invitation(gus, "ann"), checkpoint())
+    ((ann_id, first_code), since) = (invite(gus, "ann"), checkpoint())
     (inviter, name) = each((copy gus, "ann"), (signed_in("admin"), "Ann Keller"))
     inviter.send(Server.people.invite(name, "ann@example.com", :landowner))
     expect anonymous().send(Server.reset.set_password(first_code, "a-password")) fails e
@@ -194,7 +177,7 @@ test "inviting someone again replaces their link, and a supervisor's their name,
 test "an agent can't rename a landowner by inviting them again" with scenarios {
   play(() => {
     (gus, _) = invited("gus", :agent)
-    (ann_id, code) = invitation(gus, "ann")
+    (ann_id, code) = invite(gus, "ann")
     creek = add_gate(gus, "Creek", 9, ann_id)
     expect gus.send(Server.people.invite("Bo", "ann@example.com", :landowner)) fails e
       and e.message == "They've been invited as ann. Only a supervisor can change that name."
@@ -207,7 +190,7 @@ test "a second invitation is refused if its role differs, and changes nothing"
     with scenarios, test_tabs {
   play(() => {
     office = signed_in("admin")
-    (hal_id, code) = invitation(office, "hal", :agent)
+    (hal_id, code) = invite(office, "hal", :agent)
     book_visit(office, add_gate(office, "Creek", 9, none), hal_id)
     tab = office.open_tab("/people")
     tab.click("Invite someone")
@@ -226,9 +209,9 @@ test "inviting an agent again as an agent replaces their link, and keeps their v
     with scenarios {
   play(() => {
     office = signed_in("admin")
-    (hal_id, first_code) = invitation(office, "hal", :agent)
+    (hal_id, first_code) = invite(office, "hal", :agent)
     book_visit(office, add_gate(office, "Creek", 9, none), hal_id)
-    (_, code) = invitation(office, "hal", :agent)
+    (_, code) = invite(office, "hal", :agent)
     expect anonymous().send(Server.reset.set_password(first_code, "a-password")) fails e
       and e.code == "bad-link"
     anonymous().send(Server.reset.set_password(code, "a-password"))
@@ -247,11 +230,7 @@ test "no invitation changes anyone's role, and one that would is told which they
       (Role.agent, "land agent"),
       (Role.supervisor, "supervisor"),
     )
-    hal_id = if each(true, false) {
-      invited("hal", role).1
-    } else {
-      invitation(office, "hal", role).0
-    }
+    hal_id = if each(true, false) { invited("hal", role).1 } else { invite(office, "hal", role).0 }
 
     if each(true, false) { office.send(Server.people.set_disabled(hal_id, true)) }
     before = office.send(Server.people.list())
@@ -284,10 +263,10 @@ test "only a supervisor enables someone, whoever disabled them" with scenarios {
 test "an agent can't let a disabled invitee in by starting their invitation afresh" with scenarios {
   play(() => {
     (office, (gus, _)) = (signed_in("admin"), invited("gus", :agent))
-    (ann_id, _) = invitation(gus, "ann")
+    (ann_id, _) = invite(gus, "ann")
     office.send(Server.people.set_disabled(ann_id, true))
     expect gus.send(Server.people.withdraw(ann_id)) fails e and e.kind is :forbidden
-    expect invitation(gus, "ann") fails e and e.code == "taken"
+    expect invite(gus, "ann") fails e and e.code == "taken"
     office.send(Server.people.withdraw(ann_id))
     expect names_of_people(office) == ["Supervisor", "gus"]
   })
@@ -296,7 +275,7 @@ test "an agent can't let a disabled invitee in by starting their invitation afre
 test "an agent is offered \"Disable\", and only a supervisor \"Enable\"" with scenarios, test_tabs {
   play(() => {
     (gus, _) = invited("gus", :agent)
-    _ = invitation(gus, "ann")
+    _ = invite(gus, "ann")
     field = gus.open_tab("/people")
     field.click("Change ann@example.com")
     field.click("Disable")

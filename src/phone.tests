@@ -2,8 +2,8 @@
 import test_tabs { browser_only, css }
 import server/scenarios
 import ../share/chains { padlock }
+import ./helpers { record_chain }
 import ./main { play }
-import ./records { record_chain }
 import ./repairing { crowded_gate }
 import ./valley { valley }
 

@@ -1,16 +1,15 @@
 // Putting a gate off and bringing it back, on the screens.
 import test_tabs { BrowserTab, css }
 import server/scenarios
-import server/scenarios { TestClient, becomes_true, kill, start, wait }
+import server/scenarios { becomes_true, kill, start, wait }
 import ../share/chains { in_pieces, with_stranger }
-import ./account { signed_in }
-import ./deferrals { Farms, farms, put_off_until, wait_until, whole_list }
+import ./deferrals { Farms, farms, whole_list }
+import ./helpers {
+  book_visit, names_on_list, plan_on, put_off_until, record_chain, signed_in, wait_until,
+}
 import ./main { play }
-import ./records { record_chain }
-import ./repairing { plan_on }
 import ./reports
 import ./valley { valley }
-import ./visits { book_visit, names_on_list }
 
 with scenarios
 

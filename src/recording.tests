@@ -3,12 +3,9 @@ import test_tabs { BrowserTab, css }
 import server/scenarios
 import server/scenarios { becomes_true, wait }
 import ../share/chains { landowner_alone }
-import ./account { signed_in }
-import ./gate_file { verdicts }
-import ./gates { add_gate }
+import ./gate_file
+import ./helpers { add_gate, invited, record_chain, signed_in, verdicts }
 import ./main { play }
-import ./people { invited }
-import ./records { record_chain }
 import ./valley { valley }
 
 with scenarios

@@ -1,17 +1,9 @@
 import tasks
 import server/scenarios { TestClient, kill, start }
 import ../share/chains { gate_end, landowner_alone, padlock, post_end }
-import ./account { signed_in }
 import ./gate_file
-import ./gates { add_gate }
+import ./helpers { add_gate, invited, record_chain, signed_in }
 import ./main { play }
-import ./people { invited }
-
-// Records a chain as someone who has just looked at the gate would.
-pub fn record_chain(staff: TestClient, id: Str, chain: Chain, note: Str = "") {
-  follows = staff.send(Server.gate_file.show(id)).latest?.number else 0
-  staff.send(Server.records.save(id, follows, chain, note))
-}
 
 fn latest(viewer: TestClient, id: Str) -> gate_file.Arrangement {
   viewer.send(Server.gate_file.show(id)).latest else panic("it hasn't been recorded")

@@ -2,11 +2,9 @@ import test_tabs { css, open_tab }
 import server/scenarios { TestClient, anonymous }
 import ../share/chain { Padlock }
 import ../share/chains { Drawn, tangle }
-import ./account { sign_in_by_form, signed_in }
-import ./gates { add_gate }
+import ./gates
+import ./helpers { add_gate, invited, record_chain, sign_in_by_form, signed_in }
 import ./main { play }
-import ./people { invited }
-import ./records { record_chain }
 import ./reports
 import ./valley { valley }
 

@@ -1,17 +1,14 @@
 // Repair plans, as a gate's page shows them.
 import test_tabs { BrowserTab, css }
 import server/scenarios
-import server/scenarios { TestClient, becomes_true }
+import server/scenarios { becomes_true }
 import ../share/chain { Chain, Owner, Padlock }
 import ../share/chains { gate_end, landowner_alone, padlock, post_end }
-import ./companies { add_company }
 import ./gate_file
-import ./gates { add_gate, edit_gate }
+import ./gates
+import ./helpers { add_company, add_gate, book_visit, id_of, plan_on, record_chain }
 import ./main { play }
-import ./people { id_of }
-import ./records { record_chain }
 import ./valley { Valley, valley }
-import ./visits { book_visit }
 
 with scenarios
 
@@ -35,9 +32,6 @@ pub fn gate_with(
   )
   id
 }
-
-// What to bring, and then each step.
-pub fn plan_on(tab: BrowserTab) -> List<Text> { tab.texts(css(".bring, .steps li")) }
 
 // The drawing of the result: its padlocks' owners, and its links from the post to the gate.
 fn drawn(tab: BrowserTab) -> List<Text> { tab.texts(css(".remedy .owner, .remedy .ring text")) }

@@ -1,5 +1,5 @@
 // What someone has typed isn't lost without their say.
-import test_tabs { BrowserTab }
+import test_tabs
 import server/scenarios
 import ./main { play }
 import ./reports

@@ -1,14 +1,8 @@
 // A stretch of pipeline with something of everything, for tests of the page and for screenshots.
-import server/scenarios { TestClient, anonymous, checkpoint }
+import server/scenarios { TestClient }
 import ../share/chain { Owner, Padlock }
 import ../share/chains { gate_end, padlock, post_end }
-import ./account { mailed_code, signed_in }
-import ./companies { add_company }
-import ./gates { add_gate, edit_gate }
-import ./people { id_of }
-import ./records { record_chain }
-import ./reset
-import ./roles { Role }
+import ./helpers { add_company, add_gate, edit_gate, invited, record_chain, signed_in }
 
 // Gus is a land agent, and Ann and Bo are landowners. The rest are the gates' ids.
 pub data Valley {
@@ -26,9 +20,9 @@ pub data Valley {
 
 pub fn valley() -> Valley {
   supervisor = signed_in("admin")
-  (gus, gus_id) = person(supervisor, "gus", "Gus Ortega", :agent)
-  (ann, ann_id) = person(supervisor, "ann", "Ann Keller", :landowner)
-  (bo, bo_id) = person(supervisor, "bo", "Bo Lindqvist", :landowner)
+  (gus, gus_id) = invited("Gus Ortega", :agent)
+  (ann, ann_id) = invited("Ann Keller")
+  (bo, bo_id) = invited("Bo Lindqvist")
   both: List<Text> = [
     add_company(supervisor, "Valley Power", :blue),
     add_company(supervisor, "Pipeline Crew", :orange),
@@ -63,11 +57,4 @@ pub fn valley() -> Valley {
   ])
   record_chain(gus, wash, [padlock(farmer, post_end, 1), padlock(crew, 2, gate_end)])
   Valley { supervisor, gus, ann, bo, gus_id, north, creek, orchard, wash, ridge }
-}
-
-pub fn person(supervisor: TestClient, login: Str, name: Str, role: Role) -> (TestClient, Text) {
-  since = checkpoint()
-  supervisor.send(Server.people.invite(name, "{login}@example.com", role))
-  anonymous().send(Server.reset.set_password(mailed_code(login, since), "a-password"))
-  (signed_in(login), id_of(supervisor, login))
 }

@@ -1,28 +1,17 @@
 import test_tabs { css }
 import server/scenarios
-import server/scenarios { TestClient, becomes_true, wait }
+import server/scenarios { becomes_true, wait }
 import ../share/chains { landowner_alone }
-import ./account { signed_in }
-import ./gates { edit_gate }
+import ./helpers {
+  book_visit, day, edit_gate, id_of, invited, names_on_list, record_chain, signed_in,
+}
 import ./main { play }
-import ./people { id_of, invited }
-import ./records { record_chain }
+import ./people
 import ./reports
 import ./valley { valley }
 import ./gate_file
 
 with scenarios
-
-// A scene starts on March 1.
-fn march(day: Int) -> time.Date { time.Date.parse("2027-03-{day.zero_pad(2)}") else never }
-
-pub fn book_visit(supervisor: TestClient, id: Str, agent_id: Str) {
-  supervisor.send(Server.visits.book(id, Seen.of(none), agent_id, march(3)))
-}
-
-pub fn names_on_list(staff: TestClient) -> List<Text> {
-  staff.send(Server.visits.list()).map(stop => stop.gate.name)
-}
 
 test "the supervisor's list has the most urgent gates first, and no sound ones" with test_tabs {
   play(() => {
@@ -104,7 +93,7 @@ test "a visit can be booked for a day until that has ended in every time zone" {
   play(() => {
     here = valley()
     for_first = [here.creek[..], here.wash[..]].map(
-      id => Server.visits.book(id, Seen.of(none), here.gus_id, march(1))
+      id => Server.visits.book(id, Seen.of(none), here.gus_id, day("2027-03-01"))
     )
     wait(26h)
     here.supervisor.send(for_first[0])
