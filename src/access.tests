@@ -45,14 +45,14 @@ test "only staff can tell what a member's email address is" with scenarios {
 test "a landowner can't tell that a neighbor has a gate, or what happens there" with scenarios {
   set_time_limit(5m)
   two_worlds.run(play, worlds => {
-    (office, (ann, ann_id), (bo, bo_id)) = (signed_in("admin"), invited("ann"), invited("bo"))
-    record_chain(office, add_gate(office, "Orchard", 2, bo_id), landowner_alone())
-    creek = add_gate(office, "Creek", 1, ann_id)
-    _ = worlds.secretly(owner: office, outsiders: [copy bo, anonymous()], () => {
-      put_off_until(office, add_gate(office, "Ridge", 3, ann_id), "2027-04-01", "Secret")
-      record_chain(office, creek, [padlock(:unknown, post_end, gate_end)], "Secret")
-      book_visit(office, creek, id_of(office, "admin"))
-      _ = office.send(Server.people.rename(ann_id, Edit.of("ann", "Ann Keller")))
+    (supervisor, (ann, ann_id), (bo, bo_id)) = (signed_in("admin"), invited("ann"), invited("bo"))
+    record_chain(supervisor, add_gate(supervisor, "Orchard", 2, bo_id), landowner_alone())
+    creek = add_gate(supervisor, "Creek", 1, ann_id)
+    _ = worlds.secretly(owner: supervisor, outsiders: [copy bo, anonymous()], () => {
+      put_off_until(supervisor, add_gate(supervisor, "Ridge", 3, ann_id), "2027-04-01", "Secret")
+      record_chain(supervisor, creek, [padlock(:unknown, post_end, gate_end)], "Secret")
+      book_visit(supervisor, creek, id_of(supervisor, "admin"))
+      _ = supervisor.send(Server.people.rename(ann_id, Edit.of("ann", "Ann Keller")))
       ann.post_call(Server.reports.add(creek, "Stuck"))
     })
 
@@ -77,36 +77,36 @@ const only_for_supervisors = """
 
 // This is called for each of two landowners, on one server.
 fn set_up_users(name: Str) -> Customer {
-  ((landowner, landowner_id), signed_out, office) =
+  ((landowner, landowner_id), signed_out, supervisor) =
     (invited(name), invited("old-{name}").0, signed_in("admin"))
   expect signed_out.post("/_calls/sign_out", "").status() == 204
   ((agent, agent_id), (leaver, leaver_id)) =
     (invited("agent-{name}", :agent), invited("left-{name}", :agent))
-  company = add_company(office, "{name} power")
+  company = add_company(supervisor, "{name} power")
   gate = add_gate(agent, "{name} gate", 1, landowner_id, [copy company])
   record_chain(agent, gate, [padlock(:company(company), post_end, gate_end)], "{name} note")
   landowner.send(Server.reports.add(gate, "{name} trouble"))
-  book_visit(office, gate, agent_id)
+  book_visit(supervisor, gate, agent_id)
 
   // The search seldom gets these to succeed by itself.
   edit_gate(agent, gate, details => { details.directions = "{name} track" })
   ford = add_gate(agent, "{name} ford", 2, landowner_id)
   landowner.send(Server.reports.add(ford, "{name} washout"))
-  put_off_until(office, ford, "2027-03-15", "{name} crop")
-  bring_gate_back(office, ford)
-  put_off_until(office, ford, "2027-04-01", "{name} flood")
-  _ = invite(office, "waiting-{name}")
-  (spare_id, _) = invite(office, "spare-{name}")
-  office.send(Server.people.set_role(spare_id, :agent))
-  office.send(Server.people.withdraw(spare_id))
+  put_off_until(supervisor, ford, "2027-03-15", "{name} crop")
+  bring_gate_back(supervisor, ford)
+  put_off_until(supervisor, ford, "2027-04-01", "{name} flood")
+  _ = invite(supervisor, "waiting-{name}")
+  (spare_id, _) = invite(supervisor, "spare-{name}")
+  supervisor.send(Server.people.set_role(spare_id, :agent))
+  supervisor.send(Server.people.withdraw(spare_id))
   Customer {
     people: [landowner],
-    staff: [copy office, copy agent],  // They may see every landowner's gates.
+    staff: [copy supervisor, copy agent],  // They may see every landowner's gates.
     staff_only: [
       "/_calls/people/*", "/_calls/companies/*", "/_calls/gates/*", "/_calls/records/*",
       "/_calls/reports/answer", "/_calls/visits/*", "/_calls/deferrals/*",
     ],
     refused: [(signed_out, "/_calls/account/me"), (agent, only_for_supervisors)],
-    leavers: [(leaver, office.new_call(Server.people.set_disabled(leaver_id, true)))],
+    leavers: [(leaver, supervisor.new_call(Server.people.set_disabled(leaver_id, true)))],
   }
 }

@@ -44,8 +44,8 @@ test "an agent can read the companies but not change them" with scenarios, test_
 test "a name that only differs by its kind of space, or by something invisible, is taken"
     with scenarios {
   play(() => {
-    office = signed_in("admin")
-    _ = add_company(office, "Valley Power")
+    supervisor = signed_in("admin")
+    _ = add_company(supervisor, "Valley Power")
     pasted = each(
       "Valley\u{a0}Power",
       "Valley\tPower",
@@ -54,8 +54,8 @@ test "a name that only differs by its kind of space, or by something invisible, 
       "Val\u{ad}ley Power",
     )
 
-    expect add_company(office, pasted) fails e
+    expect add_company(supervisor, pasted) fails e
       and e.message == "There's already a company with that name."
-    _ = add_company(office, "ValleyPower")
+    _ = add_company(supervisor, "ValleyPower")
   })
 }

@@ -1,75 +1,28 @@
 import tasks
 import server/scenarios
-import server/scenarios { TestClient, kill, move_clock, start, wait }
-import ../share/chain { Chain, Owner }
-import ../share/chains { in_pieces, landowner_alone, padlock, post_end, row_of_both, with_stranger }
+import server/scenarios { kill, move_clock, start, wait }
+import ../share/chains { landowner_alone, padlock, post_end, row_of_both, with_stranger }
 import ./gate_file
 import ./gates
 import ./helpers {
-  add_company, add_gate, book_visit, bring_gate_back, day, deferral_at, edit_gate, invited,
-  names_on_list, put_off_until, record_chain, signed_in, wait_until,
+  add_company, book_visit, bring_gate_back, day, deferral_at, edit_gate, names_on_list,
+  put_off_until, record_chain, signed_in, wait_until,
 }
 import ./main { play }
 import ./records
 import ./reports
-import ./valley { valley }
+import ./setups { farms, valley, whole_list }
 import ./visits
 
 with scenarios
 
-// Gus is a land agent, and Ann and Bo are landowners. A scene starts on March 1, 2027.
-pub data Farms {
-  office: TestClient,
-  gus: TestClient,
-  ann: TestClient,
-  bo: TestClient,
-  gus_id: Text,
-  power: Owner,
-  crew: Owner,
-  wash: Text,   // Bo's, and it isn't held shut
-  mill: Text,   // Ann's, with an unknown padlock
-  ridge: Text,  // Ann's, and never recorded
-  north: Text,  // Ann's, and it needs no visit
-}
-
-pub const whole_list: List<Text> = ["Dry wash", "Mill race", "Ridge road"]
-
-pub fn farms() -> Farms {
-  office = signed_in("admin")
-  (gus, gus_id) = invited("Gus", :agent)
-  (ann, ann_id) = invited("Ann")
-  (bo, bo_id) = invited("Bo")
-  (power, crew) =
-    (add_company(office, "Valley Power"), add_company(office, "Pipeline Crew", :orange))
-  wash = add_gate(gus, "Dry wash", 4, bo_id, [copy crew])
-  mill = add_gate(gus, "Mill race", 3, ann_id, [copy power])
-  ridge = add_gate(gus, "Ridge road", 2, ann_id, [copy power])
-  north = add_gate(gus, "North pasture", 1, ann_id, [copy power])
-  record_chain(gus, wash, in_pieces(:company(crew)))
-  record_chain(gus, mill, with_stranger(:company(power)))
-  record_chain(gus, north, row_of_both(:company(power)))
-  Farms {
-    office,
-    gus,
-    ann,
-    bo,
-    gus_id,
-    power: :company(power),
-    crew: :company(crew),
-    wash,
-    mill,
-    ridge,
-    north,
-  }
-}
-
 test "a gate that's put off leaves the lists, loses its booking and takes no new one" {
   play(() => {
     here = farms()
-    for id in [here.wash[..], here.ridge[..]] { book_visit(here.office, id, here.gus_id) }
+    for id in [here.wash[..], here.ridge[..]] { book_visit(here.supervisor, id, here.gus_id) }
     before = here.bo.send(Server.gate_file.show(here.wash))
-    put_off_until(here.office, here.wash, "2027-04-01", "Chain is off for sowing")
-    expect names_on_list(here.office) == ["Mill race", "Ridge road"]
+    put_off_until(here.supervisor, here.wash, "2027-04-01", "Chain is off for sowing")
+    expect names_on_list(here.supervisor) == ["Mill race", "Ridge road"]
     expect names_on_list(here.gus) == ["Ridge road"]
     expect here.bo.send(Server.gate_file.show(here.wash)) == gate_file.GateFile {
       ..before,
@@ -77,7 +30,7 @@ test "a gate that's put off leaves the lists, loses its booking and takes no new
       put_off: PutOff { until: day("2027-04-01"), reason: "Chain is off for sowing" },
     }
 
-    expect book_visit(here.office, here.wash, here.gus_id) fails e
+    expect book_visit(here.supervisor, here.wash, here.gus_id) fails e
       and e.message == "This gate has been put off, so bring it back first."
   })
 }
@@ -85,13 +38,14 @@ test "a gate that's put off leaves the lists, loses its booking and takes no new
 test "a day that's too near or too far is refused, and the booking stays" {
   play(() => {
     here = farms()
-    book_visit(here.office, here.ridge, here.gus_id)
+    book_visit(here.supervisor, here.ridge, here.gus_id)
     for until in ["0000-01-01", "2027-02-28", "2027-03-01", "2027-08-29", "9999-12-31"] {
-      expect put_off_until(here.office, here.ridge, until) fails e
+      expect put_off_until(here.supervisor, here.ridge, until) fails e
         and e.message == "Choose a day 1 to 180 days from today, which is 2027-03-01 in UTC."
     }
 
-    expect names_on_list(here.office) == whole_list and names_on_list(here.gus) == ["Ridge road"]
+    expect names_on_list(here.supervisor) == whole_list
+      and names_on_list(here.gus) == ["Ridge road"]
   })
 }
 
@@ -99,19 +53,19 @@ test "the days are counted by UTC" {
   play(() => {
     here = farms()
     wait(14h + 58m)
-    expect put_off_until(here.office, here.ridge, "2027-08-29") fails e and e.kind is :invalid
-    put_off_until(here.office, here.wash, "2027-03-02")
+    expect put_off_until(here.supervisor, here.ridge, "2027-08-29") fails e and e.kind is :invalid
+    put_off_until(here.supervisor, here.wash, "2027-03-02")
     wait(2m)
-    expect put_off_until(here.office, here.ridge, "2027-03-02") fails e and e.kind is :invalid
-    put_off_until(here.office, here.ridge, "2027-08-29")
-    expect names_on_list(here.office) == ["Dry wash", "Mill race"]
+    expect put_off_until(here.supervisor, here.ridge, "2027-03-02") fails e and e.kind is :invalid
+    put_off_until(here.supervisor, here.ridge, "2027-08-29")
+    expect names_on_list(here.supervisor) == ["Dry wash", "Mill race"]
   })
 }
 
 test "the server refuses a reason that's blank or too long, whatever the page sends" {
   play(() => {
     here = farms()
-    good = here.office.new_call(
+    good = here.supervisor.new_call(
       Server.deferrals.put_off(
         here.ridge,
         Seen.of(none),
@@ -121,11 +75,11 @@ test "the server refuses a reason that's blank or too long, whatever the page se
       )
     )
     for reason in ["", "   ", "\u{a0}\u{3000}", "x".repeat(201)] {
-      expect here.office.post(good.path, good.body.replace("REASON", reason)).status() == 400
+      expect here.supervisor.post(good.path, good.body.replace("REASON", reason)).status() == 400
     }
 
-    expect names_on_list(here.office) == whole_list
-    expect here.office.post(good.path, good.body).status() == 200
+    expect names_on_list(here.supervisor) == whole_list
+    expect here.supervisor.post(good.path, good.body).status() == 200
   })
 }
 
@@ -134,8 +88,8 @@ test "the nearest and the farthest day are accepted, but only once" {
     here = farms()
     (until, length) = each(("2027-03-02", 1), ("2027-08-28", 200))
     reason = "é".repeat(length)
-    put_off_until(here.office, here.ridge, until, reason)
-    expect put_off_until(here.office, here.ridge, "2027-04-01") fails e
+    put_off_until(here.supervisor, here.ridge, until, reason)
+    expect put_off_until(here.supervisor, here.ridge, "2027-04-01") fails e
       and e.message == "This gate has already been put off."
     expect deferral_at(here.ann, here.ridge) == PutOff { until: day(until), reason }
   })
@@ -144,9 +98,9 @@ test "the nearest and the farthest day are accepted, but only once" {
 test "a gate that needs no visit can't be put off" {
   play(() => {
     here = farms()
-    here.office.send(Server.gates.set_retired(here.mill, true))
+    here.supervisor.send(Server.gates.set_retired(here.mill, true))
     for id in [here.north[..], here.mill[..]] {
-      expect put_off_until(here.office, id, "2027-03-15") fails e
+      expect put_off_until(here.supervisor, id, "2027-03-15") fails e
         and e.message == "This gate no longer needs a visit."
     }
   })
@@ -165,13 +119,13 @@ test "a gate that locks a party out can't be put off" {
 test "an agent or a landowner can't put a gate off, or bring one back" {
   play(() => {
     here = farms()
-    put_off_until(here.office, here.ridge, "2027-03-15")
+    put_off_until(here.supervisor, here.ridge, "2027-03-15")
     for client in [copy here.gus, copy here.ann] {
       expect put_off_until(client, here.mill, "2027-03-15") fails e and e.kind is :forbidden
       expect bring_gate_back(client, here.ridge) fails e and e.kind is :forbidden
     }
 
-    expect names_on_list(here.office) == ["Dry wash", "Mill race"]
+    expect names_on_list(here.supervisor) == ["Dry wash", "Mill race"]
   })
 }
 
@@ -182,7 +136,7 @@ test "when two put a gate off as a third books it, just one of them succeeds" {
     simulate(only: [], () => {
       statuses = tasks.map_index(
         3,
-        i => here.office.post_call(
+        i => here.supervisor.post_call(
           if i < 2 {
             Server.deferrals.put_off(
               here.mill,
@@ -217,13 +171,13 @@ test "trouble that races a press is never put off unread" {
     )
     simulate(only: [], () => {
       statuses = tasks.map_index(3, i => match i {
-        0 => here.office.post_call(putting_off).status()
+        0 => here.supervisor.post_call(putting_off).status()
         1 => here.ann.post_call(Server.reports.add(here.mill, "Chain cut")).status()
         else => here.gus.post_call(Server.records.save(here.mill, 1, [], "")).status()
       })
 
       expect statuses is [200 | 400, 200, 200]
-      expect names_on_list(here.office) == ["Mill race", "Dry wash", "Ridge road"]
+      expect names_on_list(here.supervisor) == ["Mill race", "Dry wash", "Ridge road"]
     })
   })
 }
@@ -233,46 +187,46 @@ test "trouble that races a press is never put off unread" {
 test "a gate comes back when its day begins in UTC, even after a restart" {
   play(() => {
     here = farms()
-    put_off_until(here.office, here.mill, "2027-03-15")
+    put_off_until(here.supervisor, here.mill, "2027-03-15")
     kill()
     start([])
     wait_until("2027-03-14T23:59:00Z")
-    office = signed_in("admin")
-    expect names_on_list(office) == ["Dry wash", "Ridge road"]
+    supervisor = signed_in("admin")
+    expect names_on_list(supervisor) == ["Dry wash", "Ridge road"]
     wait_until("2027-03-15T00:00:00Z")
-    expect names_on_list(office) == whole_list and deferral_at(office, here.mill) is none
+    expect names_on_list(supervisor) == whole_list and deferral_at(supervisor, here.mill) is none
 
     wait(1m)
     move_clock(-1h)
-    expect names_on_list(office) == whole_list
+    expect names_on_list(supervisor) == whole_list
   })
 }
 
 test "a gate whose day came while the server was down can be booked, or put off again" {
   play(() => {
     here = farms()
-    for id in [here.wash[..], here.mill[..]] { put_off_until(here.office, id, "2027-03-02") }
+    for id in [here.wash[..], here.mill[..]] { put_off_until(here.supervisor, id, "2027-03-02") }
     kill()
     wait(24h)
     start([])
-    book_visit(here.office, here.wash, here.gus_id)
-    put_off_until(here.office, here.mill, "2027-03-03")
+    book_visit(here.supervisor, here.wash, here.gus_id)
+    put_off_until(here.supervisor, here.mill, "2027-03-03")
     wait(1h)
-    expect names_on_list(here.office) == ["Dry wash", "Ridge road"]
+    expect names_on_list(here.supervisor) == ["Dry wash", "Ridge road"]
   })
 }
 
 test "a supervisor brings a gate back, unless it has been put off afresh since they looked" {
   play(() => {
     here = farms()
-    book_visit(here.office, here.wash, here.gus_id)
-    put_off_until(here.office, here.wash, "2027-04-01")
-    seen = Seen.of(deferral_at(here.office, here.wash))
-    here.office.send(Server.deferrals.bring_back(here.wash, seen))
-    expect names_on_list(here.office) == whole_list and names_on_list(here.gus).is_empty()
+    book_visit(here.supervisor, here.wash, here.gus_id)
+    put_off_until(here.supervisor, here.wash, "2027-04-01")
+    seen = Seen.of(deferral_at(here.supervisor, here.wash))
+    here.supervisor.send(Server.deferrals.bring_back(here.wash, seen))
+    expect names_on_list(here.supervisor) == whole_list and names_on_list(here.gus).is_empty()
 
-    put_off_until(here.office, here.wash, "2027-05-01")
-    expect here.office.send(Server.deferrals.bring_back(here.wash, seen)) fails e
+    put_off_until(here.supervisor, here.wash, "2027-05-01")
+    expect here.supervisor.send(Server.deferrals.bring_back(here.wash, seen)) fails e
       and e.code == "changed_elsewhere"
   })
 }
@@ -280,17 +234,17 @@ test "a supervisor brings a gate back, unless it has been put off afresh since t
 test "a record and an edit leave a gate put off, and a new report brings it back for good" {
   play(() => {
     here = farms()
-    put_off_until(here.office, here.mill, "2027-03-15")
-    record_chain(here.gus, here.mill, with_stranger(here.power))
+    put_off_until(here.supervisor, here.mill, "2027-03-15")
+    record_chain(here.gus, here.mill, with_stranger(here.power()))
     edit_gate(here.gus, here.mill, gate => { gate.directions = "Past the weir" })
     expect here.bo.send(Server.reports.add(here.mill, "Not mine")) fails e and e.kind is :not_found
-    expect names_on_list(here.office) == ["Dry wash", "Ridge road"]
+    expect names_on_list(here.supervisor) == ["Dry wash", "Ridge road"]
 
     each(copy here.ann, copy here.gus).send(Server.reports.add(here.mill, "My key sticks"))
-    expect names_on_list(here.office) == whole_list and deferral_at(here.ann, here.mill) is none
+    expect names_on_list(here.supervisor) == whole_list and deferral_at(here.ann, here.mill) is none
     here.gus.send(Server.reports.answer(here.mill, 1, "Oiled"))
-    expect names_on_list(here.office) == whole_list
-    expect here.office.send(Server.visits.list())[1].gate.reasons == [:unknown_padlock]
+    expect names_on_list(here.supervisor) == whole_list
+    expect here.supervisor.send(Server.visits.list())[1].gate.reasons == [:unknown_padlock]
   })
 }
 
@@ -298,9 +252,9 @@ test "earlier reports leave a gate put off, until the last is answered" {
   play(() => {
     here = farms()
     for text in ["Stiff", "Rusty"] { here.ann.send(Server.reports.add(here.north, text)) }
-    put_off_until(here.office, here.north, "2027-03-15")
+    put_off_until(here.supervisor, here.north, "2027-03-15")
     here.gus.send(Server.reports.answer(here.north, 1, "Oiled"))
-    expect names_on_list(here.office) == whole_list
+    expect names_on_list(here.supervisor) == whole_list
       and deferral_at(here.ann, here.north) is not none
     here.gus.send(Server.reports.answer(here.north, 2, "Oiled"))
     expect deferral_at(here.ann, here.north) is none
@@ -310,66 +264,66 @@ test "earlier reports leave a gate put off, until the last is answered" {
 test "a gate that has been put right isn't put off when it next goes wrong" {
   play(() => {
     here = farms()
-    put_off_until(here.office, here.ridge, "2027-06-01")
-    record_chain(here.gus, here.ridge, row_of_both(here.power))
+    put_off_until(here.supervisor, here.ridge, "2027-06-01")
+    record_chain(here.gus, here.ridge, row_of_both(here.power()))
     expect deferral_at(here.ann, here.ridge) is none
     expect not here.gus.send(Server.register.list()).any(gate => gate.is_put_off)
     wait(24h)
-    record_chain(here.gus, here.ridge, with_stranger(here.power))
-    expect names_on_list(here.office) == ["Dry wash", "Ridge road", "Mill race"]
+    record_chain(here.gus, here.ridge, with_stranger(here.power()))
+    expect names_on_list(here.supervisor) == ["Dry wash", "Ridge road", "Mill race"]
   })
 }
 
 test "a gate that's retired and put back in use isn't put off" {
   play(() => {
     here = farms()
-    put_off_until(here.office, here.mill, "2027-06-01")
+    put_off_until(here.supervisor, here.mill, "2027-06-01")
     for is_retired in [true, false] {
-      here.office.send(Server.gates.set_retired(here.mill, is_retired))
+      here.supervisor.send(Server.gates.set_retired(here.mill, is_retired))
       expect deferral_at(here.ann, here.mill) is none
     }
 
-    expect names_on_list(here.office) == whole_list
+    expect names_on_list(here.supervisor) == whole_list
   })
 }
 
 test "a record or an edit that locks a party out brings the gate back for good" {
   play(() => {
     here = farms()
-    put_off_until(here.office, here.mill, "2027-06-01")
+    put_off_until(here.supervisor, here.mill, "2027-06-01")
     by_record = each(true, false)
     if by_record {
       record_chain(here.gus, here.mill, landowner_alone())
     } else {
-      water = add_company(here.office, "Water Board")
+      water = add_company(here.supervisor, "Water Board")
       edit_gate(here.gus, here.mill, gate => gate.companies.push(water))
     }
 
-    expect names_on_list(here.office) == ["Mill race", "Dry wash", "Ridge road"]
+    expect names_on_list(here.supervisor) == ["Mill race", "Dry wash", "Ridge road"]
     if by_record {
-      record_chain(here.gus, here.mill, with_stranger(here.power))
+      record_chain(here.gus, here.mill, with_stranger(here.power()))
     } else {
-      edit_gate(here.office, here.mill, gate => gate.companies.truncate(1))
+      edit_gate(here.supervisor, here.mill, gate => gate.companies.truncate(1))
     }
 
-    expect names_on_list(here.office) == whole_list and deferral_at(here.ann, here.mill) is none
+    expect names_on_list(here.supervisor) == whole_list and deferral_at(here.ann, here.mill) is none
   })
 }
 
 test "a record that newly leaves a gate open brings it back for good" {
   play(() => {
     here = farms()
-    book_visit(here.office, here.mill, here.gus_id)
-    for id in [here.mill[..], here.ridge[..]] { put_off_until(here.office, id, "2027-08-01") }
+    book_visit(here.supervisor, here.mill, here.gus_id)
+    for id in [here.mill[..], here.ridge[..]] { put_off_until(here.supervisor, id, "2027-08-01") }
     record_chain(here.gus, here.mill, [])
-    expect names_on_list(here.office) == ["Mill race", "Dry wash"]
+    expect names_on_list(here.supervisor) == ["Mill race", "Dry wash"]
     expect names_on_list(here.gus).is_empty() and deferral_at(here.ann, here.mill) is none
     expect here.ann.send(Server.register.list()).filter(it => it.is_put_off).map(it => it.name)
       == ["Ridge road"]
 
     record_chain(here.gus, here.ridge, [padlock(:landowner, post_end, 1)])
-    expect names_on_list(here.office) == ["Ridge road", "Mill race", "Dry wash"]
-    record_chain(here.gus, here.mill, with_stranger(here.power))
-    expect names_on_list(here.office) == ["Ridge road", "Dry wash", "Mill race"]
+    expect names_on_list(here.supervisor) == ["Ridge road", "Mill race", "Dry wash"]
+    record_chain(here.gus, here.mill, with_stranger(here.power()))
+    expect names_on_list(here.supervisor) == ["Ridge road", "Dry wash", "Mill race"]
   })
 }

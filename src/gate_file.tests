@@ -5,7 +5,7 @@ import ../share/rehang
 import ./helpers { add_company, add_gate, edit_gate, invited, record_chain, signed_in, verdicts }
 import ./main { play }
 import ./reports
-import ./valley { valley }
+import ./setups { valley }
 
 test "a gate's page shows who is bypassed, and the route that does it" with scenarios, test_tabs {
   play(() => {
@@ -140,9 +140,9 @@ fn row_of(owners: [Owner]) -> Chain {
 test "a gate that needs more than 20 padlocks says so, in place of the row"
     with scenarios, test_tabs {
   play(() => {
-    (office, (ann, ann_id)) = (signed_in("admin"), invited("ann"))
-    id = add_gate(office, "Creek", 9, ann_id, [add_company(office, "Valley Power")])
-    record_chain(office, id, row_of(List.filled(20, Owner.landowner)))
+    (supervisor, (ann, ann_id)) = (signed_in("admin"), invited("ann"))
+    id = add_gate(supervisor, "Creek", 9, ann_id, [add_company(supervisor, "Valley Power")])
+    record_chain(supervisor, id, row_of(List.filled(20, Owner.landowner)))
     tab = ann.open_tab("/gates/{id}")
     expect tab.texts(css(".summary")) == ["Valley Power is locked out."]
     expect tab.is_visible(too_many) and tab.count(css(".yard")) == 0
@@ -152,14 +152,18 @@ test "a gate that needs more than 20 padlocks says so, in place of the row"
 test "every faulty gate shows either a plan, or why it has none" with scenarios, test_tabs {
   set_time_limit(2m)
   play(() => {
-    office = signed_in("admin")
-    companies = ["Power", "Crew"].map(name => add_company(office, name))
+    supervisor = signed_in("admin")
+    companies = ["Power", "Crew"].map(name => add_company(supervisor, name))
     (known, unknown) = each((1, 0), (18, 0), (18, 2), (19, 0), (19, 1), (20, 0))
     for lacking in 0..=2 {
-      id = add_gate(office, "Creek", 9, none, companies[..lacking])
+      id = add_gate(supervisor, "Creek", 9, none, companies[..lacking])
       loose = List.filled(known, padlock(:landowner, post_end, post_end))
-      record_chain(office, id, loose + List.filled(unknown, padlock(:unknown, post_end, gate_end)))
-      tab = office.open_tab("/gates/{id}")
+      record_chain(
+        supervisor,
+        id,
+        loose + List.filled(unknown, padlock(:unknown, post_end, gate_end)),
+      )
+      tab = supervisor.open_tab("/gates/{id}")
       fits = known + lacking <= 20
       expect tab.is_visible("Repair plan") and tab.is_visible(too_many) == not fits
       expect tab.count(css(".yard .owner")) == if fits { known + lacking } else { 0 }
@@ -179,12 +183,12 @@ test "a gate with three unknown padlocks says how many" with scenarios, test_tab
 test "the warning counts the unknown padlocks, however many there are" with scenarios, test_tabs {
   set_time_limit(2m)
   play(() => {
-    office = signed_in("admin")
-    id = add_gate(office, "Creek", 9, none)
-    tab = office.open_tab("/")
+    supervisor = signed_in("admin")
+    id = add_gate(supervisor, "Creek", 9, none)
+    tab = supervisor.open_tab("/")
     for count in 0..=20 {
       owners = List.filled_by(20, i => if i < count { Owner.unknown } else { Owner.landowner })
-      record_chain(office, id, row_of(owners))
+      record_chain(supervisor, id, row_of(owners))
       tab.visit("/gates/{id}")
       expected: List<Text> = match count {
         0 => []

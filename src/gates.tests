@@ -1,7 +1,6 @@
 import tasks
 import test_tabs { css, role }
 import server/scenarios { wait }
-import ./deferrals { farms }
 import ./helpers {
   add_company, add_gate, book_visit, edit_gate, id_of, invited, names_on_list, record_chain,
   signed_in,
@@ -9,9 +8,9 @@ import ./helpers {
 import ./main { play }
 import ./people
 import ./reports
-import ./valley { valley }
 import ./register
 import ./gate_file
+import ./setups { farms, valley }
 
 test "an agent registers a gate, and is told of a mistake" with scenarios, test_tabs {
   play(() => {
@@ -38,17 +37,22 @@ test "an agent registers a gate, and is told of a mistake" with scenarios, test_
 
 test "a landowner sees only their own gates, and can't change them" with scenarios {
   play(() => {
-    (office, (ann, ann_id), (_, bo_id)) = (signed_in("admin"), invited("ann"), invited("bo"))
-    (ridge, creek) = (add_gate(office, "Ridge", 10, ann_id), add_gate(office, "Creek", 9, ann_id))
-    others = [add_gate(office, "Orchard", 9.5, bo_id), add_gate(office, "Wash", 1, none), "made-up"]
+    (supervisor, (ann, ann_id), (_, bo_id)) = (signed_in("admin"), invited("ann"), invited("bo"))
+    (ridge, creek) =
+      (add_gate(supervisor, "Ridge", 10, ann_id), add_gate(supervisor, "Creek", 9, ann_id))
+    others = [
+      add_gate(supervisor, "Orchard", 9.5, bo_id),
+      add_gate(supervisor, "Wash", 1, none),
+      "made-up",
+    ]
     expect ann.send(Server.register.list()).map(it => it.id) == [creek, ridge]
-    expect office.send(Server.register.list()).map(it => it.name)
+    expect supervisor.send(Server.register.list()).map(it => it.name)
       == ["Wash", "Creek", "Orchard", "Ridge"]
     for id in others {
       expect ann.send(Server.gate_file.show(id)) fails e and e.message == "There's no such gate."
     }
 
-    saved = office.send(Server.gates.details(ridge))
+    saved = supervisor.send(Server.gates.details(ridge))
     expect ann.send(Server.gates.add(saved)) fails e and e.kind is :forbidden
     expect ann.send(Server.gates.update(ridge, Edit.of(saved, saved))) fails e
       and e.kind is :forbidden
@@ -57,9 +61,9 @@ test "a landowner sees only their own gates, and can't change them" with scenari
 
 test "a gate that changes hands goes to its new landowner alone" with scenarios, test_tabs {
   play(() => {
-    (office, (ann, ann_id), (bo, _)) = (signed_in("admin"), invited("ann"), invited("bo"))
-    id = add_gate(office, "Creek", 9, ann_id)
-    tab = office.open_tab("/gates/{id}")
+    (supervisor, (ann, ann_id), (bo, _)) = (signed_in("admin"), invited("ann"), invited("bo"))
+    id = add_gate(supervisor, "Creek", 9, ann_id)
+    tab = supervisor.open_tab("/gates/{id}")
     tab.click("Edit details")
     expect tab.value("Landowner") == "ann (ann@example.com)"
     tab.type("Landowner", "bo")
@@ -72,11 +76,11 @@ test "a gate that changes hands goes to its new landowner alone" with scenarios,
 
 test "an edit from a screen that's out of date is refused" with scenarios {
   play(() => {
-    office = signed_in("admin")
-    id = add_gate(office, "Creek", 9, none)
-    stale = office.send(Server.gates.details(id))
-    edit_gate(office, id, gate => { gate.name = "Creek crossing" })
-    expect office.send(Server.gates.update(id, Edit.of(stale, Details {
+    supervisor = signed_in("admin")
+    id = add_gate(supervisor, "Creek", 9, none)
+    stale = supervisor.send(Server.gates.details(id))
+    edit_gate(supervisor, id, gate => { gate.name = "Creek crossing" })
+    expect supervisor.send(Server.gates.update(id, Edit.of(stale, Details {
       ..stale,
       milepost: 8,
     }))) fails e and e.code == "changed_elsewhere"
@@ -85,16 +89,17 @@ test "an edit from a screen that's out of date is refused" with scenarios {
 
 test "a gate only names a landowner and companies that exist" with scenarios {
   play(() => {
-    office = signed_in("admin")
-    power = add_company(office, "Valley Power")
-    expect add_gate(office, "Creek", 9, each("nobody", "")) fails e and e.kind is :invalid
-    expect add_gate(office, "Creek", 9, none, ["nobody"]) fails e and e.kind is :invalid
-    expect add_gate(office, "Creek", 9, none, [copy power, power]) fails e and e.kind is :invalid
+    supervisor = signed_in("admin")
+    power = add_company(supervisor, "Valley Power")
+    expect add_gate(supervisor, "Creek", 9, each("nobody", "")) fails e and e.kind is :invalid
+    expect add_gate(supervisor, "Creek", 9, none, ["nobody"]) fails e and e.kind is :invalid
+    expect add_gate(supervisor, "Creek", 9, none, [copy power, power]) fails e
+      and e.kind is :invalid
 
-    office.send(Server.people.invite("ann", "ann@example.com", :landowner))
-    ann_id = id_of(office, "ann")
-    _ = add_gate(office, "Creek", 9, ann_id)
-    expect office.send(Server.people.withdraw(ann_id)) fails e
+    supervisor.send(Server.people.invite("ann", "ann@example.com", :landowner))
+    ann_id = id_of(supervisor, "ann")
+    _ = add_gate(supervisor, "Creek", 9, ann_id)
+    expect supervisor.send(Server.people.withdraw(ann_id)) fails e
       and e.message == "Give their gates to someone else first."
   })
 }
@@ -130,7 +135,7 @@ test "a retired gate needs no visit and takes no records, until it's back in use
 test "a gate can't be retired until its open reports are answered" with scenarios, test_tabs {
   play(() => {
     here = farms()
-    tab = here.office.open_tab("/gates/{here.north}")
+    tab = here.supervisor.open_tab("/gates/{here.north}")
     is_while_asked = each(true, false)
     if is_while_asked { tab.click("Retire") }
     here.ann.send(Server.reports.add(here.north, "Cattle out"))
@@ -138,7 +143,8 @@ test "a gate can't be retired until its open reports are answered" with scenario
     if not is_while_asked { tab.click("Retire") }
     tab.click("Retire gate")
     expect tab.is_visible("Answer this gate's open reports before you retire it.")
-    expect tab.is_visible("Record the chain") and names_on_list(here.office).has("North pasture")
+    expect tab.is_visible("Record the chain")
+      and names_on_list(here.supervisor).has("North pasture")
 
     here.gus.send(Server.reports.answer(here.north, 1, "Back in"))
     tab.click("Retire")
@@ -152,12 +158,12 @@ test "when a gate is retired as trouble is reported, just one of them succeeds" 
     here = farms()
     simulate(only: [], () => {
       statuses = tasks.map_index(2, i => match i {
-        0 => here.office.post_call(Server.gates.set_retired(here.north, true)).status()
+        0 => here.supervisor.post_call(Server.gates.set_retired(here.north, true)).status()
         else => here.ann.post_call(Server.reports.add(here.north, "Cattle out")).status()
       })
 
       expect statuses.sorted() == [200, 400]
-      expect names_on_list(here.office).has("North pasture") == (statuses[1] == 200)
+      expect names_on_list(here.supervisor).has("North pasture") == (statuses[1] == 200)
     })
   })
 }

@@ -3,12 +3,9 @@ import server/scenarios
 import server/scenarios { TestClient }
 import ../share/chain { Chain, Owner, Padlock }
 import ../share/chains { gate_end, landowner_alone, padlock, post_end, row_of_both }
-import ./deferrals { farms }
-import ./helpers {
-  add_company, add_gate, edit_gate, id_of, invited, record_chain, signed_in, verdicts,
-}
+import ./helpers { add_company, add_gate, edit_gate, invited, record_chain, signed_in, verdicts }
 import ./main { play }
-import ./valley { valley }
+import ./setups { farms, valley }
 
 with scenarios
 
@@ -37,10 +34,10 @@ test "the history says which record locked someone out, and which let them back 
 test "a chain hasn't changed if the same padlocks join the same points" with test_tabs {
   play(() => {
     here = farms()
-    (ann, power) = (padlock(:landowner, post_end, 7), padlock(here.power, 7, gate_end))
+    (ann, power) = (padlock(:landowner, post_end, 7), padlock(here.power(), 7, gate_end))
     chains: List<Chain> = [
-      [padlock(:landowner, post_end, 1), padlock(here.power, gate_end, 1)],
-      [padlock(here.power, 1, gate_end), padlock(:landowner, 1, post_end)],
+      [padlock(:landowner, post_end, 1), padlock(here.power(), gate_end, 1)],
+      [padlock(here.power(), 1, gate_end), padlock(:landowner, 1, post_end)],
       [copy ann, copy power],
       [copy ann, copy ann, copy power],
       [copy ann, copy power, copy power],
@@ -128,7 +125,7 @@ test "a record saved with no landowner's account names the present one" {
   play(() => {
     here = valley()
     record_chain(here.gus, here.ridge, [padlock(:unknown, post_end, gate_end)])
-    edit_gate(here.gus, here.ridge, gate => { gate.landowner_id = id_of(here.gus, "bo") })
+    edit_gate(here.gus, here.ridge, gate => { gate.landowner_id = here.bo_id })
     record_chain(here.gus, here.ridge, [padlock(:unknown, post_end, gate_end)])
     expect landowners_named(here.gus, here.ridge) == ["Bo Lindqvist", "Bo Lindqvist"]
     edit_gate(here.gus, here.ridge, gate => { gate.landowner_id = none })

@@ -3,9 +3,9 @@ import test_tabs { BrowserTab, browser_only, css }
 import server/scenarios
 import ../share/chain { Padlock, Point }
 import ../share/chains { gate_end, padlock, point, post_end }
-import ./deferrals { Farms, farms }
 import ./helpers { add_company, record_chain }
 import ./main { play }
+import ./setups { Setup, farms }
 
 with scenarios
 
@@ -14,7 +14,7 @@ test "two companies whose names begin alike are told apart in every drawing" wit
     here = farms()
     names: List<Text> = ["Ann", "Northern Illinois Gas", "Northern Illinois Power"]
     (gas, power) =
-      (add_company(here.office, names[1], :blue), add_company(here.office, names[2], :blue))
+      (add_company(here.supervisor, names[1], :blue), add_company(here.supervisor, names[2], :blue))
     record_chain(here.gus, here.ridge, [
       padlock(:landowner, post_end, 1),
       padlock(:company(gas), 1, gate_end),
@@ -39,8 +39,8 @@ test "names that fit stay on one line, and leave the drawing its usual size" wit
   play(() => {
     here = farms()
     (water, power) = (
-      add_company(here.office, "Brookwood Water Co"),
-      add_company(here.office, "Greenwood Power Co"),
+      add_company(here.supervisor, "Brookwood Water Co"),
+      add_company(here.supervisor, "Greenwood Power Co"),
     )
     record_chain(here.gus, here.ridge, [
       padlock(:company(water), post_end, 1),
@@ -91,9 +91,9 @@ fn Hung.name(self, position: Int) -> Text {
 }
 
 // Opens a screen that shows this chain in a single drawing.
-fn open_drawing(here: Farms, hung: [Hung], screen: Str) -> BrowserTab {
+fn open_drawing(here: Setup, hung: [Hung], screen: Str) -> BrowserTab {
   chain = List.filled_by(hung.size, i => Padlock {
-    owner: :company(add_company(here.office, hung[i].name(i))),
+    owner: :company(add_company(here.supervisor, hung[i].name(i))),
     from: hung[i].from,
     to: hung[i].to,
     marking: hung[i].letter.text.repeat(hung[i].marking_length),

@@ -138,11 +138,11 @@ fn ModelGate.has_news(self) -> Bool {
 data World { gate_ids: List<Text>, farmer_ids: List<Text>, agent_id: Text, power_id: Text }
 
 // Sessions end while the days pass, so these are made afresh then.
-data Clients { office: TestClient, agent: TestClient, farmers: List<TestClient> }
+data Clients { supervisor: TestClient, agent: TestClient, farmers: List<TestClient> }
 
 fn sign_in_all() -> Clients {
   Clients {
-    office: signed_in("admin"),
+    supervisor: signed_in("admin"),
     agent: signed_in("gus"),
     farmers: Farmer.all.map(it => signed_in(it.name)),
   }
@@ -171,7 +171,7 @@ fn take_step(world: World, edit clients: Clients, edit model: List<ModelGate>, s
       expect clients.agent.post_call(saving).status() == 400
     }
     :list_power(is_listed, by) => {
-      editor = if by is :supervisor { clients.office } else { clients.agent }
+      editor = if by is :supervisor { clients.supervisor } else { clients.agent }
       saved = editor.send(Server.gates.details(id))
       changed = Details { ..saved, companies: if is_listed { [copy world.power_id] } else { [] } }
       status = editor.post_call(Server.gates.update(id, Edit.of(saved, changed))).status()
@@ -188,7 +188,7 @@ fn take_step(world: World, edit clients: Clients, edit model: List<ModelGate>, s
       gate.farmer = farmer
     }
     :retire(is_retired) => {
-      status = clients.office.post_call(Server.gates.set_retired(id, is_retired)).status()
+      status = clients.supervisor.post_call(Server.gates.set_retired(id, is_retired)).status()
       expect status == if is_retired and gate.reports > gate.answers { 400 } else { 200 }
       if status == 200 { gate.is_retired = is_retired }
     }
@@ -209,9 +209,10 @@ fn take_step(world: World, edit clients: Clients, edit model: List<ModelGate>, s
       if status == 200 { gate.answers += 1 }
     }
     :book => {
-      seen = Seen.of(clients.office.send(Server.gate_file.show(id)).booking)
+      seen = Seen.of(clients.supervisor.send(Server.gate_file.show(id)).booking)
       due = time.Date.parse("2099-01-01") else never
-      status = clients.office.post_call(Server.visits.book(id, seen, world.agent_id, due)).status()
+      status =
+        clients.supervisor.post_call(Server.visits.book(id, seen, world.agent_id, due)).status()
       expect status == if gate.is_on_list() { 200 } else { 400 }
       if status == 200 { gate.is_booked = true }
     }
@@ -219,9 +220,9 @@ fn take_step(world: World, edit clients: Clients, edit model: List<ModelGate>, s
     :put_off(_) | :put_off_from_form => {
       if step.action is :put_off(_) { gate.form = gate.trouble() }
       delay = if step.action is :put_off(chosen) { chosen } else { Delay.longest }
-      seen = Seen.of(clients.office.send(Server.gate_file.show(id)).booking)
+      seen = Seen.of(clients.supervisor.send(Server.gate_file.show(id)).booking)
       until = time.date(Clock.now() + 24h * delay.days)
-      status = clients.office.post_call(
+      status = clients.supervisor.post_call(
         Server.deferrals.put_off(id, seen, gate.form, until, "Flood")
       ).status()
       is_allowed = gate.is_on_list()
@@ -235,7 +236,7 @@ fn take_step(world: World, edit clients: Clients, edit model: List<ModelGate>, s
       }
     }
     :bring_back => {
-      bring_gate_back(clients.office, id)
+      bring_gate_back(clients.supervisor, id)
       gate.days_put_off = 0
     }
     :restart => {
@@ -266,10 +267,10 @@ fn in_brief(it: Supplies) -> (List<Text>, List<Text>, Int) {
 fn expect_agreement(world: World, clients: Clients, model: [ModelGate]) {
   // Creek comes first along the line.
   needing = [0, 1].filter(i => model[i].is_on_list()).sorted_by(i => Int(model[i].reasons()[0]))
-  expect clients.office.send(Server.visits.list())
+  expect clients.supervisor.send(Server.visits.list())
       .map(stop => (copy stop.gate.id, copy stop.gate.reasons, copy stop.gate.locked_out))
     == needing.map(i => (copy world.gate_ids[i], model[i].reasons(), model[i].locked_out()))
-  expect clients.office.send(Server.visits.list()).map(stop => stop.supplies.map(in_brief))
+  expect clients.supervisor.send(Server.visits.list()).map(stop => stop.supplies.map(in_brief))
     == needing.map(i => model[i].supplies())
   expect clients.agent.send(Server.visits.list()).map(stop => stop.gate.id)
     == needing.filter(i => model[i].is_booked).map(i => world.gate_ids[i])
@@ -283,7 +284,7 @@ fn expect_agreement(world: World, clients: Clients, model: [ModelGate]) {
   }
 
   for i, gate in model {
-    file = clients.office.send(Server.gate_file.show(world.gate_ids[i]))
+    file = clients.supervisor.send(Server.gate_file.show(world.gate_ids[i]))
     expect file.latest?.chain
       == gate.records.last().map(it => chain_of(it, :company(world.power_id)))
     expect (file.latest?.number else 0) == gate.records.size
@@ -304,7 +305,7 @@ fn play_steps(steps: [Step]) {
     (farmer_ids, agent_id) = (Farmer.all.map(it => invited(it.name).1), invited("gus", :agent).1)
     var clients = sign_in_all()
     var model: List<ModelGate> = [ModelGate { farmer: :ann }, ModelGate { farmer: :bo }]
-    power_id = add_company(clients.office, "Power")
+    power_id = add_company(clients.supervisor, "Power")
     gate_ids: List<Text> = [
       add_gate(clients.agent, "Creek", 1, farmer_ids[0], [copy power_id]),
       add_gate(clients.agent, "Ridge", 2, farmer_ids[1], [copy power_id]),

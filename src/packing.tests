@@ -5,12 +5,11 @@ import server/scenarios
 import server/scenarios { becomes_true, wait }
 import ../share/chain { Padlock }
 import ../share/chains { gate_end, landowner_alone, padlock, post_end }
-import ./helpers { add_company, add_gate, book_visit, edit_gate, id_of, invited, record_chain }
+import ./helpers { add_company, add_gate, book_visit, edit_gate, invited, record_chain }
 import ./main { play }
 import ./people
-import ./repairing { gate_with }
 import ./reports
-import ./valley { valley }
+import ./setups { gate_with, valley }
 
 with scenarios
 
@@ -79,7 +78,7 @@ test "the total keeps landowners apart, even if they have the same name or no ac
     with test_tabs {
   play(() => {
     here = valley()
-    (ann_id, bo_id) = (id_of(here.supervisor, "ann"), id_of(here.supervisor, "bo"))
+    (ann_id, bo_id) = (here.ann_id, here.bo_id)
     _ = here.supervisor.send(Server.people.rename(bo_id, Edit.of("Bo Lindqvist", "Ann Keller")))
     hung = each(List<Padlock>(), [padlock(:landowner, post_end, post_end)])
     landowners: List<Text?> = [copy ann_id, bo_id, ann_id, none, none]
@@ -125,7 +124,7 @@ test "what to bring follows new records, and changes to a gate's parties" with t
     expect tab.texts(css(".bring")) == ["Bring a new padlock from County Fiber."]
 
     record_chain(here.gus, here.ridge, [padlock(:company(fiber), post_end, 1)])
-    edit_gate(here.gus, here.ridge, gate => { gate.landowner_id = id_of(here.supervisor, "bo") })
+    edit_gate(here.gus, here.ridge, gate => { gate.landowner_id = here.bo_id })
     expect becomes_true(15s, () => total(tab) == ["1 new padlock from Bo Lindqvist: Ridge road"])
   })
 }

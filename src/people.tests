@@ -93,32 +93,33 @@ test "withdrawing an invitation ends its link, and frees its address" with scena
 
 test "an invitation can be withdrawn once its person's gates have gone to others" with scenarios {
   play(() => {
-    (office, (_, bo_id)) = (signed_in("admin"), invited("bo"))
-    (ann_id, _) = invite(office, "ann")
-    (creek, ridge) = (add_gate(office, "Creek", 9, ann_id), add_gate(office, "Ridge", 10, ann_id))
-    office.send(Server.gates.set_retired(ridge, true))
+    (supervisor, (_, bo_id)) = (signed_in("admin"), invited("bo"))
+    (ann_id, _) = invite(supervisor, "ann")
+    (creek, ridge) =
+      (add_gate(supervisor, "Creek", 9, ann_id), add_gate(supervisor, "Ridge", 10, ann_id))
+    supervisor.send(Server.gates.set_retired(ridge, true))
     for id in [creek, ridge] {
-      expect office.send(Server.people.withdraw(ann_id)) fails e
+      expect supervisor.send(Server.people.withdraw(ann_id)) fails e
         and e.message == "Give their gates to someone else first."
-      expect names_of_people(office) == ["Supervisor", "ann", "bo"]
-      edit_gate(office, id, gate => { gate.landowner_id = copy bo_id })
+      expect names_of_people(supervisor) == ["Supervisor", "ann", "bo"]
+      edit_gate(supervisor, id, gate => { gate.landowner_id = copy bo_id })
     }
 
-    office.send(Server.people.withdraw(ann_id))
-    expect names_of_people(office) == ["Supervisor", "bo"]
+    supervisor.send(Server.people.withdraw(ann_id))
+    expect names_of_people(supervisor) == ["Supervisor", "bo"]
   })
 }
 
 test "withdrawing an agent's invitation takes a supervisor, and hands back just their visits"
     with scenarios {
   play(() => {
-    (office, (gus, gus_id)) = (signed_in("admin"), invited("gus", :agent))
-    (hal_id, _) = invite(office, "hal", :agent)
-    book_visit(office, add_gate(office, "Creek", 9, none), hal_id)
-    book_visit(office, add_gate(office, "Ridge", 10, none), gus_id)
+    (supervisor, (gus, gus_id)) = (signed_in("admin"), invited("gus", :agent))
+    (hal_id, _) = invite(supervisor, "hal", :agent)
+    book_visit(supervisor, add_gate(supervisor, "Creek", 9, none), hal_id)
+    book_visit(supervisor, add_gate(supervisor, "Ridge", 10, none), gus_id)
     expect gus.send(Server.people.withdraw(hal_id)) fails e and e.kind is :forbidden
-    office.send(Server.people.withdraw(hal_id))
-    expect office.send(Server.visits.list()).map(stop => stop.booking?.agent_id)
+    supervisor.send(Server.people.withdraw(hal_id))
+    expect supervisor.send(Server.visits.list()).map(stop => stop.booking?.agent_id)
       == [none, some(gus_id)]
   })
 }
@@ -134,25 +135,25 @@ test "someone who has accepted can't be withdrawn" with scenarios {
 test "a withdrawal races with an acceptance or a new gate, and exactly one succeeds"
     with scenarios {
   play(() => {
-    office = signed_in("admin")
-    (ann_id, code) = invite(office, "ann")
+    supervisor = signed_in("admin")
+    (ann_id, code) = invite(supervisor, "ann")
     is_accepting = each(true, false)
     details = gates.Details { name: "Creek", milepost: 9, landowner_id: copy ann_id }
     simulate(only: [], () => {
       succeeded = tasks.map_index(2, i => {
         reply = if i == 0 {
-          office.post_call(Server.people.withdraw(ann_id))
+          supervisor.post_call(Server.people.withdraw(ann_id))
         } else if is_accepting {
           anonymous().post_call(Server.reset.set_password(code, "a-password"))
         } else {
-          office.post_call(Server.gates.add(details))
+          supervisor.post_call(Server.gates.add(details))
         }
 
         reply.status() == 200
       })
 
       expect succeeded[0] != succeeded[1]
-      expect names_of_people(office).has("ann") == succeeded[1]
+      expect names_of_people(supervisor).has("ann") == succeeded[1]
     })
   })
 }
@@ -189,10 +190,10 @@ test "an agent can't rename a landowner by inviting them again" with scenarios {
 test "a second invitation is refused if its role differs, and changes nothing"
     with scenarios, test_tabs {
   play(() => {
-    office = signed_in("admin")
-    (hal_id, code) = invite(office, "hal", :agent)
-    book_visit(office, add_gate(office, "Creek", 9, none), hal_id)
-    tab = office.open_tab("/people")
+    supervisor = signed_in("admin")
+    (hal_id, code) = invite(supervisor, "hal", :agent)
+    book_visit(supervisor, add_gate(supervisor, "Creek", 9, none), hal_id)
+    tab = supervisor.open_tab("/people")
     tab.click("Invite someone")
     tab.type("Their name", "Hal Berg")
     tab.type("Their email", "hal@example.com")
@@ -201,17 +202,17 @@ test "a second invitation is refused if its role differs, and changes nothing"
 
     anonymous().send(Server.reset.set_password(code, "a-password"))
     expect names_on_list(signed_in("hal")) == ["Creek"]
-    expect names_of_people(office) == ["Supervisor", "hal"]
+    expect names_of_people(supervisor) == ["Supervisor", "hal"]
   })
 }
 
 test "inviting an agent again as an agent replaces their link, and keeps their visits"
     with scenarios {
   play(() => {
-    office = signed_in("admin")
-    (hal_id, first_code) = invite(office, "hal", :agent)
-    book_visit(office, add_gate(office, "Creek", 9, none), hal_id)
-    (_, code) = invite(office, "hal", :agent)
+    supervisor = signed_in("admin")
+    (hal_id, first_code) = invite(supervisor, "hal", :agent)
+    book_visit(supervisor, add_gate(supervisor, "Creek", 9, none), hal_id)
+    (_, code) = invite(supervisor, "hal", :agent)
     expect anonymous().send(Server.reset.set_password(first_code, "a-password")) fails e
       and e.code == "bad-link"
     anonymous().send(Server.reset.set_password(code, "a-password"))
@@ -223,21 +224,25 @@ test "no invitation changes anyone's role, and one that would is told which they
     with scenarios {
   set_time_limit(2m)
   play(() => {
-    office = signed_in("admin")
-    inviters = [copy office, invited("gus", :agent).0]
+    supervisor = signed_in("admin")
+    inviters = [copy supervisor, invited("gus", :agent).0]
     (role, title) = each(
       (Role.landowner, "landowner"),
       (Role.agent, "land agent"),
       (Role.supervisor, "supervisor"),
     )
-    hal_id = if each(true, false) { invited("hal", role).1 } else { invite(office, "hal", role).0 }
+    hal_id = if each(true, false) {
+      invited("hal", role).1
+    } else {
+      invite(supervisor, "hal", role).0
+    }
 
-    if each(true, false) { office.send(Server.people.set_disabled(hal_id, true)) }
-    before = office.send(Server.people.list())
+    if each(true, false) { supervisor.send(Server.people.set_disabled(hal_id, true)) }
+    before = supervisor.send(Server.people.list())
     for i, inviter in inviters {
       for offered in Role.all {
         reply = inviter.post_call(Server.people.invite("hal", "Hal@example.com", offered))
-        expect office.send(Server.people.list()) == before
+        expect supervisor.send(Server.people.list()) == before
         may_offer = i == 0 or offered is :landowner
         expect reply.contains("already a {title},") == (may_offer and offered != role)
       }
@@ -251,24 +256,25 @@ fn can_sign_in(name: Str) -> Bool {
 
 test "only a supervisor enables someone, whoever disabled them" with scenarios {
   play(() => {
-    (office, (gus, _), (_, ann_id)) = (signed_in("admin"), invited("gus", :agent), invited("ann"))
-    each(copy office, copy gus).send(Server.people.set_disabled(ann_id, true))
+    (supervisor, (gus, _), (_, ann_id)) =
+      (signed_in("admin"), invited("gus", :agent), invited("ann"))
+    each(copy supervisor, copy gus).send(Server.people.set_disabled(ann_id, true))
     expect gus.send(Server.people.set_disabled(ann_id, false)) fails e and e.kind is :forbidden
     expect not can_sign_in("ann")
-    office.send(Server.people.set_disabled(ann_id, false))
+    supervisor.send(Server.people.set_disabled(ann_id, false))
     expect can_sign_in("ann")
   })
 }
 
 test "an agent can't let a disabled invitee in by starting their invitation afresh" with scenarios {
   play(() => {
-    (office, (gus, _)) = (signed_in("admin"), invited("gus", :agent))
+    (supervisor, (gus, _)) = (signed_in("admin"), invited("gus", :agent))
     (ann_id, _) = invite(gus, "ann")
-    office.send(Server.people.set_disabled(ann_id, true))
+    supervisor.send(Server.people.set_disabled(ann_id, true))
     expect gus.send(Server.people.withdraw(ann_id)) fails e and e.kind is :forbidden
     expect invite(gus, "ann") fails e and e.code == "taken"
-    office.send(Server.people.withdraw(ann_id))
-    expect names_of_people(office) == ["Supervisor", "gus"]
+    supervisor.send(Server.people.withdraw(ann_id))
+    expect names_of_people(supervisor) == ["Supervisor", "gus"]
   })
 }
 

@@ -4,8 +4,7 @@ import server/scenarios
 import ../share/chains { padlock }
 import ./helpers { record_chain }
 import ./main { play }
-import ./repairing { crowded_gate }
-import ./valley { valley }
+import ./setups { crowded_gate, valley }
 
 with scenarios
 

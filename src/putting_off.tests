@@ -3,13 +3,12 @@ import test_tabs { BrowserTab, css }
 import server/scenarios
 import server/scenarios { becomes_true, kill, start, wait }
 import ../share/chains { in_pieces, with_stranger }
-import ./deferrals { Farms, farms, whole_list }
 import ./helpers {
   book_visit, names_on_list, plan_on, put_off_until, record_chain, signed_in, wait_until,
 }
 import ./main { play }
 import ./reports
-import ./valley { valley }
+import ./setups { Setup, farms, valley, whole_list }
 
 with scenarios
 
@@ -26,7 +25,7 @@ fn press(tab: BrowserTab) { tab.click(css("dialog button", text: "Put off")) }
 test "a gate that's put off leaves the list and its count, and its page says why" with test_tabs {
   play(() => {
     here = farms()
-    tab = here.office.open_tab("/visits")
+    tab = here.supervisor.open_tab("/visits")
     expect stops(tab) == whole_list
     tab.click("Put off Mill race")
     send_form(tab, "2027-03-15", "Track flooded")
@@ -48,7 +47,7 @@ test "the register adds a badge that its search and filter find, and keeps its c
     with test_tabs {
   play(() => {
     here = farms()
-    put_off_until(here.office, here.mill, "2027-03-15")
+    put_off_until(here.supervisor, here.mill, "2027-03-15")
     expect here.ann.open_tab("/").texts(css(".badge"))
       == ["In order", "Never recorded", "Unknown padlock", "Put off"]
     tab = here.gus.open_tab("/")
@@ -68,13 +67,16 @@ test "the register adds a badge that its search and filter find, and keeps its c
 test "screens that are left open show that a gate is back when its day begins" with test_tabs {
   play(() => {
     here = farms()
-    put_off_until(here.office, here.mill, "2027-03-15")
+    put_off_until(here.supervisor, here.mill, "2027-03-15")
     kill()
     start([])
     wait_until("2027-03-14T23:59:00Z")
-    office = signed_in("admin")
-    (list, page, register) =
-      (office.open_tab("/visits"), office.open_tab("/gates/{here.mill}"), office.open_tab("/"))
+    supervisor = signed_in("admin")
+    (list, page, register) = (
+      supervisor.open_tab("/visits"),
+      supervisor.open_tab("/gates/{here.mill}"),
+      supervisor.open_tab("/"),
+    )
     expect stops(list) == ["Dry wash", "Ridge road"]
     expect page.is_visible("Bring back") and register.is_visible(css(".badge", text: "Put off"))
     wait_until("2027-03-15T00:00:02Z")
@@ -87,8 +89,8 @@ test "putting off a booked gate cancels the visit, and it comes back with nobody
     with test_tabs {
   play(() => {
     here = farms()
-    for id in [here.wash[..], here.ridge[..]] { book_visit(here.office, id, here.gus_id) }
-    (office, field) = (here.office.open_tab("/visits"), here.gus.open_tab("/visits"))
+    for id in [here.wash[..], here.ridge[..]] { book_visit(here.supervisor, id, here.gus_id) }
+    (office, field) = (here.supervisor.open_tab("/visits"), here.gus.open_tab("/visits"))
     expect field.texts(css(".packing-list li")) == ["Pipeline Crew's key for 1 gate: Dry wash"]
     expect not field.screen().contains("Put off")
     plan = plan_on(here.bo.open_tab("/gates/{here.wash}"))
@@ -117,13 +119,13 @@ test "putting off a booked gate cancels the visit, and it comes back with nobody
 test "the form says what's wrong with a day or a reason" with test_tabs {
   play(() => {
     here = farms()
-    tab = here.office.open_tab("/visits")
+    tab = here.supervisor.open_tab("/visits")
     tab.click("Put off Ridge road")
     send_form(tab, "2027-08-29", "Crop standing")
     expect tab.is_visible("Choose a day 1 to 180 days from today, which is 2027-03-01 in UTC.")
     send_form(tab, "2027-08-28", each("   ", "x".repeat(201)))
     expect tab.is_visible("Give a reason, in up to 200 characters.")
-    expect names_on_list(here.office) == whole_list
+    expect names_on_list(here.supervisor) == whole_list
     send_form(tab, "2027-08-28", "x".repeat(200))
     expect stops(tab) == ["Dry wash", "Mill race"]
   })
@@ -142,10 +144,10 @@ test "an empty list doesn't say that all is well while a gate is put off" with t
     expect signed_in("admin").open_tab("/visits").is_visible("No gate needs a visit.")
     here = farms()
     for id in [here.wash[..], here.mill[..], here.ridge[..]] {
-      put_off_until(here.office, id, "2027-04-01")
+      put_off_until(here.supervisor, id, "2027-04-01")
     }
 
-    expect here.office.open_tab("/visits")
+    expect here.supervisor.open_tab("/visits")
       .is_visible("No gate needs a visit, apart from those that are put off.")
   })
 }
@@ -153,15 +155,15 @@ test "an empty list doesn't say that all is well while a gate is put off" with t
 test "a gate that stood open stays put off until it's shut and then opened again" with test_tabs {
   play(() => {
     here = farms()
-    tab = here.office.open_tab("/visits")
-    put_off_until(here.office, here.wash, "2027-08-01")
-    for chain in [in_pieces(here.crew), [], with_stranger(here.crew)] {
+    tab = here.supervisor.open_tab("/visits")
+    put_off_until(here.supervisor, here.wash, "2027-08-01")
+    for chain in [in_pieces(here.crew()), [], with_stranger(here.crew())] {
       record_chain(here.gus, here.wash, chain)
-      expect names_on_list(here.office) == ["Mill race", "Ridge road"]
+      expect names_on_list(here.supervisor) == ["Mill race", "Ridge road"]
     }
 
     expect becomes_true(15s, () => stops(tab) == ["Mill race", "Ridge road"])
-    record_chain(here.gus, here.wash, in_pieces(here.crew))
+    record_chain(here.gus, here.wash, in_pieces(here.crew()))
     expect becomes_true(15s, () => stops(tab) == whole_list)
     tab.click("Put off Dry wash")
     send_form(tab, "2027-08-01", "Track flooded")
@@ -172,8 +174,8 @@ test "a gate that stood open stays put off until it's shut and then opened again
 // ## Trouble that comes while the form is open
 
 // The supervisor's list, with Mill race's form filled in.
-fn filled_form(here: Farms) -> BrowserTab {
-  tab = here.office.open_tab("/visits")
+fn filled_form(here: Setup) -> BrowserTab {
+  tab = here.supervisor.open_tab("/visits")
   tab.click("Put off Mill race")
   tab.type("Until", "2027-08-01")
   tab.type("Reason", "Track flooded")
@@ -194,13 +196,13 @@ fn press_after(tab: BrowserTab, has_heard: Bool, change: fn()) {
 
 fn news(tab: BrowserTab) -> List<Text> { tab.texts(css("dialog .news > :not(strong)")) }
 
-fn is_mill_put_off(here: Farms) -> Bool { not names_on_list(here.office).has("Mill race") }
+fn is_mill_put_off(here: Setup) -> Bool { not names_on_list(here.supervisor).has("Mill race") }
 
 test "each new report stops a press, and the form shows it and keeps what was entered"
     with test_tabs {
   play(() => {
     here = farms()
-    book_visit(here.office, here.mill, here.gus_id)
+    book_visit(here.supervisor, here.mill, here.gus_id)
     (tab, has_heard) = (filled_form(here), each(true, false))
     reported: List<Text> = ["Chain cut, cattle on the road", "Post is down"]
     for i, text in reported {
@@ -208,7 +210,8 @@ test "each new report stops a press, and the form shows it and keeps what was en
       expect tab.is_visible(
         "This gate has new trouble, so it wasn't put off. Press again to put it off anyway."
       )
-      expect names_on_list(here.office) == whole_list and names_on_list(here.gus) == ["Mill race"]
+      expect names_on_list(here.supervisor) == whole_list
+        and names_on_list(here.gus) == ["Mill race"]
       expect news(tab) == reported[..i + 1]
       expect (tab.value("Until"), tab.value("Reason")) == ("2027-08-01", "Track flooded")
     }
@@ -236,12 +239,12 @@ test "a press isn't stopped by what the list already showed, or by what's no lon
     with test_tabs {
   play(() => {
     here = farms()
-    tab = here.office.open_tab("/visits")
+    tab = here.supervisor.open_tab("/visits")
     here.ann.send(Server.reports.add(here.mill, "My key sticks"))
     expect becomes_true(15s, () => tab.is_visible("My key sticks"))
     tab.click("Put off Mill race")
     match each("nothing", "same chain", "answered", "reported and answered") {
-      "same chain" => record_chain(here.gus, here.mill, with_stranger(here.power))
+      "same chain" => record_chain(here.gus, here.mill, with_stranger(here.power()))
       "answered" => here.gus.send(Server.reports.answer(here.mill, 1, "Oiled"))
       "reported and answered" => {
         here.ann.send(Server.reports.add(here.mill, "Post is down"))
@@ -292,7 +295,7 @@ test "a changed booking stops one press, even if a report comes with it" with te
     tab = filled_form(here)
     reported: List<Text> = each([], ["Post is down"])
     press_after(tab, each(true, false), () => {
-      book_visit(here.office, here.mill, here.gus_id)
+      book_visit(here.supervisor, here.mill, here.gus_id)
       for text in reported { here.ann.send(Server.reports.add(here.mill, text)) }
     })
 

@@ -6,7 +6,7 @@ import ../share/chains { landowner_alone }
 import ./gate_file
 import ./helpers { add_gate, invited, record_chain, signed_in, verdicts }
 import ./main { play }
-import ./valley { valley }
+import ./setups { valley }
 
 with scenarios
 
@@ -115,10 +115,10 @@ test "whatever an agent does in the editor, they only save over a record that th
 ) with test_tabs {
   set_time_limit(2m)
   play(() => {
-    (office, (gus, _)) = (signed_in("admin"), invited("gus", :agent))
-    id = add_gate(office, "Creek", 9, none)
+    (supervisor, (gus, _)) = (signed_in("admin"), invited("gus", :agent))
+    id = add_gate(supervisor, "Creek", 9, none)
     var latest = Attempt { marking: "First", knows_of: 1 }
-    record_chain(office, id, landowner_alone(latest.marking))
+    record_chain(supervisor, id, landowner_alone(latest.marking))
     tab = gus.open_tab("/gates/{id}/record")
 
     var shown = copy latest, earlier = List<Attempt>()
@@ -132,7 +132,7 @@ test "whatever an agent does in the editor, they only save over a record that th
         }
         :another_saves => {
           latest = Attempt { marking: "Theirs {i}", knows_of: latest.knows_of + 1 }
-          record_chain(office, id, landowner_alone(latest.marking))
+          record_chain(supervisor, id, landowner_alone(latest.marking))
           wait(5s)
         }
         :start_from_theirs | :keep_mine => if shown.knows_of < latest.knows_of {
@@ -154,7 +154,7 @@ test "whatever an agent does in the editor, they only save over a record that th
     }
 
     tab.click("Save record")
-    expect office.send(Server.gate_file.show(id)).latest.map(it => (it.number, it.chain))
+    expect supervisor.send(Server.gate_file.show(id)).latest.map(it => (it.number, it.chain))
       == if shown.knows_of == latest.knows_of {
         (latest.knows_of + 1, landowner_alone(shown.marking))
       } else {

@@ -28,20 +28,20 @@ test "an update is refused if someone has saved a newer arrangement" with scenar
 
 test "it's refused even if the chain has since been put back as it was" with scenarios {
   play(() => {
-    office = signed_in("admin")
-    id = add_gate(office, "Creek", 9, none)
-    for marking in ["A", "B", "A"] { record_chain(office, id, landowner_alone(marking)) }
-    expect office.send(Server.records.save(id, 1, landowner_alone("C"), "")) fails e
+    supervisor = signed_in("admin")
+    id = add_gate(supervisor, "Creek", 9, none)
+    for marking in ["A", "B", "A"] { record_chain(supervisor, id, landowner_alone(marking)) }
+    expect supervisor.send(Server.records.save(id, 1, landowner_alone("C"), "")) fails e
       and e.code == "newer_arrangement"
   })
 }
 
 test "a record at one gate doesn't get in the way of another's" with scenarios {
   play(() => {
-    office = signed_in("admin")
-    for id in [add_gate(office, "Creek", 9, none), add_gate(office, "Ridge", 10, none)] {
-      office.send(Server.records.save(id, 0, landowner_alone("A"), ""))
-      expect latest(office, id).number == 1
+    supervisor = signed_in("admin")
+    for id in [add_gate(supervisor, "Creek", 9, none), add_gate(supervisor, "Ridge", 10, none)] {
+      supervisor.send(Server.records.save(id, 0, landowner_alone("A"), ""))
+      expect latest(supervisor, id).number == 1
     }
   })
 }
@@ -65,24 +65,26 @@ test "of four agents who save at once, exactly one succeeds" with scenarios {
 
 test "a record is saved once, even if the server crashes or its disk fails" with scenarios {
   play(() => {
-    office = signed_in("admin")
-    id = add_gate(office, "Creek", 9, none)
-    same_call = office.with_header("idempotency-key", "first-record")
+    supervisor = signed_in("admin")
+    id = add_gate(supervisor, "Creek", 9, none)
+    same_call = supervisor.with_header("idempotency-key", "first-record")
     _ = simulate(() => same_call.post_call(Server.records.save(id, 0, landowner_alone("A"), "")))
     same_call.send(Server.records.save(id, 0, landowner_alone("A"), ""))
     kill()
     start([])
-    expect latest(office, id).number == 1 and latest(office, id).chain == landowner_alone("A")
+    expect latest(supervisor, id).number == 1
+      and latest(supervisor, id).chain == landowner_alone("A")
   })
 }
 
 test "a landowner can't record a chain, and nobody can record a made-up company" with scenarios {
   play(() => {
-    (office, (ann, ann_id)) = (signed_in("admin"), invited("ann"))
-    id = add_gate(office, "Creek", 9, ann_id)
+    (supervisor, (ann, ann_id)) = (signed_in("admin"), invited("ann"))
+    id = add_gate(supervisor, "Creek", 9, ann_id)
     expect record_chain(ann, id, landowner_alone("A")) fails e and e.kind is :forbidden
-    expect record_chain(office, id, [padlock(:company("nobody"), post_end, gate_end)]) fails e
+    expect record_chain(supervisor, id, [padlock(:company("nobody"), post_end, gate_end)]) fails e
       and e.message == "Choose each padlock's owner from the list."
-    expect office.send(Server.records.save("made-up", 0, [], "")) fails e and e.kind is :not_found
+    expect supervisor.send(Server.records.save("made-up", 0, [], "")) fails e
+      and e.kind is :not_found
   })
 }

@@ -6,7 +6,7 @@ import ./gates
 import ./helpers { add_gate, invited, record_chain, sign_in_by_form, signed_in }
 import ./main { play }
 import ./reports
-import ./valley { valley }
+import ./setups { valley }
 
 test "a new server has no gates, and a visitor has to sign in" with scenarios, test_tabs {
   play(() => {
@@ -71,17 +71,17 @@ test "a gate with two faults is found by the less urgent one too" with scenarios
 data DrawnGate { chain: List<Drawn>?, has_stranger: Bool, is_reported: Bool, is_retired: Bool }
 type DrawnGates = List<DrawnGate> where it.size <= 5
 
-fn add_drawn_gate(office: TestClient, name: Str, drawn: DrawnGate) {
-  id = add_gate(office, name, 1, none)
+fn add_drawn_gate(supervisor: TestClient, name: Str, drawn: DrawnGate) {
+  id = add_gate(supervisor, name, 1, none)
   if drawn.chain is some(padlocks) {
     owner = if drawn.has_stranger { Owner.unknown } else { Owner.landowner }
-    record_chain(office, id, tangle(padlocks).map(it => Padlock { ..it, owner }))
+    record_chain(supervisor, id, tangle(padlocks).map(it => Padlock { ..it, owner }))
   }
 
-  if drawn.is_reported { office.send(Server.reports.add(id, "Stuck")) }
+  if drawn.is_reported { supervisor.send(Server.reports.add(id, "Stuck")) }
   if drawn.is_retired {
-    if drawn.is_reported { office.send(Server.reports.answer(id, 1, "Oiled")) }
-    office.send(Server.gates.set_retired(id, true))
+    if drawn.is_reported { supervisor.send(Server.reports.answer(id, 1, "Oiled")) }
+    supervisor.send(Server.gates.set_retired(id, true))
   }
 }
 
@@ -97,9 +97,9 @@ test "a filter or a search for a condition finds just the gates that have it" (d
     with scenarios, test_tabs {
   set_time_limit(2m)
   play(() => {
-    office = signed_in("admin")
-    for i, gate in drawn { add_drawn_gate(office, "Gate {i}", gate) }
-    (listed, tab) = (office.send(Server.register.list()), office.open_tab("/"))
+    supervisor = signed_in("admin")
+    for i, gate in drawn { add_drawn_gate(supervisor, "Gate {i}", gate) }
+    (listed, tab) = (supervisor.send(Server.register.list()), supervisor.open_tab("/"))
     for condition in Reason.all.map(it => it.label) + ["In order", "Retired"] {
       names = listed.filter(gate => has_condition(gate, condition)).map(gate => gate.name)
       if names.is_empty() { continue }

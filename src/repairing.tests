@@ -2,41 +2,20 @@
 import test_tabs { BrowserTab, css }
 import server/scenarios
 import server/scenarios { becomes_true }
-import ../share/chain { Chain, Owner, Padlock }
+import ../share/chain { Chain, Padlock }
 import ../share/chains { gate_end, landowner_alone, padlock, post_end }
 import ./gate_file
 import ./gates
-import ./helpers { add_company, add_gate, book_visit, id_of, plan_on, record_chain }
+import ./helpers { book_visit, plan_on, record_chain }
 import ./main { play }
-import ./valley { Valley, valley }
+import ./setups { Holder, Setup, crowded_gate, gate_with, valley }
 
 with scenarios
-
-pub type Holder = ann | power | crew | stranger
-
-// Registers a gate of Ann's and records its chain. The points are numbered as for `padlock`.
-pub fn gate_with(
-  here: Valley,
-  hung: [(Holder, Int, Int)],
-  name: Str = "Mill race",
-  listed: [Holder] = [:power, :crew],
-) -> Text {
-  ids = here.gus.send(Server.gates.details(here.north)).companies
-  owners: List<Owner> = [:landowner, :company(ids[0]), :company(ids[1]), :unknown]
-  companies = listed.map(holder => ids[Int(holder) - 1])
-  id = add_gate(here.gus, name, 30, id_of(here.supervisor, "ann"), companies)
-  record_chain(
-    here.gus,
-    id,
-    hung.map(((holder, from, to)) => padlock(owners[Int(holder)], from, to)),
-  )
-  id
-}
 
 // The drawing of the result: its padlocks' owners, and its links from the post to the gate.
 fn drawn(tab: BrowserTab) -> List<Text> { tab.texts(css(".remedy .owner, .remedy .ring text")) }
 
-pub const creek_plan: List<Text> = [
+const creek_plan: List<Text> = [
   "Bring Pipeline Crew's key.",
   "Move Pipeline Crew's padlock from link 1–gate end to link 2–gate end.",
 ]
@@ -54,7 +33,7 @@ test "everyone who sees a bypassed gate sees its plan, until it's retired" with 
 }
 
 fn plan_for(
-  here: Valley,
+  here: Setup,
   hung: [(Holder, Int, Int)],
   listed: [Holder] = [:power, :crew],
 ) -> List<Text> {
@@ -143,15 +122,6 @@ test "a step gives a padlock's marking, and the plan follows a new record" with 
   })
 }
 
-// Ann and 19 companies each have a padlock from the post to the gate.
-pub fn crowded_gate(here: Valley) -> Text {
-  companies = List.filled_by(19, i => add_company(here.supervisor, "Northern Utility {i + 1}"))
-  id = add_gate(here.gus, "Yard gate", 40, id_of(here.supervisor, "ann"), companies)
-  owners = [Owner.landowner] + companies.map(company => Owner.company(company))
-  record_chain(here.gus, id, owners.map(owner => padlock(owner, post_end, gate_end)))
-  id
-}
-
 test "20 padlocks side by side take all 20 keys and 19 spare links" with test_tabs {
   play(() => {
     here = valley()
@@ -225,7 +195,7 @@ test "a mark outlasts a new record, and doesn't stop its party bringing a padloc
 
 // ## Recording the repair
 
-fn latest_chain(here: Valley, id: Str) -> Chain {
+fn latest_chain(here: Setup, id: Str) -> Chain {
   here.gus.send(Server.gate_file.show(id)).latest?.chain else never
 }
 

@@ -2,7 +2,7 @@ import test_tabs { css }
 import server/scenarios
 import server/scenarios { becomes_true }
 import ./main { play }
-import ./valley { valley }
+import ./setups { valley }
 
 with scenarios
 

@@ -3,10 +3,10 @@ import test_tabs
 import server/scenarios
 import ./main { play }
 import ./reports
-import ./valley { Valley, valley }
+import ./setups { Setup, valley }
 
 // Each text field that's on a screen of its own, with that screen's address.
-fn text_fields(here: Valley) -> List<(Text, Text)> {
+fn text_fields(here: Setup) -> List<(Text, Text)> {
   gate: Text = "/gates/{here.north}"
   [
     ("/new-gate", "Name"),

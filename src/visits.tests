@@ -2,14 +2,12 @@ import test_tabs { css }
 import server/scenarios
 import server/scenarios { becomes_true, wait }
 import ../share/chains { landowner_alone }
-import ./helpers {
-  book_visit, day, edit_gate, id_of, invited, names_on_list, record_chain, signed_in,
-}
+import ./helpers { book_visit, day, edit_gate, invited, names_on_list, record_chain, signed_in }
 import ./main { play }
 import ./people
 import ./reports
-import ./valley { valley }
 import ./gate_file
+import ./setups { valley }
 
 with scenarios
 
@@ -109,14 +107,14 @@ test "a sound gate joins the list after a year, until it's recorded again" {
     wait(24h * 364)
     expect not names_on_list(signed_in("admin")).has("North pasture")
     wait(25h)
-    office = signed_in("admin")
-    expect names_on_list(office).last() == "North pasture"
+    supervisor = signed_in("admin")
+    expect names_on_list(supervisor).last() == "North pasture"
     record_chain(
-      office,
+      supervisor,
       here.north,
-      office.send(Server.gate_file.show(here.north)).latest?.chain else [],
+      supervisor.send(Server.gate_file.show(here.north)).latest?.chain else [],
     )
-    expect not names_on_list(office).has("North pasture")
+    expect not names_on_list(supervisor).has("North pasture")
   })
 }
 
@@ -125,7 +123,7 @@ test "a booking takes a supervisor, an agent, a gate that needs it, and a fresh 
     here = valley()
     expect here.ann.send(Server.visits.list()) fails e and e.kind is :forbidden
     expect book_visit(here.gus, here.creek, here.gus_id) fails e and e.kind is :forbidden
-    expect book_visit(here.supervisor, here.creek, id_of(here.supervisor, "ann")) fails e
+    expect book_visit(here.supervisor, here.creek, here.ann_id) fails e
       and e.message == "Choose one of the land agents."
     expect book_visit(here.supervisor, here.north, here.gus_id) fails e
       and e.message == "This gate no longer needs a visit."
