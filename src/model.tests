@@ -11,12 +11,12 @@ import ../share/supplies { Supplies }
 import ./deferrals { KnownTrouble }
 import ./gate_file
 import ./gates { Details }
-import ./helpers { add_company, add_gate, bring_gate_back, edit_gate, invited, signed_in }
+import ./helpers { add_company, add_gate, bring_gate_back, day, edit_gate, invited, signed_in }
 import ./main { play }
 import ./records
 import ./register
 import ./reports
-import ./visits
+import ./visits { Booking }
 
 type Place = creek | ridge
 type Farmer = ann | bo
@@ -50,6 +50,21 @@ type Action =
 data Step { place: Place, action: Action }
 type Steps = List<Step> where it.size <= 24
 
+table Action.days(self) -> Int {
+  :let_a_day_pass => 1
+  :let_days_pass  => 200
+  else            => 0
+}
+
+// ## The model
+// Nothing here calls the server.
+
+table Reply | status: Int {
+  accepted  | 200
+  refused   | 400
+  not_found | 404
+}
+
 data ModelGate {
   farmer: Farmer?,
   is_power_listed: Bool = true,
@@ -61,21 +76,6 @@ data ModelGate {
   is_booked: Bool = false,
   days_put_off: Int = 0,                 // how many are left
   form: KnownTrouble = KnownTrouble {},  // what it showed when it was last opened
-}
-
-fn chain_of(hanging: Hanging, power: Owner) -> List<Padlock> {
-  match hanging {
-    :in_a_row => row_of_both(power)
-    :farmer_alone => landowner_alone()
-    :power_bypassed => [padlock(:landowner, post_end, gate_end), padlock(power, post_end, 1)]
-    :side_by_side => [padlock(:landowner, post_end, gate_end), padlock(power, post_end, gate_end)]
-    :in_pieces => in_pieces(power)
-    :with_stranger => [
-      padlock(:landowner, post_end, 1),
-      padlock(power, 1, 2),
-      padlock(:unknown, 2, gate_end),
-    ]
-  }
 }
 
 fn ModelGate.has_power_padlock(self) -> Bool {
@@ -135,6 +135,81 @@ fn ModelGate.has_news(self) -> Bool {
     or (@records.last() is some(:in_pieces) and not @form.stands_open)
 }
 
+fn ModelGate.apply(edit self, action: Action) -> Reply {
+  match action {
+    :record(hanging) => return @record(hanging)
+    :record_late(_) => return :refused
+    :list_power(is_listed, by) => return @list_power(is_listed, by)
+    :hand_to(farmer) => @farmer = farmer
+    :retire(is_retired) => {
+      if is_retired and @reports > @answers { return :refused }
+      @is_retired = is_retired
+    }
+    :report(farmer) => return @report(farmer)
+    :answer => {
+      if @answers == @reports { return :not_found }
+      @answers += 1
+    }
+    :book => {
+      if not @is_on_list() { return :refused }
+      @is_booked = true
+    }
+    :open_form => @form = @trouble()
+    :put_off(delay) => {
+      @form = @trouble()
+      return @put_off(delay)
+    }
+    :put_off_from_form => return @put_off(:longest)
+    :bring_back => @days_put_off = 0
+    :restart | :let_a_day_pass | :let_days_pass => {}
+  }
+
+  :accepted
+}
+
+fn ModelGate.record(edit self, hanging: Hanging) -> Reply {
+  if @is_retired { return :refused }
+  if hanging is :in_pieces and @records.last() != some(:in_pieces) { @days_put_off = 0 }
+  @records.push(hanging)
+  @days_unseen = 0
+  if @has_power_padlock() { @is_power_listed = true }
+  :accepted
+}
+
+fn ModelGate.list_power(edit self, is_listed: Bool, by: Editor) -> Reply {
+  must_stay =
+    @has_power_padlock() or (@is_power_listed and not @records.is_empty() and by is :agent)
+  if must_stay and not is_listed { return :refused }
+  @is_power_listed = is_listed
+  :accepted
+}
+
+fn ModelGate.report(edit self, farmer: Farmer) -> Reply {
+  if @farmer != farmer { return :not_found }
+  if @is_retired or @reports - @answers == 10 { return :refused }
+  @reports += 1
+  @days_put_off = 0
+  :accepted
+}
+
+fn ModelGate.put_off(edit self, delay: Delay) -> Reply {
+  if not @is_on_list() or not @locked_out().is_empty() or @has_news() { return :refused }
+  if delay is :none_at_all | :too_long { return :refused }
+  @days_put_off = delay.days
+  @is_booked = false
+  :accepted
+}
+
+// Every gate does this after every step, whichever gate that was at.
+fn ModelGate.catch_up(edit self, days: Int) {
+  @days_unseen += days
+  @days_put_off = max(0, @days_put_off - days)
+  if @reasons().is_empty() { @is_booked = false }
+  if @reasons().is_empty() or not @locked_out().is_empty() { @days_put_off = 0 }
+}
+
+// ## The real server
+
 data World { gate_ids: List<Text>, farmer_ids: List<Text>, agent_id: Text, power_id: Text }
 
 // Sessions end while the days pass, so these are made afresh then.
@@ -148,116 +223,85 @@ fn sign_in_all() -> Clients {
   }
 }
 
-fn take_step(world: World, edit clients: Clients, edit model: List<ModelGate>, step: Step) {
-  id = world.gate_ids[Int(step.place)]
-  edit gate = model[Int(step.place)]
-  power = Owner.company(world.power_id)
-  match step.action {
-    :record(hanging) => {
-      saving = Server.records.save(id, gate.records.size, chain_of(hanging, power), "")
-      expect clients.agent.post_call(saving).status() == if gate.is_retired { 400 } else { 200 }
-      if not gate.is_retired {
-        if hanging is :in_pieces and gate.records.last() != some(:in_pieces) {
-          gate.days_put_off = 0
-        }
+fn chain_of(hanging: Hanging, power: Owner) -> List<Padlock> {
+  match hanging {
+    :in_a_row => row_of_both(power)
+    :farmer_alone => landowner_alone()
+    :power_bypassed => [padlock(:landowner, post_end, gate_end), padlock(power, post_end, 1)]
+    :side_by_side => [padlock(:landowner, post_end, gate_end), padlock(power, post_end, gate_end)]
+    :in_pieces => in_pieces(power)
+    :with_stranger => [
+      padlock(:landowner, post_end, 1),
+      padlock(power, 1, 2),
+      padlock(:unknown, 2, gate_end),
+    ]
+  }
+}
 
-        gate.records.push(hanging)
-        gate.days_unseen = 0
-        if gate.has_power_padlock() { gate.is_power_listed = true }
-      }
-    }
-    :record_late(hanging) => {
-      saving = Server.records.save(id, gate.records.size - 1, chain_of(hanging, power), "")
-      expect clients.agent.post_call(saving).status() == 400
+// Takes the step on the server, and returns the status of its reply. A step that should never be
+// refused fails the test if it is. `known` is the gate as the model had it before the step.
+fn send(world: World, edit clients: Clients, step: Step, known: ModelGate) -> Int {
+  id = world.gate_ids[Int(step.place)]
+  (supervisor, agent) = (copy clients.supervisor, copy clients.agent)
+  match step.action {
+    :record(hanging) | :record_late(hanging) => {
+      follows = known.records.size - Int(step.action is :record_late(_))
+      chain = chain_of(hanging, :company(world.power_id))
+      return agent.post_call(Server.records.save(id, follows, chain, "")).status()
     }
     :list_power(is_listed, by) => {
-      editor = if by is :supervisor { clients.supervisor } else { clients.agent }
+      editor = if by is :supervisor { supervisor } else { agent }
       saved = editor.send(Server.gates.details(id))
       changed = Details { ..saved, companies: if is_listed { [copy world.power_id] } else { [] } }
-      status = editor.post_call(Server.gates.update(id, Edit.of(saved, changed))).status()
-      must_stay = gate.has_power_padlock()
-        or (gate.is_power_listed and not gate.records.is_empty() and by is :agent)
-      expect status == if must_stay and not is_listed { 400 } else { 200 }
-      if status == 200 { gate.is_power_listed = is_listed }
+      return editor.post_call(Server.gates.update(id, Edit.of(saved, changed))).status()
     }
-    :hand_to(farmer) => {
-      edit_gate(clients.agent, id, it => {
-        it.landowner_id = farmer.map(to => copy world.farmer_ids[Int(to)])
-      })
-
-      gate.farmer = farmer
-    }
-    :retire(is_retired) => {
-      status = clients.supervisor.post_call(Server.gates.set_retired(id, is_retired)).status()
-      expect status == if is_retired and gate.reports > gate.answers { 400 } else { 200 }
-      if status == 200 { gate.is_retired = is_retired }
-    }
-    :report(farmer) => {
-      status = clients.farmers[Int(farmer)].post_call(Server.reports.add(id, "Stuck")).status()
-      is_full = gate.reports - gate.answers == 10
-      expect status
-        == if gate.farmer != farmer { 404 } else if gate.is_retired or is_full { 400 } else { 200 }
-      if status == 200 {
-        gate.reports += 1
-        gate.days_put_off = 0
-      }
-    }
-    :answer => {
-      status =
-        clients.agent.post_call(Server.reports.answer(id, gate.answers + 1, "Oiled")).status()
-      expect status == if gate.answers < gate.reports { 200 } else { 404 }
-      if status == 200 { gate.answers += 1 }
-    }
+    :hand_to(farmer) => edit_gate(agent, id, it => {
+      it.landowner_id = farmer.map(to => copy world.farmer_ids[Int(to)])
+    })
+    :retire(is_retired) =>
+      return supervisor.post_call(Server.gates.set_retired(id, is_retired)).status()
+    :report(farmer) =>
+      return clients.farmers[Int(farmer)].post_call(Server.reports.add(id, "Stuck")).status()
+    :answer =>
+      return agent.post_call(Server.reports.answer(id, known.answers + 1, "Oiled")).status()
     :book => {
-      seen = Seen.of(clients.supervisor.send(Server.gate_file.show(id)).booking)
-      due = time.Date.parse("2099-01-01") else never
-      status =
-        clients.supervisor.post_call(Server.visits.book(id, seen, world.agent_id, due)).status()
-      expect status == if gate.is_on_list() { 200 } else { 400 }
-      if status == 200 { gate.is_booked = true }
+      booking =
+        Server.visits.book(id, seen_booking(supervisor, id), world.agent_id, day("2099-01-01"))
+      return supervisor.post_call(booking).status()
     }
-    :open_form => gate.form = gate.trouble()
-    :put_off(_) | :put_off_from_form => {
-      if step.action is :put_off(_) { gate.form = gate.trouble() }
-      delay = if step.action is :put_off(chosen) { chosen } else { Delay.longest }
-      seen = Seen.of(clients.supervisor.send(Server.gate_file.show(id)).booking)
-      until = time.date(Clock.now() + 24h * delay.days)
-      status = clients.supervisor.post_call(
-        Server.deferrals.put_off(id, seen, gate.form, until, "Flood")
-      ).status()
-      is_allowed = gate.is_on_list()
-        and gate.locked_out().is_empty()
-        and not gate.has_news()
-        and delay is :shortest | :longest
-      expect status == if is_allowed { 200 } else { 400 }
-      if is_allowed {
-        gate.days_put_off = delay.days
-        gate.is_booked = false
-      }
-    }
-    :bring_back => {
-      bring_gate_back(clients.supervisor, id)
-      gate.days_put_off = 0
-    }
+    :open_form => {}
+    :put_off(delay) => return send_put_off(supervisor, id, known.trouble(), delay)
+    :put_off_from_form => return send_put_off(supervisor, id, known.form, :longest)
+    :bring_back => bring_gate_back(supervisor, id)
     :restart => {
       kill()
       start([])
     }
     :let_a_day_pass | :let_days_pass => {
-      days = if step.action is :let_a_day_pass { 1 } else { 200 }
-      wait(24h * days)
+      wait(24h * step.action.days())
       clients = sign_in_all()
-      for edit it in model {
-        it.days_unseen += days
-        it.days_put_off = max(0, it.days_put_off - days)
-      }
     }
   }
 
-  for edit it in model {
-    if it.reasons().is_empty() { it.is_booked = false }
-    if it.reasons().is_empty() or not it.locked_out().is_empty() { it.days_put_off = 0 }
-  }
+  Reply.accepted.status
+}
+
+fn send_put_off(supervisor: TestClient, id: Str, shown: KnownTrouble, delay: Delay) -> Int {
+  (seen, until) = (seen_booking(supervisor, id), time.date(Clock.now() + 24h * delay.days))
+  supervisor.post_call(Server.deferrals.put_off(id, seen, shown, until, "Flood")).status()
+}
+
+fn seen_booking(supervisor: TestClient, id: Str) -> Seen<Booking?> {
+  Seen.of(supervisor.send(Server.gate_file.show(id)).booking)
+}
+
+// ## Comparing the two
+
+fn take_step(world: World, edit clients: Clients, edit model: List<ModelGate>, step: Step) {
+  status = send(world, edit clients, step, model[Int(step.place)])
+  expected = model[Int(step.place)].apply(step.action)
+  expect status == expected.status
+  for edit gate in model { gate.catch_up(step.action.days()) }
 }
 
 fn in_brief(it: Supplies) -> (List<Text>, List<Text>, Int) {
