@@ -327,3 +327,19 @@ test "a record that newly leaves a gate open brings it back for good" {
     expect names_on_list(here.supervisor) == ["Ridge road", "Dry wash", "Mill race"]
   })
 }
+
+test "a report that's refused as one too many doesn't bring a gate back, and the next one does" {
+  play(() => {
+    here = farms()
+    reporting = Server.reports.add(here.north, "Still stuck")
+    for _ in 0..10 { here.ann.send(reporting) }
+    put_off_until(here.supervisor, here.north, "2027-08-01")
+    expect here.ann.send(reporting) fails e
+      and e.message == "This gate already has 10 reports waiting for an answer."
+    here.gus.send(Server.reports.answer(here.north, 1, "Oiled"))
+    expect names_on_list(here.supervisor) == whole_list
+    here.ann.send(reporting)
+    expect names_on_list(here.supervisor)
+      == ["Dry wash", "North pasture", "Mill race", "Ridge road"]
+  })
+}

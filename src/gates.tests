@@ -1,6 +1,7 @@
 import tasks
 import test_tabs { css, role }
 import server/scenarios { wait }
+import ../share/chains { landowner_alone }
 import ./helpers {
   add_company, add_gate, book_visit, edit_gate, id_of, invited, names_on_list, record_chain,
   signed_in,
@@ -10,7 +11,7 @@ import ./people
 import ./reports
 import ./register
 import ./gate_file
-import ./setups { farms, valley }
+import ./setups { farms, valley, whole_list }
 
 test "an agent registers a gate, and is told of a mistake" with scenarios, test_tabs {
   play(() => {
@@ -129,6 +130,23 @@ test "a retired gate needs no visit and takes no records, until it's back in use
     tab.click("Put back in use")
     expect names_on_list(here.supervisor)[0] == "Old crossing"
       and names_on_list(here.gus).is_empty()
+  })
+}
+
+test "a gate that's put back in use is on the list again, with nobody booked"
+    with scenarios, test_tabs {
+  play(() => {
+    here = farms()
+    record_chain(here.gus, here.north, landowner_alone())
+    book_visit(here.supervisor, here.north, here.gus_id)
+    here.supervisor.send(Server.gates.set_retired(here.north, true))
+    expect names_on_list(here.supervisor) == whole_list and names_on_list(here.gus).is_empty()
+
+    here.supervisor.send(Server.gates.set_retired(here.north, false))
+    tab = here.supervisor.open_tab("/visits")
+    expect tab.texts(css(".stops > :first-child :is(h2, .bring)"))
+      == ["North pasture", "Bring Ann's key, a new padlock from Valley Power, and 1 spare link."]
+    expect tab.is_visible("Book a visit to North pasture") and names_on_list(here.gus).is_empty()
   })
 }
 

@@ -121,6 +121,24 @@ test "a record that was saved under another landowner doesn't name anyone as tha
   })
 }
 
+test "a chain hasn't changed just because its gate has changed hands" with test_tabs {
+  play(() => {
+    here = farms()
+    edit_gate(here.gus, here.north, gate => { gate.landowner_id = copy here.bo_id })
+    record_chain(here.gus, here.north, [
+      padlock(here.power(), gate_end, 1),
+      padlock(:landowner, post_end, 1),
+    ])
+
+    address: Text = "/gates/{here.north}/history"
+    tab = here.bo.open_tab(address)
+    expect tab.texts(css(".history h2")) == ["2. Checked, with no change", "1. First recorded"]
+    expect tab.count(css(".badge")) == 0
+    expect tab.texts(css(".owner")) == ["Valley Power", "Bo", "Earlier landowner", "Valley Power"]
+    expect here.ann.open_tab(address).is_visible("There's no such gate.")
+  })
+}
+
 test "a record saved with no landowner's account names the present one" {
   play(() => {
     here = valley()

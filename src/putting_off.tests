@@ -2,9 +2,9 @@
 import test_tabs { BrowserTab, css }
 import server/scenarios
 import server/scenarios { becomes_true, kill, start, wait }
-import ../share/chains { in_pieces, with_stranger }
+import ../share/chains { in_pieces, landowner_alone, row_of_both, with_stranger }
 import ./helpers {
-  book_visit, names_on_list, plan_on, put_off_until, record_chain, signed_in, wait_until,
+  book_visit, edit_gate, names_on_list, plan_on, put_off_until, record_chain, signed_in, wait_until,
 }
 import ./main { play }
 import ./reports
@@ -171,6 +171,39 @@ test "a gate that stood open stays put off until it's shut and then opened again
   })
 }
 
+test "an open gate that gains a company stays put off, until it's shut without them"
+    with test_tabs {
+  play(() => {
+    here = farms()
+    put_off_until(here.supervisor, here.wash, "2027-08-01")
+    edit_gate(here.gus, here.wash, gate => gate.companies.push(copy here.power_id))
+    expect names_on_list(here.supervisor) == ["Mill race", "Ridge road"]
+    record_chain(here.gus, here.wash, row_of_both(here.crew()))
+    tab = here.supervisor.open_tab("/visits")
+    expect stops(tab) == whole_list
+    expect tab.texts(css(".stops > :first-child :is(.badge, .bring)")) == [
+      "Locks out Valley Power",
+      "Bring Pipeline Crew's key, a new padlock from Valley Power, and 1 spare link.",
+    ]
+  })
+}
+
+test "a gate that's put off for its age has no notice or badge once it's recorded again"
+    with test_tabs {
+  play(() => {
+    here = farms()
+    wait(24h * 365)
+    (supervisor, gus) = (signed_in("admin"), signed_in("gus"))
+    expect names_on_list(supervisor) == whole_list + ["North pasture"]
+    put_off_until(supervisor, here.north, "2028-04-01")
+    record_chain(gus, here.north, row_of_both(here.power()))
+    expect names_on_list(supervisor) == whole_list
+    expect gus.open_tab("/gates/{here.north}").count(css(".notice")) == 0
+    expect gus.open_tab("/").texts(css("tbody tr:first-child :is(.row-link, .badge)"))
+      == ["North pasture", "In order"]
+  })
+}
+
 // ## Trouble that comes while the form is open
 
 // The supervisor's list, with Mill race's form filled in.
@@ -301,6 +334,51 @@ test "a changed booking stops one press, even if a report comes with it" with te
 
     expect not is_mill_put_off(here) and news(tab) == reported
     expect tab.is_visible("This cancels Gus's visit.")
+    press(tab)
+    expect is_mill_put_off(here)
+  })
+}
+
+test "a booking that changed just before the form was opened stops one press too" with test_tabs {
+  play(() => {
+    here = farms()
+    tab = here.supervisor.open_tab("/visits")
+    book_visit(here.supervisor, here.mill, here.gus_id)
+    wait(5s)
+    tab.click("Put off Mill race")
+    send_form(tab, "2027-08-01", "Track flooded")
+    expect not is_mill_put_off(here)
+    press(tab)
+    expect is_mill_put_off(here)
+  })
+}
+
+test "a lockout that comes while the form is open stops every press" with test_tabs {
+  play(() => {
+    here = farms()
+    tab = filled_form(here)
+    refusal = "This gate locks someone out, so it has to stay on the list."
+    press_after(tab, each(true, false), () => record_chain(here.gus, here.mill, landowner_alone()))
+    expect tab.is_visible(refusal)
+    press(tab)
+    expect tab.is_visible(refusal) and stops(tab) == ["Mill race", "Dry wash", "Ridge road"]
+  })
+}
+
+test "the form still shows what's new when the next press is refused for its day" with test_tabs {
+  play(() => {
+    here = farms()
+    tab = filled_form(here)
+    tab.type("Until", "2027-08-29")
+    press_after(tab, each(true, false), () => {
+      here.ann.send(Server.reports.add(here.mill, "Post is down"))
+    })
+
+    expect tab.has_text(css("dialog"), "This gate has new trouble")
+    press(tab)
+    expect tab.is_visible("Choose a day 1 to 180 days from today, which is 2027-03-01 in UTC.")
+    expect news(tab) == ["Post is down"] and not is_mill_put_off(here)
+    tab.type("Until", "2027-08-28")
     press(tab)
     expect is_mill_put_off(here)
   })
