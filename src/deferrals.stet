@@ -7,12 +7,12 @@ import server/jobs
 import server/saved_state
 import ./access
 import ./access { VisibleGate }
+import ./bookings { Booking, booking_at, is_booking_at }
+import ./faults { reasons_to_visit }
 import ./on_file
-import ./register { reasons_to_visit }
 import ./roles
 import ./rows { Deferral, DeferralReason }
 import ./state { State, database }
-import ./visits { Booking, booking_at }
 
 const max_days_ahead = 180
 
@@ -62,7 +62,7 @@ export mutation put_off(
     == (roles.is_supervisor(staff.role)
       and on_file.is_on_list(old db, id, tx.now)
       and not on_file.needs_visit_for(old db, id, tx.now, :locked_out)
-      and visits.is_booking_at(old db, id, seen.value)
+      and is_booking_at(old db, id, seen.value)
       and known.covers(old db, id)
       and 1 <= until.day_number() - time.date(tx.now).day_number() <= 180)
 

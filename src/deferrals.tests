@@ -13,6 +13,7 @@ import ./records
 import ./reports
 import ./setups { farms, valley, whole_list }
 import ./visits
+import ./register
 
 with scenarios
 

@@ -6,6 +6,7 @@ import ./helpers { add_company, add_gate, edit_gate, invited, record_chain, sign
 import ./main { play }
 import ./reports
 import ./setups { valley }
+import ../share/chain { Chain, Owner }
 
 test "a gate's page shows who is bypassed, and the route that does it" with scenarios, test_tabs {
   play(() => {

@@ -5,12 +5,12 @@ import server/backend { Now, Staff, Tx, User }
 import server/private_rows { Private }
 import ./access
 import ./access { VisibleGate }
-import ./gate_file { party }
+import ./arrangements { party }
+import ./bookings
 import ./on_file
 import ./roles
 import ./rows { Gate, Milepost, Name, Note }
 import ./state { State }
-import ./visits
 
 // `companies` has the ids of those that need to get through.
 pub data Details {
@@ -99,7 +99,7 @@ export mutation update(
   }
 
   save(edit db, id, changed, gate.saved.is_retired)
-  visits.end_if_done(edit db, staff, id, now)
+  bookings.end_if_done(edit db, staff, id, now)
   changed
 }
 
@@ -128,7 +128,7 @@ export mutation set_retired(staff: Staff, edit db: State, now: Now, id: Text, is
   }
 
   db.gates.put(id, Private(gate.landowner_id, Gate { ..gate.saved, is_retired }))
-  visits.end_if_done(edit db, staff, id, now)
+  bookings.end_if_done(edit db, staff, id, now)
 }
 
 fn save(edit db: State, id: Str, details: Details, is_retired: Bool) {

@@ -4,7 +4,7 @@ import ../share/chain
 import ../share/parties
 import ./access
 import ./access { VisibleGate }
-import ./gate_file { Arrangement, arrangement }
+import ./arrangements { Arrangement, arrangement }
 import ./on_file
 import ./state { State }
 

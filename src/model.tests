@@ -8,6 +8,7 @@ import ../share/chain { Owner, Padlock }
 import ../share/chains { gate_end, in_pieces, landowner_alone, padlock, post_end, row_of_both }
 import ../share/reasons { Reason }
 import ../share/supplies { Supplies }
+import ./bookings { Booking }
 import ./deferrals { KnownTrouble }
 import ./gate_file
 import ./gates { Details }
@@ -16,7 +17,7 @@ import ./main { play }
 import ./records
 import ./register
 import ./reports
-import ./visits { Booking }
+import ./visits
 
 type Place = creek | ridge
 type Farmer = ann | bo

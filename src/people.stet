@@ -12,10 +12,10 @@ import server/password_reset
 import ./access
 import ./account { UserName }
 import ./account_mail
+import ./bookings
 import ./roles
 import ./roles { Role }
 import ./state { database, State }
-import ./visits
 
 // If the role went to whoever joined first, a stranger could take over a new server. If no
 // supervisor can sign in, a new ADMIN_EMAIL adds another, who can then disable the old ones.
@@ -110,7 +110,7 @@ export mutation withdraw(staff: Staff, edit db: State, edit tx: Tx, id: Text) {
   }
 
   db.names.remove(id)
-  visits.cancel_all_for(edit db, id)
+  bookings.cancel_all_for(edit db, id)
 }
 
 // People don't rename themselves, since their name is what signs their records and reports.
@@ -128,7 +128,7 @@ export mutation set_role(staff: Staff, edit db: State, edit tx: Tx, id: Text, ro
 
   access.require_supervisor(staff.role)
   members.set_role(edit tx, id, role.rank(), members.as_staff(staff), database)
-  if role is :landowner { visits.cancel_all_for(edit db, id) }
+  if role is :landowner { bookings.cancel_all_for(edit db, id) }
 }
 
 // For someone who has left. They're signed out and can't sign in, and their rows stay.
@@ -143,7 +143,7 @@ export mutation set_disabled(
 
   if is_disabled {
     members.disable(edit tx, id, members.as_staff(staff), database)
-    visits.cancel_all_for(edit db, id)
+    bookings.cancel_all_for(edit db, id)
   } else {
     access.require_supervisor(staff.role)
     members.enable(edit tx, id, members.as_staff(staff), database)

@@ -6,11 +6,11 @@ import ../share/chain { Chain }
 import ../share/passage
 import ./access
 import ./account
+import ./bookings
 import ./on_file
 import ./roles
 import ./rows { Gate, Note, Record }
 import ./state { State }
-import ./visits
 
 // `follows` is the number of the record that the agent began from, or 0 if there was none.
 export mutation save(
@@ -101,7 +101,7 @@ export mutation save(
 
   stood_open = previous is some(earlier) and not passage.holds_shut(earlier.chain)
   if not stood_open and not passage.holds_shut(chain) { db.deferrals.remove(id) }
-  visits.end_if_done(edit db, staff, id, tx.now)
+  bookings.end_if_done(edit db, staff, id, tx.now)
 }
 
 // Adds a record after the one numbered `follows`, unless that's no longer the gate's latest.

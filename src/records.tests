@@ -1,11 +1,12 @@
 import tasks
 import server/scenarios { TestClient, kill, start }
 import ../share/chains { gate_end, landowner_alone, padlock, post_end }
+import ./arrangements { Arrangement }
 import ./gate_file
 import ./helpers { add_gate, invited, record_chain, signed_in }
 import ./main { play }
 
-fn latest(viewer: TestClient, id: Str) -> gate_file.Arrangement {
+fn latest(viewer: TestClient, id: Str) -> Arrangement {
   viewer.send(Server.gate_file.show(id)).latest else panic("it hasn't been recorded")
 }
 

@@ -2,13 +2,13 @@
 import server/backend { Now, User }
 import ../share/chain { Owner }
 import ../share/parties
-import ../share/reasons
-import ../share/reasons { Facts, Reason, Sighting }
+import ../share/reasons { Reason }
 import ./access
 import ./access { VisibleGate }
 import ./account
+import ./arrangements { party }
 import ./deferrals
-import ./gate_file { party }
+import ./faults { reasons_to_visit }
 import ./on_file
 import ./rows { Milepost }
 import ./state { State }
@@ -78,28 +78,4 @@ pub fn listed(db: State, gate: VisibleGate, now: Moment) -> ListedGate {
     is_retired: gate.saved.is_retired,
     is_put_off: deferrals.notice_at(db, gate, now) is not none,
   }
-}
-
-pub fn reasons_to_visit(db: State, gate: VisibleGate, now: Moment) -> List<Reason> {
-  claim if gate.is_as_saved(db) {
-    every reason: Reason {
-      result.has(reason) == on_file.needs_visit_for(db, gate.id, now, reason)
-    }
-  }
-
-  claim every i in 1..result.size { Int(result[i - 1]) < Int(result[i]) }
-
-  if gate.saved.is_retired { return [] }
-  found = reasons.to_visit(Facts {
-    companies: gate.saved.companies,
-    latest: gate.latest_record(db)
-      .map(record => Sighting { padlocks: record.chain, age: now - record.at }),
-    has_open_report: not gate.open_reports(db).is_empty(),
-  })
-
-  prove if gate.is_as_saved(db) {
-    found.has(:locked_out) == any owner: Owner { on_file.is_locked_out(db, gate.id, owner) }
-  }
-
-  found
 }

@@ -5,10 +5,10 @@ import server/backend { Staff, Tx, User }
 import server/private_rows { Private }
 import ./access
 import ./account
+import ./bookings
 import ./on_file
 import ./rows { Message, Report, Signed }
 import ./state { State }
-import ./visits
 
 const max_open_reports = 10
 
@@ -100,5 +100,5 @@ export mutation answer(
 
   answer = Signed { text, author_id: tx.user_id, at: tx.now }
   db.reports.put((id, number), Private(id, Report { ..report, answer }))
-  visits.end_if_done(edit db, staff, id, tx.now)
+  bookings.end_if_done(edit db, staff, id, tx.now)
 }

@@ -10,16 +10,15 @@ import ../share/supplies
 import ../share/supplies { Supplies }
 import ./access
 import ./access { OpenReport, VisibleGate, are_open_reports }
-import ./account
+import ./arrangements { current_arrangement }
+import ./bookings { Booking, booking_at, is_booking_at }
 import ./deferrals
-import ./gate_file
+import ./faults { reasons_to_visit }
 import ./on_file
-import ./register { ListedGate, listed, reasons_to_visit }
+import ./register { ListedGate, listed }
 import ./roles
 import ./rows { Visit }
 import ./state { State }
-
-pub data Booking { agent_id: Text, agent: Text, due: time.Date }
 
 pub data Stop {
   gate: ListedGate,
@@ -28,18 +27,6 @@ pub data Stop {
   open_reports: List<OpenReport>,
   supplies: Supplies?,  // for its plan, if it has one
   booking: Booking?,
-}
-
-pub spec fn is_booking_at(db: State, gate_id: Str, shown: Booking?) -> Bool {
-  Visit { agent_id, due } = db.visits.row(gate_id) else return shown is none
-  shown == Booking { agent_id, agent: on_file.person_name(db, agent_id), due }
-}
-
-pub fn booking_at(db: State, gate_id: Str) -> Booking? {
-  claim is_booking_at(db, gate_id, result)
-
-  Visit { agent_id, due } = try db.visits.get(gate_id)
-  Booking { agent_id, agent: account.name_of(db, agent_id), due }
 }
 
 // The most urgent come first, and those that are as urgent are in order along the line.
@@ -139,7 +126,7 @@ fn stop_at(db: State, gate: VisibleGate, now: Moment) -> Stop {
 }
 
 fn supplies_at(db: State, gate: VisibleGate) -> Supplies? {
-  latest = try gate_file.current_arrangement(db, gate)
+  latest = try current_arrangement(db, gate)
   supplies.for_chain(latest.chain, latest.parties)
 }
 
@@ -186,23 +173,4 @@ export mutation cancel(staff: Staff, edit db: State, id: Text, seen: Seen<Bookin
   access.require_supervisor(staff.role)
   seen.check_unchanged(booking_at(db, id))
   db.visits.remove(id)
-}
-
-// Call this after any change that may put a gate right, or lock a party out. A booking or a
-// deferral that was left behind would come back with the gate's next fault.
-pub fn end_if_done(edit db: State, staff: Staff, id: Str, now: Moment) {
-  claim if succeeds { on_file.is_deferral_settled(old db, db, id, now) }
-  claim identical(db, State { ..old db, visits: db.visits, deferrals: db.deferrals })
-
-  gate = access.gate(db, User.of_staff(staff), id)
-  found = reasons_to_visit(db, gate, now)
-  if found.is_empty() { db.visits.remove(id) }
-  if found.is_empty() or found.has(:locked_out) { db.deferrals.remove(id) }
-}
-
-// For someone who is no longer an agent. Their gates stay on the list, for someone else.
-pub fn cancel_all_for(edit db: State, agent_id: Str) {
-  for id in db.visits.all().keys() {
-    if db.visits.get(id)?.agent_id == agent_id { db.visits.remove(id) }
-  }
 }

@@ -8,8 +8,9 @@ import ../../share/reasons { Reason }
 import ../../share/supplies
 import ../../src/account
 import ../../src/account { Me }
+import ../../src/arrangements { Arrangement }
 import ../../src/deferrals
-import ../../src/gate_file { Arrangement, GateFile }
+import ../../src/gate_file { GateFile }
 import ../../src/gates
 import ../../src/reports
 import ./chain_explorer { ChainExplorer }

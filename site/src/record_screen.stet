@@ -8,8 +8,9 @@ import ../../share/chain { Chain, Owner, Padlock, max_padlocks }
 import ../../share/parties
 import ../../share/parties { Party }
 import ../../share/rehang
+import ../../src/arrangements { Arrangement }
 import ../../src/companies
-import ../../src/gate_file { Arrangement, GateFile }
+import ../../src/gate_file { GateFile }
 import ../../src/records
 import ./chain_explorer { ChainExplorer }
 import ./drawing/picture { Thumbnail }

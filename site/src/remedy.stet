@@ -6,7 +6,7 @@ import ../../share/parties { Party }
 import ../../share/repair
 import ../../share/repair { Plan, Step }
 import ../../share/supplies
-import ../../src/gate_file { Arrangement }
+import ../../src/arrangements { Arrangement }
 import ./drawing/picture { Thumbnail }
 import ./proposal { Proposal }
 import ./wording

@@ -7,11 +7,12 @@ import time
 import widgets/dialog
 import ../../src/access { OpenReport }
 import ../../src/account
+import ../../src/bookings { Booking }
 import ../../src/deferrals { KnownTrouble }
 import ../../src/people { Person }
 import ../../src/register
 import ../../src/rows { DeferralReason }
-import ../../src/visits { Booking, Stop }
+import ../../src/visits { Stop }
 import ./layout { Field, Shell }
 import ./packing_list { PackingList }
 import ./status { StatusBadges }

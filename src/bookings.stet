@@ -1,0 +1,42 @@
+// Who has been booked to visit a gate, and what ends that without anyone canceling it.
+import time
+import server/backend { Staff, User }
+import ./access
+import ./account
+import ./faults { reasons_to_visit }
+import ./on_file
+import ./rows { Visit }
+import ./state { State }
+
+pub data Booking { agent_id: Text, agent: Text, due: time.Date }
+
+pub spec fn is_booking_at(db: State, gate_id: Str, shown: Booking?) -> Bool {
+  Visit { agent_id, due } = db.visits.row(gate_id) else return shown is none
+  shown == Booking { agent_id, agent: on_file.person_name(db, agent_id), due }
+}
+
+pub fn booking_at(db: State, gate_id: Str) -> Booking? {
+  claim is_booking_at(db, gate_id, result)
+
+  Visit { agent_id, due } = try db.visits.get(gate_id)
+  Booking { agent_id, agent: account.name_of(db, agent_id), due }
+}
+
+// Call this after any change that may put a gate right, or lock a party out. A booking or a
+// deferral that was left behind would come back with the gate's next fault.
+pub fn end_if_done(edit db: State, staff: Staff, id: Str, now: Moment) {
+  claim if succeeds { on_file.is_deferral_settled(old db, db, id, now) }
+  claim identical(db, State { ..old db, visits: db.visits, deferrals: db.deferrals })
+
+  gate = access.gate(db, User.of_staff(staff), id)
+  found = reasons_to_visit(db, gate, now)
+  if found.is_empty() { db.visits.remove(id) }
+  if found.is_empty() or found.has(:locked_out) { db.deferrals.remove(id) }
+}
+
+// For someone who is no longer an agent. Their gates stay on the list, for someone else.
+pub fn cancel_all_for(edit db: State, agent_id: Str) {
+  for id in db.visits.all().keys() {
+    if db.visits.get(id)?.agent_id == agent_id { db.visits.remove(id) }
+  }
+}
