@@ -1,6 +1,6 @@
 // Who has been booked to visit a gate, and what ends that without anyone canceling it.
 import time
-import server/backend { Staff, User }
+import server/backend { User }
 import ./access
 import ./account
 import ./faults { reasons_to_visit }
@@ -22,16 +22,14 @@ pub fn booking_at(db: State, gate_id: Str) -> Booking? {
   Booking { agent_id, agent: account.name_of(db, agent_id), due }
 }
 
-// Call this after any change that may put a gate right, or lock a party out. A booking or a
-// deferral that was left behind would come back with the gate's next fault.
-pub fn end_if_done(edit db: State, staff: Staff, id: Str, now: Moment) {
-  claim if succeeds { on_file.is_deferral_settled(old db, db, id, now) }
-  claim identical(db, State { ..old db, visits: db.visits, deferrals: db.deferrals })
+// Call this after any change that may put a gate right. A booking that was left behind would come
+// back with the gate's next fault.
+pub fn end_if_done(edit db: State, user: User, id: Str, now: Moment) {
+  claim identical(db, State { ..old db, visits: db.visits })
 
-  gate = access.gate(db, User.of_staff(staff), id)
-  found = reasons_to_visit(db, gate, now)
-  if found.is_empty() { db.visits.remove(id) }
-  if found.is_empty() or found.has(:locked_out) { db.deferrals.remove(id) }
+  if db.visits.has(id) and reasons_to_visit(db, access.gate(db, user, id), now).is_empty() {
+    db.visits.remove(id)
+  }
 }
 
 // For someone who is no longer an agent. Their gates stay on the list, for someone else.

@@ -1,10 +1,12 @@
-// Putting a gate off until a later day, which takes it off the list of visits until then.
+// A supervisor puts a gate off by giving it a deferral, which keeps it off the list of visits until
+// a later day. Only this file adds a deferral or ends one.
 import calls
 import calls { Seen }
 import time
 import server/backend { Now, Staff, Tx, User }
 import server/jobs
 import server/saved_state
+import ../share/passage
 import ./access
 import ./access { VisibleGate }
 import ./bookings { Booking, booking_at, is_booking_at }
@@ -16,23 +18,32 @@ import ./state { State, database }
 
 const max_days_ahead = 180
 
-// What a gate's page says while it's put off.
-pub data PutOff { until: time.Date, reason: Text }
+// No saved row can keep a gate off the list once its day has begun, or while it locks a party out.
+pub fn is_put_off(db: State, gate: VisibleGate, now: Moment) -> Bool {
+  claim if gate.is_as_saved(db) { result == on_file.is_put_off(db, gate.id, now) }
 
-pub spec fn is_notice_at(db: State, gate_id: Str, now: Moment, shown: PutOff?) -> Bool {
+  db.deferrals.get(gate.id) is some(deferral)
+    and now < deferral.until.start_of_day()
+    and not reasons_to_visit(db, gate, now).has(:locked_out)
+}
+
+// What a gate's page is sent while it's put off.
+pub data ShownDeferral { until: time.Date, reason: Text }
+
+pub spec fn is_deferral_at(db: State, gate_id: Str, now: Moment, shown: ShownDeferral?) -> Bool {
   if not on_file.is_put_off(db, gate_id, now) { return shown is none }
   db.deferrals.row(gate_id) is some(Deferral { until, reason })
-    and shown == PutOff { until, reason }
+    and shown == ShownDeferral { until, reason }
 }
 
-// No saved row can keep a gate off the list once its day has begun, or while it locks a party out.
-pub fn notice_at(db: State, gate: VisibleGate, now: Moment) -> PutOff? {
-  claim if gate.is_as_saved(db) { is_notice_at(db, gate.id, now, result) }
+pub fn deferral_at(db: State, gate: VisibleGate, now: Moment) -> ShownDeferral? {
+  claim if gate.is_as_saved(db) { is_deferral_at(db, gate.id, now, result) }
 
   Deferral { until, reason } = try db.deferrals.get(gate.id)
-  if now >= until.start_of_day() or reasons_to_visit(db, gate, now).has(:locked_out) { return none }
-  PutOff { until, reason }
+  if is_put_off(db, gate, now) { ShownDeferral { until, reason } } else { none }
 }
+
+// ## Putting a gate off
 
 // What a supervisor has been shown of a gate. The reports go by their numbers.
 pub data KnownTrouble { reports: List<Int> = [], stands_open: Bool = false }
@@ -84,9 +95,7 @@ export mutation put_off(
     fail calls.invalid("This gate locks someone out, so it has to stay on the list.")
   }
 
-  if notice_at(db, gate, tx.now) is not none {
-    fail calls.invalid("This gate has already been put off.")
-  }
+  if is_put_off(db, gate, tx.now) { fail calls.invalid("This gate has already been put off.") }
 
   seen.check_unchanged(booking_at(db, id))
   if (reasons.has(:standing_open) and not known.stands_open)
@@ -108,14 +117,54 @@ export mutation put_off(
   db.deferrals.put(id, Deferral { until, reason })
 }
 
-export mutation bring_back(staff: Staff, edit db: State, now: Now, id: Text, seen: Seen<PutOff?>) {
+// ## When a gate stops being put off
+// That's after a change at the gate, when a supervisor brings it back, or on its day.
+
+// What a change has added at its gate.
+pub type Added = record | report | nothing
+
+// Call this after any change at a gate. A deferral that was left behind would resume with the
+// gate's next fault.
+pub fn settle(edit db: State, user: User, id: Str, added: Added, now: Moment) {
+  // A change that adds something claims this itself, since only it has the state from before that.
+  claim if succeeds and added is :nothing { on_file.is_deferral_settled(old db, db, id, now) }
+  claim identical(db, State { ..old db, deferrals: db.deferrals })
+
+  if db.deferrals.has(id) and is_overtaken(db, access.gate(db, user, id), added, now) {
+    db.deferrals.remove(id)
+  }
+}
+
+// Whether the gate no longer needs a visit, locks a party out, or has trouble that the supervisor
+// who put it off can't have known of.
+fn is_overtaken(db: State, gate: VisibleGate, added: Added, now: Moment) -> Bool {
+  if added is :report { return true }
+  reasons = reasons_to_visit(db, gate, now)
+  reasons.is_empty()
+    or reasons.has(:locked_out)
+    or (added is :record and reasons.has(:standing_open) and not stood_open_before(db, gate))
+}
+
+// This goes by the record before the latest.
+fn stood_open_before(db: State, gate: VisibleGate) -> Bool {
+  gate.record(db, gate.record_count(db) - 1) is some(earlier)
+    and not passage.holds_shut(earlier.chain)
+}
+
+export mutation bring_back(
+  staff: Staff,
+  edit db: State,
+  now: Now,
+  id: Text,
+  seen: Seen<ShownDeferral?>,
+) {
   claim if succeeds {
     roles.is_supervisor(staff.role) and db.deferrals.row(id) is none
   }
 
   access.require_supervisor(staff.role)
   gate = access.gate(db, User.of_staff(staff), id)
-  seen.check_unchanged(notice_at(db, gate, now))
+  seen.check_unchanged(deferral_at(db, gate, now))
   db.deferrals.remove(id)
 }
 

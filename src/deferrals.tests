@@ -5,15 +5,15 @@ import ../share/chains { landowner_alone, padlock, post_end, row_of_both, with_s
 import ./gate_file
 import ./gates
 import ./helpers {
-  add_company, book_visit, bring_gate_back, day, deferral_at, edit_gate, names_on_list,
-  put_off_until, record_chain, signed_in, wait_until,
+  add_company, book_visit, bring_gate_back, day, edit_gate, names_on_list, put_off_until,
+  record_chain, shown_deferral, signed_in, wait_until,
 }
 import ./main { play }
 import ./records
+import ./register
 import ./reports
 import ./setups { farms, valley, whole_list }
 import ./visits
-import ./register
 
 with scenarios
 
@@ -28,7 +28,7 @@ test "a gate that's put off leaves the lists, loses its booking and takes no new
     expect here.bo.send(Server.gate_file.show(here.wash)) == gate_file.GateFile {
       ..before,
       booking: none,
-      put_off: PutOff { until: day("2027-04-01"), reason: "Chain is off for sowing" },
+      put_off: ShownDeferral { until: day("2027-04-01"), reason: "Chain is off for sowing" },
     }
 
     expect book_visit(here.supervisor, here.wash, here.gus_id) fails e
@@ -92,7 +92,7 @@ test "the nearest and the farthest day are accepted, but only once" {
     put_off_until(here.supervisor, here.ridge, until, reason)
     expect put_off_until(here.supervisor, here.ridge, "2027-04-01") fails e
       and e.message == "This gate has already been put off."
-    expect deferral_at(here.ann, here.ridge) == PutOff { until: day(until), reason }
+    expect shown_deferral(here.ann, here.ridge) == ShownDeferral { until: day(until), reason }
   })
 }
 
@@ -195,7 +195,7 @@ test "a gate comes back when its day begins in UTC, even after a restart" {
     supervisor = signed_in("admin")
     expect names_on_list(supervisor) == ["Dry wash", "Ridge road"]
     wait_until("2027-03-15T00:00:00Z")
-    expect names_on_list(supervisor) == whole_list and deferral_at(supervisor, here.mill) is none
+    expect names_on_list(supervisor) == whole_list and shown_deferral(supervisor, here.mill) is none
 
     wait(1m)
     move_clock(-1h)
@@ -222,7 +222,7 @@ test "a supervisor brings a gate back, unless it has been put off afresh since t
     here = farms()
     book_visit(here.supervisor, here.wash, here.gus_id)
     put_off_until(here.supervisor, here.wash, "2027-04-01")
-    seen = Seen.of(deferral_at(here.supervisor, here.wash))
+    seen = Seen.of(shown_deferral(here.supervisor, here.wash))
     here.supervisor.send(Server.deferrals.bring_back(here.wash, seen))
     expect names_on_list(here.supervisor) == whole_list and names_on_list(here.gus).is_empty()
 
@@ -242,7 +242,8 @@ test "a record and an edit leave a gate put off, and a new report brings it back
     expect names_on_list(here.supervisor) == ["Dry wash", "Ridge road"]
 
     each(copy here.ann, copy here.gus).send(Server.reports.add(here.mill, "My key sticks"))
-    expect names_on_list(here.supervisor) == whole_list and deferral_at(here.ann, here.mill) is none
+    expect names_on_list(here.supervisor) == whole_list
+      and shown_deferral(here.ann, here.mill) is none
     here.gus.send(Server.reports.answer(here.mill, 1, "Oiled"))
     expect names_on_list(here.supervisor) == whole_list
     expect here.supervisor.send(Server.visits.list())[1].gate.reasons == [:unknown_padlock]
@@ -256,9 +257,9 @@ test "earlier reports leave a gate put off, until the last is answered" {
     put_off_until(here.supervisor, here.north, "2027-03-15")
     here.gus.send(Server.reports.answer(here.north, 1, "Oiled"))
     expect names_on_list(here.supervisor) == whole_list
-      and deferral_at(here.ann, here.north) is not none
+      and shown_deferral(here.ann, here.north) is not none
     here.gus.send(Server.reports.answer(here.north, 2, "Oiled"))
-    expect deferral_at(here.ann, here.north) is none
+    expect shown_deferral(here.ann, here.north) is none
   })
 }
 
@@ -267,7 +268,7 @@ test "a gate that has been put right isn't put off when it next goes wrong" {
     here = farms()
     put_off_until(here.supervisor, here.ridge, "2027-06-01")
     record_chain(here.gus, here.ridge, row_of_both(here.power()))
-    expect deferral_at(here.ann, here.ridge) is none
+    expect shown_deferral(here.ann, here.ridge) is none
     expect not here.gus.send(Server.register.list()).any(gate => gate.is_put_off)
     wait(24h)
     record_chain(here.gus, here.ridge, with_stranger(here.power()))
@@ -281,7 +282,7 @@ test "a gate that's retired and put back in use isn't put off" {
     put_off_until(here.supervisor, here.mill, "2027-06-01")
     for is_retired in [true, false] {
       here.supervisor.send(Server.gates.set_retired(here.mill, is_retired))
-      expect deferral_at(here.ann, here.mill) is none
+      expect shown_deferral(here.ann, here.mill) is none
     }
 
     expect names_on_list(here.supervisor) == whole_list
@@ -307,7 +308,8 @@ test "a record or an edit that locks a party out brings the gate back for good" 
       edit_gate(here.supervisor, here.mill, gate => gate.companies.truncate(1))
     }
 
-    expect names_on_list(here.supervisor) == whole_list and deferral_at(here.ann, here.mill) is none
+    expect names_on_list(here.supervisor) == whole_list
+      and shown_deferral(here.ann, here.mill) is none
   })
 }
 
@@ -318,7 +320,7 @@ test "a record that newly leaves a gate open brings it back for good" {
     for id in [here.mill[..], here.ridge[..]] { put_off_until(here.supervisor, id, "2027-08-01") }
     record_chain(here.gus, here.mill, [])
     expect names_on_list(here.supervisor) == ["Mill race", "Dry wash"]
-    expect names_on_list(here.gus).is_empty() and deferral_at(here.ann, here.mill) is none
+    expect names_on_list(here.gus).is_empty() and shown_deferral(here.ann, here.mill) is none
     expect here.ann.send(Server.register.list()).filter(it => it.is_put_off).map(it => it.name)
       == ["Ridge road"]
 

@@ -5,8 +5,7 @@ import ./access
 import ./account
 import ./arrangements { Arrangement, current_arrangement, is_latest_at }
 import ./bookings { Booking, booking_at, is_booking_at }
-import ./deferrals
-import ./deferrals { PutOff }
+import ./deferrals { ShownDeferral, deferral_at, is_deferral_at }
 import ./faults { reasons_to_visit }
 import ./on_file
 import ./rows { Milepost }
@@ -22,7 +21,7 @@ pub data GateFile {
   latest: Arrangement?,
   reasons: List<Reason>,
   booking: Booking?,
-  put_off: PutOff?,
+  put_off: ShownDeferral?,
   is_retired: Bool,
 }
 
@@ -35,7 +34,7 @@ export query show(user: User, db: State, now: Now, id: Text) -> GateFile {
       and (every it: Text { result.companies.has(it) == on_file.is_listed(db, id, it) })
       and on_file.landowner_name(db, id) == result.landowner
       and is_booking_at(db, id, result.booking)
-      and deferrals.is_notice_at(db, id, now, result.put_off)
+      and is_deferral_at(db, id, now, result.put_off)
       and is_latest_at(db, id, result.latest)
       and every reason: Reason {
         result.reasons.has(reason) == on_file.needs_visit_for(db, id, now, reason)
@@ -53,7 +52,7 @@ export query show(user: User, db: State, now: Now, id: Text) -> GateFile {
     latest: current_arrangement(db, gate),
     reasons: reasons_to_visit(db, gate, now),
     booking: booking_at(db, id),
-    put_off: deferrals.notice_at(db, gate, now),
+    put_off: deferral_at(db, gate, now),
     is_retired: gate.saved.is_retired,
   }
 }

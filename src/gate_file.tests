@@ -1,12 +1,12 @@
 import test_tabs { css }
 import server/scenarios
+import ../share/chain { Chain, Owner }
 import ../share/chains { gate_end, padlock, post_end }
 import ../share/rehang
 import ./helpers { add_company, add_gate, edit_gate, invited, record_chain, signed_in, verdicts }
 import ./main { play }
 import ./reports
 import ./setups { valley }
-import ../share/chain { Chain, Owner }
 
 test "a gate's page shows who is bypassed, and the route that does it" with scenarios, test_tabs {
   play(() => {

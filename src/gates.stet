@@ -7,6 +7,7 @@ import ./access
 import ./access { VisibleGate }
 import ./arrangements { party }
 import ./bookings
+import ./deferrals
 import ./on_file
 import ./roles
 import ./rows { Gate, Milepost, Name, Note }
@@ -88,18 +89,20 @@ export mutation update(
 
   claim if succeeds { on_file.is_deferral_settled(old db, db, id, now) }
 
-  gate = access.gate(db, User.of_staff(staff), id)
+  user = User.of_staff(staff)
+  gate = access.gate(db, user, id)
   saved = details_of(db, gate)
   changed = change.over(saved)
   for company in saved.companies {
     if changed.companies.has(company) { continue }
-    hold = access.hold_on(db, User.of_staff(staff), gate, company) else continue
+    hold = access.hold_on(db, user, gate, company) else continue
     name = party(db, gate, :company(company)).name
     fail calls.invalid("{name} has to stay listed. {hold.reason}")
   }
 
   save(edit db, id, changed, gate.saved.is_retired)
-  bookings.end_if_done(edit db, staff, id, now)
+  bookings.end_if_done(edit db, user, id, now)
+  deferrals.settle(edit db, user, id, :nothing, now)
   changed
 }
 
@@ -122,13 +125,15 @@ export mutation set_retired(staff: Staff, edit db: State, now: Now, id: Text, is
   claim if succeeds { on_file.is_deferral_settled(old db, db, id, now) }
 
   access.require_supervisor(staff.role)
-  gate = access.gate(db, User.of_staff(staff), id)
+  user = User.of_staff(staff)
+  gate = access.gate(db, user, id)
   if is_retired and not gate.saved.is_retired and not gate.open_reports(db).is_empty() {
     fail calls.invalid("Answer this gate's open reports before you retire it.")
   }
 
   db.gates.put(id, Private(gate.landowner_id, Gate { ..gate.saved, is_retired }))
-  bookings.end_if_done(edit db, staff, id, now)
+  bookings.end_if_done(edit db, user, id, now)
+  deferrals.settle(edit db, user, id, :nothing, now)
 }
 
 fn save(edit db: State, id: Str, details: Details, is_retired: Bool) {

@@ -11,7 +11,7 @@ import ../share/chain { Chain }
 import ../share/parties { Paint }
 import ./account
 import ./companies { Company }
-import ./deferrals { KnownTrouble, PutOff }
+import ./deferrals { KnownTrouble, ShownDeferral }
 import ./gate_file
 import ./gates { Details }
 import ./people
@@ -117,10 +117,10 @@ pub fn put_off_until(client: TestClient, id: Str, until: Str, reason: Str = "Tra
 }
 
 pub fn bring_gate_back(client: TestClient, id: Str) {
-  client.send(Server.deferrals.bring_back(id, Seen.of(deferral_at(client, id))))
+  client.send(Server.deferrals.bring_back(id, Seen.of(shown_deferral(client, id))))
 }
 
-pub fn deferral_at(viewer: TestClient, id: Str) -> PutOff? {
+pub fn shown_deferral(viewer: TestClient, id: Str) -> ShownDeferral? {
   viewer.send(Server.gate_file.show(id)).put_off
 }
 

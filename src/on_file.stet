@@ -116,11 +116,20 @@ pub spec fn is_on_list(db: State, gate_id: Str, now: Moment) -> Bool {
   needs_visit(db, gate_id, now) and not is_put_off(db, gate_id, now)
 }
 
-// Whether a change left the gate put off as it was, unless it then needed no visit or locked a
-// party out. Those leave nothing that could resume.
+// ## When a gate stops being put off
+
+// Whether a change added a report at the gate, or left it open when it hadn't been.
+spec fn has_new_trouble(before: State, after: State, gate_id: Str) -> Bool {
+  after.reports.count_in(:under(gate_id)) > before.reports.count_in(:under(gate_id))
+    or (stands_open(after, gate_id) and not stands_open(before, gate_id))
+}
+
+// Whether a change left the gate put off as it was, unless it then needed no visit, locked a party
+// out or had new trouble. Those leave nothing that could resume.
 pub spec fn is_deferral_settled(before: State, after: State, gate_id: Str, now: Moment) -> Bool {
-  has_ended =
-    not needs_visit(after, gate_id, now) or needs_visit_for(after, gate_id, now, :locked_out)
+  has_ended = not needs_visit(after, gate_id, now)
+    or needs_visit_for(after, gate_id, now, :locked_out)
+    or has_new_trouble(before, after, gate_id)
   after.deferrals.row(gate_id) == if has_ended { none } else { before.deferrals.row(gate_id) }
 }
 

@@ -3,10 +3,10 @@ import calls
 import server/backend { Staff, Tx, User }
 import server/private_rows { Private }
 import ../share/chain { Chain }
-import ../share/passage
 import ./access
 import ./account
 import ./bookings
+import ./deferrals
 import ./on_file
 import ./roles
 import ./rows { Gate, Note, Record }
@@ -63,16 +63,10 @@ export mutation save(
       and on_file.gate(old db, id).map(it => Gate { ..it, companies: saved.companies }) == saved
   }
 
-  // A gate that's put off also comes back if this leaves it open, unless it already stood open.
-  claim if succeeds {
-    if on_file.stands_open(db, id) and not on_file.stands_open(old db, id) {
-      db.deferrals.row(id) is none
-    } else {
-      on_file.is_deferral_settled(old db, db, id, tx.now)
-    }
-  }
+  claim if succeeds { on_file.is_deferral_settled(old db, db, id, tx.now) }
 
-  gate = access.gate_in_use(db, User.of_staff(staff), id)
+  user = User.of_staff(staff)
+  gate = access.gate_in_use(db, user, id)
   if not chain.all(padlock => padlock.owner is not :company(company) or db.companies.has(company)) {
     fail calls.invalid("Choose each padlock's owner from the list.")
   }
@@ -91,17 +85,15 @@ export mutation save(
     landowner_id: gate.landowner_id,
   }
 
-  previous = gate.latest_record(db)
   if not append(edit db, id, follows, record) {
-    author = previous.map(latest => account.name_of(db, latest.author_id))
+    author = gate.latest_record(db).map(latest => account.name_of(db, latest.author_id))
     fail calls.invalid(
       "{author else "Someone"} has saved a newer arrangement, so yours wasn't saved."
     ).with_code("newer_arrangement")
   }
 
-  stood_open = previous is some(earlier) and not passage.holds_shut(earlier.chain)
-  if not stood_open and not passage.holds_shut(chain) { db.deferrals.remove(id) }
-  bookings.end_if_done(edit db, staff, id, tx.now)
+  bookings.end_if_done(edit db, user, id, tx.now)
+  deferrals.settle(edit db, user, id, :record, tx.now)
 }
 
 // Adds a record after the one numbered `follows`, unless that's no longer the gate's latest.

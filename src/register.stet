@@ -76,6 +76,6 @@ pub fn listed(db: State, gate: VisibleGate, now: Moment) -> ListedGate {
     locked_out: locked_out.map(owner => party(db, gate, owner).name),
     recorded_at: latest?.at,
     is_retired: gate.saved.is_retired,
-    is_put_off: deferrals.notice_at(db, gate, now) is not none,
+    is_put_off: deferrals.is_put_off(db, gate, now),
   }
 }

@@ -6,6 +6,7 @@ import server/private_rows { Private }
 import ./access
 import ./account
 import ./bookings
+import ./deferrals
 import ./on_file
 import ./rows { Message, Report, Signed }
 import ./state { State }
@@ -70,7 +71,9 @@ export mutation add(user: User, edit db: State, edit tx: Tx, id: Text, text: Mes
     on_file.may_see(old db, user, id) and on_file.is_in_use(old db, id)
   }
 
-  claim if succeeds { db.deferrals.row(id) is none }
+  claim if succeeds {
+    on_file.is_deferral_settled(old db, db, id, tx.now) and db.deferrals.row(id) is none
+  }
 
   gate = access.gate_in_use(db, user, id)
   if gate.open_reports(db).size >= max_open_reports {
@@ -79,7 +82,7 @@ export mutation add(user: User, edit db: State, edit tx: Tx, id: Text, text: Mes
 
   report = Report { message: Signed { text, author_id: tx.user_id, at: tx.now } }
   db.reports.insert((id, db.reports.count_under(id) + 1), Private(id, report))
-  db.deferrals.remove(id)
+  deferrals.settle(edit db, user, id, :report, tx.now)
 }
 
 export mutation answer(
@@ -92,7 +95,8 @@ export mutation answer(
 ) {
   claim if succeeds { on_file.is_deferral_settled(old db, db, id, tx.now) }
 
-  reports = access.gate(db, User.of_staff(staff), id).reports(db)
+  user = User.of_staff(staff)
+  reports = access.gate(db, user, id).reports(db)
   report = reports.get(number) else fail calls.not_found("There's no such report.")
   if report.answer is some(earlier) {
     fail calls.invalid("{account.name_of(db, earlier.author_id)} has already answered this report.")
@@ -100,5 +104,6 @@ export mutation answer(
 
   answer = Signed { text, author_id: tx.user_id, at: tx.now }
   db.reports.put((id, number), Private(id, Report { ..report, answer }))
-  bookings.end_if_done(edit db, staff, id, tx.now)
+  bookings.end_if_done(edit db, user, id, tx.now)
+  deferrals.settle(edit db, user, id, :nothing, tx.now)
 }

@@ -148,7 +148,7 @@ export mutation book(
     fail calls.invalid("This gate no longer needs a visit.")
   }
 
-  if deferrals.notice_at(db, gate, tx.now) is not none {
+  if deferrals.is_put_off(db, gate, tx.now) {
     fail calls.invalid("This gate has been put off, so bring it back first.")
   }
 

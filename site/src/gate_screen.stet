@@ -35,7 +35,7 @@ view GateScreen(id: Text) at "/gates/{id}" in Shell {
       if @me.is_staff { <GateButtons gate={@gate} me={@me}/> }
     </header>
     <Notices gate={@gate} is_staff={@me.is_staff}/>
-    <PutOffNotice gate={@gate} may_bring_back={@me.is_supervisor}/>
+    <DeferralNotice gate={@gate} may_bring_back={@me.is_supervisor}/>
     if @gate.latest is some(latest) {
       <ChainExplorer padlocks={latest.chain} needed={latest.parties}/>
       if reasons.call_for_repair(@gate.reasons) {
@@ -115,14 +115,14 @@ view Notices(gate: GateFile, is_staff: Bool) {
   }
 }
 
-view PutOffNotice(gate: GateFile, may_bring_back: Bool) {
+view DeferralNotice(gate: GateFile, may_bring_back: Bool) {
   live decision = calls.deciding_on(gate.put_off)
 
-  if gate.put_off is some(put_off) {
+  if gate.put_off is some(deferral) {
     <p class="alert notice">
       <Icon name={icons.calendar_clock}/>
       <span class="written grow">
-        "Put off until {locale.date(put_off.until)}: {put_off.reason}"
+        "Put off until {locale.date(deferral.until)}: {deferral.reason}"
       </span>
       if may_bring_back {
         <button class="small" on.click={await Server.deferrals.bring_back(gate.id, @decision.seen)}>
