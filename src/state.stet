@@ -57,181 +57,24 @@ pub State is saved_state.Stored {
   keeps_jobs = true
   staff_role = Role.agent.rank()
 
-  // This runs after every change, and if a rule is broken, nothing is saved. Each `proved require`
-  // also has the prover show that no mutation can break its rule.
+  // This runs after every change, and if a rule is broken, nothing is saved. Each subject's rules
+  // have a section below, where a `proved require` has the prover show that no mutation breaks one.
   fn rules(before: State, after: State, edit tx: saved_state.Tx) {
-    State { names, companies, gates, records, reports, visits, deferrals } = after
-    (is_staff, is_supervisor) = (roles.is_staff(tx.role), roles.is_supervisor(tx.role))
+    // A new table won't compile until it's listed here, which is a reminder to give it rules.
+    State { names: _, companies: _, gates: _, records: _, reports: _, visits: _, deferrals: _ } =
+      after
 
-    only_own_name = names.all_changes(before.names, (member_id, _, _) => member_id == tx.user_id)
-    kept_names = tx.keeps_rule("only staff can set someone else's name", only_own_name or is_staff)
-    proved require kept_names
+    name_rules(before, after, edit tx)
+    company_rules(before, after, edit tx)
+    gate_rules(before, after, edit tx)
+    record_rules(before, after, edit tx)
+    report_rules(before, after, edit tx)
+    visit_rules(before, after, edit tx)
+    deferral_rules(before, after, edit tx)
 
-    nobody_is_renamed = names.all_changes(before.names, (_, old_name, new_name) => {
-      old_name is none or new_name is none or old_name == new_name
-    })
-
-    kept_renaming =
-      tx.keeps_rule("only a supervisor renames someone", nobody_is_renamed or is_supervisor)
-    proved require kept_renaming
-
-    supervisors_keep_companies = companies.all_changes(
-      before.companies,
-      (_, _, company) => is_supervisor and company is not none,
-    )
-    kept_companies = tx.keeps_rule(
-      "only a supervisor changes a company, and nobody deletes one",
-      supervisors_keep_companies,
-    )
-    proved require kept_companies
-
-    staff_keep_gates =
-      gates.all_changes(before.gates, (_, _, gate) => is_staff and gate is not none)
-    kept_gates = tx.keeps_rule("only staff change a gate, and nobody deletes one", staff_keep_gates)
-    proved require kept_gates
-
-    keeps_retirement =
-      gates.all_changes(before.gates, (id, _, _) => before.is_retired(id) == after.is_retired(id))
-    kept_retirement =
-      tx.keeps_rule("only a supervisor retires a gate", keeps_retirement or is_supervisor)
-    proved require kept_retirement
-
-    // A retired gate is on no list of visits. Earlier releases may have left one a report.
-    retired_when_answered = gates.all_changes(before.gates, (id, _, _) => {
-      before.is_retired(id) or not after.is_retired(id) or not after.has_open_report(id)
-    })
-
-    reported_in_use = reports.all_changes(before.reports, (key, earlier, _) => {
-      earlier is not none or not after.is_retired(key.0)
-    })
-
-    kept_answerable = tx.keeps_rule(
-      "no open report is stranded at a retired gate",
-      retired_when_answered and reported_in_use,
-    )
-    proved require kept_answerable
-
-    history_is_fixed = records.all_old_rows(before.records, _ => false)
-    kept_history = tx.keeps_rule("a record is never changed or removed", history_is_fixed)
-    proved require kept_history
-
-    follows_latest = records.all_changes(before.records, (key, _, _) => {
-      before.gates.has(key.0) and key.1 == before.records.count_under(key.0) + 1
-    })
-
-    kept_order = tx.keeps_rule("a record comes straight after its gate's latest", follows_latest)
-    proved require kept_order
-
-    staff_add_records = records.all_changes(before.records, (_, _, _) => is_staff)
-    kept_recorders = tx.keeps_rule("only staff record a chain", staff_add_records)
-    proved require kept_recorders
-
-    is_signed = records.all_changes(before.records, (key, _, row) => {
-      row?.read(private_rows.read_as(key.0))?.author_id == tx.user_id
-    })
-
-    kept_signature = tx.keeps_rule("a record names the person who saved it", is_signed)
-    proved require kept_signature
-
-    names_landowner = records.all_changes(before.records, (key, _, row) => {
-      row?.read(private_rows.read_as(key.0))?.landowner_id == gates.get(key.0)?.owner
-    })
-
-    kept_landowner = tx.keeps_rule("a record says whose gate it was", names_landowner)
-    proved require kept_landowner
-
-    // A list of gates would panic on a company that it couldn't name, and so hide all the others.
-    gates_name_companies = gates.all_changes(before.gates, (_, old_row, new_row) => {
-      stored = new_row else return true
-      gate = stored.read(private_rows.read_as(stored.owner)) else return false
-      earlier = old_row?.read(private_rows.read_as(old_row?.owner else ""))
-      gate.companies == earlier?.companies or gate.companies.all(id => companies.has(id))
-    })
-
-    records_name_companies = records.all_changes(before.records, (key, _, row) => {
-      record = row?.read(private_rows.read_as(key.0)) else return false
-      record.chain.all(padlock => padlock.owner is not :company(id) or companies.has(id))
-    })
-
-    kept_parties = tx.keeps_rule(
-      "a gate and a chain only name companies that exist",
-      gates_name_companies and records_name_companies,
-    )
-    proved require kept_parties
-
-    // A company that dropped out of a gate's parties would be locked out with nobody the wiser.
-    records_keep_parties =
-      records.all_changes(before.records, (key, _, _) => keeps_companies(before, after, key.0))
-    kept_listing = tx.keeps_rule("a record takes no company off its gate", records_keep_parties)
-    proved require kept_listing
-
-    edits_keep_parties = gates.all_changes(before.gates, (id, _, _) => {
-      is_supervisor or keeps_companies(before, after, id)
-    })
-
-    kept_unlisting =
-      tx.keeps_rule("only a supervisor takes a company off a recorded gate", edits_keep_parties)
-    proved require kept_unlisting
-
-    // An agent ends a visit by putting its gate right.
-    supervisors_book = visits.all_changes(
-      before.visits,
-      (_, _, visit) => is_supervisor or (is_staff and visit is none),
-    )
-    kept_bookings = tx.keeps_rule("only a supervisor books a visit", supervisors_book)
-    proved require kept_bookings
-
-    supervisors_put_off =
-      deferrals.all_changes(before.deferrals, (_, _, deferral) => is_supervisor or deferral is none)
-    kept_deferrals = tx.keeps_rule("only a supervisor puts a gate off", supervisors_put_off)
-    proved require kept_deferrals
-
-    // An agent brings a gate back by what they record, edit or answer there.
-    ends_for_a_cause = deferrals.all_changes(before.deferrals, (id, earlier, _) => {
-      is_staff
-        or reports.count_under(id) > before.reports.count_under(id)
-        or (earlier is some(deferral) and tx.now >= deferral.until.start_of_day())
-    })
-
-    kept_ending =
-      tx.keeps_rule("only the staff, a new report or its day brings a gate back", ends_for_a_cause)
-    proved require kept_ending
-
-    // The supervisor who put the gate off can't have known of these.
-    openings_come_back = records.all_changes(before.records, (key, _, _) => {
-      not deferrals.has(key.0) or before.stands_open(key.0) or not after.stands_open(key.0)
-    })
-
-    reports_come_back = reports.all_changes(before.reports, (key, earlier, _) => {
-      not deferrals.has(key.0) or earlier is not none
-    })
-
-    kept_in_sight = tx.keeps_rule(
-      "a gate that's newly reported or left open doesn't stay put off",
-      openings_come_back and reports_come_back,
-    )
-    proved require kept_in_sight
-
-    reports_are_genuine = reports.all_changes(before.reports, (key, old_row, new_row) => {
-      reader = private_rows.read_as(key.0)
-      report = new_row?.read(reader) else return false
-      is_genuine(old_row?.read(reader), report, tx)
-    })
-
-    kept_wording = tx.keeps_rule(
-      "reports and answers come from those they name, and stay as written",
-      reports_are_genuine,
-    )
-    proved require kept_wording
-
-    // This is only guarded, since a proof doesn't know that an export's `user` is `tx.user_id`.
-    // `reports.add` has a claim that says the same of its `user`.
-    may_report = reports.all_changes(before.reports, (key, _, _) => {
-      gate = gates.get(key.0) else return false
-      is_staff or (not gate.owner.is_empty() and gate.owner == tx.user_id)
-    })
-
-    tx.guard_rule("only a gate's landowner or the staff report trouble with it", may_report)
+    // A function only hands its helpers' `proved require` lines on to its callers if it has one of
+    // its own. Without this, they would have to hold for any two states.
+    proved require true
   }
 
   // These run after every change too, and on all the rows when a new release first starts. A row
@@ -259,6 +102,8 @@ pub State is saved_state.Stored {
     proved require if before.is_valid() and checks.have_passed() { after.is_valid() }
   }
 }
+
+// ## What the invariants check
 
 // If each of a gate's records has a number from 1 to their count, then there's no gap.
 fn State.is_numbered_in_turn(self, key: (Text, Int)) -> Bool {
@@ -298,6 +143,74 @@ spec fn State.has_sound_reports(self) -> Bool {
 
 pub proof fn new_state_is_valid() { claim State {}.is_valid() }
 
+// ## Rules for people's names
+
+fn name_rules(before: State, after: State, edit tx: saved_state.Tx) {
+  only_staff_name_others = tx.keeps_rule(
+    "only staff can set someone else's name",
+    after.names.all_changes(before.names, (id, _, _) => id == tx.user_id or by_staff(tx)),
+  )
+  proved require only_staff_name_others
+
+  only_supervisors_rename = tx.keeps_rule(
+    "only a supervisor renames someone",
+    after.names.all_changes(before.names, (_, old_name, new_name) => {
+      old_name is none or new_name is none or old_name == new_name or by_supervisor(tx)
+    }),
+  )
+  proved require only_supervisors_rename
+}
+
+// ## Rules for companies, and for which of them a gate lists
+
+fn company_rules(before: State, after: State, edit tx: saved_state.Tx) {
+  only_supervisors_edit = tx.keeps_rule(
+    "only a supervisor changes a company, and nobody deletes one",
+    after.companies.all_changes(before.companies, (_, _, company) => {
+      by_supervisor(tx) and company is not none
+    }),
+  )
+  proved require only_supervisors_edit
+
+  // A list of gates would panic on a company that it couldn't name, and so hide all the others.
+  named_companies_exist = tx.keeps_rule(
+    "a gate and a chain only name companies that exist",
+    gates_name_real_companies(before, after) and chains_name_real_companies(before, after),
+  )
+  proved require named_companies_exist
+
+  // A company that dropped out of a gate's parties would be locked out with nobody the wiser.
+  records_take_none_off = tx.keeps_rule(
+    "a record takes no company off its gate",
+    after.records.all_changes(before.records, (key, _, _) => keeps_companies(before, after, key.0)),
+  )
+  proved require records_take_none_off
+
+  only_supervisors_take_off = tx.keeps_rule(
+    "only a supervisor takes a company off a recorded gate",
+    after.gates.all_changes(before.gates, (id, _, _) => {
+      by_supervisor(tx) or keeps_companies(before, after, id)
+    }),
+  )
+  proved require only_supervisors_take_off
+}
+
+fn gates_name_real_companies(before: State, after: State) -> Bool {
+  after.gates.all_changes(before.gates, (id, _, row) => {
+    if row is none { return true }
+    gate = after.gate(id) else return false
+    gate.companies == before.gate(id)?.companies
+      or gate.companies.all(it => after.companies.has(it))
+  })
+}
+
+fn chains_name_real_companies(before: State, after: State) -> Bool {
+  after.records.all_changes(before.records, (key, _, _) => {
+    record = after.record(key) else return false
+    record.chain.all(padlock => padlock.owner is not :company(id) or after.companies.has(id))
+  })
+}
+
 // Whether each company that was a party to this gate still is, if the gate had a record.
 fn keeps_companies(before: State, after: State, gate_id: Str) -> Bool {
   earlier = before.latest_chain(gate_id) else return true
@@ -310,40 +223,206 @@ fn is_party(listed: [Text], chain: [Padlock], company_id: Text) -> Bool {
   listed.has(company_id) or chain.any(padlock => padlock.owner == :company(company_id))
 }
 
-fn State.ticked_companies(self, gate_id: Str) -> List<Text> {
-  row = @gates.get(gate_id) else return []
-  row.read(private_rows.read_as(row.owner))?.companies else []
+// ## Rules for gates
+
+fn gate_rules(before: State, after: State, edit tx: saved_state.Tx) {
+  only_staff_edit = tx.keeps_rule(
+    "only staff change a gate, and nobody deletes one",
+    after.gates.all_changes(before.gates, (_, _, gate) => by_staff(tx) and gate is not none),
+  )
+  proved require only_staff_edit
+
+  only_supervisors_retire = tx.keeps_rule(
+    "only a supervisor retires a gate",
+    after.gates.all_changes(before.gates, (id, _, _) => {
+      by_supervisor(tx) or before.is_retired(id) == after.is_retired(id)
+    }),
+  )
+  proved require only_supervisors_retire
 }
 
-fn State.is_retired(self, gate_id: Str) -> Bool {
-  row = @gates.get(gate_id) else return false
-  row.read(private_rows.read_as(row.owner))?.is_retired == true
+// ## Rules for records
+
+fn record_rules(before: State, after: State, edit tx: saved_state.Tx) {
+  history_is_fixed = tx.keeps_rule(
+    "a record is never changed or removed",
+    after.records.all_old_rows(before.records, _ => false),
+  )
+  proved require history_is_fixed
+
+  follows_the_latest = tx.keeps_rule(
+    "a record comes straight after its gate's latest",
+    after.records.all_changes(before.records, (key, _, _) => {
+      before.gates.has(key.0) and key.1 == before.records.count_under(key.0) + 1
+    }),
+  )
+  proved require follows_the_latest
+
+  only_staff_record = tx.keeps_rule(
+    "only staff record a chain",
+    after.records.all_changes(before.records, (_, _, _) => by_staff(tx)),
+  )
+  proved require only_staff_record
+
+  names_its_author = tx.keeps_rule(
+    "a record names the person who saved it",
+    after.records.all_changes(before.records, (key, _, _) => {
+      after.record(key)?.author_id == tx.user_id
+    }),
+  )
+  proved require names_its_author
+
+  names_its_landowner = tx.keeps_rule(
+    "a record says whose gate it was",
+    after.records.all_changes(before.records, (key, _, _) => {
+      after.record(key)?.landowner_id == after.gates.get(key.0)?.owner
+    }),
+  )
+  proved require names_its_landowner
 }
 
-fn State.has_open_report(self, gate_id: Str) -> Bool {
-  claim result == on_file.has_open_report(self, gate_id)
+// ## Rules for reports
 
-  @reports.all().under(gate_id).keys().any(key => {
-    @reports.get(key)?.read(private_rows.read_as(gate_id)) is some(report) and report.answer is none
+fn report_rules(before: State, after: State, edit tx: saved_state.Tx) {
+  // A retired gate is on no list of visits. Earlier releases may have left one a report.
+  none_is_stranded = tx.keeps_rule(
+    "no open report is stranded at a retired gate",
+    retires_only_answered_gates(before, after) and reports_only_gates_in_use(before, after),
+  )
+  proved require none_is_stranded
+
+  all_are_genuine = tx.keeps_rule(
+    "reports and answers come from those they name, and stay as written",
+    after.reports.all_changes(before.reports, (key, _, _) => {
+      after.report(key) is some(report) and is_genuine(before.report(key), report, tx)
+    }),
+  )
+  proved require all_are_genuine
+
+  // This is only guarded, since a proof doesn't know that an export's `user` is `tx.user_id`.
+  // `reports.add` has a claim that says the same of its `user`.
+  tx.guard_rule(
+    "only a gate's landowner or the staff report trouble with it",
+    after.reports.all_changes(before.reports, (key, _, _) => {
+      gate = after.gates.get(key.0) else return false
+      by_staff(tx) or (not gate.owner.is_empty() and gate.owner == tx.user_id)
+    }),
+  )
+}
+
+fn retires_only_answered_gates(before: State, after: State) -> Bool {
+  after.gates.all_changes(before.gates, (id, _, _) => {
+    before.is_retired(id) or not after.is_retired(id) or not after.has_open_report(id)
   })
 }
 
+fn reports_only_gates_in_use(before: State, after: State) -> Bool {
+  after.reports.all_changes(before.reports, (key, earlier, _) => {
+    earlier is not none or not after.is_retired(key.0)
+  })
+}
+
+// A report is added in its writer's name, and all that can then happen is that the staff answer it.
+fn is_genuine(earlier: Report?, report: Report, tx: saved_state.Tx) -> Bool {
+  if earlier is some(open) {
+    return by_staff(tx)
+      and open == Report { message: report.message }
+      and report.answer?.author_id == tx.user_id
+  }
+
+  report.message.author_id == tx.user_id and report.answer is none
+}
+
+// ## Rules for visits
+
+fn visit_rules(before: State, after: State, edit tx: saved_state.Tx) {
+  // An agent ends a visit by putting its gate right.
+  only_supervisors_book = tx.keeps_rule(
+    "only a supervisor books a visit",
+    after.visits.all_changes(before.visits, (_, _, visit) => {
+      by_supervisor(tx) or (by_staff(tx) and visit is none)
+    }),
+  )
+  proved require only_supervisors_book
+}
+
+// ## Rules for deferrals
+
+fn deferral_rules(before: State, after: State, edit tx: saved_state.Tx) {
+  only_supervisors_put_off = tx.keeps_rule(
+    "only a supervisor puts a gate off",
+    after.deferrals.all_changes(before.deferrals, (_, _, deferral) => {
+      by_supervisor(tx) or deferral is none
+    }),
+  )
+  proved require only_supervisors_put_off
+
+  // An agent brings a gate back by what they record, edit or answer there.
+  ends_only_for_a_cause = tx.keeps_rule(
+    "only the staff, a new report or its day brings a gate back",
+    after.deferrals.all_changes(before.deferrals, (id, earlier, _) => {
+      by_staff(tx)
+        or after.reports.count_under(id) > before.reports.count_under(id)
+        or (earlier is some(deferral) and tx.now >= deferral.until.start_of_day())
+    }),
+  )
+  proved require ends_only_for_a_cause
+
+  // The supervisor who put the gate off can't have known of these.
+  new_trouble_ends_it = tx.keeps_rule(
+    "a gate that's newly reported or left open doesn't stay put off",
+    opened_gates_come_back(before, after) and reported_gates_come_back(before, after),
+  )
+  proved require new_trouble_ends_it
+}
+
+fn opened_gates_come_back(before: State, after: State) -> Bool {
+  after.records.all_changes(before.records, (key, _, _) => {
+    not after.deferrals.has(key.0) or before.stands_open(key.0) or not after.stands_open(key.0)
+  })
+}
+
+fn reported_gates_come_back(before: State, after: State) -> Bool {
+  after.reports.all_changes(before.reports, (key, earlier, _) => {
+    not after.deferrals.has(key.0) or earlier is not none
+  })
+}
+
+// ## What the rules read
+// They share none of this with the queries and mutations that they check.
+
+fn by_staff(tx: saved_state.Tx) -> Bool { roles.is_staff(tx.role) }
+fn by_supervisor(tx: saved_state.Tx) -> Bool { roles.is_supervisor(tx.role) }
+
+// Returns none if the row has another owner, as one would that was filed under the wrong gate.
+fn opened<T>(row: Private<T>, owner: Str) -> read T? {
+  from row
+
+  row.read(private_rows.read_as(owner))
+}
+
+fn State.gate(self, id: Str) -> Gate? {
+  row = try @gates.get(id)
+  opened(row, row.owner)
+}
+
+fn State.record(self, key: (Text, Int)) -> Record? { opened(try @records.get(key), key.0) }
+fn State.report(self, key: (Text, Int)) -> Report? { opened(try @reports.get(key), key.0) }
+
+fn State.is_retired(self, gate_id: Str) -> Bool { @gate(gate_id)?.is_retired == true }
+
+fn State.ticked_companies(self, gate_id: Str) -> List<Text> { @gate(gate_id)?.companies else [] }
+
 fn State.latest_chain(self, gate_id: Str) -> Chain? {
-  row = try @records.get((gate_id, @records.count_under(gate_id)))
-  row.read(private_rows.read_as(gate_id))?.chain
+  @record((gate_id, @records.count_under(gate_id)))?.chain
 }
 
 fn State.stands_open(self, gate_id: Str) -> Bool {
   @latest_chain(gate_id) is some(chain) and not passage.holds_shut(chain)
 }
 
-// A report is added in its writer's name, and all that can then happen is that the staff answer it.
-fn is_genuine(earlier: Report?, report: Report, tx: saved_state.Tx) -> Bool {
-  if earlier is some(open) {
-    return roles.is_staff(tx.role)
-      and open == Report { message: report.message }
-      and report.answer?.author_id == tx.user_id
-  }
+fn State.has_open_report(self, gate_id: Str) -> Bool {
+  claim result == on_file.has_open_report(self, gate_id)
 
-  report.message.author_id == tx.user_id and report.answer is none
+  @reports.all().under(gate_id).keys().any(key => @report(key) is some(it) and it.answer is none)
 }
