@@ -26,4 +26,3 @@ blockquote { padding-inline-start: 0.75rem; border-inline-start: 3px solid var(-
 .sign-in-again[open] { display: grid; gap: 1rem }
 .sign-in-again > .row { order: -1 }
 .sign-in-again::backdrop { background: var(--background) }
-fieldset[name=code] { display: contents }
