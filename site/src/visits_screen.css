@@ -16,9 +16,6 @@ h2 a:hover { text-decoration: underline }
 .booking { display: grid; align-content: center; gap: 0.5rem; width: 13rem }
 .booking p { display: grid; margin: 0 }
 
-.news { display: grid; gap: 0.5rem }
-.news > * { margin: 0; color: inherit }
-
 @media print {
   .booking .row { display: none }
 }

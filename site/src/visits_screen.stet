@@ -5,16 +5,14 @@ import icons { Icon }
 import locale
 import time
 import widgets/dialog
-import ../../src/access { OpenReport }
 import ../../src/account
 import ../../src/bookings { Booking }
-import ../../src/deferrals { KnownTrouble }
 import ../../src/people { Person }
 import ../../src/register
-import ../../src/rows { DeferralReason }
 import ../../src/visits { Stop }
 import ./layout { Field, Shell }
 import ./packing_list { PackingList }
+import ./put_off_form { PutOffForm }
 import ./status { StatusBadges }
 import ./wording
 
@@ -131,7 +129,7 @@ view StopCard(stop: Stop, agents: [Person], today: time.Date, may_book: Bool) {
           </button>
         }
       </div>
-      if may_book { <PutOffButton stop={stop}/> }
+      if may_book { <PutOffForm stop={stop}/> }
     </div>
     if @is_booking {
       <dialog.Dialog aria-label="Book a visit" on.close={@is_booking = false}>
@@ -146,95 +144,6 @@ view StopCard(stop: Stop, agents: [Person], today: time.Date, may_book: Bool) {
       </dialog.Dialog>
     }
   </li>
-}
-
-// Trouble that the list didn't show when a "Put off" form was opened.
-data News { reports: List<OpenReport> = [], stands_open: Bool = false }
-
-fn news_at(stop: Stop, listed: KnownTrouble) -> News {
-  News {
-    reports: stop.open_reports.filter(report => not listed.reports.has(report.number)),
-    stands_open: stop.gate.reasons.has(:standing_open) and not listed.stands_open,
-  }
-}
-
-view PutOffButton(stop: Stop) {
-  live gate = stop.gate
-  live has_to_stay = @gate.reasons.has(:locked_out)
-  live decision = calls.deciding_on(stop.booking)
-  var is_asking = false
-  var listed = KnownTrouble {}
-  var news = News {}
-
-  // The server is told of just what the list showed and what the form shows.
-  live known = KnownTrouble {
-    reports: @listed.reports + @news.reports.map(report => report.number),
-    stands_open: @listed.stands_open or @news.stands_open,
-  }
-
-  fn open_form() {
-    @listed = KnownTrouble {
-      reports: stop.open_reports.map(report => report.number),
-      stands_open: @gate.reasons.has(:standing_open),
-    }
-
-    @news = News {}
-    @is_asking = true
-  }
-
-  action put_off(until: time.Date, reason: DeferralReason) {
-    skip if running
-
-    await Server.deferrals.put_off(@gate.id, @decision.seen, @known, until, reason) catch refusal {
-      if refusal.code is some("new_trouble" | "changed_elsewhere") {
-        stops = await Server.visits.list()  // This screen may not have heard yet.
-        if stops.first_where(it => it.gate.id == @gate.id) is some(latest) {
-          @news = news_at(latest, @listed)
-        }
-      }
-
-      fail refusal
-    }
-
-    @is_asking = false
-  }
-
-  <div class="row">
-    <button
-      class="ghost"
-      aria-label="Put off {@gate.name}"
-      disabled={@has_to_stay}
-      on.click={open_form()}
-    >
-      <Icon name={icons.calendar_clock}/>"Put off"
-    </button>
-    if @has_to_stay {
-      <small class="muted">"It can't be put off while it locks someone out."</small>
-    }
-  </div>
-  if @is_asking {
-    <dialog.Dialog aria-label="Put a gate off" on.close={@is_asking = false}>
-      <form on.submit={put_off(form)}>
-        <h2>"Put off {@gate.name}"</h2>
-        if stop.booking is some(booking) { <p>"This cancels {booking.agent}'s visit."</p> }
-        <Field label="Until" name="until" type="date" required/>
-        <Field label="Reason" name="reason" placeholder="The landowner sees this too" required/>
-        if @news.stands_open or not @news.reports.is_empty() { <NewTrouble news={@news}/> }
-        <footer>
-          <button class="primary">"Put off"</button>
-          <button type="button" on.click={@is_asking = false}>"Close"</button>
-        </footer>
-      </form>
-    </dialog.Dialog>
-  }
-}
-
-view NewTrouble(news: News) {
-  <div class="news alert warning" role="status">
-    <strong>"New since you opened this form"</strong>
-    if news.stands_open { <p>"This gate isn't held shut."</p> }
-    for report in news.reports { <blockquote class="written">{report.text}</blockquote> }
-  </div>
 }
 
 fn due_text(due: time.Date, today: time.Date) -> Text {
