@@ -77,7 +77,7 @@ test "a faulty gate shows its plan, with any padlock that it lacks" with scenari
   })
 }
 
-test "a gate warns of a report and an unknown padlock, which its remedy leaves out"
+test "a gate warns of a report and an unknown padlock, which its plan leaves out"
     with scenarios, test_tabs {
   play(() => {
     here = valley()

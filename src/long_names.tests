@@ -23,7 +23,7 @@ test "two companies whose names begin alike are told apart in every drawing" wit
 
     tab = here.gus.open_tab("/gates/{here.ridge}")
     expect owners_in(tab, "figure") == names
-    expect owners_in(tab, ".remedy") == names + ["Valley Power"]
+    expect owners_in(tab, ".repair-plan") == names + ["Valley Power"]
     for screen in ["record", "history"] {
       tab.visit("/gates/{here.ridge}/{screen}")
       expect owners_in(tab, "main") == names

@@ -13,7 +13,7 @@ test "a long chain is drawn where it can scroll, and a short one isn't" with tes
     here = valley()
     expect here.gus.open_tab("/gates/{here.creek}").count(css(".long")) == 0
     tab = here.gus.open_tab("/gates/{crowded_gate(here)}")
-    expect tab.count(css(".remedy .long .padlock")) == 20
+    expect tab.count(css(".repair-plan .long .padlock")) == 20
     tab.click("Record as planned")
     expect tab.count(css("figure .long .padlock")) == 20
   })

@@ -13,7 +13,9 @@ import ./setups { Holder, Setup, crowded_gate, gate_with, valley }
 with scenarios
 
 // The drawing of the result: its padlocks' owners, and its links from the post to the gate.
-fn drawn(tab: BrowserTab) -> List<Text> { tab.texts(css(".remedy .owner, .remedy .ring text")) }
+fn drawn(tab: BrowserTab) -> List<Text> {
+  tab.texts(css(".repair-plan .owner, .repair-plan .ring text"))
+}
 
 const creek_plan: List<Text> = [
   "Bring Pipeline Crew's key.",
@@ -26,7 +28,7 @@ test "everyone who sees a bypassed gate sees its plan, until it's retired" with 
     tab = [here.ann, here.gus, here.supervisor][each(0..3)].open_tab("/gates/{here.creek}")
     expect plan_on(tab) == creek_plan
     expect drawn(tab) == ["Ann Keller", "Valley Power", "Pipeline Crew", "1", "2"]
-    expect tab.count(css(".remedy .open")) == 0
+    expect tab.count(css(".repair-plan .open")) == 0
     here.supervisor.send(Server.gates.set_retired(here.creek, true))
     expect becomes_true(15s, () => not tab.is_visible("Repair plan"))
   })
@@ -118,7 +120,7 @@ test "a step gives a padlock's marking, and the plan follows a new record" with 
       "Cut off the unknown padlock marked “X1” at gate end–post end.",
       "Move Ann Keller's padlock marked “Brass” from link 3 alone to post end–link 3.",
     ]
-    expect tab.texts(css(".remedy .marking")).has("Brass")
+    expect tab.texts(css(".repair-plan .marking")).has("Brass")
   })
 }
 

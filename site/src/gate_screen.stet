@@ -16,7 +16,7 @@ import ../../src/reports
 import ./chain_explorer { ChainExplorer }
 import ./gate_reports { GateReports }
 import ./layout { Shell }
-import ./remedy { Remedy }
+import ./repair_plan { RepairPlan }
 import ./summary { ChainAlert }
 import ./wording
 
@@ -39,7 +39,7 @@ view GateScreen(id: Text) at "/gates/{id}" in Shell {
     if @gate.latest is some(latest) {
       <ChainExplorer padlocks={latest.chain} needed={latest.parties}/>
       if reasons.call_for_repair(@gate.reasons) {
-        <Remedy gate_id={id} latest={latest} is_staff={@me.is_staff}/>
+        <RepairPlan gate_id={id} latest={latest} is_staff={@me.is_staff}/>
       }
     } else {
       <p class="empty">"A land agent hasn't recorded this gate's chain yet."</p>

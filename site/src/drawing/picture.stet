@@ -7,13 +7,16 @@ import /share/passage
 import ../party_marks { color_of, initials_of }
 import ./lettering
 import ./lettering { FontSize, Label, Lettering, Lines }
-import ./plan
-import ./plan { PlacedPadlock, Plan, Spot }
+import ./placement { PlacedPadlock, Spot, lay_out }
 
 const column_width = 156
 const columns_on_a_phone = 3
 const phone_width = 640  // as in picture.css
 const label_top = 54     // how far below its lane a padlock's words begin
+
+// The chain runs from 0 to `gate_x`, and the picture has this much room on either side of it.
+const post_margin = 64
+const gate_margin = 120
 
 // With an `opener`, their padlocks are drawn open, and any route that still holds is drawn in red.
 pub view ChainPicture(
@@ -22,41 +25,44 @@ pub view ChainPicture(
   opener: Owner? = none,
   is_numbered: Bool = false,
 ) {
-  live layout = plan.lay_out(padlocks)
+  live placement = lay_out(padlocks)
   live bypass = if opener is none { [] } else { passage.find_route(padlocks, opener) else [] }
-  live width = @layout.last_column * column_width
-  live is_long = @layout.last_column > columns_on_a_phone
-  live labels = @layout.padlocks.map(placed => Label {
+  live gate_x = @placement.last_column * column_width
+  live left = -post_margin
+  live right = @gate_x + gate_margin
+  live width = @right - @left
+  live is_long = @placement.last_column > columns_on_a_phone
+  live labels = @placement.padlocks.map(placed => Label {
     name: parties.named(known, padlocks[placed.position].owner).name,
     marking: padlocks[placed.position].marking,
     x: middle_x(placed),
     lane: placed.lane,
   })
 
-  live words = letter(@labels, @width, @is_long)
+  live words = letter(@labels, @left, @right, @is_long)
   live label_bottom = label_top + @words.depth() * @words.line_height
   live lane_height = @label_bottom + @words.line_height + 20
-  live top = @layout.top_lane * @lane_height - 72
-  live bottom = @layout.bottom_lane * @lane_height + @label_bottom + 14
+  live top = @placement.top_lane * @lane_height - 72
+  live bottom = @placement.bottom_lane * @lane_height + @label_bottom + 14
 
-  <Scroller width={@width + 184} is_long={@is_long}>
+  <Scroller width={@width} is_long={@is_long}>
     <svg
       class="chain-picture"
-      viewBox="-64 {@top} {@width + 184} {@bottom - @top}"
-      style.max-width="{(@width + 184) * 5 / 4}px"
+      viewBox="{@left} {@top} {@width} {@bottom - @top}"
+      style.max-width="{@width * 5 / 4}px"
       role="img"
       aria-label="The chain, with {padlocks.size.with_noun("padlock", "padlocks")}"
     >
-      <Fence top={@top} bottom={@bottom} gate_x={@width}/>
+      <Fence top={@top} bottom={@bottom} gate_x={@gate_x}/>
 
       // The chain is drawn first, so that it never covers a padlock's name.
-      for placed in @layout.padlocks {
+      for placed in @placement.padlocks {
         padlock = padlocks.get(placed.position) else continue
         <g class="leads {look_of(padlock, opener, @bypass)}">
           for i, end in placed.leads key i { <Lead path={lead_path(placed, end, @lane_height)}/> }
         </g>
       }
-      for placed in @layout.padlocks {
+      for placed in @placement.padlocks {
         padlock = padlocks.get(placed.position) else continue
         party = parties.named(known, padlock.owner)
         lines = @words.lines.get(placed.position) else continue
@@ -71,8 +77,8 @@ pub view ChainPicture(
           </g>
         </g>
       }
-      for point in @layout.points.keys() key point.label() {
-        spot = @layout.points.get(point) else continue
+      for point in @placement.points.keys() key point.label() {
+        spot = @placement.points.get(point) else continue
         <Ring point={point} spot={spot} lane_height={@lane_height} is_holding={@bypass.has(point)}/>
       }
     </svg>
@@ -80,9 +86,8 @@ pub view ChainPicture(
 }
 
 // A phone enlarges a short chain's words, so they may fit on one line everywhere but there.
-fn letter(labels: [Label], gate_x: Int, is_long: Bool) -> Lettering {
+fn letter(labels: [Label], left: Int, right: Int, is_long: Bool) -> Lettering {
   largest = if is_long { FontSize.usual } else { FontSize.enlarged }
-  (left, right) = (-64, gate_x + 120)
   all_fit = lettering.fit_on_one_line(labels, largest, left, right)
     or (lettering.fit_on_one_line(labels, :usual, left, right) and viewport.width > phone_width)
   if all_fit { lettering.on_one_line(labels) } else { lettering.wrapped(labels, largest) }

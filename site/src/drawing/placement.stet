@@ -11,7 +11,7 @@ pub data Spot { column: Int, lane: Int }
 pub data PlacedPadlock { key position: Int, lane: Int, left: Spot, right: Spot, leads: List<Spot> }
 
 // The post is at column 0, and the gate at `last_column`.
-pub data Plan {
+pub data Placement {
   points: Map<Point, Spot> = Map(),
   padlocks: List<PlacedPadlock> = [],
   last_column: Int,
@@ -19,18 +19,18 @@ pub data Plan {
   bottom_lane: Int = 0,
 }
 
-pub fn lay_out(padlocks: [Padlock]) -> Plan {
+pub fn lay_out(padlocks: [Padlock]) -> Placement {
   pieces = strands.split(padlocks)
   var grid = Grid {}
   for column, node in pieces.main.flat_map(strand => strand.nodes) { grid.columns[node] = column }
   for strand in pieces.side { grid.make_room_for(strand) }
   grid.move_ends_outside()
 
-  var plan = Plan { last_column: grid.column(gate) }
-  for strand in pieces.main { grid.place(strand, 0, edit plan) }
-  for strand in pieces.side { grid.place(strand, grid.free_lane(strand), edit plan) }
-  plan.padlocks.sort_by(padlock => padlock.position)
-  plan
+  var placement = Placement { last_column: grid.column(gate) }
+  for strand in pieces.main { grid.place(strand, 0, edit placement) }
+  for strand in pieces.side { grid.place(strand, grid.free_lane(strand), edit placement) }
+  placement.padlocks.sort_by(padlock => padlock.position)
+  placement
 }
 
 // The part of a lane that a strand fills, in half columns.
@@ -110,20 +110,21 @@ fn Grid.free_lane(self, strand: Strand) -> Int {
   }
 }
 
-fn Grid.place(edit self, strand: Strand, lane: Int, edit plan: Plan) {
+fn Grid.place(edit self, strand: Strand, lane: Int, edit placement: Placement) {
   @filled.push((lane, @stretch(strand)))
-  (plan.top_lane, plan.bottom_lane) = (min(plan.top_lane, lane), max(plan.bottom_lane, lane))
+  (placement.top_lane, placement.bottom_lane) =
+    (min(placement.top_lane, lane), max(placement.bottom_lane, lane))
 
   var spots = List<Spot>()
   for node in strand.nodes {
     spot = Spot { column: @column(node), lane: @lanes.get_or_insert(node, lane) }
-    if node is :point(point) { plan.points[point] = spot }
+    if node is :point(point) { placement.points[point] = spot }
     spots.push(spot)
   }
 
   for i, position in strand.padlocks {
     ends = [spots[i], spots[i + 1]].sorted_by(spot => spot.column)
     leads = [i, i + 1].filter(end => strand.nodes[end] is :point(_)).map(end => spots[end])
-    plan.padlocks.push(PlacedPadlock { position, lane, left: ends[0], right: ends[1], leads })
+    placement.padlocks.push(PlacedPadlock { position, lane, left: ends[0], right: ends[1], leads })
   }
 }

@@ -11,11 +11,11 @@ import ./drawing/picture { Thumbnail }
 import ./proposal { Proposal }
 import ./wording
 
-pub view Remedy(gate_id: Str, latest: Arrangement, is_staff: Bool) {
+pub view RepairPlan(gate_id: Str, latest: Arrangement, is_staff: Bool) {
   var unavailable = List<Owner>()
   live outcome = repair.plan(latest.chain, latest.parties.map(party => party.owner), @unavailable)
 
-  <section class="remedy">
+  <section class="repair-plan">
     <h2>"Repair plan"</h2>
     if is_staff and @outcome is not :too_many_padlocks {
       <KeyMarks needed={latest.parties} unavailable={edit @unavailable}/>
