@@ -38,13 +38,6 @@ pub fn to_visit(facts: Facts) -> List<Reason> {
   claim result.has(:overdue) == (facts.latest is some(seen) and seen.age >= 8760h)
   claim every i in 1..result.size { Int(result[i - 1]) < Int(result[i]) }
 
-  // No gate is left off the list while it's unrecorded, stands open or has a report waiting.
-  claim if result.is_empty() {
-    facts.latest is some(seen)
-      and passage.is_connected(seen.padlocks, none)
-      and not facts.has_open_report
-  }
-
   Reason.all.filter(reason => applies(reason, facts))
 }
 

@@ -1,6 +1,8 @@
 // Ways to change a whole chain at once.
 import ./chain { Chain, Owner, Padlock, Point, max_padlocks }
-import ./passage { are_joined, is_connected, is_route }
+import ./passage { is_connected }
+import ./ways
+import ./ways { Row }
 
 // Hangs the same padlocks one after another, which is how a shared chain is meant to be.
 pub fn in_a_row(padlocks: Chain) -> Chain {
@@ -21,10 +23,11 @@ pub fn in_a_row(padlocks: Chain) -> Chain {
   })
 
   if count > 0 {
-    proof a_row_holds(row)
+    spec points = range_list(0, count + 1).map(i => point_at(i, count))
+    prove Row { points, order: range_list(0, count) }.is_made_of(row)
+    proof ways.a_row_serves_its_owners(row)
   }
 
-  prove every i in 0..count { not is_connected(row, some(row[i].owner)) } by { a_row_parts(row, i) }
   row
 }
 
@@ -63,43 +66,3 @@ pub fn spare_links(padlocks: [Padlock]) -> List<Point> {
 pub fn spare_link(padlocks: [Padlock]) -> Point? { spare_links(padlocks).first() }
 
 fn all_links() -> List<Point> { List.filled_by(2 * max_padlocks, i => Point.link(i + 1)) }
-
-// ## Why a row works
-
-spec fn is_row(row: Chain) -> Bool {
-  every i, padlock in row {
-    padlock.from == point_at(i, row.size) and padlock.to == point_at(i + 1, row.size)
-  }
-}
-
-proof fn a_row_holds(row: Chain) {
-  require is_row(row) and row.size > 0
-  claim is_connected(row, none)
-
-  spec route = range_list(0, row.size + 1).map(i => point_at(i, row.size))
-  prove every i in 1..route.size { are_joined(row, none, route[i - 1], route[i]) } by {
-    prove row[i - 1].from == route[i - 1] and row[i - 1].to == route[i]
-  }
-
-  prove is_route(row, none, route)
-}
-
-proof fn a_row_parts(row: Chain, opened: Int) {
-  require is_row(row) and 0 <= opened < row.size
-  claim not is_connected(row, some(row[opened].owner))
-
-  prove every route: List<Point> { not is_route(row, some(row[opened].owner), route) } by {
-    if is_route(row, some(row[opened].owner), route) {
-      stops_short(row, opened, route, route.size - 1)
-    }
-  }
-}
-
-// No route from the post gets past a padlock that has been opened.
-proof fn stops_short(row: Chain, opened: Int, route: [Point], at: Int) {
-  require is_row(row) and 0 <= opened < row.size
-  require is_route(row, some(row[opened].owner), route) and 0 <= at < route.size
-  claim route[at] is :post_end or (route[at] is :link(number) and number <= opened)
-
-  if at > 0 { stops_short(row, opened, route, at - 1) }
-}
