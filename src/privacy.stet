@@ -266,6 +266,7 @@ pub fn row_is_hidden_from_gate(
   claim result
 
   if not is_someone_elses(db, user, gate_id) { return proof_only(true) }
+  asked = access.find_gate(db, user, asked_id)
   before = reply_to(db, user, now, :gate(asked_id))
   match row {
     :gate(gate) => if gate.owner != user.id { db.gates.put(gate_id, gate) }
@@ -273,6 +274,8 @@ pub fn row_is_hidden_from_gate(
     :report(number, report) => db.reports.put((gate_id, number), report)
   }
 
+  prove identical(asked, access.find_gate(db, user, asked_id))
+  prove asked is none or asked_id != gate_id
   after = reply_to(db, user, now, :gate(asked_id))
   proof_only(identical(before, after))
 }
